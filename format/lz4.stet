@@ -1,0 +1,213 @@
+// The compression inside a block, which is LZ4's block format. The decoder can stop partway and
+// carry on later, so that a read unpacks no more than it needs.
+//
+// Packed data is a series of sequences, each of which is:
+//
+//   1 byte    the number of literals in the high four bits, and the match's size less 4 in the low
+//   0 or more bytes to add to the number of literals, if it's 15. The first below 255 is the last
+//   the literals, which are copied to the output
+//   2 bytes   how far back in the output the match starts
+//   0 or more bytes to add to the match's size, in the same way
+//
+// The last sequence ends after its literals.
+
+const min_match = 4
+const long_length = 15
+
+// Other decoders rely on these: a match starts at least 12 bytes before the end of the output, and
+// the last 5 bytes are literals.
+const last_match_margin = 12
+const last_literals = 5
+
+// Short copies move 16 or 32 bytes whatever their real size, so they need this much spare room.
+const copy_margin = 64
+
+const hash_bits = 13
+
+pub type Corrupt {}
+
+// Appends the packed form of `input` to `out` and returns true, if that's smaller than `input`.
+// Otherwise it leaves `out` as it was.
+pub fn pack_if_smaller(input: [u8], edit out: List<u8>) -> Bool {
+  if input.size <= last_match_margin { return false }
+  start = out.size
+  out.grow_by(input.size + copy_margin, 0)
+  size = pack(input, edit out[start..])
+  out.truncate(start + (size else 0))
+  size is not none
+}
+
+// Returns the packed size, or none if packing saves next to nothing.
+fn pack(input: [u8], edit out: [u8]) -> Size? {
+  require input.size > last_match_margin, out.size == input.size + copy_margin
+
+  // For each hash, the low 16 bits of where it was last seen. That's enough to give a distance.
+  var seen = [u16(0); 1 << hash_bits]
+  var at = 1, literals_start = 0, written = 0, misses = 0
+  while at <= input.size - last_match_margin {
+    word = input.load_le64(at)
+    distance = Int(u16.wrap(at) -% seen[hash(word)])
+    seen[hash(word)] = u16.wrap(at)
+    if distance == 0 or distance > at or input.load_le32(at - distance) != u32.wrap(word) {
+      // The steps grow, so that data which doesn't compress is passed over quickly.
+      at += 1 + (misses >> 6)
+      misses += 1
+      continue
+    }
+
+    end = match_end(input, at + min_match, distance)
+    while at > literals_start and at > distance and input[at - 1] == input[at - 1 - distance] {
+      at -= 1
+    }
+
+    written = try put_literals(input, literals_start, at, end - at - min_match, edit out, written)
+    out.store_le16(written, u16(distance))
+    written = put_length(end - at - min_match, edit out, written + 2)
+
+    at = end
+    literals_start = end
+    misses = 0
+    if end <= input.size - last_match_margin {
+      seen[hash(input.load_le64(end - 2))] = u16.wrap(end - 2)
+    }
+  }
+
+  written = try put_literals(input, literals_start, input.size, 0, edit out, written)
+  if written < input.size { written } else { none }
+}
+
+// Hashes a word's low six bytes. Shorter matches save little, and slow the decoder down.
+fn hash(word: u64) -> Int {
+  Int(((word <<% 16) *% 0x9e37_79b1_85eb_ca87) >> (64 - hash_bits))
+}
+
+// Returns where the bytes from `start` on stop repeating those `distance` before them.
+inline fn match_end(input: [u8], start: Int, distance: Int) -> Int {
+  limit = input.size - last_literals
+  var at = start
+  while at <= limit - 8 {
+    difference = input.load_le64(at) ^ input.load_le64(at - distance)
+    if difference != 0 { return at + (difference.trailing_zeros() >> 3) }
+    at += 8
+  }
+
+  while at < limit and input[at] == input[at - distance] { at += 1 }
+  at
+}
+
+// Writes a sequence as far as the end of its literals, and returns where that is. Returns none if
+// the output has outgrown the input.
+inline fn put_literals(
+  input: [u8],
+  start: Int,
+  end: Int,
+  match_length: Int,
+  edit out: [u8],
+  written: Int,
+) -> Int? {
+  count = end - start
+  if written + count + ((count + match_length) >> 7) > input.size + 16 { return none }
+  out[written] = u8(min(count, long_length) * 16 + min(match_length, long_length))
+  at = put_length(count, edit out, written + 1)
+  if count <= 16 and start <= input.size - 16 {
+    out[at..at + 16].copy_from(input[start..start + 16])
+  } else {
+    out[at..at + count].copy_from(input[start..end])
+  }
+
+  at + count
+}
+
+// Writes the part of a length that doesn't fit in four bits, and returns where it ends.
+inline fn put_length(length: Int, edit out: [u8], start: Int) -> Int {
+  if length < long_length { return start }
+  var at = start, rest = length - long_length
+  while rest >= 255 {
+    out[at] = 255
+    at += 1
+    rest -= 255
+  }
+
+  out[at] = u8(rest)
+  at + 1
+}
+
+// How far the decoding of one input has got. It's always between two sequences.
+pub type Decoder { consumed: Size = 0, pub readonly produced: Size = 0 }
+
+pub fn Decoder.new() -> Decoder { Decoder {} }
+
+// Decodes sequences until the first `wanted` bytes of `output` are ready. Every call has to pass
+// the same input and output, and the output's size is that of the original.
+pub fn Decoder.advance(edit self, input: [u8], edit output: [u8], wanted: Size) fails Corrupt {
+  require wanted <= output.size
+
+  var from: Int = @consumed, to: Int = @produced
+  while to < wanted {
+    if from >= input.size { fail Corrupt {} }
+    token = input[from]
+    from += 1
+
+    var count = Int(token >> 4)
+    if count < long_length and from <= input.size - 16 and to <= output.size - 16 {
+      output[to..to + 16].copy_from(input[from..from + 16])
+    } else {
+      count = read_length(count, input, edit from)
+      if count > input.size - from or count > output.size - to { fail Corrupt {} }
+      output[to..to + count].copy_from(input[from..from + count])
+      if to + count == output.size {
+        (from, to) = (from + count, to + count)
+        break
+      }
+
+      if from + count > input.size - 2 { fail Corrupt {} }
+    }
+
+    distance = Int(input.load_le16(from + count))
+    from += count + 2
+    to += count
+    if distance == 0 or distance > to { fail Corrupt {} }
+
+    length = Int(token & 15)
+    if length < long_length and distance >= 18 and to <= output.size - 32 {
+      output.copy32(to - distance, to)
+      to += length + min_match
+    } else {
+      size = read_length(length, input, edit from) + min_match
+      if size > output.size - to { fail Corrupt {} }
+      copy_match(edit output, to, distance, size)
+      to += size
+    }
+  }
+
+  @consumed = from
+  @produced = to
+}
+
+// Returns a whole length, given the four bits of it that were in the sequence's first byte.
+inline fn read_length(start: Int, input: [u8], edit from: Int) -> Int fails Corrupt {
+  if start < long_length { return start }
+  var length = start
+  loop {
+    byte = input.get(from) else fail Corrupt {}
+    from += 1
+    length += byte
+    if byte < 255 { return length }
+  }
+}
+
+// Fills `size` bytes at `to` with those `distance` before them, which may be among the new ones.
+inline fn copy_match(edit output: [u8], to: Int, distance: Int, size: Int) {
+  if distance >= 32 and to + size <= output.size - 32 {
+    for at in to..to + size by 32 { output.copy32(at - distance, at) }
+    return
+  }
+
+  // The bytes repeat, so each copy can be twice as long as the last.
+  var done = 0
+  while done < size {
+    count = min(distance + done, size - done)
+    output.copy_items(to - distance, to + done, count)
+    done += count
+  }
+}
