@@ -1,0 +1,228 @@
+// One block of a stream, which can be checked, placed and unpacked without any of the others.
+//
+// It starts with a header, whose numbers are little-endian:
+//
+//    0  6 bytes  the marker, whose last byte is the format's version
+//    6  u32      the CRC-32C of the rest of the header
+//   10  u32      the stream's id
+//   14  u64      the offset of the block's first byte in the original
+//   22  u64      the number of the first record that didn't end in an earlier block
+//   30  u64      the offset at which that record starts
+//   38  u32      how many bytes of the original the block holds
+//   42  u16      how many records end in it
+//   44  u16      the size of the record table
+//   46  u16      the size of the record table once it's packed
+//   48  u32      the size of the body
+//   52  u32      the CRC-32C of the body
+//   56  1 byte   1 if the body is escaped, and otherwise 0
+//
+// The body is the record table and then the data. The table has a varint for each record that ends
+// in the block, which is how many of its bytes are there. Each of the two is packed with LZ4 if
+// that makes it smaller, and is otherwise stored as it is.
+//
+// A body never contains the marker, since a 0 is put after anything that looks like the marker's
+// first five bytes. So a search for headers isn't fooled by a stream that holds another stream.
+
+import crc
+import leb128
+import ./lz4
+
+pub const max_size = 1 << 24
+
+// A block is ended early at this many records, so that finding one of them stays quick.
+pub const max_records = 4096
+
+// The most bytes or records in a stream, which is the largest Size.
+pub const max_total = 1 << 56
+
+pub const header_size = 57
+pub const marker: [u8] = [0xf5, 'S', 'e', 'K', 0xc1, 1]
+const marker_start: [u8] = [0xf5, 'S', 'e', 'K', 0xc1]
+const escaped_marker_start: [u8] = [0xf5, 'S', 'e', 'K', 0xc1, 0]
+
+// A varint for a size up to max_size takes four bytes, and escaping adds at most one byte in five.
+const max_table_size = 4 * max_records
+const max_body_size = (max_table_size + max_size) * 6 / 5
+pub const max_stored_size = header_size + max_body_size
+
+// A number of the original's bytes that one block can hold.
+pub type Length = Int where 0 <= it <= max_size
+
+pub type Damaged {}
+
+// Where a block's contents belong in the original.
+pub data Place { offset: Size, first_record: Size, record_start: Size }
+
+pub data Header {
+  stream_id: u32,
+  place: Place,
+  size: Length,
+  record_count: u16,
+  table_size: u16,
+  packed_table_size: u16,
+  body_size: u32,
+  body_checksum: u32,
+  is_escaped: Bool,
+} where place.offset + size <= max_total, place.first_record + record_count <= max_total
+
+// Returns the header that `bytes` starts with, or none if there's no intact one.
+pub fn Header.parse(bytes: [u8]) -> Header? {
+  if bytes.size < header_size or not bytes.starts_with(marker) { return none }
+  if bytes.load_le32(6) != crc.crc32c(0, bytes[10..header_size]) { return none }
+  place = Place {
+    offset: try Size.of(bytes.load_le64(14)),
+    first_record: try Size.of(bytes.load_le64(22)),
+    record_start: try Size.of(bytes.load_le64(30)),
+  }
+
+  size = try Length.of(bytes.load_le32(38))
+  record_count = bytes.load_le16(42)
+  if place.offset + size > max_total or place.first_record + record_count > max_total {
+    return none
+  }
+
+  if place.record_start > place.offset or bytes[56] > 1 { return none }
+  Header {
+    stream_id: bytes.load_le32(10),
+    place,
+    size,
+    record_count,
+    table_size: bytes.load_le16(44),
+    packed_table_size: bytes.load_le16(46),
+    body_size: bytes.load_le32(48),
+    body_checksum: bytes.load_le32(52),
+    is_escaped: bytes[56] == 1,
+  }
+}
+
+fn Header.store(self, edit bytes: [u8]) {
+  require bytes.size == header_size
+
+  bytes[..6].copy_from(marker)
+  bytes.store_le32(10, @stream_id)
+  bytes.store_le64(14, u64(@place.offset))
+  bytes.store_le64(22, u64(@place.first_record))
+  bytes.store_le64(30, u64(@place.record_start))
+  bytes.store_le32(38, u32(@size))
+  bytes.store_le16(42, @record_count)
+  bytes.store_le16(44, @table_size)
+  bytes.store_le16(46, @packed_table_size)
+  bytes.store_le32(48, @body_size)
+  bytes.store_le32(52, @body_checksum)
+  bytes[56] = if @is_escaped { 1 } else { 0 }
+  bytes.store_le32(6, crc.crc32c(0, bytes[10..]))
+}
+
+pub fn Header.stored_size(self) -> Size { header_size + Int(@body_size) }
+
+// Appends a block that holds `data`. `ends` has the position in `data` at which each record ends.
+pub fn put(stream_id: u32, place: Place, data: [u8], ends: [Length], edit out: List<u8>) {
+  require data.size <= max_size, ends.size <= max_records
+
+  var table = List<u8>(), previous = 0
+  for end in ends {
+    leb128.put(edit table, u64(end - previous))
+    previous = end
+  }
+
+  start = out.size
+  body_start = start + header_size
+  out.grow_by(header_size, 0)
+  if not lz4.pack_if_smaller(table, edit out) { out.extend(table) }
+  packed_table_size = out.size - body_start
+  if not lz4.pack_if_smaller(data, edit out) { out.extend(data) }
+
+  is_escaped = out[body_start..].contains(marker_start)
+  if is_escaped {
+    body = out.split_off(body_start)
+    out.append(body.replace(marker_start, escaped_marker_start))
+  }
+
+  header = Header {
+    stream_id,
+    place,
+    size: data.size,
+    record_count: u16(ends.size),
+    table_size: u16(table.size),
+    packed_table_size: u16(packed_table_size),
+    body_size: u32(out.size - body_start),
+    body_checksum: crc.crc32c(0, out[body_start..]),
+    is_escaped,
+  }
+
+  header.store(edit out[start..body_start])
+}
+
+// A block whose checksums were right. It's unpacked only as far as it's been read.
+pub type Block {
+  pub readonly header: Header,
+  stored: List<u8>,
+  data_start: Size,
+  unpacked: List<u8> = [],
+  decoder: lz4.Decoder = lz4.Decoder.new(),
+  ends: List<Length>? = none,
+} where header_size <= data_start <= stored.size
+
+// Checks a block's stored bytes. The checksum covers the packed body, and not the original data, so
+// that it can be checked without unpacking anything.
+pub fn Block.open(take bytes: List<u8>) -> Block fails Damaged {
+  header = Header.parse(bytes) else fail Damaged {}
+  if bytes.size != header.stored_size() { fail Damaged {} }
+  if crc.crc32c(0, bytes[header_size..]) != header.body_checksum { fail Damaged {} }
+
+  var stored = bytes
+  if header.is_escaped {
+    body = stored.split_off(header_size)
+    stored.append(body.replace(escaped_marker_start, marker_start))
+  }
+
+  data_start = header_size + Int(header.packed_table_size)
+  if data_start > stored.size { fail Damaged {} }
+  Block { header, stored, data_start }
+}
+
+// How many bytes of the block's data have been unpacked.
+pub fn Block.unpacked_size(self) -> Size { @decoder.produced }
+
+// Calls `visit` with the block's data from `start` up to `end`.
+pub fn Block.with_bytes<E>(edit self, start: Size, end: Size, visit: fn([u8]) fails E) {
+  require start <= end <= @header.size
+
+  if @stored.size - @data_start == @header.size {
+    visit(@stored[@data_start + start..@data_start + end])
+    return
+  }
+
+  @unpacked.grow_to(@header.size, 0)
+  @decoder.advance(@stored[@data_start..], edit @unpacked, end) catch _ { fail Damaged {} }
+  visit(@unpacked[start..end])
+}
+
+// Returns the offsets in the original of the start and end of a record that ends in this block.
+// The first such record has the index 0.
+pub fn Block.record_bounds(edit self, index: Size) -> (Size, Size) fails Damaged {
+  require index < @header.record_count
+
+  if @ends is none { @ends = @read_table() }
+  ends = @ends else never
+  place = @header.place
+  start = if index == 0 { place.record_start } else { place.offset + ends[index - 1] }
+  (start, place.offset + ends[index])
+}
+
+fn Block.read_table(self) -> List<Length> fails Damaged {
+  var table = copy @stored[header_size..@data_start]
+  if table.size != @header.table_size {
+    packed = replace(edit table, List.filled(@header.table_size, u8(0)))
+    var decoder = lz4.Decoder.new()
+    decoder.advance(packed, edit table, table.size) catch _ { fail Damaged {} }
+  }
+
+  var at = 0, end: Length = 0
+  List.filled_by(@header.record_count, _ => {
+    size = leb128.read(table, edit at) else fail Damaged {}
+    if size > @header.size - end { fail Damaged {} }
+    end += Int(size)
+    end
+  })
+}
