@@ -1,0 +1,195 @@
+// The two-level index at the end of a stream, which says which block has a byte or a record.
+//
+// A stream is its blocks, then the index's pages, then its top level, and then a trailer. A reader
+// keeps the top level in memory, and fetches one page at a time.
+//
+// A page has an entry for each of up to 128 blocks. An entry is three varints: the block's stored
+// size, how many bytes of the original it holds, and how many records end in it.
+//
+// The top level has an entry for each page, with the totals of the same three numbers. Each is
+// followed by the page's size as a u16, and its CRC-32C as a u32.
+//
+// The trailer's numbers are little-endian, as those two are:
+//
+//    0  u64      the size of the top level
+//    8  u32      the CRC-32C of the top level
+//   12  u32      the stream's id
+//   16  u32      the CRC-32C of the trailer so far
+//   20  6 bytes  the end marker, whose last byte is the format's version
+
+import crc
+import leb128
+
+const blocks_per_page = 128
+const trailer_size = 26
+const end_marker: [u8] = [0xf5, 'S', 'e', 'I', 0xc1, 1]
+
+pub type Damaged {}
+
+// A point between two blocks: how many stored bytes, original bytes and record ends come before it.
+pub data Point { position: Size = 0, offset: Size = 0, record: Size = 0 }
+
+// What lies between two points, which is a block or the blocks of a page.
+pub data Span { start: Point, end: Point }
+
+// What to look for: the block that holds a byte, or the one in which a record ends.
+pub type Target = byte(Size) | record(Size)
+
+pub fn Point.is_past(self, target: Target) -> Bool {
+  match target {
+    :byte(offset) => @offset > offset
+    :record(number) => @record > number
+  }
+}
+
+pub fn Span.holds(self, target: Target) -> Bool {
+  @end.is_past(target) and not @start.is_past(target)
+}
+
+fn put_entry(start: Point, end: Point, edit out: List<u8>) {
+  leb128.put(edit out, u64(end.position - start.position))
+  leb128.put(edit out, u64(end.offset - start.offset))
+  leb128.put(edit out, u64(end.record - start.record))
+}
+
+// Reads an entry that starts at the point `start`, and returns the point where it ends.
+fn read_entry(start: Point, bytes: [u8], edit at: Int) -> Point? {
+  Point {
+    position: try read_total(start.position, bytes, edit at),
+    offset: try read_total(start.offset, bytes, edit at),
+    record: try read_total(start.record, bytes, edit at),
+  }
+}
+
+inline fn read_total(before: Size, bytes: [u8], edit at: Int) -> Size? {
+  amount = try Size.of(try leb128.read(bytes, edit at))
+  Size.of(before + amount)
+}
+
+// Collects an index as the blocks go by.
+pub type Builder {
+  pub readonly end: Point = Point {},
+  pages: List<u8> = [],
+  top: List<u8> = [],
+  page: List<u8> = [],
+  page_start: Point = Point {},
+  page_entries: Size = 0,
+}
+
+pub fn Builder.new() -> Builder { Builder {} }
+
+// Adds a block that runs from the end of the last one to `end`.
+pub fn Builder.add(edit self, end: Point) {
+  require end.position >= @end.position, end.offset >= @end.offset, end.record >= @end.record
+
+  put_entry(@end, end, edit @page)
+  @end = end
+  @page_entries += 1
+  if @page_entries == blocks_per_page { @end_page() }
+}
+
+fn Builder.end_page(edit self) {
+  put_entry(@page_start, @end, edit @top)
+  @top.put_le16(u16(@page.size))
+  @top.put_le32(crc.crc32c(0, @page))
+  @pages.append(@page.take())
+  @page_start = @end
+  @page_entries = 0
+}
+
+// Returns the bytes that go after the last block.
+pub fn Builder.finish(take self, stream_id: u32) -> List<u8> {
+  var builder = take self
+  if builder.page_entries > 0 { builder.end_page() }
+
+  var trailer = List<u8>()
+  trailer.put_le64(u64(builder.top.size))
+  trailer.put_le32(crc.crc32c(0, builder.top))
+  trailer.put_le32(stream_id)
+  trailer.put_le32(crc.crc32c(0, trailer))
+  concat([builder.pages, builder.top, trailer, end_marker])
+}
+
+// Where a page is. Its start counts from the end of the blocks.
+data PageLocation { start: Size, size: u16, checksum: u32 }
+
+// An index that's open for reading. `page_points` has the points between pages, and `block_points`
+// has those between the blocks of the page that was used last.
+pub type Index {
+  pub readonly stream_id: u32,
+  pub readonly end: Point,
+  pages: List<PageLocation>,
+  page_points: List<Point>,
+  block_points: List<Point> = [],
+} where page_points.size == pages.size + 1
+
+// Reads the trailer and the top level. `fetch(position, size)` returns some of the stream's bytes,
+// or none if it doesn't have them all.
+pub fn Index.open<E>(stream_size: Size, fetch: fn(Size, Size) -> List<u8>? fails E) -> Index {
+  trailer_start = Size.of(stream_size - trailer_size) else fail Damaged {}
+  trailer = fetch(trailer_start, trailer_size) else fail Damaged {}
+  if trailer.size != trailer_size or not trailer.ends_with(end_marker) { fail Damaged {} }
+  if trailer.load_le32(16) != crc.crc32c(0, trailer[..16]) { fail Damaged {} }
+  top_size = Size.of(trailer.load_le64(0)) else fail Damaged {}
+  top_start = Size.of(trailer_start - top_size) else fail Damaged {}
+  top = fetch(top_start, top_size) else fail Damaged {}
+  if trailer.load_le32(8) != crc.crc32c(0, top) { fail Damaged {} }
+
+  var pages = List<PageLocation>(), page_points: List<Point> = [Point {}]
+  var end = Point {}, pages_size: Size = 0, at = 0
+  while at < top.size {
+    end = read_entry(end, top, edit at) else fail Damaged {}
+    if at > top.size - 6 { fail Damaged {} }
+    page = PageLocation {
+      start: pages_size,
+      size: top.load_le16(at),
+      checksum: top.load_le32(at + 2),
+    }
+
+    at += 6
+    pages_size = Size.of(pages_size + page.size) else fail Damaged {}
+    pages.push(page)
+    page_points.push(end)
+  }
+
+  // If bytes were added or lost, or this trailer is of a stream inside a block, no position is
+  // right.
+  if end.position + pages_size != top_start { fail Damaged {} }
+  Index { stream_id: trailer.load_le32(12), end, pages, page_points }
+}
+
+// Returns the span of the block that has the target, or none if that's past the end of the stream.
+pub fn Index.find<E>(
+  edit self,
+  target: Target,
+  fetch: fn(Size, Size) -> List<u8>? fails E,
+) -> Span? {
+  if find_span(@block_points, target) is some((_, span)) { return span }
+
+  (number, page_span) = try find_span(@page_points, target)
+  page = @pages[number]
+  bytes = fetch(@end.position + page.start, page.size) else fail Damaged {}
+  if crc.crc32c(0, bytes) != page.checksum { fail Damaged {} }
+  @block_points = read_page(bytes, page_span) else fail Damaged {}
+  (_, span) = find_span(@block_points, target) else fail Damaged {}
+  span
+}
+
+// Returns the points between a page's blocks, or none if they don't add up to the page's span.
+fn read_page(bytes: [u8], span: Span) -> List<Point>? {
+  var points: List<Point> = [span.start], end = span.start, at = 0
+  points.reserve(blocks_per_page)
+  while at < bytes.size {
+    end = try read_entry(end, bytes, edit at)
+    points.push(end)
+  }
+
+  if end == span.end { points } else { none }
+}
+
+// Returns the number and the span of the gap between two points that holds the target.
+fn find_span(points: [Point], target: Target) -> (Size, Span)? {
+  next = points.partition_point(point => not point.is_past(target))
+  if next == 0 or next == points.size { return none }
+  (next - 1, Span { start: points[next - 1], end: points[next] })
+}
