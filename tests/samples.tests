@@ -1,0 +1,66 @@
+// Streams for the other tests, and a plain walk through a stream's blocks.
+
+import random
+import seekable { BlockSize, Writer }
+
+pub type SmallBlockSize = Int where 1 <= it <= 80
+pub type RecordSize = Int where 0 <= it <= 120
+
+// What was written, and the stream that it made. `bounds` has 0 and then each record's end.
+pub data Sample { original: List<u8>, bounds: List<Size>, stream: List<u8> }
+
+pub fn Sample.record_count(self) -> Size { @bounds.size - 1 }
+pub fn Sample.record(self, number: Int) -> [u8] { @original[@bounds[number]..@bounds[number + 1]] }
+
+// Text with enough repeats to compress, and enough noise that a wrong offset shows.
+pub fn text_of_size(size: Size, seed: Int = 1) -> List<u8> {
+  var rng = random.new(seed), text = List<u8>()
+  while text.size < size {
+    text.extend("{rng.below(1000)} green bottles, green bottles ")
+  }
+
+  text.truncate(size)
+  text
+}
+
+pub fn sample_of(original: [u8], record_sizes: [Size], block_size: BlockSize) -> Sample {
+  var writer = Writer.new(block_size), stream = List<u8>(), bounds: List<Size> = [0], start = 0
+  for size in record_sizes {
+    writer.write_record(original[start..start + size], edit stream)
+    start += size
+    bounds.push(start)
+  }
+
+  writer.finish(edit stream)
+  Sample { original, bounds, stream }
+}
+
+pub fn text_sample(record_sizes: [Size], block_size: BlockSize) -> Sample {
+  sample_of(text_of_size(record_sizes.sum()), record_sizes, block_size)
+}
+
+pub fn small_sample(record_sizes: [RecordSize], block_size: SmallBlockSize) -> Sample {
+  text_sample(record_sizes.map(size => Size(size)), block_size)
+}
+
+// A block is stored from `position` to `end_position`, and holds the bytes from `start` to `end`.
+pub data StoredBlock {
+  position: Size,
+  end_position: Size,
+  start: Size,
+  end: Size,
+  record_count: Size,
+}
+
+// Lists the blocks, including the empty last one, by the format's description alone.
+pub fn blocks_of(stream: [u8]) -> List<StoredBlock> {
+  var blocks = List<StoredBlock>(), position = 0, start = 0
+  loop {
+    end = start + stream.load_le32(position + 38)
+    record_count = stream.load_le16(position + 42)
+    end_position = position + 57 + stream.load_le32(position + 48)
+    blocks.push(StoredBlock { position, end_position, start, end, record_count })
+    if end == start and record_count == 0 { return blocks }
+    (position, start) = (end_position, end)
+  }
+}

@@ -1,0 +1,81 @@
+import seekable { Writer }
+import ./samples { RecordSize, SmallBlockSize, blocks_of, small_sample, text_sample }
+
+fn block_sizes(record_sizes: [Size], block_size: Int) -> List<Int> {
+  blocks_of(text_sample(record_sizes, block_size).stream).map(block => block.end - block.start)
+}
+
+test block_sizes {
+  [], 10            => [0]
+  [4, 6], 10        => [10, 0]
+  [4, 7], 10        => [4, 7, 0]
+  [1, 10, 1], 10    => [1, 10, 1, 0]
+  [3, 25, 5, 1], 10 => [3, 10, 10, 10, 1, 0]
+  [20, 0], 10       => [10, 10, 0]
+  [0, 0, 11], 10    => [10, 1, 0]
+}
+
+test "a record that fits in a block is never split" (
+  sizes: List<RecordSize>,
+  block_size: SmallBlockSize,
+) {
+  sample = small_sample(sizes, block_size)
+  blocks = blocks_of(sample.stream)
+  expect blocks.all(block => block.end - block.start <= block_size)
+  expect blocks.last()?.end == sample.original.size
+  for number, size in sizes {
+    (start, end) = (sample.bounds[number], sample.bounds[number + 1])
+    pieces = blocks.count(block => max(start, block.start) < min(end, block.end))
+    expect pieces == size.ceil_div(block_size)
+  }
+}
+
+test "a block ends only when the next record won't fit" (
+  sizes: List<RecordSize>,
+  block_size: SmallBlockSize,
+) {
+  sample = small_sample(sizes, block_size)
+  for block in blocks_of(sample.stream) {
+    next_end = sample.bounds.first_where(bound => bound > block.end) else continue
+    expect next_end - block.start > block_size
+  }
+}
+
+test "how the input is divided among calls makes no difference" (
+  sizes: List<RecordSize>,
+  block_size: SmallBlockSize,
+  step: SmallBlockSize,
+) {
+  sample = small_sample(sizes, block_size)
+  var writer = Writer.new(block_size), out = List<u8>(), saved = List<u8>()
+  for number in 0..sample.record_count() {
+    for chunk in sample.record(number).chunks(step) {
+      writer.write(chunk, edit out)
+      saved.append(out.take())
+    }
+
+    writer.end_record(edit out)
+  }
+
+  writer.finish(edit out)
+  expect saved + out == sample.stream
+}
+
+test "bytes after the last boundary become a record" {
+  sample = text_sample([5, each(1, 10, 20, 25)], 10)
+  var writer = Writer.new(10), stream = List<u8>()
+  writer.write_record(sample.record(0), edit stream)
+  writer.write(sample.record(1), edit stream)
+  writer.finish(edit stream)
+  expect stream == sample.stream
+}
+
+test "a block ends at 4096 records" {
+  blocks = blocks_of(text_sample(List.filled(8193, Size(each(0, 1))), 65_536).stream)
+  expect blocks.map(block => block.record_count) == [4096, 4096, 1, 0]
+}
+
+test "text is compressed" {
+  sample = text_sample(List.filled(2000, Size(100)), 65_536)
+  expect sample.stream.size < sample.original.size / 4
+}

@@ -1,0 +1,102 @@
+// Cuts the input into blocks, at record boundaries where it can.
+
+part of seekable
+
+// How many bytes of the original a block may hold, up to 16 MiB. Larger blocks compress a little
+// better, and smaller ones make small reads quicker.
+pub type BlockSize = Int where 1 <= it <= block.max_size
+
+pub const default_block_size = 64 << 10
+
+// Writes one stream. Each method appends the bytes that are ready to `out`, which the caller can
+// save and clear between any two calls.
+pub unique type Writer {
+  block_size: BlockSize,
+
+  // The input that isn't in a block yet, and the positions in it at which records end.
+  pending: List<u8> = [],
+  ends: List<block.Length> = [],
+
+  // The offset at which the first record that doesn't end in a written block starts.
+  record_start: Size = 0,
+  stream_id: u32? = none,
+  builder: index.Builder = index.Builder.new(),
+}
+
+pub fn Writer.new(block_size: BlockSize = default_block_size) -> Writer { Writer { block_size } }
+
+// Adds bytes to the current record. How a record is divided among calls makes no difference.
+pub fn Writer.write(edit self, bytes: [u8], edit out: List<u8>) {
+  var rest = bytes
+  while @pending.size + rest.size > @block_size {
+    if @last_boundary() > 0 {
+      // The current record may yet fit in a block of its own.
+      @put_block(@last_boundary(), edit out)
+    } else {
+      room = @block_size - @pending.size
+      @pending.extend(rest[..room])
+      rest = rest[room..]
+      @put_block(@block_size, edit out)
+    }
+  }
+
+  @pending.extend(rest)
+}
+
+// Ends the current record, which may be empty. Records are numbered from 0.
+pub fn Writer.end_record(edit self, edit out: List<u8>) {
+  @ends.push(@pending.size)
+  if @ends.size == block.max_records { @put_block(@pending.size, edit out) }
+}
+
+// Adds bytes to the current record, and ends it.
+pub fn Writer.write_record(edit self, bytes: [u8], edit out: List<u8>) {
+  @write(bytes, edit out)
+  @end_record(edit out)
+}
+
+// Writes the last block and the index. Any bytes after the last record's end become one more
+// record.
+pub fn Writer.finish(take self, edit out: List<u8>) {
+  var writer = take self
+  if writer.pending.size > writer.last_boundary() { writer.end_record(edit out) }
+  if not writer.ends.is_empty() { writer.put_block(writer.pending.size, edit out) }
+
+  // If the index is lost, this empty block shows that the stream wasn't cut short as well.
+  stream_id = writer.put_block(0, edit out)
+  out.append((take writer.builder).finish(stream_id))
+}
+
+// Where the current record's bytes start in `pending`.
+fn Writer.last_boundary(self) -> block.Length { @ends.last() else 0 }
+
+// Writes the first `size` pending bytes as a block, with all the record ends so far. Returns the
+// stream's id.
+fn Writer.put_block(edit self, size: block.Length, edit out: List<u8>) -> ignorable u32 {
+  require @last_boundary() <= size <= @pending.size
+
+  // The id tells this stream's blocks from those of one that was in the same file before. It comes
+  // from the data, so that the same input always gives the same stream.
+  stream_id = @stream_id else crc.crc32c(0, @pending[..size])
+  @stream_id = stream_id
+
+  start = @builder.end
+  place = block.Place {
+    offset: start.offset,
+    first_record: start.record,
+    record_start: @record_start,
+  }
+
+  size_before = out.size
+  block.put(stream_id, place, @pending[..size], @ends, edit out)
+  @builder.add(index.Point {
+    position: start.position + out.size - size_before,
+    offset: start.offset + size,
+    record: start.record + @ends.size,
+  })
+
+  if @ends.last() is some(end) { @record_start = start.offset + end }
+  @pending.remove_range(0, size)
+  @ends.clear()
+  stream_id
+}
