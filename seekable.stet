@@ -6,8 +6,9 @@
 
 pub module
 
-part writer
+part source, reader, writer
 
 import crc
+import io
 import ./format/block
 import ./format/index

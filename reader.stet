@@ -1,0 +1,118 @@
+// Fetches any part of a stream, by way of its index.
+
+part of seekable
+
+// The bytes or records from `start` up to, but not including, `end`.
+pub data Range { start: Size, end: Size }
+
+// - `out_of_range`: the stream doesn't have all that was asked for.
+// - `damaged_index`: the index is missing or damaged, or this isn't a stream at all.
+// - `damaged_block`: a block is damaged. It held these bytes, and these records ended in it.
+pub type Error = out_of_range | damaged_index | damaged_block(bytes: Range, records: Range)
+
+Error is Shown {
+  fn text(self) -> Text {
+    match self {
+      :out_of_range => "that's past the end of the stream"
+      :damaged_index => "the stream's index is missing or damaged"
+      :damaged_block(bytes, _) => "the block with bytes {bytes.start}..{bytes.end} is damaged"
+    }
+  }
+}
+
+// Reads one stream. It keeps the last block that it used, so nearby reads share their work. It can
+// still be used after any failure.
+pub type Reader<S: Source> { source: S, index: index.Index, current: block.Block? = none }
+
+// Reads the top level of the stream's index, and none of its blocks.
+pub fn Reader.open(take source: S) -> Reader<S> fails Error | S.Failure {
+  opened = index.Index.open(
+    source.stream_size(),
+    (position, size) => source.fetch(position, size),
+  ) catch index.Damaged(_) {
+    fail Error.damaged_index
+  }
+
+  Reader { source, index: opened }
+}
+
+// The size of the original, in bytes.
+pub fn Reader.size(self) -> Size { @index.end.offset }
+
+// Returns `size` bytes of the original, from `offset` on.
+pub fn Reader.read(edit self, offset: Int, size: Int) -> List<u8> fails Error | S.Failure {
+  var bytes = List<u8>()
+  @read_with(offset, size, piece => bytes.extend(piece))
+  bytes
+}
+
+// Passes the same bytes to `visit` in order, a block's worth at most at a time, so the range
+// needn't fit in memory. If a block is damaged, it fails after it has visited the bytes before that
+// block.
+pub fn Reader.read_with<S, E>(edit self, offset: Int, size: Int, visit: fn([u8]) fails E)
+    fails E | Error | S.Failure {
+  if offset < 0 or size < 0 or size > @size() - offset { fail Error.out_of_range }
+
+  end = offset + size
+  var at = offset
+  while at < end {
+    span = @find(:byte(at))
+    stop = min(end, span.end.offset)
+    edit current = @block_at(span)
+    current.with_bytes(
+      at - span.start.offset,
+      stop - span.start.offset,
+      visit,
+    ) catch block.Damaged(_) {
+      fail damage_to(span)
+    }
+
+    at = stop
+  }
+}
+
+fn Reader.find(edit self, target: index.Target) -> index.Span fails Error | S.Failure {
+  span = @index.find(
+    target,
+    (position, size) => @source.fetch(position, size),
+  ) catch index.Damaged(_) {
+    fail Error.damaged_index
+  }
+
+  span else fail Error.out_of_range
+}
+
+// Returns the block that the index has at `span`, and fetches it unless it's the current one.
+fn Reader.block_at(edit self, span: index.Span) -> edit block.Block fails Error | S.Failure {
+  if not (@current is some(current) and @is_expected(current.header, span)) {
+    @current = @fetch_block(span) else fail damage_to(span)
+  }
+
+  @current else never
+}
+
+fn Reader.fetch_block(self, span: index.Span) -> block.Block? fails S.Failure {
+  size = span.end.position - span.start.position
+  if not (block.header_size <= size <= block.max_stored_size) { return none }
+  fetched = block.Block.open(try @source.fetch(span.start.position, size)) catch block.Damaged(_) {
+    return none
+  }
+
+  if @is_expected(fetched.header, span) { fetched } else { none }
+}
+
+// An intact block can still be the wrong one, if it was saved in another's place.
+fn Reader.is_expected(self, header: block.Header, span: index.Span) -> Bool {
+  header.stream_id == @index.stream_id
+    and header.place.offset == span.start.offset
+    and header.place.offset + header.size == span.end.offset
+    and header.place.first_record == span.start.record
+    and header.place.first_record + header.record_count == span.end.record
+}
+
+fn damage_to(span: index.Span) -> Error {
+  :damaged_block(bytes: Range { start: span.start.offset, end: span.end.offset }, records: Range {
+    start: span.start.record,
+    end: span.end.record,
+  })
+}

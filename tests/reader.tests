@@ -1,0 +1,182 @@
+import random
+import seekable { Error, InMemory, Range, Reader, Source }
+import ./samples {
+  RecordSize, Sample, SmallBlockSize, blocks_of, sample_of, small_sample, text_of_size, text_sample,
+}
+
+fn open(stream: [u8]) -> Reader<InMemory> { Reader.open(InMemory { bytes: stream }) }
+
+// A source that notes each fetch, and that a test can make fail.
+port Store {
+  fetched(position: Size, size: Size) -> Bool
+}
+
+type Watched { bytes: List<u8> }
+type Offline {}
+
+Watched is Source {
+  fn stream_size(self) -> Size { @bytes.size }
+
+  fn fetch(self, position: Size, size: Size) -> List<u8>? fails Offline {
+    if not Store.fetched(position, size) { fail Offline {} }
+    copy try @bytes.slice(position, position + size)
+  }
+}
+
+type Online {}
+
+Online is Store {
+  fn fetched(self, _position: Size, _size: Size) -> Bool { true }
+}
+
+with Store = Online {}
+
+// The positions of the blocks that have been fetched, after the first `skipped` fetches.
+fn fetched_blocks(sample: Sample, skipped: Size = 0) -> List<Size> {
+  blocks_end = blocks_of(sample.stream).last()?.end_position else 0
+  Store.fetched.calls[skipped..].map(call => call.args.position).filter(at => at < blocks_end)
+}
+
+fn range_in(sample: Sample, a: u16, b: u16) -> (Int, Int) {
+  offset = Int(a) % (sample.original.size + 1)
+  (offset, Int(b) % (sample.original.size - offset + 1))
+}
+
+test "any range equals the same range of the original" (
+  sizes: List<RecordSize>,
+  block_size: SmallBlockSize,
+  ranges: List<(u16, u16)>,
+) {
+  sample = small_sample(sizes, block_size)
+  var reader = open(sample.stream)
+  expect reader.size() == sample.original.size
+  for (a, b) in ranges {
+    (offset, size) = range_in(sample, a, b)
+    expect reader.read(offset, size) == sample.original[offset..offset + size]
+  }
+
+  expect reader.read(0, reader.size()) == sample.original
+}
+
+test "ranges of text and noise, with many pages or with large blocks" {
+  var rng = random.new(5)
+  original = text_of_size(100_000) + rng.bytes(70_000) + text_of_size(30_000)
+  sample = sample_of(original, List.filled(2000, Size(100)), each(300, 65_536, 1 << 24))
+  var reader = open(sample.stream)
+  for _ in 0..40 {
+    offset = rng.below(199_000)
+    size = rng.below(1000)
+    expect reader.read(offset, size) == original[offset..offset + size]
+  }
+
+  expect reader.read(0, 200_000) == original
+}
+
+test "a range that isn't all there is refused" {
+  var reader = open(text_sample([10, 20], 16).stream)
+  (largest, smallest) = (Int.max_value(), Int.min_value())
+  for (offset, size) in [
+    (0, 31),
+    (30, 1),
+    (31, 0),
+    (-1, 2),
+    (2, -1),
+    (largest, largest),
+    (1, largest),
+    (smallest, 1),
+  ] {
+    expect reader.read(offset, size) fails :out_of_range
+  }
+
+  expect reader.read(30, 0) == []
+}
+
+test "a read fetches just the blocks that overlap it" (
+  sizes: List<RecordSize>,
+  block_size: SmallBlockSize,
+  a: u16,
+  b: u16,
+) {
+  sample = small_sample(sizes, block_size)
+  (offset, size) = range_in(sample, a, b)
+  var reader = Reader.open(Watched { bytes: sample.stream })
+  _ = reader.read(offset, size)
+  overlapping = blocks_of(sample.stream)
+    .filter(block => max(offset, block.start) < min(offset + size, block.end))
+  expect fetched_blocks(sample) == overlapping.map(block => block.position)
+}
+
+test "small reads in order fetch each block once" {
+  sample = text_sample([1000], 100)
+  var reader = Reader.open(Watched { bytes: sample.stream })
+  for offset in 0..1000 by 8 {
+    expect reader.read(offset, 8) == sample.original[offset..offset + 8]
+  }
+
+  expect fetched_blocks(sample).size == 10
+}
+
+test "a source's failure is passed on, and the read can be tried again" {
+  sample = text_sample([1000], 5)
+  var reader = Reader.open(Watched { bytes: sample.stream })
+  expect reader.read(0, 3) == sample.original[..3]
+
+  // One of these needs another page, and the other just another block.
+  offset = each(900, 20)
+  Store.fetched.answer_next(false)
+  expect reader.read(offset, 3) fails Offline {}
+  expect reader.read(offset, 3) == sample.original[offset..offset + 3]
+}
+
+test "damage to any byte of a block leaves the others readable" {
+  sample = text_sample([50, 10, 70, 0, 30], 64)
+  blocks = blocks_of(sample.stream)
+  for damaged in blocks {
+    for at in damaged.position..damaged.end_position {
+      var stream = copy sample.stream
+      stream[at] ^= 0x10
+      var reader = open(stream)
+      for block in blocks {
+        size = block.end - block.start
+        if block == damaged and size > 0 {
+          expect reader.read(block.start, 1) fails :damaged_block(_, _)
+        } else {
+          expect reader.read(block.start, size) == sample.original[block.start..block.end]
+        }
+      }
+    }
+  }
+}
+
+test "a failure says what was lost, after the bytes before it were visited" {
+  sample = text_sample([10, 4, 6, 10], 10)
+  var stream = copy sample.stream, visited = List<u8>()
+  stream[blocks_of(stream)[1].position] = 0
+  var reader = open(stream)
+  expect reader.read_with(5, 25, piece => visited.extend(piece)) fails :damaged_block(
+    Range { start: 10, end: 20 },
+    Range { start: 1, end: 3 },
+  )
+  expect visited == sample.original[5..10]
+}
+
+test "an intact block in the wrong place is damage" {
+  sample = text_sample([10, 10], 10)
+  other = sample_of("0123456789abcdefghij", [10, 10], 10)
+  [first, second, _] = blocks_of(sample.stream) else panic("there are two blocks and the end")
+  var stream = copy sample.stream
+  stream[second.position..second.end_position].copy_from(
+    each(
+      sample.stream[first.position..first.end_position],
+      other.stream[second.position..second.end_position],
+    )
+  )
+
+  var reader = open(stream)
+  expect reader.read(10, 1) fails :damaged_block(_, _)
+}
+
+test "a stream that's cut short anywhere has no index" {
+  sample = text_sample([10, 20], 16)
+  for size in 0..sample.stream.size { expect open(sample.stream[..size]) fails Error.damaged_index }
+}
