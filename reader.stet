@@ -39,6 +39,8 @@ pub fn Reader.open(take source: S) -> Reader<S> fails Error | S.Failure {
 // The size of the original, in bytes.
 pub fn Reader.size(self) -> Size { @index.end.offset }
 
+pub fn Reader.record_count(self) -> Size { @index.end.record }
+
 // Returns `size` bytes of the original, from `offset` on.
 pub fn Reader.read(edit self, offset: Int, size: Int) -> List<u8> fails Error | S.Failure {
   var bytes = List<u8>()
@@ -69,6 +71,23 @@ pub fn Reader.read_with<S, E>(edit self, offset: Int, size: Int, visit: fn([u8])
 
     at = stop
   }
+}
+
+// Returns the record with this number. The first is number 0.
+pub fn Reader.record(edit self, number: Int) -> List<u8> fails Error | S.Failure {
+  range = @record_range(number)
+  @read(range.start, range.end - range.start)
+}
+
+// Returns where a record is in the original, without unpacking any of its bytes. Use it to read
+// part of a large record, or a run of records at once.
+pub fn Reader.record_range(edit self, number: Int) -> Range fails Error | S.Failure {
+  if number < 0 or number >= @record_count() { fail Error.out_of_range }
+
+  span = @find(:record(number))
+  edit current = @block_at(span)
+  (start, end) = current.record_bounds(number - span.start.record) catch _ { fail damage_to(span) }
+  Range { start, end }
 }
 
 fn Reader.find(edit self, target: index.Target) -> index.Span fails Error | S.Failure {

@@ -31,10 +31,10 @@ Online is Store {
 
 with Store = Online {}
 
-// The positions of the blocks that have been fetched, after the first `skipped` fetches.
-fn fetched_blocks(sample: Sample, skipped: Size = 0) -> List<Size> {
+// The positions of the blocks that have been fetched.
+fn fetched_blocks(sample: Sample) -> List<Size> {
   blocks_end = blocks_of(sample.stream).last()?.end_position else 0
-  Store.fetched.calls[skipped..].map(call => call.args.position).filter(at => at < blocks_end)
+  Store.fetched.calls.map(call => call.args.position).filter(at => at < blocks_end)
 }
 
 fn range_in(sample: Sample, a: u16, b: u16) -> (Int, Int) {
@@ -179,4 +179,78 @@ test "an intact block in the wrong place is damage" {
 test "a stream that's cut short anywhere has no index" {
   sample = text_sample([10, 20], 16)
   for size in 0..sample.stream.size { expect open(sample.stream[..size]) fails Error.damaged_index }
+}
+
+test "any record is what was written" (
+  sizes: List<RecordSize>,
+  block_size: SmallBlockSize,
+  order: u8,
+) {
+  sample = small_sample(sizes, block_size)
+  var reader = open(sample.stream)
+  var numbers = List.filled_by(sizes.size, n => n)
+  var rng = random.new(order)
+  rng.shuffle(edit numbers)
+  expect reader.record_count() == sizes.size
+  for number in numbers {
+    expect reader.record(number) == sample.record(number)
+    expect reader.record_range(number)
+      == Range { start: sample.bounds[number], end: sample.bounds[number + 1] }
+  }
+
+  for number in [-1, sizes.size, Int.max_value()] {
+    expect reader.record(number) fails :out_of_range
+  }
+}
+
+test "whole blocks of empty records keep their numbers" {
+  empties = List.filled(9000, Size(0))
+  sample = text_sample([Size(3)].list() + empties + [25] + empties, 10)
+  var reader = open(sample.stream)
+  expect reader.record_count() == 18_002 and reader.read(0, 28) == sample.original
+  for number in [0, 1, 4095, 4096, 8191, 8192, 9000, 9001, 9002, 13_097, 18_001] {
+    expect reader.record(number) == sample.record(number)
+  }
+}
+
+test "reading a record fetches just the blocks that hold it" (
+  sizes: List<RecordSize>,
+  block_size: SmallBlockSize,
+  pick: u16,
+) {
+  sample = small_sample(sizes + [1], block_size)
+  number = Int(pick) % sample.record_count()
+  (start, end) = (sample.bounds[number], sample.bounds[number + 1])
+  var reader = Reader.open(Watched { bytes: sample.stream })
+  _ = reader.record(number)
+  if end - start <= block_size { expect fetched_blocks(sample).size == 1 }
+  if start == end { return }
+  overlapping =
+    blocks_of(sample.stream).filter(block => max(start, block.start) < min(end, block.end))
+  expect Set.of(fetched_blocks(sample)) == Set.of(overlapping.map(block => block.position))
+}
+
+test "damage to a block loses only the records that are in it" (
+  sizes: List<RecordSize>,
+  block_size: SmallBlockSize,
+  pick: u16,
+) {
+  sample = small_sample(sizes, block_size)
+  blocks = blocks_of(sample.stream)
+  which = Int(pick) % blocks.size
+  damaged = blocks[which]
+  first_record = blocks[..which].sum(block => block.record_count)
+  var stream = copy sample.stream
+  stream[damaged.position..damaged.end_position].fill(0)
+
+  var reader = open(stream)
+  for number in 0..sizes.size {
+    overlaps =
+      max(sample.bounds[number], damaged.start) < min(sample.bounds[number + 1], damaged.end)
+    if overlaps or first_record <= number < first_record + damaged.record_count {
+      expect reader.record(number) fails :damaged_block(_, _)
+    } else {
+      expect reader.record(number) == sample.record(number)
+    }
+  }
 }
