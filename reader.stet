@@ -8,7 +8,12 @@ pub data Range { start: Size, end: Size }
 // - `out_of_range`: the stream doesn't have all that was asked for.
 // - `damaged_index`: the index is missing or damaged, or this isn't a stream at all.
 // - `damaged_block`: a block is damaged. It held these bytes, and these records ended in it.
-pub type Error = out_of_range | damaged_index | damaged_block(bytes: Range, records: Range)
+// - `no_blocks`: there's no intact block header to rebuild an index from.
+pub type Error =
+  | out_of_range
+  | damaged_index
+  | damaged_block(bytes: Range, records: Range)
+  | no_blocks
 
 Error is Shown {
   fn text(self) -> Text {
@@ -16,24 +21,43 @@ Error is Shown {
       :out_of_range => "that's past the end of the stream"
       :damaged_index => "the stream's index is missing or damaged"
       :damaged_block(bytes, _) => "the block with bytes {bytes.start}..{bytes.end} is damaged"
+      :no_blocks => "no block of a seekable stream was found"
     }
   }
 }
 
 // Reads one stream. It keeps the last block that it used, so nearby reads share their work. It can
 // still be used after any failure.
-pub type Reader<S: Source> { source: S, index: index.Index, current: block.Block? = none }
+pub type Reader<S: Source> { stream: Stream<S>, index: index.Index, current: block.Block? = none }
+
+// A source's bytes, followed by those of a rebuilt index if there is one.
+type Stream<S: Source> { source: S, source_size: Size, appended: List<u8> }
+
+fn Stream.fetch(self, position: Size, size: Size) -> List<u8>? fails S.Failure {
+  if position < @source_size { return @source.fetch(position, size) }
+  start = position - @source_size
+  copy try @appended.slice(start, start + size)
+}
 
 // Reads the top level of the stream's index, and none of its blocks.
 pub fn Reader.open(take source: S) -> Reader<S> fails Error | S.Failure {
+  Reader.open_with_index(source, [])
+}
+
+// Opens a stream as if an index from `rebuild_index` had been appended to it, without changing it.
+pub fn Reader.open_with_index(take source: S, take rebuilt: List<u8>) -> Reader<S>
+    fails Error | S.Failure {
+  source_size = source.stream_size()
+  total_size = source_size + rebuilt.size
+  stream = Stream { source, source_size, appended: rebuilt }
   opened = index.Index.open(
-    source.stream_size(),
-    (position, size) => source.fetch(position, size),
+    total_size,
+    (at, size) => stream.fetch(at, size),
   ) catch index.Damaged(_) {
     fail Error.damaged_index
   }
 
-  Reader { source, index: opened }
+  Reader { stream, index: opened }
 }
 
 // The size of the original, in bytes.
@@ -91,10 +115,7 @@ pub fn Reader.record_range(edit self, number: Int) -> Range fails Error | S.Fail
 }
 
 fn Reader.find(edit self, target: index.Target) -> index.Span fails Error | S.Failure {
-  span = @index.find(
-    target,
-    (position, size) => @source.fetch(position, size),
-  ) catch index.Damaged(_) {
+  span = @index.find(target, (at, size) => @stream.fetch(at, size)) catch index.Damaged(_) {
     fail Error.damaged_index
   }
 
@@ -113,7 +134,7 @@ fn Reader.block_at(edit self, span: index.Span) -> edit block.Block fails Error 
 fn Reader.fetch_block(self, span: index.Span) -> block.Block? fails S.Failure {
   size = span.end.position - span.start.position
   if not (block.header_size <= size <= block.max_stored_size) { return none }
-  fetched = block.Block.open(try @source.fetch(span.start.position, size)) catch block.Damaged(_) {
+  fetched = block.Block.open(try @stream.fetch(span.start.position, size)) catch block.Damaged(_) {
     return none
   }
 

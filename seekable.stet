@@ -6,7 +6,7 @@
 
 pub module
 
-part source, reader, writer
+part source, reader, rebuild, writer
 
 import crc
 import io

@@ -115,6 +115,9 @@ fn Header.store(self, edit bytes: [u8]) {
 
 pub fn Header.stored_size(self) -> Size { header_size + Int(@body_size) }
 
+// Whether this is the empty block that ends a stream.
+pub fn Header.is_end(self) -> Bool { @size == 0 and @record_count == 0 }
+
 // Appends a block that holds `data`. `ends` has the position in `data` at which each record ends.
 pub fn put(stream_id: u32, place: Place, data: [u8], ends: [Length], edit out: List<u8>) {
   require data.size <= max_size, ends.size <= max_records

@@ -1,0 +1,181 @@
+import random
+import seekable { InMemory, Reader, Rebuilt, rebuild_index }
+import ./samples {
+  RecordSize, Sample, SmallBlockSize, StoredBlock, blocks_of, sample_of, small_sample, text_sample,
+}
+
+fn rebuild(stream: [u8]) -> Rebuilt { rebuild_index(InMemory { bytes: stream }) }
+
+fn recover(stream: [u8]) -> Reader<InMemory> {
+  match rebuild(stream) {
+    :complete(index) | :cut_short(index) =>
+      Reader.open_with_index(InMemory { bytes: stream }, index)
+  }
+}
+
+fn without_index(sample: Sample) -> List<u8> {
+  copy sample.stream[..blocks_of(sample.stream).last()?.end_position else 0]
+}
+
+// Every block but the lost ones reads as it was written, and so does every record outside them.
+fn expect_only_lost(sample: Sample, stream: [u8], lost: [StoredBlock]) {
+  expect rebuild(stream) is :complete(_)
+  var reader = recover(stream), first_record = 0
+  expect reader.size() == sample.original.size and reader.record_count() == sample.record_count()
+  for block in blocks_of(sample.stream) {
+    if not lost.has(block) {
+      expect reader.read(block.start, block.end - block.start)
+        == sample.original[block.start..block.end]
+    } else if block.start < block.end {
+      expect reader.read(block.start, 1) fails :damaged_block(_, _)
+    }
+
+    for number in first_record..first_record + block.record_count {
+      (start, end) = (sample.bounds[number], sample.bounds[number + 1])
+      if lost.has(block) or lost.any(other => max(start, other.start) < min(end, other.end)) {
+        expect reader.record(number) fails :damaged_block(_, _)
+      } else {
+        expect reader.record(number) == sample.record(number)
+      }
+    }
+
+    first_record += block.record_count
+  }
+}
+
+test "a rebuilt index is the one that was lost" (
+  sizes: List<RecordSize>,
+  block_size: SmallBlockSize,
+) {
+  sample = small_sample(sizes, block_size)
+  stream = without_index(sample)
+  expect rebuild(stream) is :complete(index) and stream + index == sample.stream
+}
+
+test "a damaged index can be replaced by appending a new one" {
+  sample = text_sample(List.filled(100, Size(13)), 8)
+  var stream = copy sample.stream
+  stream[without_index(sample).size] ^= 1
+  var broken = Reader.open(InMemory { bytes: stream })
+  expect broken.record(0) fails :damaged_index
+  expect_only_lost(sample, stream, [])
+
+  :complete(index) = rebuild(stream) else panic("the end is there")
+  var reader = Reader.open(InMemory { bytes: stream + index })
+  expect reader.read(0, 1300) == sample.original
+}
+
+test "a stream that's cut short anywhere keeps its whole blocks" {
+  sample = text_sample([30, 5, 70, 0, 12], 40)
+  blocks = blocks_of(sample.stream)
+  for size in 57..sample.stream.size {
+    whole = blocks.filter(block => block.end_position <= size)
+    expect (rebuild(sample.stream[..size]) is :complete(_)) == (whole.size == blocks.size)
+    var reader = recover(sample.stream[..size])
+    expect reader.read(0, reader.size()) == sample.original[..whole.last()?.end else 0]
+    expect reader.record_count() == whole.sum(block => block.record_count)
+    for number in 0..reader.record_count() { expect reader.record(number) == sample.record(number) }
+  }
+}
+
+type Harm = flip | erase | drop_byte | drop_rest | drop_block | insert
+
+test "damage to one block, with the index lost too" (
+  sizes: List<RecordSize>,
+  block_size: SmallBlockSize,
+  harm: Harm,
+  which: u16,
+  place: u16,
+) {
+  sample = small_sample(sizes + [1], block_size)
+  blocks = blocks_of(sample.stream)
+  block = blocks[Int(which) % (blocks.size - 1)]
+  at = block.position + Int(place) % (block.end_position - block.position)
+  var stream = without_index(sample)
+  match harm {
+    :flip => stream[at] ^= 4
+    :erase => stream[block.position..block.end_position].fill(0)
+    :drop_byte => stream.remove_range(at, at + 1)
+    :drop_rest => stream.remove_range(at, block.end_position)
+    :drop_block => stream.remove_range(block.position, block.end_position)
+    // Bytes in front of a block's marker would leave the block whole.
+    :insert => stream.replace_range(max(at, block.position + 1), max(at, block.position + 1), "~~~")
+  }
+
+  expect_only_lost(sample, stream, [block])
+}
+
+test "a copy of one block over another loses only that one" {
+  sample = text_sample(List.filled(6, Size(10)), 10)
+  blocks = blocks_of(sample.stream)
+  (from, to) = (blocks[each(0..7)], blocks[each(0..6)])
+  if from == to { return }
+  var stream = without_index(sample)
+  stream.replace_range(
+    to.position,
+    to.end_position,
+    sample.stream[from.position..from.end_position],
+  )
+  expect_only_lost(sample, stream, [to])
+}
+
+test "the search finds a header on either side of its window's edge" {
+  sample = text_sample([10, 10, 10], 10)
+  block = blocks_of(sample.stream)[1]
+  for size in (16 << 10) - 130..(16 << 10) - 60 {
+    var stream = without_index(sample)
+    stream.replace_range(block.position, block.end_position, List.filled(size, u8(0)))
+    expect_only_lost(sample, stream, [block])
+  }
+}
+
+test "a stream inside a damaged block isn't taken for the outer one" {
+  var rng = random.new(1)
+  inner = sample_of(rng.bytes(3000), [1000, 1000, 1000], 1000).stream
+  sample = sample_of(inner + rng.bytes(3000), [inner.size, 3000], inner.size)
+  block = blocks_of(sample.stream)[0]
+  var stream = without_index(sample)
+  stream[block.position] = 0
+  expect_only_lost(sample, stream, [block])
+}
+
+test "blocks left over from an earlier stream in the same file are ignored" {
+  earlier = sample_of("abcdefghij".repeat(5), [10, 10, 10, 10, 10], 10)
+  later = text_sample([10, 10, 10], 10)
+  written = blocks_of(later.stream)[1].end_position
+  stream = concat([later.stream[..written], earlier.stream[written..]])
+  expect rebuild(stream) is :cut_short(_)
+  var reader = recover(stream)
+  expect reader.read(0, reader.size()) == later.original[..20]
+}
+
+test "there's nothing to rebuild from other data" {
+  expect rebuild(each("", "plain text ".repeat(20))) fails :no_blocks
+}
+
+test "however much is damaged, a read is right or fails" (
+  sizes: List<RecordSize>,
+  block_size: SmallBlockSize,
+  edits: List<(u16, u8, List<u8>)>,
+) {
+  sample = small_sample(sizes, block_size)
+  var stream = copy sample.stream
+  for (place, removed, inserted) in edits {
+    at = Int(place) % (stream.size + 1)
+    stream.replace_range(at, min(at + removed, stream.size), inserted)
+  }
+
+  var reader = Reader.open(InMemory { bytes: stream }) catch _ {
+    recover(stream) catch _ { return }
+  }
+
+  for number in 0..reader.record_count() {
+    record = reader.record(number) catch _ { continue }
+    expect record == sample.record(number)
+  }
+
+  for offset in 0..reader.size() by 7 {
+    bytes = reader.read(offset, 1) catch _ { continue }
+    expect bytes == [sample.original[offset]]
+  }
+}
