@@ -1,0 +1,66 @@
+// A command that uses the package on files, with each line as a record.
+
+import cli
+import io
+import seekable { Reader, Writer }
+
+// Packs a file so that any part of it can be read quickly.
+data Demo { command: Command }
+
+type Command =
+  | pack(input: cli.File, stream: cli.File)  // compress a file
+  | bytes(stream: cli.File, offset: Size, size: Size)  // print a range of the original
+  | line(stream: cli.File, number: Size)  // print a line, counting from 0
+  | repair(stream: cli.File)  // append a new index to a stream that has lost its own
+
+Demo is cli.Cli { command as "COMMAND" }
+
+fn main() -> u8 {
+  demo = cli.read<Demo>("demo") catch e { return cli.report(e) }
+  match demo.command {
+    :pack(input, stream) => pack(input.path(), stream.path())
+    :bytes(stream, offset, size) => {
+      var reader = Reader.open(io.open(stream.path()))
+      reader.read_with(offset, size, piece => io.write_stdout(piece))
+    }
+    :line(stream, number) => {
+      var reader = Reader.open(io.open(stream.path()))
+      io.write_stdout(reader.record(number))
+    }
+    :repair(stream) => repair(stream.path())
+  }
+
+  0
+}
+
+fn pack(input: Path, stream: Path) {
+  io.save_with(stream, add => {
+    var writer = Writer.new(), out = List<u8>()
+    io.open(input).read_with(chunk => {
+      for piece in chunk.split_inclusive('\n') {
+        writer.write(piece, edit out)
+        if piece.ends_with("\n") { writer.end_record(edit out) }
+      }
+
+      add(out)
+      out.clear()
+    })
+
+    writer.finish(edit out)
+    add(out)
+  })
+}
+
+fn repair(stream: Path) {
+  index = match seekable.rebuild_index(io.open(stream)) {
+    :complete(bytes) => bytes
+    :cut_short(bytes) => {
+      Log.line("the stream was cut short, so only its start can be read")
+      bytes
+    }
+  }
+
+  file = io.open_to_write(stream, create: false)
+  file.add(index)
+  file.sync()
+}
