@@ -125,7 +125,9 @@ fn Reader.find(edit self, target: index.Target) -> index.Span fails Error | S.Fa
 // Returns the block that the index has at `span`, and fetches it unless it's the current one.
 fn Reader.block_at(edit self, span: index.Span) -> edit block.Block fails Error | S.Failure {
   if not (@current is some(current) and @is_expected(current.header, span)) {
-    @current = @fetch_block(span) else fail damage_to(span)
+    var fetched = @fetch_block(span) else fail damage_to(span)
+    if @current.take() is some(previous) { fetched.reuse_memory_of(previous) }
+    @current = fetched
   }
 
   @current else never

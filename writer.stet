@@ -6,7 +6,7 @@ part of seekable
 // better, and smaller ones make small reads quicker.
 pub type BlockSize = Int where 1 <= it <= block.max_size
 
-pub const default_block_size = 64 << 10
+pub const default_block_size = 32 << 10
 
 // Writes one stream. Each method appends the bytes that are ready to `out`, which the caller can
 // save and clear between any two calls.

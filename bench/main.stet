@@ -18,24 +18,32 @@ fn main() -> u8 {
   original = io.read(bench.file.path())
   if original.size < 100 { return io.report(2, "the file needs at least 100 bytes") }
 
+  lines = original.split_inclusive('\n')
+  var stream_size = 0
+  start = Clock.monotonic()
+  write_lines(lines, bench.block_size, bytes => { stream_size += bytes.size })
+  print_rate("write", original.size, Clock.monotonic() - start)
+  Console.print("{original.size} bytes in {lines.size} records became {stream_size}")
+
   io.with_temp_folder(folder => {
     path: Path = "{folder}/stream"
-    io.save(path, time_writing(original, bench.block_size), durable: false)
+    io.save_with(path, durable: false, add => write_lines(lines, bench.block_size, add))
     time_reading(path)
   })
 
   0
 }
 
-fn time_writing(original: [u8], block_size: BlockSize) -> List<u8> {
-  lines = original.split_inclusive('\n')
-  var writer = Writer.new(block_size), stream = List<u8>()
-  start = Clock.monotonic()
-  for line in lines { writer.write_record(line, edit stream) }
-  writer.finish(edit stream)
-  print_rate("write", original.size, Clock.monotonic() - start)
-  Console.print("{original.size} bytes in {lines.size} records became {stream.size}")
-  stream
+fn write_lines<E>(lines: [[u8]], block_size: BlockSize, add: fn([u8]) fails E) {
+  var writer = Writer.new(block_size), out = List<u8>()
+  for line in lines {
+    writer.write_record(line, edit out)
+    if not out.is_empty() { add(out) }
+    out.clear()
+  }
+
+  writer.finish(edit out)
+  add(out)
 }
 
 fn time_reading(path: Path) {

@@ -184,6 +184,12 @@ pub fn Block.open(take bytes: List<u8>) -> Block fails Damaged {
   Block { header, stored, data_start }
 }
 
+// Takes over the memory that a finished block was unpacked into, which saves clearing new memory.
+pub fn Block.reuse_memory_of(edit self, take other: Block) {
+  @unpacked = other.unpacked
+  @decoder = lz4.Decoder.new()
+}
+
 // How many bytes of the block's data have been unpacked.
 pub fn Block.unpacked_size(self) -> Size { @decoder.produced }
 
@@ -197,7 +203,10 @@ pub fn Block.with_bytes<E>(edit self, start: Size, end: Size, visit: fn([u8]) fa
   }
 
   @unpacked.grow_to(@header.size, 0)
-  @decoder.advance(@stored[@data_start..], edit @unpacked, end) catch _ { fail Damaged {} }
+  @decoder.advance(@stored[@data_start..], edit @unpacked[..@header.size], end) catch _ {
+    fail Damaged {}
+  }
+
   visit(@unpacked[start..end])
 }
 
