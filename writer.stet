@@ -22,13 +22,38 @@ pub unique type Writer {
   stream_id: u32? = none,
   builder: index.Builder = index.Builder.new(),
 }
+  claim @record_start <= @builder.end.offset
+  claim (@ends.last() else 0) <= @pending.size <= @block_size, @ends.size <= block.max_records
+
+// How many bytes the writer has been given, and the offset at which the current record starts.
+spec fn Writer.total(self) -> Int { @builder.end.offset + @pending.size }
+
+spec fn Writer.current_start(self) -> Int {
+  if @ends.last() is some(end) { @builder.end.offset + end } else { @record_start }
+}
 
 pub fn Writer.new(block_size: BlockSize = default_block_size) -> Writer { Writer { block_size } }
 
 // Adds bytes to the current record. How a record is divided among calls makes no difference.
 pub fn Writer.write(edit self, bytes: [u8], edit out: List<u8>) {
+  spec start = old @current_start()
+  spec total = old @total() + bytes.size
+
+  claim @current_start() == start and @total() == total
+
+  // A block ends where the current record starts, or inside it if it's too large for any block.
+  claim before block.put(_, place, data, _, _) {
+    place.offset + data.size == start
+      or (place.offset + data.size > start and total - start > old @block_size)
+  }
+
+  claim before block.put(_, _, data, _, _) { 0 < data.size <= old @block_size }
+
   var rest = bytes
   while @pending.size + rest.size > @block_size {
+    invariant @current_start() == start and @total() + rest.size == total
+    decreases @pending.size + rest.size
+
     if @last_boundary() > 0 {
       // The current record may yet fit in a block of its own.
       @put_block(@last_boundary(), edit out)
@@ -45,12 +70,20 @@ pub fn Writer.write(edit self, bytes: [u8], edit out: List<u8>) {
 
 // Ends the current record, which may be empty. Records are numbered from 0.
 pub fn Writer.end_record(edit self, edit out: List<u8>) {
+  claim @current_start() == @total() and @total() == old @total()
+  claim before block.put(_, place, data, _, _) { place.offset + data.size == old @current_start() }
+
+  if @ends.size == block.max_records { @put_block(@last_boundary(), edit out) }
   @ends.push(@pending.size)
-  if @ends.size == block.max_records { @put_block(@pending.size, edit out) }
 }
 
 // Adds bytes to the current record, and ends it.
 pub fn Writer.write_record(edit self, bytes: [u8], edit out: List<u8>) {
+  // A new record that fits in a block is all still pending, so it's in one piece.
+  claim if old @current_start() == old @total() and bytes.size <= old @block_size {
+    @pending.ends_with(bytes) and @last_boundary() == @pending.size
+  }
+
   @write(bytes, edit out)
   @end_record(edit out)
 }
@@ -58,6 +91,11 @@ pub fn Writer.write_record(edit self, bytes: [u8], edit out: List<u8>) {
 // Writes the last block and the index. Any bytes after the last record's end become one more
 // record.
 pub fn Writer.finish(take self, edit out: List<u8>) {
+  // A block ends where the last record starts, or where the input ends.
+  claim before block.put(_, place, data, _, _) {
+    place.offset + data.size == old @current_start() or place.offset + data.size == old @total()
+  }
+
   var writer = take self
   if writer.pending.size > writer.last_boundary() { writer.end_record(edit out) }
   if not writer.ends.is_empty() { writer.put_block(writer.pending.size, edit out) }
