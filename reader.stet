@@ -48,7 +48,7 @@ pub fn Reader.open(take source: S) -> Reader<S> fails Error | S.Failure {
 pub fn Reader.open_with_index(take source: S, take rebuilt: List<u8>) -> Reader<S>
     fails Error | S.Failure {
   source_size = source.stream_size()
-  total_size = source_size + rebuilt.size
+  total_size = Size.of(source_size + rebuilt.size) else fail Error.damaged_index
   stream = Stream { source, source_size, appended: rebuilt }
   opened = index.Index.open(
     total_size,
@@ -67,6 +67,8 @@ pub fn Reader.record_count(self) -> Size { @index.end.record }
 
 // Returns `size` bytes of the original, from `offset` on.
 pub fn Reader.read(edit self, offset: Int, size: Int) -> List<u8> fails Error | S.Failure {
+  claim if succeeds { result.size == size }
+
   var bytes = List<u8>()
   @read_with(offset, size, piece => bytes.extend(piece))
   bytes
@@ -82,6 +84,8 @@ pub fn Reader.read_with<S, E>(edit self, offset: Int, size: Int, visit: fn([u8])
   end = offset + size
   var at = offset
   while at < end {
+    decreases end - at
+
     span = @find(:byte(at))
     stop = min(end, span.end.offset)
     edit current = @block_at(span)
@@ -115,6 +119,8 @@ pub fn Reader.record_range(edit self, number: Int) -> Range fails Error | S.Fail
 }
 
 fn Reader.find(edit self, target: index.Target) -> index.Span fails Error | S.Failure {
+  claim if succeeds { result.holds(target) }
+
   span = @index.find(target, (at, size) => @stream.fetch(at, size)) catch index.Damaged(_) {
     fail Error.damaged_index
   }

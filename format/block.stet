@@ -165,6 +165,11 @@ pub type Block {
   decoder: lz4.Decoder = lz4.Decoder.new(),
   ends: List<Length>? = none,
 } where header_size <= data_start <= stored.size
+  claim if @ends is some(ends) { @header.fits(ends) }
+
+spec fn Header.fits(self, ends: [Length]) -> Bool {
+  ends.size == @record_count and every end in ends { end <= @size }
+}
 
 // Checks a block's stored bytes. The checksum covers the packed body, and not the original data, so
 // that it can be checked without unpacking anything.
@@ -197,6 +202,9 @@ pub fn Block.unpacked_size(self) -> Size { @decoder.produced }
 pub fn Block.with_bytes<E>(edit self, start: Size, end: Size, visit: fn([u8]) fails E) {
   require start <= end <= @header.size
 
+  // The decoder is asked for nothing past the end of the range.
+  claim before lz4.Decoder.advance(_, _, _, wanted) { wanted == end }
+
   if @stored.size - @data_start == @header.size {
     visit(@stored[@data_start + start..@data_start + end])
     return
@@ -223,6 +231,8 @@ pub fn Block.record_bounds(edit self, index: Size) -> (Size, Size) fails Damaged
 }
 
 fn Block.read_table(self) -> List<Length> fails Damaged {
+  claim if succeeds { @header.fits(result) }
+
   var table = copy @stored[header_size..@data_start]
   if table.size != @header.table_size {
     packed = replace(edit table, List.filled(@header.table_size, u8(0)))

@@ -54,6 +54,8 @@ fn put_entry(start: Point, end: Point, edit out: List<u8>) {
 
 // Reads an entry that starts at the point `start`, and returns the point where it ends.
 fn read_entry(start: Point, bytes: [u8], edit at: Int) -> Point? {
+  claim if result is not none { 0 <= old at < at <= bytes.size }
+
   Point {
     position: try read_total(start.position, bytes, edit at),
     offset: try read_total(start.offset, bytes, edit at),
@@ -122,6 +124,7 @@ pub type Index {
   page_points: List<Point>,
   block_points: List<Point> = [],
 } where page_points.size == pages.size + 1
+  claim every page in @pages { @end.position + page.start <= Size.largest() }
 
 // Reads the trailer and the top level. `fetch(position, size)` returns some of the stream's bytes,
 // or none if it doesn't have them all.
@@ -138,6 +141,8 @@ pub fn Index.open<E>(stream_size: Size, fetch: fn(Size, Size) -> List<u8>? fails
   var pages = List<PageLocation>(), page_points: List<Point> = [Point {}]
   var end = Point {}, pages_size: Size = 0, at = 0
   while at < top.size {
+    invariant every page in pages { page.start <= pages_size }
+
     end = read_entry(end, top, edit at) else fail Damaged {}
     if at > top.size - 6 { fail Damaged {} }
     page = PageLocation {
@@ -164,6 +169,8 @@ pub fn Index.find<E>(
   target: Target,
   fetch: fn(Size, Size) -> List<u8>? fails E,
 ) -> Span? {
+  claim if succeeds and result is some(span) { span.holds(target) }
+
   if find_span(@block_points, target) is some((_, span)) { return span }
 
   (number, page_span) = try find_span(@page_points, target)
@@ -189,6 +196,8 @@ fn read_page(bytes: [u8], span: Span) -> List<Point>? {
 
 // Returns the number and the span of the gap between two points that holds the target.
 fn find_span(points: [Point], target: Target) -> (Size, Span)? {
+  claim if result is some((number, span)) { number + 1 < points.size and span.holds(target) }
+
   next = points.partition_point(point => not point.is_past(target))
   if next == 0 or next == points.size { return none }
   (next - 1, Span { start: points[next - 1], end: points[next] })

@@ -142,6 +142,8 @@ pub fn Decoder.new() -> Decoder { Decoder {} }
 pub fn Decoder.advance(edit self, input: [u8], edit output: [u8], wanted: Size) fails Corrupt {
   require wanted <= output.size
 
+  claim if succeeds { @produced >= wanted }
+
   var from: Int = @consumed, to: Int = @produced
   while to < wanted {
     if from >= input.size { fail Corrupt {} }
