@@ -1,7 +1,7 @@
 // What's proved about whole calls, for a stream that may hold any bytes at all.
 
 import ./format/block { Block }
-import ./seekable { InMemory, Reader }
+import ./seekable { InMemory, Reader, rebuild_index }
 
 pub fn opening_is_safe(take stream: List<u8>, take rebuilt: List<u8>) {
   claim never panics
@@ -24,6 +24,13 @@ pub fn reading_a_record_is_safe(edit reader: Reader<InMemory>, number: Int) {
   _ = reader.record(number) catch _ { return }
 }
 
+pub fn rebuilding_is_safe(stream: InMemory) {
+  claim never panics
+  claim terminates
+
+  _ = rebuild_index(stream) catch _ { return }
+}
+
 pub fn a_read_keeps_to_its_range(edit reader: Reader<InMemory>, offset: Int, size: Int) {
   // It fetches only blocks that overlap the range.
   claim before Reader.fetch_block(_, span) {
@@ -36,4 +43,13 @@ pub fn a_read_keeps_to_its_range(edit reader: Reader<InMemory>, offset: Int, siz
   }
 
   _ = reader.read(offset, size) catch _ { return }
+}
+
+pub fn a_read_is_never_short(edit reader: Reader<InMemory>, offset: Int, size: Int) -> List<u8>
+    fails seekable.Error {
+  claim if succeeds {
+    result.size == size and 0 <= offset <= old reader.size() - size
+  }
+
+  reader.read(offset, size)
 }

@@ -67,8 +67,6 @@ pub fn Reader.record_count(self) -> Size { @index.end.record }
 
 // Returns `size` bytes of the original, from `offset` on.
 pub fn Reader.read(edit self, offset: Int, size: Int) -> List<u8> fails Error | S.Failure {
-  claim if succeeds { result.size == size }
-
   var bytes = List<u8>()
   @read_with(offset, size, piece => bytes.extend(piece))
   bytes

@@ -18,17 +18,20 @@ data Found { position: Size, header: block.Header }
 // offsets and record numbers, and a read of it fails with `damaged_block`.
 pub fn rebuild_index<S: Source>(source: S) -> Rebuilt fails Error | S.Failure {
   size = source.stream_size()
-  var found = search(source, 0, size, _ => true) else fail Error.no_blocks
+  var found = search(source, 0, size, none, index.Point {}) else fail Error.no_blocks
   var builder = index.Builder.new()
   stream_id = found.header.stream_id
 
   while next_block(source, size, found, builder.end) is some(next) {
+    invariant found.position <= size and builder.end.position <= found.position
+    invariant is_at_or_after(found.header, builder.end)
+    decreases size - found.position
+
     if is_at_or_after(next.header, found.end()) { add_block(edit builder, found, next.position) }
     found = next
   }
 
-  // A last block that was only partly written is left out, so that the stream ends where it's
-  // whole.
+  // A last block that was only partly written is left out, so the stream ends where it's whole.
   if found.end().position <= size { add_block(edit builder, found, size) }
   add_gap(edit builder, index.Point { ..builder.end, position: size })
   bytes = builder.finish(stream_id)
@@ -39,8 +42,11 @@ pub fn rebuild_index<S: Source>(source: S) -> Rebuilt fails Error | S.Failure {
 // where the blocks before `found` end.
 fn next_block<S: Source>(source: S, size: Size, found: Found, known: index.Point) -> Found?
     fails S.Failure {
-  // A block that skips ahead follows some damage, or else is itself damage: a copy of a later
-  // block.
+  claim if succeeds and is_at_or_after(found.header, known) and result is some(next) {
+    found.position < next.position <= size and is_at_or_after(next.header, known)
+  }
+
+  // A block that skips ahead either follows damage, or is a later block's copy in the wrong place.
   is_certain = starts_at(found.header, known)
   if is_certain and found.header.is_end() { return none }
 
@@ -54,12 +60,7 @@ fn next_block<S: Source>(source: S, size: Size, found: Found, known: index.Point
 
   // The search starts inside this block, since some of its bytes may have been dropped.
   earliest = if is_certain { end } else { known }
-  search(
-    source,
-    found.position + 1,
-    size,
-    header => header.stream_id == stream_id and is_at_or_after(header, earliest),
-  )
+  search(source, found.position + 1, size, stream_id, earliest)
 }
 
 fn header_at<S: Source>(source: S, position: Size, size: Size) -> block.Header? fails S.Failure {
@@ -68,19 +69,35 @@ fn header_at<S: Source>(source: S, position: Size, size: Size) -> block.Header? 
   block.Header.parse(try source.fetch(position, block.header_size))
 }
 
-// Returns the first intact header from `start` on that's wanted.
+// Returns the first intact header from `start` on whose contents don't come before `earliest`, and
+// that has the stream's id if that's known.
 fn search<S: Source>(
   source: S,
   start: Size,
   size: Size,
-  is_wanted: fn(block.Header) -> Bool,
+  stream_id: u32?,
+  earliest: index.Point,
 ) -> Found? fails S.Failure {
+  claim if succeeds and result is some(found) {
+    start <= found.position <= size and is_at_or_after(found.header, earliest)
+  }
+
   for position in start..size by search_window {
     // Windows overlap, so that a header which starts in one is all there.
-    window = try source.fetch(position, min(search_window + block.header_size - 1, size - position))
-    for at in window.find_all_bytes(block.marker) {
-      header = block.Header.parse(window[at..]) else continue
-      if is_wanted(header) { return Found { position: position + at, header } }
+    window_size = min(search_window + block.header_size - 1, size - position)
+    window = try source.fetch(position, window_size)
+    if window.size > window_size { panic("a Source returned more bytes than it was asked for") }
+
+    var at = 0
+    while window[at..].find_bytes(block.marker) is some(skipped) {
+      at += skipped
+      if block.Header.parse(window[at..]) is some(header)
+          and header.stream_id == (stream_id else header.stream_id)
+          and is_at_or_after(header, earliest) {
+        return Found { position: position + at, header }
+      }
+
+      at += block.marker.size
     }
   }
 

@@ -21,6 +21,7 @@ import crc
 import leb128
 
 const blocks_per_page = 128
+const max_entry_size = 3 * leb128.max_size
 const trailer_size = 26
 const end_marker: [u8] = [0xf5, 'S', 'e', 'I', 0xc1, 1]
 
@@ -42,11 +43,19 @@ pub fn Point.is_past(self, target: Target) -> Bool {
   }
 }
 
+pub fn Point.is_at_or_before(self, other: Point) -> Bool {
+  @position <= other.position and @offset <= other.offset and @record <= other.record
+}
+
 pub fn Span.holds(self, target: Target) -> Bool {
   @end.is_past(target) and not @start.is_past(target)
 }
 
 fn put_entry(start: Point, end: Point, edit out: List<u8>) {
+  require start.is_at_or_before(end)
+
+  claim out.size <= old out.size + max_entry_size
+
   leb128.put(edit out, u64(end.position - start.position))
   leb128.put(edit out, u64(end.offset - start.offset))
   leb128.put(edit out, u64(end.record - start.record))
@@ -77,17 +86,21 @@ pub type Builder {
   page_start: Point = Point {},
   page_entries: Size = 0,
 }
+  claim @page_start.is_at_or_before(@end)
+  claim @page_entries <= blocks_per_page, @page.size <= @page_entries * max_entry_size
 
 pub fn Builder.new() -> Builder { Builder {} }
 
 // Adds a block that runs from the end of the last one to `end`.
 pub fn Builder.add(edit self, end: Point) {
-  require end.position >= @end.position, end.offset >= @end.offset, end.record >= @end.record
+  require @end.is_at_or_before(end)
 
+  claim @end == end
+
+  if @page_entries == blocks_per_page { @end_page() }
   put_entry(@end, end, edit @page)
   @end = end
   @page_entries += 1
-  if @page_entries == blocks_per_page { @end_page() }
 }
 
 fn Builder.end_page(edit self) {
