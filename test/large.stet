@@ -1,0 +1,68 @@
+// Runs the built package at sizes that the other tests can't reach: an original of over 4 GiB, and
+// the largest block, through a real file.
+
+import io
+import random
+import seekable { InMemory, Reader, Writer }
+
+const record_size = 4000
+const record_count = 1_100_000
+
+fn check(holds: Bool, what: Str) {
+  if not holds { panic("wrong: {what}") }
+}
+
+// Mostly zeros, so that the stream fits in memory.
+fn record(number: Int) -> List<u8> {
+  var bytes = List.filled(record_size, u8(0))
+  bytes.store_le64(0, u64(number))
+  bytes.store_le64(record_size - 8, ~u64(number))
+  bytes
+}
+
+fn past_four_gibibytes() {
+  var writer = Writer.new(), stream = List<u8>()
+  for number in 0..record_count { writer.write_record(record(number), edit stream) }
+  writer.finish(edit stream)
+  check_reads(Reader.open(InMemory { bytes: stream }))
+
+  stream.truncate(stream.size - 1000)
+  :complete(index) = seekable.rebuild_index(InMemory { bytes: stream }) else panic("no end")
+  check_reads(Reader.open_with_index(InMemory { bytes: stream }, index))
+}
+
+fn check_reads(take opened: Reader<InMemory>) {
+  var reader = opened
+  check(reader.size() == record_count * record_size, "the size")
+  check(reader.record_count() == record_count, "the number of records")
+  for number in 0..record_count - 1 by 101 {
+    check(reader.record(number) == record(number), "record {number}")
+    across = concat([record(number)[record_size - 8..], record(number + 1)[..8]])
+    check(reader.read((number + 1) * record_size - 8, 16) == across, "the end of record {number}")
+  }
+}
+
+fn largest_blocks(path: Path) {
+  block_size = 1 << 24
+  var rng = random.new(1)
+
+  // Noise doesn't compress, and what looks like a block's marker has to be escaped.
+  var noise = rng.bytes(block_size)
+  for at in 0..block_size - 5 by 50_000 { noise[at..at + 5].copy_from([0xf5, 'S', 'e', 'K', 0xc1]) }
+  records = [noise, List.filled(block_size, u8(7)), rng.bytes(block_size + 1)]
+
+  var writer = Writer.new(block_size), stream = List<u8>()
+  for bytes in records { writer.write_record(bytes, edit stream) }
+  writer.finish(edit stream)
+  io.save(path, stream, durable: false)
+
+  var reader = Reader.open(io.open(path))
+  for number, bytes in records {
+    check(reader.record(number) == bytes, "large record {number}")
+  }
+}
+
+fn main() {
+  past_four_gibibytes()
+  io.with_temp_folder(folder => largest_blocks("{folder}/stream"))
+}
