@@ -22,7 +22,7 @@ pub unique type Writer {
   stream_id: u32? = none,
   builder: index.Builder = index.Builder.new(),
 }
-  claim @record_start <= @builder.end.offset
+  claim @record_start <= @builder.end.offset, @ends.is_sorted()
   claim (@ends.last() else 0) <= @pending.size <= @block_size, @ends.size <= block.max_records
 
 // How many bytes the writer has been given, and the offset at which the current record starts.

@@ -122,3 +122,18 @@ test "an index that isn't where it was written is refused" {
   sample = sample_of(varied_entries(10))
   expect Sample { ..sample, start: sample.start + each(-1, 1) }.open() fails Damaged {}
 }
+
+test "a page that doesn't add up is refused, even if its checksums were forged" {
+  var sample = sample_of([Entry { stored: 9, bytes: 2, records: 1 }])
+  sample.bytes[each(0..3)] = each(0, 0x80)
+  sample.bytes.store_le32(8, crc.crc32c(0, sample.bytes[..3]))
+  sample.bytes.store_le32(20, crc.crc32c(0, sample.bytes[3..12]))
+  sample.bytes.store_le32(28, crc.crc32c(0, sample.bytes[12..28]))
+  var index = sample.open()
+  expect sample.find(edit index, :byte(0)) fails Damaged {}
+}
+
+test "a page that has gone since the index was opened is damage" {
+  var index = sample_of(varied_entries(10)).open()
+  expect index.find(:byte(0), (_, _) => none) fails Damaged {}
+}
