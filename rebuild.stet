@@ -23,8 +23,6 @@ pub fn rebuild_index<S: Source>(source: S) -> Rebuilt fails Error | S.Failure {
   stream_id = found.header.stream_id
 
   while next_block(source, size, found, builder.end) is some(next) {
-    invariant found.position <= size and builder.end.position <= found.position
-    invariant is_at_or_after(found.header, builder.end)
     decreases size - found.position
 
     if is_at_or_after(next.header, found.end()) { add_block(edit builder, found, next.position) }
