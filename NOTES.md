@@ -12,3 +12,14 @@
 4. Damage to one block leaves all the others readable.
 5. If I lose the index, I can rebuild it, and every byte and record keeps its number.
 6. No stream, however damaged, crashes or hangs the program that reads it.
+
+## Other rules
+- A record may be empty. One that's larger than a block starts a new block, and its last part shares a block with the records after it.
+- A block also ends after 4,096 records, so that finding one stays quick.
+- The same records and block size always give the same stream, however the input is divided among calls.
+- A stream can hold up to 2^56 bytes, and as many records.
+- A record's size is kept in the block where it ends. If that block is damaged, the record's earlier bytes can still be read by offset, but not by number.
+- A damaged index page fails the reads of its 128 blocks with `damaged_index`, until the index is rebuilt.
+- If bytes are added to a stream or dropped from it, its index counts as damaged, and has to be rebuilt.
+- A stream that was cut short ends at its last whole block. Bytes there of a record that never ended can be read by offset, but aren't a record.
+- A stream is known by a checksum of its first block's data. A rebuild goes by the first intact header, and ignores blocks of any other stream. Two streams that start with the same block can't be told apart.
