@@ -24,7 +24,7 @@ const copy_margin = 64
 
 const hash_bits = 13
 
-pub type Corrupt {}
+pub data Corrupt {}
 
 // Appends the packed form of `input` to `out` and returns true, if that's smaller than `input`.
 // Otherwise it leaves `out` as it was.
@@ -199,7 +199,7 @@ inline fn read_length(start: Int, input: [u8], edit from: Int) -> Int fails Corr
 }
 
 // Fills `size` bytes at `to` with those `distance` before them, which may be among the new ones.
-inline fn copy_match(edit output: [u8], to: Int, distance: Int, size: Int) {
+pub inline fn copy_match(edit output: [u8], to: Int, distance: Int, size: Int) {
   if distance >= 32 and to + size <= output.size - 32 {
     for at in to..to + size by 32 { output.copy32(at - distance, at) }
     return

@@ -1,0 +1,306 @@
+// A compression that can be unpacked from the middle, so that a small read skips most of its block.
+//
+// The data is cut into segments of 8 KiB. Each is unpacked into the second half of a 16 KiB window.
+// The first half is its dictionary: the first 8 KiB of the earlier segments' literals, and then
+// zeros. Literals are stored as they are, so no other segment has to be unpacked to get those.
+//
+// Packed data is a directory, then all the literals, and then all the steps. For each segment, the
+// directory has two little-endian u16s, which are how many bytes of literals and of steps there are
+// up to its end.
+//
+// A step copies the next few literals to the window, and then a match from earlier in the window.
+// It's a little-endian number of three bytes:
+//
+//   bits  0 to  3  the number of literals
+//   bits  4 to  9  the match's size
+//   bits 10 to 23  where in the window the match starts
+//
+// Two sizes are special. With 0 there's no match, and the last field is added to the number of
+// literals. With 1, the match's size is in a u16 after the step.
+
+import hint
+import masks
+import ./lz4 { Corrupt }
+
+// Packed data is smaller than this, so the directory's numbers fit.
+pub const max_size = 1 << 16
+
+pub const segment_size = 8 << 10
+const dictionary_size = 8 << 10
+const window_size = dictionary_size + segment_size
+
+const entry_size = 4
+const step_size = 3
+const max_literals = 15
+const max_match = 63
+const no_match = 0
+const long_match = 1
+const min_match = 4
+
+// Short copies and comparisons go past their real end, so buffers have this much spare room.
+const margin = 128
+
+const hash_bits = 12
+
+type Window = [u8; window_size + margin]
+
+// Room for a segment's literals or its steps. Only a last step is larger than what it stands for.
+type Scratch = [u8; segment_size + margin]
+
+// For each hash, where in the window it was last seen.
+type Seen = [u16; 1 << hash_bits]
+
+// A match is compared with the eight bytes before it, so none is looked for earlier than this.
+const first_source = 8
+
+// How many bytes of literals and of steps there are before some point.
+data Counts { literals: Size = 0, steps: Size = 0 }
+
+// Appends the packed form of `input` to `out` and returns true, if that's smaller than `input`.
+// Otherwise it leaves `out` as it was.
+pub fn pack_if_smaller(input: [u8], edit out: List<u8>) -> Bool {
+  require input.size <= max_size
+
+  start = out.size
+  segment_count = input.size.ceil_div(segment_size)
+  out.grow_by(entry_size * segment_count, 0)
+
+  var window: Window = [0; window_size + margin]
+  var in_dictionary: Seen = [first_source; 1 << hash_bits]
+  var literals: Scratch = [0; segment_size + margin], steps: Scratch = [0; segment_size + margin]
+  var all_steps = List<u8>(), literal_count = 0
+  all_steps.reserve(input.size / 4)
+  for number in 0..segment_count {
+    segment = input[number * segment_size..].first_items(segment_size)
+    window[dictionary_size..dictionary_size + segment.size].copy_from(segment)
+    counts = pack_segment(window, segment.size, in_dictionary, edit literals, edit steps)
+    out.extend(literals[..counts.literals])
+    all_steps.extend(steps[..counts.steps])
+    if out.size - start + all_steps.size >= input.size { break }
+
+    if number + 1 < segment_count and literal_count < dictionary_size {
+      add_to_dictionary(literals[..counts.literals], literal_count, edit window, edit in_dictionary)
+    }
+
+    literal_count += counts.literals
+    out.store_le16(start + entry_size * number, u16(literal_count))
+    out.store_le16(start + entry_size * number + 2, u16(all_steps.size))
+  }
+
+  is_smaller = out.size - start + all_steps.size < input.size
+  if is_smaller { out.extend(all_steps) } else { out.truncate(start) }
+  is_smaller
+}
+
+// Adds as many of the literals as fit to a dictionary that has `start` bytes so far.
+fn add_to_dictionary(literals: [u8], start: Size, edit window: Window, edit seen: Seen) {
+  require start < dictionary_size
+
+  end = min(start + literals.size, dictionary_size)
+  window[start..end].copy_from(literals[..end - start])
+  for at in max(start, first_source)..end { seen[hash(window.load_le64(at))] = u16(at) }
+}
+
+// Packs the `size` bytes that follow the window's dictionary.
+simd fn pack_segment(
+  window: Window,
+  size: Size,
+  in_dictionary: Seen,
+  edit literals: Scratch,
+  edit steps: Scratch,
+) -> Counts {
+  require size <= segment_size
+
+  end = dictionary_size + size
+  var seen = copy in_dictionary
+  var at = dictionary_size, literals_start = dictionary_size
+  var literal_count = 0, written = 0
+  while at <= end - min_match {
+    word = window.load_le64(at)
+    found = Int(seen[hash(word)])
+    seen[hash(word)] = u16(at)
+    if window.load_le32(found) != u32.wrap(word) {
+      // The strides grow, so that data which doesn't compress is passed over quickly.
+      at += 1 + ((at - literals_start) >> 6)
+      continue
+    }
+
+    before = window.load_le64(at - 8) ^ window.load_le64(found - 8)
+    back = min(before.leading_zeros() >> 3, at - literals_start)
+    match_end = min(at + common_size(window, found, at, end), end)
+    var count = at - back - literals_start
+    match_size = match_end - at + back
+    source = found - back
+
+    literals[literal_count..literal_count + 16].copy_from(
+      window[literals_start..literals_start + 16]
+    )
+    if count > max_literals {
+      literals[literal_count..literal_count + count].copy_from(
+        window[literals_start..literals_start + count]
+      )
+      steps.store_le32(written, step_of(0, no_match, count))
+      written += step_size
+      literal_count += count
+      count = 0
+    }
+
+    literal_count += count
+    is_long = match_size > max_match
+    steps.store_le32(written, step_of(count, if is_long { long_match } else { match_size }, source))
+    steps.store_le16(written + step_size, u16(match_size))
+    written += step_size + 2 * Int(is_long)
+
+    at = match_end
+    literals_start = match_end
+  }
+
+  if literals_start < end {
+    count = end - literals_start
+    literals[literal_count..literal_count + count].copy_from(window[literals_start..end])
+    steps.store_le32(written, step_of(0, no_match, count))
+    written += step_size
+    literal_count += count
+  }
+
+  Counts { literals: literal_count, steps: written }
+}
+
+inline fn step_of(count: Int, size: Int, source: Int) -> u32 {
+  u32(count + size * 16 + source * 1024)
+}
+
+// Hashes a word's low six bytes. Shorter matches save little, and slow the decoder down.
+inline fn hash(word: u64) -> Int { Int((word *% 0x79b1_85eb_ca87_0000) >> (64 - hash_bits)) }
+
+// Returns how many bytes from `at` on repeat those from `source` on. It may count some past `end`.
+inline fn common_size(window: Window, source: Int, at: Int, end: Int) -> Int {
+  var size = 0
+  loop {
+    earlier = window[source + size..source + size + 64]
+    later = window[at + size..at + size + 64]
+    differences = masks.bitmask_x64(k => earlier[k] != later[k])
+    if differences != 0 { return size + differences.trailing_zeros() }
+    size += 64
+    if at + size >= end { return size }
+  }
+}
+
+// Unpacks one segment at a time. It can stop between any two steps, and carry on from there.
+pub type Decoder {
+  window: List<u8> = [],
+
+  // The segment that's in the window.
+  segment: Size? = none,
+
+  // Where the next literal and the next step are in the packed data, and where the segment's end.
+  next: Counts = Counts {},
+  end: Counts = Counts {},
+
+  // How many of the segment's bytes are ready.
+  pub readonly produced: Size = 0,
+}
+
+pub fn Decoder.new() -> Decoder { Decoder {} }
+
+// Gets ready for other packed data.
+pub fn Decoder.reset(edit self) {
+  @segment = none
+  @produced = 0
+}
+
+// Returns the first `wanted` bytes of a segment. `size` is that of the whole original. Until the
+// next `reset`, every call has to pass the same data.
+pub fn Decoder.unpack(edit self, packed: [u8], size: Size, segment: Size, wanted: Size) -> edit [u8]
+    fails Corrupt {
+  require wanted <= segment_size, segment * segment_size + wanted <= size
+
+  @window.grow_to(window_size + margin, 0)
+  if @segment != segment { @start(packed, size.ceil_div(segment_size), segment) }
+  if @produced < wanted {
+    (next, produced) =
+      run_steps(packed, @next, edit @window[..window_size + margin], @produced, wanted)
+    if next.literals > @end.literals or next.steps > @end.steps { fail Corrupt {} }
+    if produced > min(segment_size, size - segment * segment_size) { fail Corrupt {} }
+    @next = next
+    @produced = produced
+  }
+
+  @window[dictionary_size..dictionary_size + wanted]
+}
+
+fn Decoder.start(edit self, packed: [u8], segment_count: Size, segment: Size) fails Corrupt {
+  require @window.size >= window_size
+
+  literals_start = entry_size * segment_count
+  steps_start = literals_start + counts_before(packed, segment_count).literals
+  (before, after) = (counts_before(packed, segment), counts_before(packed, segment + 1))
+  if not (before.literals <= after.literals <= packed.size - literals_start) { fail Corrupt {} }
+  if not (before.steps <= after.steps <= packed.size - steps_start) { fail Corrupt {} }
+
+  known = min(before.literals, dictionary_size)
+  @window[..known].copy_from(packed[literals_start..literals_start + known])
+  @window[known..dictionary_size].fill(0)
+
+  @segment = segment
+  @next = Counts { literals: literals_start + before.literals, steps: steps_start + before.steps }
+  @end = Counts { literals: literals_start + after.literals, steps: steps_start + after.steps }
+  @produced = 0
+}
+
+fn counts_before(packed: [u8], segment: Size) -> Counts fails Corrupt {
+  if segment == 0 { return Counts {} }
+  entry = packed.le32(entry_size * (segment - 1)) else fail Corrupt {}
+  Counts { literals: entry & 0xffff, steps: entry >> 16 }
+}
+
+// Carries out steps until `wanted` bytes of the segment are ready. Returns where the next literal
+// and step are, and how many bytes are ready.
+simd fn run_steps(
+  packed: [u8],
+  next: Counts,
+  edit window: [u8],
+  produced: Size,
+  wanted: Size,
+) -> (Counts, Size) fails Corrupt {
+  require window.size == window_size + margin, produced <= wanted <= segment_size
+  require next.steps > 0
+
+  var from: Int = next.literals, at: Int = next.steps, to: Int = dictionary_size + produced
+  stop = dictionary_size + wanted
+  while to < stop {
+    if at > packed.size - step_size { fail Corrupt {} }
+    step = Int(packed.load_le32(at - 1) >> 8)
+    at += step_size
+    var count = step & 15, size = (step >> 4) & 63
+    source = step >> 10
+    if size > long_match and source + size <= to + count and from <= packed.size - 16 {
+      window[to..to + 16].copy_from(packed[from..from + 16])
+      from += count
+      to += count
+      window.copy32(source, to)
+      window.copy32(source + 32, to + 32)
+      to += size
+      continue
+    }
+
+    hint.cold_path()
+    if size == no_match { count += source }
+    if count > packed.size - from or count > window_size - to { fail Corrupt {} }
+    window[to..to + count].copy_from(packed[from..from + count])
+    from += count
+    to += count
+    if size == no_match { continue }
+
+    if size == long_match {
+      size = packed.le16(at) else fail Corrupt {}
+      at += 2
+    }
+
+    if source >= to or size > window_size - to { fail Corrupt {} }
+    lz4.copy_match(edit window, to, to - source, size)
+    to += size
+  }
+
+  (Counts { literals: from, steps: at }, to - dictionary_size)
+}
