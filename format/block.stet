@@ -14,11 +14,12 @@
 //   46  u16      the size of the record table once it's packed
 //   48  u32      the size of the body
 //   52  u32      the CRC-32C of the body
-//   56  1 byte   1 if the body is escaped, and otherwise 0
+//   56  1 byte   flags: 1 if the body is escaped, and 2 if the data is segmented
 //
 // The body is the record table and then the data. The table has a varint for each record that ends
 // in the block, which is how many of its bytes are there. Each of the two is packed with LZ4 if
-// that makes it smaller, and is otherwise stored as it is.
+// that makes it smaller, and is otherwise stored as it is. But data of 1 to 64 KiB is packed as
+// segmented.stet describes, which is much quicker to read a part of.
 //
 // A body never contains the marker, since a 0 is put after anything that looks like the marker's
 // first five bytes. So a search for headers isn't fooled by a stream that holds another stream.
@@ -26,6 +27,7 @@
 import crc
 import leb128
 import ./lz4
+import ./segmented
 
 pub const max_size = 1 << 24
 
@@ -39,6 +41,13 @@ pub const header_size = 57
 pub const marker: [u8] = [0xf5, 'S', 'e', 'K', 0xc1, 1]
 const marker_start: [u8] = [0xf5, 'S', 'e', 'K', 0xc1]
 const escaped_marker_start: [u8] = [0xf5, 'S', 'e', 'K', 0xc1, 0]
+
+const escaped_flag: u8 = 1
+const segmented_flag: u8 = 2
+const all_flags = escaped_flag | segmented_flag
+
+// Below this, setting up a window costs more than it saves.
+const min_segmented_size = 1 << 10
 
 // A varint for a size up to max_size takes four bytes, and escaping adds at most one byte in five.
 const max_table_size = 4 * max_records
@@ -63,6 +72,7 @@ pub data Header {
   body_size: u32,
   body_checksum: u32,
   is_escaped: Bool,
+  is_segmented: Bool,
 } where place.offset + size <= max_total, place.first_record + record_count <= max_total
 
 // Returns the header that `bytes` starts with, or none if there's no intact one.
@@ -81,7 +91,8 @@ pub fn Header.parse(bytes: [u8]) -> Header? {
     return none
   }
 
-  if place.record_start > place.offset or bytes[56] > 1 { return none }
+  flags = bytes[56]
+  if place.record_start > place.offset or flags > all_flags { return none }
   Header {
     stream_id: bytes.load_le32(10),
     place,
@@ -91,7 +102,8 @@ pub fn Header.parse(bytes: [u8]) -> Header? {
     packed_table_size: bytes.load_le16(46),
     body_size: bytes.load_le32(48),
     body_checksum: bytes.load_le32(52),
-    is_escaped: bytes[56] == 1,
+    is_escaped: (flags & escaped_flag) != 0,
+    is_segmented: (flags & segmented_flag) != 0,
   }
 }
 
@@ -109,8 +121,12 @@ fn Header.store(self, edit bytes: [u8]) {
   bytes.store_le16(46, @packed_table_size)
   bytes.store_le32(48, @body_size)
   bytes.store_le32(52, @body_checksum)
-  bytes[56] = if @is_escaped { 1 } else { 0 }
+  bytes[56] = flag_if(@is_escaped, escaped_flag) | flag_if(@is_segmented, segmented_flag)
   bytes.store_le32(6, crc.crc32c(0, bytes[10..]))
+}
+
+fn flag_if(is_set: Bool, flag: u8) -> u8 {
+  if is_set { flag } else { 0 }
 }
 
 pub fn Header.stored_size(self) -> Size { header_size + Int(@body_size) }
@@ -133,7 +149,9 @@ pub fn put(stream_id: u32, place: Place, data: [u8], ends: [Length], edit out: L
   out.grow_by(header_size, 0)
   if not lz4.pack_if_smaller(table, edit out) { out.extend(table) }
   packed_table_size = out.size - body_start
-  if not lz4.pack_if_smaller(data, edit out) { out.extend(data) }
+  is_segmented = min_segmented_size <= data.size <= segmented.max_size
+    and segmented.pack_if_smaller(data, edit out)
+  if not is_segmented and not lz4.pack_if_smaller(data, edit out) { out.extend(data) }
 
   is_escaped = out[body_start..].contains(marker_start)
   if is_escaped {
@@ -151,6 +169,7 @@ pub fn put(stream_id: u32, place: Place, data: [u8], ends: [Length], edit out: L
     body_size: u32(out.size - body_start),
     body_checksum: crc.crc32c(0, out[body_start..]),
     is_escaped,
+    is_segmented,
   }
 
   header.store(edit out[start..body_start])
@@ -161,8 +180,11 @@ pub type Block {
   pub readonly header: Header,
   stored: List<u8>,
   data_start: Size,
+
+  // What LZ4 has unpacked, or else a range that was joined from several segments.
   unpacked: List<u8> = [],
   decoder: lz4.Decoder = lz4.Decoder.new(),
+  segments: segmented.Decoder = segmented.Decoder.new(),
   ends: List<Length>? = none,
 } where header_size <= data_start <= stored.size
   claim if @ends is some(ends) { @header.fits(ends) }
@@ -193,10 +215,14 @@ pub fn Block.open(take bytes: List<u8>) -> Block fails Damaged {
 pub fn Block.reuse_memory_of(edit self, take other: Block) {
   @unpacked = other.unpacked
   @decoder = lz4.Decoder.new()
+  @segments = other.segments
+  @segments.reset()
 }
 
-// How many bytes of the block's data have been unpacked.
-pub fn Block.unpacked_size(self) -> Size { @decoder.produced }
+// Where in the block's data the unpacking has stopped.
+pub fn Block.unpacked_size(self) -> Int {
+  if @header.is_segmented { @segments.position() } else { @decoder.produced }
+}
 
 // Calls `visit` with the block's data from `start` up to `end`.
 pub fn Block.with_bytes<E>(edit self, start: Size, end: Size, visit: fn([u8]) fails E) {
@@ -204,6 +230,11 @@ pub fn Block.with_bytes<E>(edit self, start: Size, end: Size, visit: fn([u8]) fa
 
   // The decoder is asked for nothing past the end of the range.
   claim before lz4.Decoder.advance(_, _, _, wanted) { wanted == end }
+
+  if @header.is_segmented {
+    @with_segmented_bytes(start, end, visit)
+    return
+  }
 
   if @stored.size - @data_start == @header.size {
     visit(@stored[@data_start + start..@data_start + end])
@@ -216,6 +247,37 @@ pub fn Block.with_bytes<E>(edit self, start: Size, end: Size, visit: fn([u8]) fa
   }
 
   visit(@unpacked[start..end])
+}
+
+fn Block.with_segmented_bytes<E>(edit self, start: Size, end: Size, visit: fn([u8]) fails E) {
+  require start <= end <= @header.size
+
+  // The decoder is asked only for segments that overlap the range, and for nothing past its end.
+  tested claim before segmented.Decoder.advance(_, _, _, segment, wanted) {
+    start < segment * segmented.segment_size + wanted <= end
+  }
+
+  @unpacked.clear()
+  var at: Size = start
+  while at < end {
+    number = at / segmented.segment_size
+    segment_start = number * segmented.segment_size
+    stop = min(end, segment_start + segmented.segment_size)
+    @segments.advance(@stored[@data_start..], @header.size, number, stop - segment_start) catch _ {
+      fail Damaged {}
+    }
+
+    piece = @segments.ready()[at - segment_start..stop - segment_start]
+    if at == start and stop == end {
+      visit(piece)
+      return
+    }
+
+    @unpacked.extend(piece)
+    at = stop
+  }
+
+  visit(@unpacked)
 }
 
 // Returns the offsets in the original of the start and end of a record that ends in this block.

@@ -55,6 +55,19 @@ test "only the start of a block is unpacked to read its start" {
   expect block.bytes(0, text.size) == text.bytes
 }
 
+test "any range of a segmented block is visited in one piece" (ranges: List<(u16, u16)>) {
+  text = List.filled_by(1000, i => "line {i * i} of the text\n").join("")
+  var block = Block.open(block_of(text))
+  expect block.header.is_segmented
+  for (a, b) in ranges + [(8191, 1), (8191, 2), (8192, 0), (8192, 8192)] {
+    start = Int(a) % text.size
+    end = min(start + b, text.size)
+    var pieces = List<List<u8>>()
+    block.with_bytes(start, end, piece => pieces.push(piece))
+    expect pieces == [text.bytes[start..end].list()]
+  }
+}
+
 type Piece = part_of_marker(u8) | whole_marker | zero | noise
 
 test "a body never contains the marker" (pieces: List<Piece>) {
@@ -90,7 +103,8 @@ test "a change to any bit or to the size is noticed" {
 
 // Anyone can forge a checksum, so what's behind one still has to be checked.
 test "a forged block is refused or stays in bounds" (at: u8, byte: u8) {
-  var stored = block_of("to be or not to be, or not to be, or not to be", [5, 18])
+  text = "to be or not to be, or not to be, or not to be"
+  var stored = block_of(text.repeat(each(1, 200)), [5, 18])
   stored[10 + Int(at) % (stored.size - 10)] = byte
   stored.store_le32(52, crc.crc32c(0, stored[header_size..]))
   stored.store_le32(6, crc.crc32c(0, stored[10..header_size]))

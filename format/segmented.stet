@@ -198,10 +198,13 @@ pub type Decoder {
   end: Counts = Counts {},
 
   // How many of the segment's bytes are ready.
-  pub readonly produced: Size = 0,
+  produced: Size = 0,
 }
 
 pub fn Decoder.new() -> Decoder { Decoder {} }
+
+// Where in the original the decoder has stopped.
+pub fn Decoder.position(self) -> Int { (@segment else 0) * segment_size + @produced }
 
 // Gets ready for other packed data.
 pub fn Decoder.reset(edit self) {
@@ -209,11 +212,18 @@ pub fn Decoder.reset(edit self) {
   @produced = 0
 }
 
-// Returns the first `wanted` bytes of a segment. `size` is that of the whole original. Until the
-// next `reset`, every call has to pass the same data.
-pub fn Decoder.unpack(edit self, packed: [u8], size: Size, segment: Size, wanted: Size) -> edit [u8]
+// The start of the current segment, as far as it's been unpacked.
+pub fn Decoder.ready(self) -> [u8] {
+  if @produced == 0 { @window[..0] } else { @window[dictionary_size..dictionary_size + @produced] }
+}
+
+// Unpacks a segment until its first `wanted` bytes are ready. `size` is that of the whole original.
+// Until the next `reset`, every call has to pass the same data.
+pub fn Decoder.advance(edit self, packed: [u8], size: Size, segment: Size, wanted: Size)
     fails Corrupt {
   require wanted <= segment_size, segment * segment_size + wanted <= size
+
+  tested claim if succeeds { @produced >= wanted }
 
   @window.grow_to(window_size + margin, 0)
   if @segment != segment { @start(packed, size.ceil_div(segment_size), segment) }
@@ -225,8 +235,6 @@ pub fn Decoder.unpack(edit self, packed: [u8], size: Size, segment: Size, wanted
     @next = next
     @produced = produced
   }
-
-  @window[dictionary_size..dictionary_size + wanted]
 }
 
 fn Decoder.start(edit self, packed: [u8], segment_count: Size, segment: Size) fails Corrupt {

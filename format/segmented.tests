@@ -57,9 +57,8 @@ fn unpack(packed: [u8], size: Size) -> List<u8>? {
   for segment in reverse 0..size.ceil_div(segment_size) {
     start = segment * segment_size
     end = min(start + segment_size, size)
-    out[start..end].copy_from(decoder.unpack(packed, size, segment, end - start)) catch _ {
-      return none
-    }
+    decoder.advance(packed, size, segment, end - start) catch _ { return none }
+    out[start..end].copy_from(decoder.ready())
   }
 
   out
@@ -160,7 +159,8 @@ test "decoding stops soon after it has enough, and carries on from there" {
   var packed = List<u8>(), decoder = Decoder.new()
   expect pack_if_smaller(text, edit packed)
   for wanted in 0..=segment_size by 7 {
-    expect decoder.unpack(packed, text.size, 1, wanted) == text.bytes[8192..8192 + wanted]
+    decoder.advance(packed, text.size, 1, wanted)
+    expect decoder.ready()[..wanted] == text.bytes[8192..8192 + wanted]
     expect wanted <= decoder.produced < wanted + 64
   }
 }

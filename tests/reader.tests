@@ -61,7 +61,8 @@ test "any range equals the same range of the original" (
 test "ranges of text and noise, with many pages or with large blocks" {
   var rng = random.new(5)
   original = text_of_size(100_000) + rng.bytes(70_000) + text_of_size(30_000)
-  sample = sample_of(original, List.filled(2000, Size(100)), each(300, 65_536, 1 << 24))
+  sample =
+    sample_of(original, List.filled(2000, Size(100)), each(300, 2000, 32_768, 65_536, 1 << 24))
   var reader = open(sample.stream)
   for _ in 0..40 {
     offset = rng.below(199_000)
@@ -253,4 +254,18 @@ test "damage to a block loses only the records that are in it" (
       expect reader.record(number) == sample.record(number)
     }
   }
+}
+
+// This was written before there were segmented blocks. Don't write it again.
+const lz4_only: [u8] = embed "lz4_only.sk"
+
+test "a stream from the first version is still read and rebuilt" {
+  lines = List.filled_by(2000, n => "line {n % 50} of the text\n")
+  var reader = open(lz4_only)
+  expect reader.read(0, reader.size()) == lines.join("").bytes
+  for number, line in reverse lines { expect reader.record(number) == line.bytes }
+
+  blocks = lz4_only[..(try blocks_of(lz4_only).last()).end_position]
+  expect seekable.rebuild_index(InMemory { bytes: blocks }) is :complete(index)
+    and concat([blocks, index]) == lz4_only
 }
