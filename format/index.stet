@@ -1,7 +1,7 @@
 // The two-level index at the end of a stream, which says which block has a byte or a record.
 //
 // A stream is its blocks, then the index's pages, then its top level, and then a trailer. A reader
-// keeps the top level in memory, and fetches one page at a time.
+// keeps the top level in memory, and fetches each page when it first needs it.
 //
 // A page has an entry for each of up to 128 blocks. An entry is three varints: the block's stored
 // size, how many bytes of the original it holds, and how many records end in it.
@@ -24,6 +24,10 @@ const blocks_per_page = 128
 const max_entry_size = 3 * leb128.max_size
 const trailer_size = 26
 const end_marker: [u8] = [0xf5, 'S', 'e', 'I', 0xc1, 1]
+
+// A page takes 1.5 KB in memory. This many cover 4 GiB at the default block size, and after that
+// they take each other's places.
+const max_kept_pages = 1024
 
 pub type Damaged {}
 
@@ -128,15 +132,21 @@ pub fn Builder.finish(take self, stream_id: u32) -> List<u8> {
 // Where a page is. Its start counts from the end of the blocks.
 data PageLocation { start: Size, size: u16, checksum: u32 }
 
-// An index that's open for reading. `page_points` has the points between pages, and `block_points`
-// has those between the blocks of the page that was used last.
+// How far a point is from its page's start, in half the memory of a Point.
+data Distance { position: u32, offset: u32, record: u32 }
+
+// The points between the blocks of the page with this number.
+data KeptPage { number: Size, points: List<Distance> }
+
+// An index that's open for reading. `page_points` has the points between pages, and `kept` has
+// pages that have been used, each at its number modulo `max_kept_pages`.
 pub type Index {
   pub readonly stream_id: u32,
   pub readonly end: Point,
   pages: List<PageLocation>,
   page_points: List<Point>,
-  block_points: List<Point> = [],
-} where page_points.size == pages.size + 1
+  kept: List<KeptPage?>,
+} where page_points.size == pages.size + 1, kept.size == min(pages.size, max_kept_pages)
   claim every page in @pages { @end.position + page.start <= Size.largest() }
 
 // Reads the trailer and the top level. `fetch(position, size)` returns some of the stream's bytes,
@@ -173,7 +183,8 @@ pub fn Index.open<E>(stream_size: Size, fetch: fn(Size, Size) -> List<u8>? fails
   // If bytes were added or lost, or this trailer is of a stream inside a block, no position is
   // right.
   if end.position + pages_size != top_start { fail Damaged {} }
-  Index { stream_id: trailer.load_le32(12), end, pages, page_points }
+  kept = List<KeptPage?>.filled(min(pages.size, max_kept_pages), none)
+  Index { stream_id: trailer.load_le32(12), end, pages, page_points, kept }
 }
 
 // Returns the span of the block that has the target, or none if that's past the end of the stream.
@@ -182,17 +193,50 @@ pub fn Index.find<E>(
   target: Target,
   fetch: fn(Size, Size) -> List<u8>? fails E,
 ) -> Span? {
-  claim if succeeds and result is some(span) { span.holds(target) }
+  tested claim if succeeds and result is some(span) { span.holds(target) }
 
-  if find_span(@block_points, target) is some((_, span)) { return span }
+  (number, page_span) = try find_span(@page_points.size, n => @page_points[n], target)
+  slot = number % max_kept_pages
+  if @kept[slot] is some(kept) and kept.number == number {
+    (_, span) = find_span(kept.points.size, n => page_span.start.plus(kept.points[n]), target)
+      else fail Damaged {}
+    return span
+  }
 
-  (number, page_span) = try find_span(@page_points, target)
   page = @pages[number]
   bytes = fetch(@end.position + page.start, page.size) else fail Damaged {}
   if crc.crc32c(0, bytes) != page.checksum { fail Damaged {} }
-  @block_points = read_page(bytes, page_span) else fail Damaged {}
-  (_, span) = find_span(@block_points, target) else fail Damaged {}
+  points = read_page(bytes, page_span) else fail Damaged {}
+
+  // Only a gap of gigabytes in a rebuilt index makes a page too long to keep.
+  if distances_from(page_span.start, points) is some(distances) {
+    @kept[slot] = KeptPage { number, points: distances }
+  }
+
+  (_, span) = find_span(points.size, n => points[n], target) else fail Damaged {}
   span
+}
+
+fn distances_from(start: Point, points: [Point]) -> List<Distance>? {
+  var distances = List<Distance>()
+  distances.reserve_exact(points.size)
+  for point in points {
+    distances.push(Distance {
+      position: try u32.of(point.position - start.position),
+      offset: try u32.of(point.offset - start.offset),
+      record: try u32.of(point.record - start.record),
+    })
+  }
+
+  distances
+}
+
+inline fn Point.plus(self, distance: Distance) -> Point fails Damaged {
+  Point {
+    position: Size.of(@position + distance.position) else fail Damaged {},
+    offset: Size.of(@offset + distance.offset) else fail Damaged {},
+    record: Size.of(@record + distance.record) else fail Damaged {},
+  }
 }
 
 // Returns the points between a page's blocks, or none if they don't add up to the page's span.
@@ -207,11 +251,43 @@ fn read_page(bytes: [u8], span: Span) -> List<Point>? {
   if end == span.end { points } else { none }
 }
 
-// Returns the number and the span of the gap between two points that holds the target.
-fn find_span(points: [Point], target: Target) -> (Size, Span)? {
-  claim if result is some((number, span)) { number + 1 < points.size and span.holds(target) }
+// Returns the number and the span of the gap between two of `count` points that holds the target.
+inline fn find_span<E>(
+  count: Size,
+  point_at: fn(Size) -> Point fails E,
+  target: Target,
+) -> (Size, Span)? {
+  tested claim if succeeds and result is some((number, span)) {
+    number + 1 < count and span.holds(target)
+  }
 
-  next = points.partition_point(point => not point.is_past(target))
-  if next == 0 or next == points.size { return none }
-  (next - 1, Span { start: points[next - 1], end: points[next] })
+  if count < 2 { return none }
+  var low: Size = 0, high: Size = count - 1
+  var span = Span { start: point_at(low), end: point_at(high) }
+  if not span.holds(target) { return none }
+
+  // Most blocks are about the same size, so the search starts at a guess and its neighbors.
+  guess = (span.share_before(target) * F64(high)).to_int_clamped(0, high)
+  var tries = 0
+  while high - low > 1 {
+    middle = if tries < 3 { guess.clamp(low + 1, high - 1) } else { (low + high) / 2 }
+    point = point_at(middle)
+    if point.is_past(target) {
+      (high, span.end) = (middle, point)
+    } else {
+      (low, span.start) = (middle, point)
+    }
+
+    tries += 1
+  }
+
+  (low, span)
+}
+
+// How much of the span comes before the target, from 0 to 1.
+fn Span.share_before(self, target: Target) -> F64 {
+  match target {
+    :byte(offset) => F64(offset - @start.offset) / F64(@end.offset - @start.offset)
+    :record(number) => F64(number - @start.record) / F64(@end.record - @start.record)
+  }
 }

@@ -86,10 +86,10 @@ test "positions, offsets and record numbers can pass 32 bits" {
   expect_same_as_search(sample, List.filled_by(100, n => Size(n * 50_000_000_000)))
 }
 
-test "a lookup fetches one page, and only if the last one won't do" {
+test "a lookup fetches one page, and only the first time that it's needed" {
   sample = sample_of(varied_entries(1000))
   var index = sample.open(), fetches = 0
-  for offset in [900, 901, 5, 6] {
+  for offset in [900, 901, 5, 6, 902] {
     _ = index.find(:byte(offset), (position, size) => {
       fetches += 1
       expect size <= 4 * blocks_per_page
@@ -98,6 +98,16 @@ test "a lookup fetches one page, and only if the last one won't do" {
   }
 
   expect fetches == 2
+}
+
+test "pages that take each other's place in memory aren't confused" {
+  count = (max_kept_pages + 2) * blocks_per_page
+  sample =
+    sample_of(List.filled_by(count, i => Entry { stored: u16(i % 999), bytes: 1, records: 1 }))
+  var index = sample.open()
+  for number in [5, 5 + max_kept_pages * blocks_per_page, 6, count - 1, 255, count - 2] {
+    expect sample.find(edit index, :record(number)) == sample.spans[number]
+  }
 }
 
 test "a change to any byte is noticed" {
