@@ -39,6 +39,15 @@ fn Stream.fetch(self, position: Size, size: Size) -> List<u8>? fails S.Failure {
   copy try @appended.slice(start, start + size)
 }
 
+fn Stream.fetch_reusing(self, position: Size, size: Size, take spare: List<u8>) -> List<u8>?
+    fails S.Failure {
+  if position < @source_size {
+    @source.fetch_reusing(position, size, spare)
+  } else {
+    @fetch(position, size)
+  }
+}
+
 // Reads the top level of the stream's index, and none of its blocks.
 pub fn Reader.open(take source: S) -> Reader<S> fails Error | S.Failure {
   Reader.open_with_index(source, [])
@@ -84,15 +93,11 @@ pub fn Reader.read_with<S, E>(edit self, offset: Int, size: Int, visit: fn([u8])
   while at < end {
     decreases end - at
 
-    span = @find(:byte(at))
-    stop = min(end, span.end.offset)
-    edit current = @block_at(span)
-    current.with_bytes(
-      at - span.start.offset,
-      stop - span.start.offset,
-      visit,
-    ) catch block.Damaged(_) {
-      fail damage_to(span)
+    edit current = @block_with(:byte(at))
+    start = current.header.place.offset
+    stop = min(end, start + current.header.size)
+    current.with_bytes(at - start, stop - start, visit) catch block.Damaged(_) {
+      fail damage_to(contents_of(current.header))
     }
 
     at = stop
@@ -110,9 +115,11 @@ pub fn Reader.record(edit self, number: Int) -> List<u8> fails Error | S.Failure
 pub fn Reader.record_range(edit self, number: Int) -> Range fails Error | S.Failure {
   if number < 0 or number >= @record_count() { fail Error.out_of_range }
 
-  span = @find(:record(number))
-  edit current = @block_at(span)
-  (start, end) = current.record_bounds(number - span.start.record) catch _ { fail damage_to(span) }
+  edit current = @block_with(:record(number))
+  (start, end) = current.record_bounds(number - current.header.place.first_record) catch _ {
+    fail damage_to(contents_of(current.header))
+  }
+
   Range { start, end }
 }
 
@@ -126,24 +133,38 @@ fn Reader.find(edit self, target: index.Target) -> index.Span fails Error | S.Fa
   span else fail Error.out_of_range
 }
 
-// Returns the block that the index has at `span`, and fetches it unless it's the current one.
-fn Reader.block_at(edit self, span: index.Span) -> edit block.Block fails Error | S.Failure {
-  if not (@current is some(current) and @is_expected(current.header, span)) {
-    var fetched = @fetch_block(span) else fail damage_to(span)
-    if @current.take() is some(previous) { fetched.reuse_memory_of(previous) }
-    @current = fetched
+// Returns the block that has the target, and fetches it unless it's the current one.
+inline fn Reader.block_with(edit self, target: index.Target) -> edit block.Block
+    fails Error | S.Failure {
+  if not (@current is some(current) and contents_of(current.header).holds(target)) {
+    @move_to(target)
   }
 
   @current else never
 }
 
-fn Reader.fetch_block(self, span: index.Span) -> block.Block? fails S.Failure {
-  size = span.end.position - span.start.position
-  if not (block.header_size <= size <= block.max_stored_size) { return none }
-  fetched = block.Block.open(try @stream.fetch(span.start.position, size)) catch block.Damaged(_) {
-    return none
+fn Reader.move_to(edit self, target: index.Target) fails Error | S.Failure {
+  claim if succeeds {
+    @current is some(current) and contents_of(current.header).holds(target)
   }
 
+  span = @find(target)
+  fetched = @fetch_block(span) else fail damage_to(span)
+  @current = fetched
+}
+
+// The new block takes over the current one's memory.
+fn Reader.fetch_block(edit self, span: index.Span) -> block.Block? fails S.Failure {
+  size = span.end.position - span.start.position
+  if not (block.header_size <= size <= block.max_stored_size) { return none }
+
+  (spare, memory) = match @current.take() {
+    some(previous) => previous.into_memory()
+    none => (List<u8>(), block.Memory.new())
+  }
+
+  bytes = try @stream.fetch_reusing(span.start.position, size, spare)
+  fetched = block.Block.open(bytes, memory) catch block.Damaged(_) { return none }
   if @is_expected(fetched.header, span) { fetched } else { none }
 }
 
@@ -154,6 +175,18 @@ fn Reader.is_expected(self, header: block.Header, span: index.Span) -> Bool {
     and header.place.offset + header.size == span.end.offset
     and header.place.first_record == span.start.record
     and header.place.first_record + header.record_count == span.end.record
+}
+
+// The bytes and records that a block holds. The span's positions aren't set.
+inline fn contents_of(header: block.Header) -> index.Span {
+  place = header.place
+  index.Span {
+    start: index.Point { offset: place.offset, record: place.first_record },
+    end: index.Point {
+      offset: place.offset + header.size,
+      record: place.first_record + header.record_count,
+    },
+  }
 }
 
 fn damage_to(span: index.Span) -> Error {

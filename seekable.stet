@@ -10,5 +10,6 @@ part source, reader, rebuild, writer
 
 import crc
 import io
+import system
 import ./format/block
 import ./format/index

@@ -12,6 +12,12 @@ pub trait Source {
 
   // Returns `size` bytes from `position` on, or none if the stream ends before they do.
   fetch(self, position: Size, size: Size) -> List<u8>? fails Self.Failure
+
+  // The same, but it may use the memory of a list that's no longer needed. You can leave this out.
+  fetch_reusing(self, position: Size, size: Size, take _spare: List<u8>) -> List<u8>?
+      fails Self.Failure {
+    @fetch(position, size)
+  }
 }
 
 pub io.File is Source {
@@ -19,6 +25,18 @@ pub io.File is Source {
 
   fn fetch(self, position: Size, size: Size) -> List<u8>? fails io.Error uses files.read {
     @read_exact(position, size)
+  }
+
+  // `File.read_at` would let other tasks run, and so couldn't be used in a shared type's method.
+  fn fetch_reusing(self, position: Size, size: Size, take spare: List<u8>) -> List<u8>?
+      fails io.Error uses files.read {
+    var bytes = spare
+    bytes.truncate(size)
+    bytes.grow_to(size, 0)
+    match system.Disk.read_at(@handle, position, edit bytes) {
+      :ok(count) => if count == size { bytes } else { @read_exact(position, size) }
+      :failed(reason) => fail @error(reason)
+    }
   }
 }
 

@@ -193,9 +193,14 @@ spec fn Header.fits(self, ends: [Length]) -> Bool {
   ends.size == @record_count and every end in ends { end <= @size }
 }
 
+// What a block is unpacked into. Reusing it saves allocating and clearing more.
+pub type Memory { unpacked: List<u8> = [], segments: segmented.Decoder = segmented.Decoder.new() }
+
+pub fn Memory.new() -> Memory { Memory {} }
+
 // Checks a block's stored bytes. The checksum covers the packed body, and not the original data, so
 // that it can be checked without unpacking anything.
-pub fn Block.open(take bytes: List<u8>) -> Block fails Damaged {
+pub fn Block.open(take bytes: List<u8>, take memory: Memory = Memory.new()) -> Block fails Damaged {
   header = Header.parse(bytes) else fail Damaged {}
   if bytes.size != header.stored_size() { fail Damaged {} }
   if crc.crc32c(0, bytes[header_size..]) != header.body_checksum { fail Damaged {} }
@@ -208,15 +213,15 @@ pub fn Block.open(take bytes: List<u8>) -> Block fails Damaged {
 
   data_start = header_size + Int(header.packed_table_size)
   if data_start > stored.size { fail Damaged {} }
-  Block { header, stored, data_start }
+  var segments = take memory.segments
+  segments.reset()
+  Block { header, stored, data_start, unpacked: take memory.unpacked, segments }
 }
 
-// Takes over the memory that a finished block was unpacked into, which saves clearing new memory.
-pub fn Block.reuse_memory_of(edit self, take other: Block) {
-  @unpacked = other.unpacked
-  @decoder = lz4.Decoder.new()
-  @segments = other.segments
-  @segments.reset()
+// Gives up the block, so that its memory can be used for another. The list held its stored bytes.
+pub fn Block.into_memory(take self) -> (List<u8>, Memory) {
+  Block { stored, unpacked, segments, .. } = take self
+  (stored, Memory { unpacked, segments })
 }
 
 // Where in the block's data the unpacking has stopped.

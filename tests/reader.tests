@@ -1,5 +1,7 @@
+import io
 import random
 import seekable { Error, InMemory, Range, Reader, Source }
+import system { FakeDisk }
 import ./samples {
   RecordSize, Sample, SmallBlockSize, blocks_of, sample_of, small_sample, text_of_size, text_sample,
 }
@@ -127,6 +129,18 @@ test "a source's failure is passed on, and the read can be tried again" {
   Store.fetched.answer_next(false)
   expect reader.read(offset, 3) fails Offline {}
   expect reader.read(offset, 3) == sample.original[offset..offset + 3]
+}
+
+test "a file that shrinks once it's open loses only the blocks that have gone"
+    with Fs, Disk, FileInfo, FileControl = FakeDisk.new() {
+  sample = text_sample([90, 20, 100, 50], 100)
+  io.save("stream", sample.stream)
+  var reader = Reader.open(io.open("stream"))
+  for number in 0..4 { expect reader.record(number) == sample.record(number) }
+
+  io.open_to_write("stream", create: false).resize(blocks_of(sample.stream)[2].end_position - 1)
+  expect reader.record(2) fails Error.damaged_block(_, _)
+  expect reader.record(1) == sample.record(1)
 }
 
 test "damage to any byte of a block leaves the others readable" {
