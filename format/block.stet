@@ -14,12 +14,13 @@
 //   46  u16      the size of the record table once it's packed
 //   48  u32      the size of the body
 //   52  u32      the CRC-32C of the body
-//   56  1 byte   flags: 1 if the body is escaped, and 2 if the data is segmented
+//   56  1 byte   flags: 1 if the body is escaped, 2 if the data is segmented, 4 if ends are listed
 //
 // The body is the record table and then the data. The table has a varint for each record that ends
 // in the block, which is how many of its bytes are there. Each of the two is packed with LZ4 if
 // that makes it smaller, and is otherwise stored as it is. But data of 1 to 64 KiB is packed as
-// segmented.stet describes, which is much quicker to read a part of.
+// segmented.stet describes, which is much quicker to read a part of. If such a block's
+// records aren't tiny, its table just lists where each ends, as a u16, and needs no decoding.
 //
 // A body never contains the marker, since a 0 is put after anything that looks like the marker's
 // first five bytes. So a search for headers isn't fooled by a stream that holds another stream.
@@ -44,10 +45,14 @@ const escaped_marker_start: [u8] = [0xf5, 'S', 'e', 'K', 0xc1, 0]
 
 const escaped_flag: u8 = 1
 const segmented_flag: u8 = 2
-const all_flags = escaped_flag | segmented_flag
+const listed_flag: u8 = 4
+const all_flags = escaped_flag | segmented_flag | listed_flag
 
 // Below this, setting up a window costs more than it saves.
 const min_segmented_size = 1 << 10
+
+// Ends are listed if the records are this large on average, so that the list adds 3% at most.
+const min_listed_record = 64
 
 // A varint for a size up to max_size takes four bytes, and escaping adds at most one byte in five.
 const max_table_size = 4 * max_records
@@ -73,6 +78,7 @@ pub data Header {
   body_checksum: u32,
   is_escaped: Bool,
   is_segmented: Bool,
+  has_listed_ends: Bool,
 } where place.offset + size <= max_total, place.first_record + record_count <= max_total
 
 // Returns the header that `bytes` starts with, or none if there's no intact one.
@@ -104,6 +110,7 @@ pub fn Header.parse(bytes: [u8]) -> Header? {
     body_checksum: bytes.load_le32(52),
     is_escaped: (flags & escaped_flag) != 0,
     is_segmented: (flags & segmented_flag) != 0,
+    has_listed_ends: (flags & listed_flag) != 0,
   }
 }
 
@@ -121,7 +128,9 @@ fn Header.store(self, edit bytes: [u8]) {
   bytes.store_le16(46, @packed_table_size)
   bytes.store_le32(48, @body_size)
   bytes.store_le32(52, @body_checksum)
-  bytes[56] = flag_if(@is_escaped, escaped_flag) | flag_if(@is_segmented, segmented_flag)
+  bytes[56] = flag_if(@is_escaped, escaped_flag)
+    | flag_if(@is_segmented, segmented_flag)
+    | flag_if(@has_listed_ends, listed_flag)
   bytes.store_le32(6, crc.crc32c(0, bytes[10..]))
 }
 
@@ -138,16 +147,11 @@ pub fn Header.is_end(self) -> Bool { @size == 0 and @record_count == 0 }
 pub fn put(stream_id: u32, place: Place, data: [u8], ends: [Length], edit out: List<u8>) {
   require data.size <= max_size, ends.size <= max_records
 
-  var table = List<u8>(), previous = 0
-  for end in ends {
-    leb128.put(edit table, u64(end - previous))
-    previous = end
-  }
-
   start = out.size
   body_start = start + header_size
   out.grow_by(header_size, 0)
-  if not lz4.pack_if_smaller(table, edit out) { out.extend(table) }
+  has_listed_ends = max(min_segmented_size, ends.size * min_listed_record) <= data.size < 1 << 16
+  table_size = if has_listed_ends { put_ends(ends, edit out) } else { put_sizes(ends, edit out) }
   packed_table_size = out.size - body_start
   is_segmented = min_segmented_size <= data.size <= segmented.max_size
     and segmented.pack_if_smaller(data, edit out)
@@ -164,15 +168,33 @@ pub fn put(stream_id: u32, place: Place, data: [u8], ends: [Length], edit out: L
     place,
     size: data.size,
     record_count: u16(ends.size),
-    table_size: u16(table.size),
+    table_size: u16(table_size),
     packed_table_size: u16(packed_table_size),
     body_size: u32(out.size - body_start),
     body_checksum: crc.crc32c(0, out[body_start..]),
     is_escaped,
     is_segmented,
+    has_listed_ends,
   }
 
   header.store(edit out[start..body_start])
+}
+
+// These append the two kinds of record table, and return its size before any packing.
+fn put_ends(ends: [Length], edit out: List<u8>) -> Int {
+  out.put_le16s(ends, end => u16(end))
+  2 * ends.size
+}
+
+fn put_sizes(ends: [Length], edit out: List<u8>) -> Int {
+  var table = List<u8>(), previous = 0
+  for end in ends {
+    leb128.put(edit table, u64(end - previous))
+    previous = end
+  }
+
+  if not lz4.pack_if_smaller(table, edit out) { out.extend(table) }
+  table.size
 }
 
 // A block whose checksums were right. It's unpacked only as far as it's been read.
@@ -290,11 +312,25 @@ fn Block.with_segmented_bytes<E>(edit self, start: Size, end: Size, visit: fn([u
 pub fn Block.record_bounds(edit self, index: Size) -> (Size, Size) fails Damaged {
   require index < @header.record_count
 
+  (start, end) = (if index == 0 { 0 } else { @record_end(index - 1) }, @record_end(index))
+  if start > end { fail Damaged {} }
+  place = @header.place
+  (if index == 0 { place.record_start } else { place.offset + start }, place.offset + end)
+}
+
+// Returns where a record ends in the block's data.
+inline fn Block.record_end(edit self, index: Size) -> Length fails Damaged {
+  require index < @header.record_count
+
+  if @header.has_listed_ends {
+    end = @stored[header_size..@data_start].le16(2 * index) else fail Damaged {}
+    if end > @header.size { fail Damaged {} }
+    return end
+  }
+
   if @ends is none { @ends = @read_table() }
   ends = @ends else never
-  place = @header.place
-  start = if index == 0 { place.record_start } else { place.offset + ends[index - 1] }
-  (start, place.offset + ends[index])
+  ends[index]
 }
 
 fn Block.read_table(self) -> List<Length> fails Damaged {

@@ -46,6 +46,20 @@ test "records of one size need almost no table" {
   expect block.record_bounds(max_records - 1) == (8 * max_records - 8, 8 * max_records)
 }
 
+test "a block of larger records lists their ends" {
+  place = Place { offset: 50, first_record: 7, record_start: 20 }
+  size = each(1024, 65_535, 65_536)
+  stored = block_of(List.filled(size, u8(1)), [0x102, 0x102, Length(size)], place)
+  if size < 65_536 {
+    expect stored[56..61] == [6, 2, 1, 2, 1] and stored.load_le16(61) == size
+  }
+
+  var block = Block.open(stored)
+  expect block.record_bounds(2) == (308, 50 + size)
+  expect block.record_bounds(1) == (308, 308)
+  expect block.record_bounds(0) == (20, 308)
+}
+
 test "only the start of a block is unpacked to read its start" {
   text = List.filled_by(1000, i => "line {i * i} of the text\n").join("")
   var block = Block.open(block_of(text, [20]))

@@ -193,6 +193,9 @@ pub type Decoder {
   // The segment that's in the window.
   segment: Size? = none,
 
+  // How many literals the window's dictionary has. The rest of it is zeros.
+  known: Size where it <= dictionary_size = 0,
+
   // Where the next literal and the next step are in the packed data, and where the segment's end.
   next: Counts = Counts {},
   end: Counts = Counts {},
@@ -248,7 +251,8 @@ fn Decoder.start(edit self, packed: [u8], segment_count: Size, segment: Size) fa
 
   known = min(before.literals, dictionary_size)
   @window[..known].copy_from(packed[literals_start..literals_start + known])
-  @window[known..dictionary_size].fill(0)
+  if known < @known { @window[known..@known].fill(0) }
+  @known = known
 
   @segment = segment
   @next = Counts { literals: literals_start + before.literals, steps: steps_start + before.steps }
