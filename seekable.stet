@@ -11,5 +11,6 @@ part source, reader, rebuild, writer
 import crc
 import io
 import system
+import ./batch
 import ./format/block
 import ./format/index

@@ -79,3 +79,28 @@ test "text is compressed" {
   sample = text_sample(List.filled(2000, Size(100)), 65_536)
   expect sample.stream.size < sample.original.size / 4
 }
+
+test "a flush brings out every full block, and doesn't change the stream" (
+  sizes: List<RecordSize>,
+  block_size: SmallBlockSize,
+) {
+  sample = small_sample(sizes, block_size)
+  blocks = blocks_of(sample.stream)
+  var writer = Writer.new(block_size), out = List<u8>()
+  for number in 0..sample.record_count() {
+    writer.write_record(sample.record(number), edit out)
+    writer.flush(edit out)
+    full = blocks.filter(block => block.end < sample.bounds[number + 1])
+    expect out.size == (full.last()?.end_position else 0)
+  }
+
+  writer.finish(edit out)
+  expect out == sample.stream
+}
+
+test "no more than a batch of blocks waits to be written" {
+  (block_size, batch_size) = each((10, 256), (32 << 10, 16), (1 << 20, 1))
+  var writer = Writer.new(block_size), out = List<u8>()
+  writer.write(List.filled(block_size * batch_size + 1, u8(0)), edit out)
+  expect out.find_all_bytes([0xf5, 'S', 'e', 'K', 0xc1, 1]).size == batch_size
+}
