@@ -77,7 +77,12 @@ pub fn Reader.record_count(self) -> Size { @index.end.record }
 // Returns `size` bytes of the original, from `offset` on.
 pub fn Reader.read(edit self, offset: Int, size: Int) -> List<u8> fails Error | S.Failure {
   var bytes = List<u8>()
-  @read_with(offset, size, piece => bytes.extend(piece))
+  @read_with(offset, size, piece => if bytes.is_empty() {
+    bytes = copy piece
+  } else {
+    bytes.extend(piece)
+  })
+
   bytes
 }
 

@@ -15,8 +15,7 @@
 //   bits  4 to  9  the match's size
 //   bits 10 to 23  where in the window the match starts
 //
-// Two sizes are special. With 0 there's no match, and the last field is added to the number of
-// literals. With 1, the match's size is in a u16 after the step.
+// A size of 1 marks a long step. Its number of literals and its match's size follow it, as u16s.
 
 import hint
 import masks
@@ -33,8 +32,7 @@ const entry_size = 4
 const step_size = 3
 const max_literals = 15
 const max_match = 63
-const no_match = 0
-const long_match = 1
+const long_step = 1
 const min_match = 4
 
 // Short copies and comparisons go past their real end, so buffers have this much spare room.
@@ -128,42 +126,51 @@ simd fn pack_segment(
     before = window.load_le64(at - 8) ^ window.load_le64(found - 8)
     back = min(before.leading_zeros() >> 3, at - literals_start)
     match_end = min(at + common_size(window, found, at, end), end)
-    var count = at - back - literals_start
-    match_size = match_end - at + back
-    source = found - back
-
-    literals[literal_count..literal_count + 16].copy_from(
-      window[literals_start..literals_start + 16]
-    )
-    if count > max_literals {
-      literals[literal_count..literal_count + count].copy_from(
-        window[literals_start..literals_start + count]
-      )
-      steps.store_le32(written, step_of(0, no_match, count))
-      written += step_size
-      literal_count += count
-      count = 0
-    }
-
+    count = at - back - literals_start
+    copy_literals(window, literals_start, count, edit literals, literal_count)
     literal_count += count
-    is_long = match_size > max_match
-    steps.store_le32(written, step_of(count, if is_long { long_match } else { match_size }, source))
-    steps.store_le16(written + step_size, u16(match_size))
-    written += step_size + 2 * Int(is_long)
-
+    written = put_steps(count, match_end - at + back, found - back, edit steps, written)
     at = match_end
     literals_start = match_end
   }
 
   if literals_start < end {
-    count = end - literals_start
-    literals[literal_count..literal_count + count].copy_from(window[literals_start..end])
-    steps.store_le32(written, step_of(0, no_match, count))
-    written += step_size
-    literal_count += count
+    copy_literals(window, literals_start, end - literals_start, edit literals, literal_count)
+    literal_count += end - literals_start
+    written = put_steps(end - literals_start, 0, 0, edit steps, written)
   }
 
   Counts { literals: literal_count, steps: written }
+}
+
+inline fn copy_literals(window: Window, from: Int, count: Int, edit literals: Scratch, to: Int) {
+  literals[to..to + 32].copy_from(window[from..from + 32])
+  for done in 32..count by 32 {
+    literals[to + done..to + done + 32].copy_from(window[from + done..from + done + 32])
+  }
+}
+
+// Writes the steps for some literals and a match, and returns where they end. Two short steps are
+// both smaller and quicker than a long one.
+inline fn put_steps(count: Int, size: Int, source: Int, edit steps: Scratch, at: Int) -> Int {
+  if count <= max_literals and size <= max_match {
+    steps.store_le32(at, step_of(count, size, source))
+    at + step_size
+  } else if count <= 2 * max_literals and size <= max_match {
+    steps.store_le32(at, step_of(max_literals, 0, 0))
+    steps.store_le32(at + step_size, step_of(count - max_literals, size, source))
+    at + 2 * step_size
+  } else if count <= max_literals and size <= 2 * max_match {
+    half = size >> 1
+    steps.store_le32(at, step_of(count, half, source))
+    steps.store_le32(at + step_size, step_of(0, size - half, source + half))
+    at + 2 * step_size
+  } else {
+    steps.store_le32(at, step_of(0, long_step, source))
+    steps.store_le16(at + step_size, u16(count))
+    steps.store_le16(at + step_size + 2, u16(size))
+    at + step_size + 4
+  }
 }
 
 inline fn step_of(count: Int, size: Int, source: Int) -> u32 {
@@ -286,7 +293,7 @@ simd fn run_steps(
     at += step_size
     var count = step & 15, size = (step >> 4) & 63
     source = step >> 10
-    if size > long_match and source + size <= to + count and from <= packed.size - 16 {
+    if size != long_step and source + size <= to + count and from <= packed.size - 16 {
       window[to..to + 16].copy_from(packed[from..from + 16])
       from += count
       to += count
@@ -297,18 +304,18 @@ simd fn run_steps(
     }
 
     hint.cold_path()
-    if size == no_match { count += source }
+    if size == long_step {
+      if at > packed.size - 4 { fail Corrupt {} }
+      count = packed.load_le16(at)
+      size = packed.load_le16(at + 2)
+      at += 4
+    }
+
     if count > packed.size - from or count > window_size - to { fail Corrupt {} }
     window[to..to + count].copy_from(packed[from..from + count])
     from += count
     to += count
-    if size == no_match { continue }
-
-    if size == long_match {
-      size = packed.le16(at) else fail Corrupt {}
-      at += 2
-    }
-
+    if size == 0 { continue }
     if source >= to or size > window_size - to { fail Corrupt {} }
     lz4.copy_match(edit window, to, to - source, size)
     to += size

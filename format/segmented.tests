@@ -33,15 +33,15 @@ fn plain_segment(earlier: [u8], literals: [u8], steps: [u8], size: Int) -> List<
     at += 3
     var count = step % 16, match_size = step / 16 % 64
     source = step / 1024
-    if match_size == 0 { count += source }
+    if match_size == 1 {
+      count = try steps.le16(at)
+      match_size = try steps.le16(at + 2)
+      at += 4
+    }
+
     window.extend(try literals.slice(used, used + count))
     used += count
     if match_size > 0 and source >= window.size { return none }
-    if match_size == 1 {
-      match_size = try steps.le16(at)
-      at += 2
-    }
-
     for from in source..source + match_size {
       byte = window[from]
       window.push(byte)
@@ -105,14 +105,10 @@ fn numbered_lines(count: Size) -> Text {
 }
 
 test "the format, worked by hand" {
-  packed = concat([
-    [4, 0, 5, 0, 7, 0, 11, 0],
-    "abcd-yz",
-    [0x14, 0x00, 0x80, 0xfc, 0x1f],  // 4 literals, and 8,188 bytes from the segment's start
-    [0x51, 0x04, 0x00],              // 1 literal, and 5 bytes from the dictionary's second
-    [0x00, 0x08, 0x00],              // 2 literals
-  ])
-
+  var packed = concat([[4, 0, 7, 0, 7, 0, 13, 0], "abcd-yz"])
+  packed.extend([0x10, 0x00, 0x80, 4, 0, 0xfc, 0x1f])  // 4 literals, repeated for 8,188 bytes
+  packed.extend([0x51, 0x04, 0x00])  // 1 literal, and 5 bytes from the dictionary's second
+  packed.extend([0x02, 0x00, 0x00])  // 2 literals
   expect unpack(packed, 8200) == concat(["abcd".repeat(2048), "-bcd", [0, 0], "yz"])
 }
 
@@ -135,7 +131,7 @@ test "a pattern of every short period, at sizes near a segment's ends" {
 test "the largest input, as it goes from noise to barely worth packing" {
   var rng = random.new(3), input = rng.bytes(max_size), out = List<u8>()
   expect not pack_if_smaller(input, edit out)
-  for size in 50..90 {
+  for size in 50..120 {
     input[..size].fill(9)
     expect_round_trip(input)
   }
@@ -145,7 +141,7 @@ test "the largest input, as it goes from noise to barely worth packing" {
 
 test "a long run packs to a few bytes for each segment" {
   var out = List<u8>()
-  expect pack_if_smaller(List.filled(max_size, u8(9)), edit out) and out.size < 100
+  expect pack_if_smaller(List.filled(max_size, u8(9)), edit out) and out.size <= 8 * 12
 }
 
 test "a segment can repeat an earlier one's literals" {
