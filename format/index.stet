@@ -195,11 +195,20 @@ pub fn Index.find<E>(
 ) -> Span? {
   tested claim if succeeds and result is some(span) { span.holds(target) }
 
-  (number, page_span) = try find_span(@page_points.size, n => @page_points[n], target)
+  (number, page_span) = try find_span(
+    Span { start: Point {}, end: @end },
+    @page_points.size,
+    n => @page_points[n],
+    target,
+  )
   slot = number % max_kept_pages
   if @kept[slot] is some(kept) and kept.number == number {
-    (_, span) = find_span(kept.points.size, n => page_span.start.plus(kept.points[n]), target)
-      else fail Damaged {}
+    (_, span) = find_span(
+      page_span,
+      kept.points.size,
+      n => page_span.start.plus(kept.points[n]),
+      target,
+    ) else fail Damaged {}
     return span
   }
 
@@ -213,7 +222,7 @@ pub fn Index.find<E>(
     @kept[slot] = KeptPage { number, points: distances }
   }
 
-  (_, span) = find_span(points.size, n => points[n], target) else fail Damaged {}
+  (_, span) = find_span(page_span, points.size, n => points[n], target) else fail Damaged {}
   span
 }
 
@@ -252,7 +261,9 @@ fn read_page(bytes: [u8], span: Span) -> List<Point>? {
 }
 
 // Returns the number and the span of the gap between two of `count` points that holds the target.
+// `whole` runs from the first to the last, which saves loading those two.
 inline fn find_span<E>(
+  whole: Span,
   count: Size,
   point_at: fn(Size) -> Point fails E,
   target: Target,
@@ -261,10 +272,8 @@ inline fn find_span<E>(
     number + 1 < count and span.holds(target)
   }
 
-  if count < 2 { return none }
-  var low: Size = 0, high: Size = count - 1
-  var span = Span { start: point_at(low), end: point_at(high) }
-  if not span.holds(target) { return none }
+  if count < 2 or not whole.holds(target) { return none }
+  var low: Size = 0, high: Size = count - 1, span = whole
 
   // Most blocks are about the same size, so the search starts at a guess and its neighbors.
   guess = (span.share_before(target) * F64(high)).to_int_clamped(0, high)
