@@ -10,11 +10,12 @@ const max_blocks = 256
 // Less than this is packed sooner than another core can be woken.
 const min_parallel_bytes = 64 << 10
 
+// `bytes` has the block's `size` bytes of data, until `pack` replaces them with its stored form.
 data Slot {
   place: block.Place,
-  data: List<u8> = [],
+  size: Size = 0,
+  bytes: List<u8> = [],
   ends: List<block.Length> = [],
-  stored: List<u8> = [],
 }
 
 // The first `count` slots have blocks, of `size` bytes in all. The rest are kept for their memory.
@@ -40,10 +41,11 @@ pub fn Batch.add(
   if @count == @slots.size { @slots.push(Slot { place }) }
   edit slot = @slots[@count]
   slot.place = place
-  slot.data.clear()
-  slot.data.extend(data[size..])
+  slot.size = size
+  slot.bytes.clear()
+  slot.bytes.extend(data[size..])
   data.truncate(size)
-  swap(edit slot.data, edit data)
+  swap(edit slot.bytes, edit data)
   slot.ends.clear()
   swap(edit slot.ends, edit ends)
   @count += 1
@@ -53,17 +55,20 @@ pub fn Batch.add(
 // Appends the blocks to `out` and adds them to the index, which leaves the batch empty.
 pub fn Batch.put(edit self, stream_id: u32, edit builder: index.Builder, edit out: List<u8>) {
   edit slots = @slots[..@count]
-  if @size < min_parallel_bytes {
-    for edit slot in slots { slot.pack(stream_id) }
-  } else {
-    slots.parallel_each((_, edit slot) => slot.pack(stream_id))
-  }
+  is_parallel = @count > 1 and @size >= min_parallel_bytes
+  if is_parallel { slots.parallel_each((_, edit slot) => slot.pack(stream_id)) }
 
   for slot in slots {
-    out.extend(slot.stored)
+    size_before = out.size
+    if is_parallel {
+      out.extend(slot.bytes)
+    } else {
+      block.put(stream_id, slot.place, slot.bytes, slot.ends, edit out)
+    }
+
     builder.add(index.Point {
-      position: builder.end.position + slot.stored.size,
-      offset: slot.place.offset + slot.data.size,
+      position: builder.end.position + out.size - size_before,
+      offset: slot.place.offset + slot.size,
       record: slot.place.first_record + slot.ends.size,
     })
   }
@@ -73,6 +78,9 @@ pub fn Batch.put(edit self, stream_id: u32, edit builder: index.Builder, edit ou
 }
 
 fn Slot.pack(edit self, stream_id: u32) {
-  @stored.clear()
-  block.put(stream_id, @place, @data, @ends, edit @stored)
+  var stored = List<u8>()
+  stored.reserve(@size / 2)
+  block.put(stream_id, @place, @bytes, @ends, edit stored)
+  @bytes.clear()
+  @bytes.extend(stored)
 }

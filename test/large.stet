@@ -1,5 +1,5 @@
 // Runs the built package at sizes that the other tests can't reach: an original of over 4 GiB, and
-// the largest block, through a real file.
+// the largest block, through a real file. It also packs on several cores, which they can't.
 
 import io
 import random
@@ -62,7 +62,25 @@ fn largest_blocks(path: Path) {
   }
 }
 
+// Only a built program has several cores. A flush after each record keeps the writer to one.
+fn same_on_any_cores() {
+  var rng = random.new(2)
+  var batched = Writer.new(), batched_stream = List<u8>()
+  var flushed = Writer.new(), flushed_stream = List<u8>()
+  for number in 0..200_000 {
+    line = "request {number} from {rng.below(5000)} took {rng.below(900)} ms. ".repeat(rng.below(6))
+    batched.write_record(line, edit batched_stream)
+    flushed.write_record(line, edit flushed_stream)
+    flushed.flush(edit flushed_stream)
+  }
+
+  batched.finish(edit batched_stream)
+  flushed.finish(edit flushed_stream)
+  check(batched_stream == flushed_stream, "the stream from several cores")
+}
+
 fn main() {
+  same_on_any_cores()
   past_four_gibibytes()
   io.with_temp_folder(folder => largest_blocks("{folder}/stream"))
 }
