@@ -4,28 +4,28 @@ import ./format/block { Block }
 import ./seekable { InMemory, Reader, rebuild_index }
 
 pub fn opening_is_safe(take stream: List<u8>, take rebuilt: List<u8>) {
-  tested claim never panics
+  claim never panics
   claim terminates
 
   _ = Reader.open_with_index(InMemory { bytes: stream }, rebuilt) catch _ { return }
 }
 
 pub fn reading_a_range_is_safe(edit reader: Reader<InMemory>, offset: Int, size: Int) {
-  tested claim never panics
+  claim never panics
   claim terminates
 
   _ = reader.read(offset, size) catch _ { return }
 }
 
 pub fn reading_a_record_is_safe(edit reader: Reader<InMemory>, number: Int) {
-  tested claim never panics
+  claim never panics
   claim terminates
 
   _ = reader.record(number) catch _ { return }
 }
 
 pub fn rebuilding_is_safe(stream: InMemory) {
-  tested claim never panics
+  claim never panics
   claim terminates
 
   _ = rebuild_index(stream) catch _ { return }
@@ -33,12 +33,12 @@ pub fn rebuilding_is_safe(stream: InMemory) {
 
 pub fn a_read_keeps_to_its_range(edit reader: Reader<InMemory>, offset: Int, size: Int) {
   // It fetches only blocks that overlap the range.
-  tested claim before Reader.fetch_block(_, span) {
+  claim before Reader.fetch_block(_, span) {
     max(offset, span.start.offset) < min(offset + size, span.end.offset)
   }
 
   // It asks a block only for bytes that are in the range, going by the block's own header.
-  tested claim before Block.with_bytes(opened, start, end, _) {
+  claim before Block.with_bytes(opened, start, end, _) {
     offset <= opened.header.place.offset + start < opened.header.place.offset + end <= offset + size
   }
 
@@ -47,7 +47,7 @@ pub fn a_read_keeps_to_its_range(edit reader: Reader<InMemory>, offset: Int, siz
 
 pub fn a_read_is_never_short(edit reader: Reader<InMemory>, offset: Int, size: Int) -> List<u8>
     fails seekable.Error {
-  tested claim if succeeds {
+  claim if succeeds {
     result.size == size and 0 <= offset <= old reader.size() - size
   }
 

@@ -77,13 +77,15 @@ pub fn Reader.record_count(self) -> Size { @index.end.record }
 // Returns `size` bytes of the original, from `offset` on.
 pub fn Reader.read(edit self, offset: Int, size: Int) -> List<u8> fails Error | S.Failure {
   var bytes = List<u8>()
-  @read_with(offset, size, piece => if bytes.is_empty() {
-    bytes = copy piece
-  } else {
-    bytes.extend(piece)
-  })
-
+  @read_with(offset, size, piece => add_piece(piece, edit bytes))
   bytes
+}
+
+// Most reads are one piece, and it's quicker to copy that than to grow a list for it.
+inline fn add_piece(piece: [u8], edit bytes: List<u8>) {
+  claim bytes.size == old bytes.size + piece.size
+
+  if bytes.is_empty() { bytes = copy piece } else { bytes.extend(piece) }
 }
 
 // Passes the same bytes to `visit` in order, a block's worth at most at a time, so the range

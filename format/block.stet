@@ -280,13 +280,15 @@ fn Block.with_segmented_bytes<E>(edit self, start: Size, end: Size, visit: fn([u
   require start <= end <= @header.size
 
   // The decoder is asked only for segments that overlap the range, and for nothing past its end.
-  tested claim before segmented.Decoder.advance(_, _, _, segment, wanted) {
+  claim before segmented.Decoder.advance(_, _, _, segment, wanted) {
     start < segment * segmented.segment_size + wanted <= end
   }
 
   @unpacked.clear()
   var at: Size = start
   while at < end {
+    invariant start <= at <= end and @unpacked.size == at - start
+
     number = at / segmented.segment_size
     segment_start = number * segmented.segment_size
     stop = min(end, segment_start + segmented.segment_size)

@@ -193,7 +193,7 @@ pub fn Index.find<E>(
   target: Target,
   fetch: fn(Size, Size) -> List<u8>? fails E,
 ) -> Span? {
-  tested claim if succeeds and result is some(span) { span.holds(target) }
+  claim if succeeds and result is some(span) { span.holds(target) }
 
   (number, page_span) = try find_span(
     Span { start: Point {}, end: @end },
@@ -268,9 +268,7 @@ inline fn find_span<E>(
   point_at: fn(Size) -> Point fails E,
   target: Target,
 ) -> (Size, Span)? {
-  tested claim if succeeds and result is some((number, span)) {
-    number + 1 < count and span.holds(target)
-  }
+  claim if succeeds and result is some((number, span)) { number + 1 < count and span.holds(target) }
 
   if count < 2 or not whole.holds(target) { return none }
   var low: Size = 0, high: Size = count - 1, span = whole

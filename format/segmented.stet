@@ -210,6 +210,8 @@ pub type Decoder {
   // How many of the segment's bytes are ready.
   produced: Size = 0,
 }
+  claim @produced == 0 or dictionary_size + @produced <= @window.size
+  claim @segment is none or @next.steps > 0
 
 pub fn Decoder.new() -> Decoder { Decoder {} }
 
@@ -233,7 +235,7 @@ pub fn Decoder.advance(edit self, packed: [u8], size: Size, segment: Size, wante
     fails Corrupt {
   require wanted <= segment_size, segment * segment_size + wanted <= size
 
-  tested claim if succeeds { @produced >= wanted }
+  claim if succeeds { @produced >= wanted }
 
   @window.grow_to(window_size + margin, 0)
   if @segment != segment { @start(packed, size.ceil_div(segment_size), segment) }
@@ -248,7 +250,7 @@ pub fn Decoder.advance(edit self, packed: [u8], size: Size, segment: Size, wante
 }
 
 fn Decoder.start(edit self, packed: [u8], segment_count: Size, segment: Size) fails Corrupt {
-  require @window.size >= window_size
+  require @window.size >= window_size, segment < segment_count
 
   literals_start = entry_size * segment_count
   steps_start = literals_start + counts_before(packed, segment_count).literals
