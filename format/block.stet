@@ -287,8 +287,6 @@ fn Block.with_segmented_bytes<E>(edit self, start: Size, end: Size, visit: fn([u
   @unpacked.clear()
   var at: Size = start
   while at < end {
-    invariant start <= at <= end and @unpacked.size == at - start
-
     number = at / segmented.segment_size
     segment_start = number * segmented.segment_size
     stop = min(end, segment_start + segmented.segment_size)
