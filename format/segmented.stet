@@ -17,7 +17,6 @@
 //
 // A size of 1 marks a long step. Its number of literals and its match's size follow it, as u16s.
 
-import hint
 import masks
 import ./lz4 { Corrupt }
 
@@ -40,16 +39,21 @@ const margin = 128
 
 const hash_bits = 12
 
+// After this many bytes with no match, the search takes ever longer strides, so that data which
+// doesn't compress is passed over quickly.
+const patience = 64
+
 type Window = [u8; window_size + margin]
 
 // Room for a segment's literals or its steps. Only a last step is larger than what it stands for.
 type Scratch = [u8; segment_size + margin]
 
-// For each hash, where in the window it was last seen.
-type Seen = [u16; 1 << hash_bits]
-
-// A match is compared with the eight bytes before it, so none is looked for earlier than this.
+// Where in the window a match is looked for. The eight bytes before it are compared too.
 const first_source = 8
+type Start = u16 where first_source <= it < window_size
+
+// For each hash, where it was last seen.
+type Seen = [Start; 1 << hash_bits]
 
 // How many bytes of literals and of steps there are before some point.
 data Counts { literals: Size = 0, steps: Size = 0 }
@@ -96,7 +100,7 @@ fn add_to_dictionary(literals: [u8], start: Size, edit window: Window, edit seen
 
   end = min(start + literals.size, dictionary_size)
   window[start..end].copy_from(literals[..end - start])
-  for at in max(start, first_source)..end { seen[hash(window.load_le64(at))] = u16(at) }
+  for at in max(start, first_source)..end { seen[hash(window.load_le64(at))] = Start(at) }
 }
 
 // Packs the `size` bytes that follow the window's dictionary.
@@ -111,18 +115,8 @@ simd fn pack_segment(
 
   end = dictionary_size + size
   var seen = copy in_dictionary
-  var at = dictionary_size, literals_start = dictionary_size
-  var literal_count = 0, written = 0
-  while at <= end - min_match {
-    word = window.load_le64(at)
-    found = Int(seen[hash(word)])
-    seen[hash(word)] = u16(at)
-    if window.load_le32(found) != u32.wrap(word) {
-      // The strides grow, so that data which doesn't compress is passed over quickly.
-      at += 1 + ((at - literals_start) >> 6)
-      continue
-    }
-
+  var literals_start = dictionary_size, literal_count = 0, written = 0
+  while find_match(window, literals_start, end, edit seen) is some((at, found)) {
     before = window.load_le64(at - 8) ^ window.load_le64(found - 8)
     back = min(before.leading_zeros() >> 3, at - literals_start)
     match_end = min(at + common_size(window, found, at, end), end)
@@ -130,7 +124,6 @@ simd fn pack_segment(
     copy_literals(window, literals_start, count, edit literals, literal_count)
     literal_count += count
     written = put_steps(count, match_end - at + back, found - back, edit steps, written)
-    at = match_end
     literals_start = match_end
   }
 
@@ -141,6 +134,28 @@ simd fn pack_segment(
   }
 
   Counts { literals: literal_count, steps: written }
+}
+
+// Returns the next place from `start` on whose bytes were seen before, and where they were.
+inline fn find_match(window: Window, start: Int, end: Int, edit seen: Seen) -> (Int, Start)? {
+  limit = end - min_match + 1
+  for at in start..min(start + patience, limit) {
+    if look_up(window, at, edit seen) is some(found) { return (at, found) }
+  }
+
+  var at = start + patience
+  while at < limit {
+    if look_up(window, at, edit seen) is some(found) { return (at, found) }
+    at += 1 + (at - start) / patience
+  }
+
+  none
+}
+
+inline fn look_up(window: Window, at: Int, edit seen: Seen) -> Start? {
+  word = window.load_le64(at)
+  found = replace(edit seen[hash(word)], Start(at))
+  if window.load_le32(found) == u32.wrap(word) { found } else { none }
 }
 
 inline fn copy_literals(window: Window, from: Int, count: Int, edit literals: Scratch, to: Int) {
@@ -290,38 +305,47 @@ simd fn run_steps(
   var from: Int = next.literals, at: Int = next.steps, to: Int = dictionary_size + produced
   stop = dictionary_size + wanted
   while to < stop {
-    if at > packed.size - step_size { fail Corrupt {} }
-    step = Int(packed.load_le32(at - 1) >> 8)
-    at += step_size
-    var count = step & 15, size = (step >> 4) & 63
-    source = step >> 10
-    if size != long_step and source + size <= to + count and from <= packed.size - 16 {
+    // Nearly every step is short, and is copied in pieces of a fixed size.
+    while to < stop and at <= packed.size - step_size and from <= packed.size - 16 {
+      Step { count, size, source } = step_at(packed, at)
+      if size == long_step or source + size > to + count { break }
       window[to..to + 16].copy_from(packed[from..from + 16])
-      from += count
-      to += count
-      window.copy32(source, to)
-      window.copy32(source + 32, to + 32)
-      to += size
-      continue
+      window.copy32(source, to + count)
+      window.copy32(source + 32, to + count + 32)
+      (from, at, to) = (from + count, at + step_size, to + count + size)
     }
 
-    hint.cold_path()
-    if size == long_step {
-      if at > packed.size - 4 { fail Corrupt {} }
-      count = packed.load_le16(at)
-      size = packed.load_le16(at + 2)
-      at += 4
-    }
-
-    if count > packed.size - from or count > window_size - to { fail Corrupt {} }
+    if to >= stop { break }
+    Step { count, size, source } = read_step(packed, edit at)
+    if count > packed.size - from or count + size > window_size - to { fail Corrupt {} }
     window[to..to + count].copy_from(packed[from..from + count])
     from += count
     to += count
     if size == 0 { continue }
-    if source >= to or size > window_size - to { fail Corrupt {} }
+    if source >= to { fail Corrupt {} }
     lz4.copy_match(edit window, to, to - source, size)
     to += size
   }
 
   (Counts { literals: from, steps: at }, to - dictionary_size)
+}
+
+data Step { count: Size, size: Size, source: Size }
+
+// The byte before the step is loaded too, so that a last step needs none after it.
+inline fn step_at(packed: [u8], at: Int) -> Step {
+  bits = Int(packed.load_le32(at - 1) >> 8)
+  Step { count: bits & 15, size: (bits >> 4) & 63, source: bits >> 10 }
+}
+
+// Reads a step of either kind, and moves past it.
+inline fn read_step(packed: [u8], edit at: Int) -> Step fails Corrupt {
+  if at > packed.size - step_size { fail Corrupt {} }
+  step = step_at(packed, at)
+  at += step_size
+  if step.size != long_step { return step }
+
+  sizes = packed.le32(at) else fail Corrupt {}
+  at += 4
+  Step { ..step, count: sizes & 0xffff, size: sizes >> 16 }
 }
