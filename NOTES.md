@@ -4,6 +4,7 @@
 - **What are the bytes after the last boundary that the caller marks?** They're taken to be one last record, so a stream with no marks is a single record.
 - **What happens to a range that runs past the end?** It's refused, so that a short answer is never mistaken for a whole one.
 - **Does a reader rebuild a lost index by itself?** No. That visits every block, and may find that the stream was cut short, so the caller asks for it.
+- **How much larger may a stream be, to make small reads quick?** Segments of 8 KiB make logs about 7% larger than LZ4 does, and a random read three times as quick. Those of 4 KiB would gain 5% more speed for 5% more size, which wasn't taken to be worth it.
 
 ## Rules that must always hold
 1. A range or a record that I read is exactly what I wrote there. If it can't be, the read fails.
@@ -16,10 +17,11 @@
 ## Other rules
 - A record may be empty. One that's larger than a block starts a new block, and its last part shares a block with the records after it.
 - A block also ends after 4,096 records, so that finding one stays quick.
-- The same records and block size always give the same stream, however the input is divided among calls.
+- The same records and block size always give the same stream, however the input is divided among calls, and on any number of cores.
+- Full blocks come out of a writer once it has 500 KiB or 256 of them, or at a flush. A crash before then loses them.
 - A stream can hold up to 2^56 bytes, and as many records.
 - A record's size is kept in the block where it ends. If that block is damaged, the record's earlier bytes can still be read by offset, but not by number.
-- A damaged index page fails the reads of its 128 blocks with `damaged_index`, until the index is rebuilt.
+- A damaged index page fails the reads of its 128 blocks with `damaged_index`, until the index is rebuilt. A reader that already has the page in memory doesn't notice.
 - If bytes are added to a stream or dropped from it, its index counts as damaged, and has to be rebuilt.
 - A stream that was cut short ends at its last whole block. Bytes there of a record that never ended can be read by offset, but aren't a record.
 - A stream is known by a checksum of its first block's data. A rebuild goes by the first intact header, and ignores blocks of any other stream. Two streams that start with the same block can't be told apart.

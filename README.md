@@ -30,12 +30,13 @@ fn main() {
 }
 ```
 
-To read a file, write `Reader.open(io.open(path))`, and grant the package `may use files.read`. To read from anywhere else, give your own type the two methods of `Source`. To write more than fits in memory, save and clear the output list between any two calls.
+To read a file, write `Reader.open(io.open(path))`, and grant the package `may use files.read`. To read from anywhere else, give your own type `Source`'s `stream_size` and `fetch`. To write more than fits in memory, save and clear the output list between any two calls.
 
 | Call | What it does |
 |-|-|
 | `Writer.new(block_size)` | Starts a stream. A block holds up to 32 KiB by default, and you can choose from 1 byte to 16 MiB. |
 | `write(bytes, edit out)`, `end_record(edit out)` | Add bytes to the current record, and end it. `write_record` does both. |
+| `flush(edit out)` | Writes the blocks that are full. Otherwise they wait until there's about 512 KiB, to be packed on several cores. |
 | `finish(edit out)` | Writes the last block and the index. |
 | `Reader.open(source)` | Reads the index's top level. `size()` and `record_count()` come from that. |
 | `read(offset, size)` | Returns a range of the original. `read_with` passes it to a closure in pieces instead. |
@@ -56,21 +57,40 @@ demo/main.stet is a command that uses the package on files, with each line as a 
     tmp/demo repair tmp/numbers.sk
 
 ## The format
-A stream is its blocks, an empty block that marks their end, and a two-level index. A block has a 57-byte header that says where it belongs, a table of its records' sizes, and its data in LZ4's block format. The index takes about 7 bytes for each block, in pages of 128 blocks, and a reader keeps only the top level, one page and one block in memory. The top of each file in format/ has the details.
+A stream is its blocks, an empty block that marks their end, and a two-level index. A block has a 57-byte header that says where it belongs, a table of its records, and its packed data. A block of 1 to 64 KiB is packed in 8 KiB segments that can each be unpacked alone, and any other in LZ4's block format. The index takes about 7 bytes for each block, in pages of 128 blocks. A reader keeps the top level, one block, and up to 1,024 pages of 1.5 KB each in memory. The top of each file in format/ has the details.
+
+Streams from before there were segments are still read. But that version of the package takes the newer blocks for damaged ones, so update readers before writers.
 
 ## Speed
-bench/main.stet times the package on a file of yours. These are for a 98 MB web log of a million lines, on one core of a Xeon, with the stream in the page cache.
+bench/load makes up 1 GB of logs, writes them to a file a record at a time, and reads them back.
+
+    stet build bench/load/main.stet -o tmp/load
+    tmp/load make tmp/log 1000
+    tmp/load run tmp/log tmp/log.sk
+
+These are on a four-core Xeon, with the stream in the page cache. The stream is 34% of the original, and the whole run takes 5.4 MB of memory.
+
+| Job | Time |
+|-|-|
+| Writing it | 1.5 s, or about 3 s on one core |
+| 500,000 records at random | 2.5 s |
+| 500,000 ranges of up to 4 KB at random | 2.6 s |
+| 5,000 runs of 1,000 records | 0.7 s |
+| 5,000 opens, each for one record | 0.08 s |
+| Reading it all | 0.34 s |
+| Rebuilding the index | 0.03 s |
+
+bench/main.stet times the package on a file of yours. These are for the first 100 MB of the same logs.
 
 | Block size | Stream's size | A record at random |
 |-|-|-|
-| 16 KiB | 33% | 7 µs |
-| 32 KiB | 31% | 12 µs |
-| 64 KiB | 30% | 22 µs |
-
-It writes at about 450 MB/s, reads at about 2 GB/s, and takes 0.1 µs for each record that's read in order. The demo packed 14.7 GB in 46 s with under 15 MB of memory, printed its last line in about 1 ms, and rebuilt its index in 0.5 s.
+| 16 KiB | 36% | 3 µs |
+| 32 KiB | 34% | 4 µs |
+| 64 KiB | 34% | 6 µs |
+| 128 KiB | 30% | 55 µs |
 
 ## What's proved
-- The writer ends a block only between two records, or inside one that's larger than the block size. So a record that fits in one block is never split.
+- The writer ends a block only between two records, or inside one that's larger than the block size. So it never splits a record that fits in one block. That those blocks are then written as they were cut is only tested.
 
 The rest is proved for a stream in memory, whatever bytes it holds (proved.stet). Other sources go through the same code, but are only tested.
 - A range read fetches only blocks that overlap the range, and asks each only for bytes inside it.
@@ -78,9 +98,10 @@ The rest is proved for a stream in memory, whatever bytes it holds (proved.stet)
 - Opening a stream, reading a range or a record, and rebuilding an index never panic or loop forever, short of running out of memory.
 
 ## What's only tested
-- That a read of an intact stream succeeds, and returns the bytes that were written. It's compared with the original on generated streams, and past 4 GiB. The codec is compared with a plain decoder.
-- That the decoder stops once it has enough, which is at the end of an LZ4 sequence, and that reading a record fetches only its own blocks.
+- That a read of an intact stream succeeds, and returns the bytes that were written. It's compared with the original on generated streams, and past 4 GiB. Each codec is compared with a plain decoder.
+- That a stream is the same on any number of cores, and however often it's flushed.
+- That the decoder stops once it has enough, which is at the end of a step or an LZ4 sequence, and that reading a record fetches only its own blocks.
 - That damage to a block is noticed, and leaves the other blocks readable.
 - That a rebuilt index is the same as the lost one, and keeps every intact block when one is overwritten, shortened, lengthened or dropped.
 
-The compressor's indexes and the writer's sums are checked at run time.
+The compressors' indexes and the writer's sums are checked at run time.
