@@ -146,6 +146,7 @@ pub fn Header.is_end(self) -> Bool { @size == 0 and @record_count == 0 }
 // Appends a block that holds `data`. `ends` has the position in `data` at which each record ends.
 pub fn put(stream_id: u32, place: Place, data: [u8], ends: [Length], edit out: List<u8>) {
   require data.size <= max_size, ends.size <= max_records
+  require (ends.last() else 0) <= data.size
 
   start = out.size
   body_start = start + header_size
