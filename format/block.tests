@@ -101,8 +101,36 @@ test "a body never contains the marker" (pieces: List<Piece>) {
   expect block.bytes(0, data.size) == data
 }
 
+// Each way of storing a block, with the flags that its header has.
+table Layout        | flags: u8 {
+  plain             | 0
+  lz4               | 0
+  escaped           | 1
+  segmented         | 2
+  plain_listed      | 4
+  segmented_listed  | 6
+  segmented_escaped | 7
+}
+
+fn block_in(layout: Layout) -> List<u8> {
+  text = "to be or not to be, or not to be, or not to be"
+  var rng = random.new(1)
+  match layout {
+    :plain => block_of("abcde", [2])
+    :lz4 => block_of(text, [5, 18])
+    :escaped => block_of(marker, [2])
+    :segmented => block_of(text.repeat(200), List.filled_by(900, i => Length(10 * i)))
+    :plain_listed => block_of(rng.bytes(1024), [5, 18])
+    :segmented_listed => block_of(text.repeat(200), [5, 18])
+    :segmented_escaped => block_of(concat([marker, text.repeat(200)]), [5, 18])
+  }
+}
+
 test "a change to any bit or to the size is noticed" {
-  stored = block_of("to be or not to be, or not to be, or not to be", [5, 18])
+  layout = each(Layout.all)
+  stored = block_in(layout)
+  expect stored[56] == layout.flags
+  expect Block.open(stored) succeeds
   for at in 0..stored.size {
     expect Block.open(copy stored[..at]) fails Damaged {}
     for bit in 0..8 {

@@ -163,6 +163,21 @@ test "damage to any byte of a block leaves the others readable" {
   }
 }
 
+test "damage to a block of the default size is noticed, and leaves the others readable" {
+  sample = text_sample(List.filled(1000, Size(100)), seekable.default_block_size)
+  damaged = blocks_of(sample.stream)[1]
+  for at in damaged.position..damaged.end_position by 97 {
+    var stream = copy sample.stream
+    stream[at] ^= 1
+    var reader = open(stream)
+    expect reader.record(0) == sample.record(0)
+    expect reader.read(damaged.start, 1) fails :damaged_block(_, _)
+    expect reader.record(damaged.start / 100) fails :damaged_block(_, _)
+    expect reader.read(damaged.start - 9, 9) == sample.original[damaged.start - 9..damaged.start]
+    expect reader.read(damaged.end, 9) == sample.original[damaged.end..damaged.end + 9]
+  }
+}
+
 test "a failure says what was lost, after the bytes before it were visited" {
   sample = text_sample([10, 4, 6, 10], 10)
   var stream = copy sample.stream, visited = List<u8>()
