@@ -62,21 +62,33 @@ fn largest_blocks(path: Path) {
   }
 }
 
-// Only a built program has several cores. A flush after each record keeps the writer to one.
+// Only a built program has several cores. Flushing often keeps the writer to one.
 fn same_on_any_cores() {
   var rng = random.new(2)
   var batched = Writer.new(), batched_stream = List<u8>()
   var flushed = Writer.new(), flushed_stream = List<u8>()
-  for number in 0..200_000 {
-    line = "request {number} from {rng.below(5000)} took {rng.below(900)} ms. ".repeat(rng.below(6))
+  lines = List.filled_by(200_000, number => {
+    // A few lines span several blocks.
+    repeats = rng.below(if number % 1000 == 0 { 5000 } else { 6 })
+    "request {number} from {rng.below(5000)} took {rng.below(900)} ms. ".repeat(repeats)
+  })
+
+  for line in lines {
     batched.write_record(line, edit batched_stream)
-    flushed.write_record(line, edit flushed_stream)
-    flushed.flush(edit flushed_stream)
+    for chunk in line.bytes.chunks(10_000) {
+      flushed.write(chunk, edit flushed_stream)
+      flushed.flush(edit flushed_stream)
+    }
+
+    flushed.end_record(edit flushed_stream)
   }
 
   batched.finish(edit batched_stream)
   flushed.finish(edit flushed_stream)
   check(batched_stream == flushed_stream, "the stream from several cores")
+
+  var reader = Reader.open(InMemory { bytes: batched_stream })
+  for number, line in lines { check(reader.record(number) == line.bytes, "line {number}") }
 }
 
 fn main() {

@@ -1,4 +1,4 @@
-import seekable { Writer }
+import seekable { BlockSize, InMemory, Reader, Writer }
 import ./samples { RecordSize, SmallBlockSize, blocks_of, small_sample, text_sample }
 
 fn block_sizes(record_sizes: [Size], block_size: Int) -> List<Int> {
@@ -103,4 +103,37 @@ test "no more than a batch of blocks waits to be written" {
   var writer = Writer.new(block_size), out = List<u8>()
   writer.write(List.filled(block_size * batch_size + 1, u8(0)), edit out)
   expect out.find_all_bytes([0xf5, 'S', 'e', 'K', 0xc1, 1]).size == batch_size
+}
+
+// A batch of 64 KiB or more takes the path for several cores. A flush after every block's worth of
+// input keeps a writer off it.
+fn expect_same_in_batches(sizes: [Size], block_size: BlockSize) {
+  sample = text_sample(sizes, block_size)
+  var reader = Reader.open(InMemory { bytes: sample.stream })
+  var writer = Writer.new(block_size), flushed = List<u8>()
+  for number in 0..sizes.size {
+    expect reader.record(number) == sample.record(number)
+    for chunk in sample.record(number).chunks(block_size) {
+      writer.write(chunk, edit flushed)
+      writer.flush(edit flushed)
+    }
+
+    writer.end_record(edit flushed)
+  }
+
+  writer.finish(edit flushed)
+  expect flushed == sample.stream
+}
+
+test "a record that spans blocks, or batches, is whole when several cores pack it" {
+  expect_same_in_batches([80, each(100_001, 600_000), 0, 80], seekable.default_block_size)
+}
+
+type LargeRecordSize = Int where 0 <= it <= 20_000
+type LargeRecordSizes = List<LargeRecordSize> where it.size <= 12
+
+test "blocks that are packed together are those that would be packed alone" (
+  sizes: LargeRecordSizes,
+) {
+  expect_same_in_batches(sizes.map(size => Size(size)) + [70_000, 5], each(500, 4096))
 }
