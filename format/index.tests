@@ -3,13 +3,16 @@ data Entry { stored: u16, bytes: u8, records: u8 }
 // An index with no blocks in front of it, so that it can describe more than fits in memory.
 data Sample { spans: List<Span>, start: Size, bytes: List<u8> }
 
-fn sample_of(entries: [Entry], scale: Size = 1) -> Sample {
+const unscaled = Point { position: 1, offset: 1, record: 1 }
+
+// Each of an entry's numbers is multiplied by its own scale.
+fn sample_of(entries: [Entry], scale: Point = unscaled) -> Sample {
   var builder = Builder.new(), spans = List<Span>(), start = Point {}
   for entry in entries {
     end = Point {
-      position: start.position + entry.stored * scale,
-      offset: start.offset + entry.bytes * scale,
-      record: start.record + entry.records * scale,
+      position: start.position + entry.stored * scale.position,
+      offset: start.offset + entry.bytes * scale.offset,
+      record: start.record + entry.records * scale.record,
     }
 
     builder.add(end)
@@ -82,8 +85,25 @@ test "lookups at the edges of pages" {
 }
 
 test "positions, offsets and record numbers can pass 32 bits" {
-  sample = sample_of(varied_entries(300), scale: 1 << 33)
+  scale = Point { position: 1 << 33, offset: 1 << 33, record: 1 << 33 }
+  sample = sample_of(varied_entries(300), scale)
   expect_same_as_search(sample, List.filled_by(100, n => Size(n * 50_000_000_000)))
+}
+
+test "a page that passes 32 bits in just one of its numbers gives the same spans each time" {
+  step = each(Size(1 << 31) - 1, 1 << 31, (1 << 32) + 5)
+  scale = each(
+    Point { ..unscaled, position: step },
+    Point { ..unscaled, offset: step },
+    Point { ..unscaled, record: step },
+  )
+
+  sample = sample_of(List.filled(each(2, 3, 9), Entry { stored: 1, bytes: 1, records: 1 }), scale)
+  var index = sample.open()
+  for span in sample.spans + sample.spans {
+    expect sample.find(edit index, :byte(span.start.offset)) == span
+    expect sample.find(edit index, :record(span.end.record - 1)) == span
+  }
 }
 
 test "a lookup fetches one page, and only the first time that it's needed" {

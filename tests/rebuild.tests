@@ -1,3 +1,4 @@
+import crc
 import random
 import seekable { InMemory, Reader, Rebuilt, rebuild_index }
 import ./samples {
@@ -147,6 +148,37 @@ test "blocks left over from an earlier stream in the same file are ignored" {
   expect rebuild(stream) is :cut_short(_)
   var reader = recover(stream)
   expect reader.read(0, reader.size()) == later.original[..20]
+}
+
+// Rewrites a block's header, as if this many more bytes and records had come before it.
+fn move_later(edit header: [u8], bytes: Size, records: Size) {
+  for (at, amount) in [(14, bytes), (22, records), (30, bytes)] {
+    header.store_le64(at, header.load_le64(at) + u64(amount))
+  }
+
+  header.store_le32(6, crc.crc32c(0, header[10..57]))
+}
+
+test "what follows a gap of over 4 GiB keeps its numbers" {
+  (lost_bytes, lost_records) = (Size(5 << 30), each(Size(7), 5 << 30))
+  sample = text_sample(List.filled(6, Size(10)), 10)
+  var stream = without_index(sample)
+  for block in blocks_of(sample.stream)[3..] {
+    move_later(edit stream[block.position..], lost_bytes, lost_records)
+  }
+
+  var reader = recover(stream)
+  for number in [0, 3, 1, 4, 2, 5, 3] {
+    (bytes, records) = if number < 3 { (0, 0) } else { (lost_bytes, lost_records) }
+    expect reader.read(bytes + 10 * number, 10) == sample.record(number)
+    expect reader.read(30 + (1 << 32), 1) fails :damaged_block(
+      seekable.Range { start: 30, end: 30 + lost_bytes },
+      seekable.Range { start: 3, end: 3 + lost_records },
+    )
+    expect reader.record(records + number) == sample.record(number)
+  }
+
+  expect reader.record(lost_records + 4) == sample.record(4)
 }
 
 test "there's nothing to rebuild from other data" {
