@@ -11,6 +11,8 @@
 //
 // The last sequence ends after its literals.
 
+import ./copies { agree, byte_at, is_copy, repeats }
+
 const min_match = 4
 const long_length = 15
 
@@ -25,6 +27,61 @@ const copy_margin = 64
 const hash_bits = 13
 
 pub data Corrupt {}
+
+// Whether `packed` stands for `original`. The packer and the decoder are each proved against this.
+pub spec fn spells(packed: [u8], original: [u8]) -> Bool { spells_from(packed, 0, original, 0) }
+
+// Whether the sequences from `from` on stand for the original's bytes from `to` on.
+spec fn spells_from(packed: [u8], from: Int, original: [u8], to: Int) -> Bool {
+  opaque
+
+  decreases max(packed.size - from, 0)
+
+  Sequence { literals, count, distance, size, end } = sequence_at(packed, from)
+  0 <= from < packed.size
+    and is_copy(original, to, packed, literals, count)
+    and (to + count == original.size
+      or (end <= packed.size
+        and repeats(original, to + count, distance, size)
+        and spells_from(packed, end, original, to + count + size)))
+}
+
+// Where a sequence's literals are and how many it has, its match, and where the sequence ends.
+spec data Sequence { literals: Int, count: Int, distance: Int, size: Int, end: Int }
+
+spec fn sequence_at(packed: [u8], at: Int) -> Sequence {
+  claim result.end > at
+
+  token = byte_at(packed, at)
+  literals = length_end(token / 16, packed, at + 1)
+  count = length_at(token / 16, packed, at + 1)
+  Sequence {
+    literals,
+    count,
+    distance: byte_at(packed, literals + count) + 256 * byte_at(packed, literals + count + 1),
+    size: length_at(token % 16, packed, literals + count + 2) + min_match,
+    end: length_end(token % 16, packed, literals + count + 2),
+  }
+}
+
+// A length whose first four bits are `start` and whose other bytes are at `at`, and where they end.
+spec fn length_at(start: Int, packed: [u8], at: Int) -> Int {
+  claim result >= start
+
+  last = skip_255s(packed, at)
+  if start < long_length { start } else { start + 255 * (last - at) + byte_at(packed, last) }
+}
+
+spec fn length_end(start: Int, packed: [u8], at: Int) -> Int {
+  if start < long_length { at } else { skip_255s(packed, at) + 1 }
+}
+
+spec fn skip_255s(packed: [u8], at: Int) -> Int {
+  decreases max(packed.size - at, 0)
+  claim result >= at
+
+  if byte_at(packed, at) == 255 { skip_255s(packed, at + 1) } else { at }
+}
 
 // Appends the packed form of `input` to `out` and returns true, if that's smaller than `input`.
 // Otherwise it leaves `out` as it was.
@@ -137,60 +194,116 @@ pub type Decoder { consumed: Size = 0, pub readonly produced: Size = 0 }
 
 pub fn Decoder.new() -> Decoder { Decoder {} }
 
+// Whether the output so far is the start of `original`, and the rest of the input spells the rest.
+pub spec fn Decoder.follows(self, input: [u8], output: [u8], original: [u8]) -> Bool {
+  is_midway(input, @consumed, output, @produced, original)
+}
+
+spec fn is_midway(input: [u8], from: Int, output: [u8], to: Int, original: [u8]) -> Bool {
+  agree(output, original, to) and (to == original.size or spells_from(input, from, original, to))
+}
+
 // Decodes sequences until the first `wanted` bytes of `output` are ready. Every call has to pass
 // the same input and output, and the output's size is that of the original.
 pub fn Decoder.advance(edit self, input: [u8], edit output: [u8], wanted: Size) fails Corrupt {
   require wanted <= output.size
 
   claim if succeeds { @produced >= wanted }
+  claim every original: List<u8> {
+    if original.size == output.size and (old self).follows(input, old output, original) {
+      succeeds and @follows(input, output, original)
+    }
+  }
 
   var from: Int = @consumed, to: Int = @produced
   while to < wanted {
-    if from >= input.size { fail Corrupt {} }
-    token = input[from]
-    from += 1
-
-    var count = Int(token >> 4)
-    if count < long_length and from <= input.size - 16 and to <= output.size - 16 {
-      output[to..to + 16].copy_from(input[from..from + 16])
-    } else {
-      count = read_length(count, input, edit from)
-      if count > input.size - from or count > output.size - to { fail Corrupt {} }
-      output[to..to + count].copy_from(input[from..from + count])
-      if to + count == output.size {
-        (from, to) = (from + count, to + count)
-        break
+    invariant every original: List<u8> {
+      if original.size == output.size and (old self).follows(input, old output, original) {
+        is_midway(input, from, output, to, original)
       }
-
-      if from + count > input.size - 2 { fail Corrupt {} }
     }
 
-    distance = Int(input.load_le16(from + count))
-    from += count + 2
-    to += count
-    if distance == 0 or distance > to { fail Corrupt {} }
-
-    length = Int(token & 15)
-    if length < long_length and distance >= 18 and to <= output.size - 32 {
-      output.copy32(to - distance, to)
-      to += length + min_match
-    } else {
-      size = read_length(length, input, edit from) + min_match
-      if size > output.size - to { fail Corrupt {} }
-      copy_match(edit output, to, distance, size)
-      to += size
-    }
+    (from, to) = run_sequence(input, from, edit output, to)
   }
 
   @consumed = from
   @produced = to
 }
 
+// Decodes the sequence at `start`, and returns where it ends in the input and in the output.
+inline fn run_sequence(input: [u8], start: Int, edit output: [u8], produced: Int) -> (Int, Int)
+    fails Corrupt {
+  proved require 0 <= start, 0 <= produced < output.size
+  claim every original: List<u8> {
+    if original.size == output.size and is_midway(input, start, old output, produced, original) {
+      succeeds and is_midway(input, result.0, output, result.1, original)
+    }
+  }
+
+  var from = start, to = produced
+  if from >= input.size { fail Corrupt {} }
+  token = input[from]
+  from += 1
+
+  var count = Int(token >> 4)
+  if count < long_length and from <= input.size - 16 and to <= output.size - 16 {
+    output[to..to + 16].copy_from(input[from..from + 16])
+  } else {
+    count = read_length(count, input, edit from)
+    if count > input.size - from or count > output.size - to { fail Corrupt {} }
+    output[to..to + count].copy_from(input[from..from + count])
+    if to + count == output.size { return (from + count, to + count) }
+    if from + count > input.size - 2 { fail Corrupt {} }
+  }
+
+  spec sequence = sequence_at(input, start)
+  prove from == sequence.literals, count == sequence.count
+  prove agree(output, old output, to), is_copy(output, to, input, from, count)
+
+  distance = Int(input.load_le16(from + count))
+  from += count + 2
+  to += count
+  prove distance == sequence.distance
+  prove every original: List<u8> {
+    if original.size == output.size and is_midway(input, start, old output, produced, original) {
+      agree(output, original, to)
+        and repeats(original, to, distance, sequence.size)
+        and sequence.end <= input.size
+        and spells_from(input, sequence.end, original, to + sequence.size)
+    }
+  }
+
+  if distance == 0 or distance > to { fail Corrupt {} }
+
+  spec before = output
+  length = Int(token & 15)
+  if length < long_length and distance >= 18 and to <= output.size - 32 {
+    output.copy32(to - distance, to)
+    proof copies.match_is_right(before, output, to, distance, length + min_match)
+    return (from, to + length + min_match)
+  }
+
+  size = read_length(length, input, edit from) + min_match
+  if size > output.size - to { fail Corrupt {} }
+  copy_match(edit output, to, distance, size)
+  proof copies.match_is_right(before, output, to, distance, size)
+  (from, to + size)
+}
+
 // Returns a whole length, given the four bits of it that were in the sequence's first byte.
 inline fn read_length(start: Int, input: [u8], edit from: Int) -> Int fails Corrupt {
+  proved require 0 <= from <= input.size
+  claim succeeds == (length_end(start, input, old from) <= input.size)
+  claim if succeeds {
+    result == length_at(start, input, old from) and from == length_end(start, input, old from)
+  }
+
   if start < long_length { return start }
   var length = start
   loop {
+    invariant skip_255s(input, from) == skip_255s(input, old from)
+    invariant length == start + 255 * (from - old from)
+
     byte = input.get(from) else fail Corrupt {}
     from += 1
     length += byte
@@ -200,14 +313,25 @@ inline fn read_length(start: Int, input: [u8], edit from: Int) -> Int fails Corr
 
 // Fills `size` bytes at `to` with those `distance` before them, which may be among the new ones.
 pub inline fn copy_match(edit output: [u8], to: Int, distance: Int, size: Int) {
+  proved require 0 < distance <= to, 0 <= size <= output.size - to
+  claim agree(output, old output, to), repeats(output, to, distance, size)
+
   if distance >= 32 and to + size <= output.size - 32 {
-    for at in to..to + size by 32 { output.copy32(at - distance, at) }
+    for at in to..to + size by 32 {
+      invariant agree(output, old output, to), repeats(output, to, distance, at - to)
+
+      output.copy32(at - distance, at)
+    }
+
     return
   }
 
   // The bytes repeat, so each copy can be twice as long as the last.
   var done = 0
   while done < size {
+    invariant agree(output, old output, to), repeats(output, to, distance, done)
+    invariant done == size or is_copy(output, to + done - distance, output, to - distance, distance)
+
     count = min(distance + done, size - done)
     output.copy_items(to - distance, to + done, count)
     done += count
