@@ -42,3 +42,26 @@ pub proof fn same_repeats(a: [u8], b: [u8], at: Int, distance: Int, size: Int) {
 
   if size > 0 { same_repeats(a, b, at, distance, size - 1) }
 }
+
+// If two words differ in none of their low bits, then the first bytes that they were loaded from
+// are the same.
+pub proof fn low_zeros_repeat(bytes: [u8], at: Int, distance: Int) {
+  require 0 < distance <= at <= bytes.size - 8
+
+  spec difference = bytes.load_le64(at) ^ bytes.load_le64(at - distance)
+  claim repeats(bytes, at, distance, difference.trailing_zeros() >> 3)
+  claim (difference == 0) == (difference.trailing_zeros() == 64)
+
+  loaded_word_has_bytes(bytes, at)
+  loaded_word_has_bytes(bytes, at - distance)
+  prove every i in at..at + (difference.trailing_zeros() >> 3) {
+    bytes[i] == bytes[i - distance]
+  } by {
+    same_byte(bytes.load_le64(at), bytes.load_le64(at - distance), i - at)
+  }
+}
+
+proof fn same_byte(a: u64, b: u64, k: Int) {
+  require 0 <= k < 8, k < (a ^ b).trailing_zeros() >> 3
+  claim byte_of(a, k) == byte_of(b, k) by bits
+}

@@ -11,6 +11,8 @@
 //
 // The last sequence ends after its literals.
 
+part proofs/lz4
+
 import ./copies { agree, byte_at, is_copy, repeats }
 
 const min_match = 4
@@ -86,6 +88,15 @@ spec fn skip_255s(packed: [u8], at: Int) -> Int {
 // Appends the packed form of `input` to `out` and returns true, if that's smaller than `input`.
 // Otherwise it leaves `out` as it was.
 pub fn pack_if_smaller(input: [u8], edit out: List<u8>) -> Bool {
+  claim never panics
+  claim terminates
+  claim agree(out, old out, old out.size)
+  claim if result {
+    out.size - old out.size < input.size and spells(out[old out.size..], input)
+  } else {
+    out == old out
+  }
+
   if input.size <= last_match_margin { return false }
   start = out.size
   out.grow_by(input.size + copy_margin, 0)
@@ -98,10 +109,16 @@ pub fn pack_if_smaller(input: [u8], edit out: List<u8>) -> Bool {
 fn pack(input: [u8], edit out: [u8]) -> Size? {
   require input.size > last_match_margin, out.size == input.size + copy_margin
 
+  claim never panics
+  claim if result is some(size) { size < input.size and spells(out[..size], input) }
+
   // For each hash, the low 16 bits of where it was last seen. That's enough to give a distance.
   var seen = [u16(0); 1 << hash_bits]
   var at = 1, literals_start = 0, written = 0, misses = 0
   while at <= input.size - last_match_margin {
+    invariant 0 <= literals_start <= at, literals_start < input.size, 0 <= misses <= at
+    invariant 0 <= written <= out.size, leads_to(out, written, input, literals_start)
+
     word = input.load_le64(at)
     distance = Int(u16.wrap(at) -% seen[hash(word)])
     seen[hash(word)] = u16.wrap(at)
@@ -112,15 +129,15 @@ fn pack(input: [u8], edit out: [u8]) -> Size? {
       continue
     }
 
+    prove repeats(input, at, distance, min_match)
     end = match_end(input, at + min_match, distance)
     while at > literals_start and at > distance and input[at - 1] == input[at - 1 - distance] {
+      invariant repeats(input, at, distance, end - at), literals_start <= at <= end - min_match
+
       at -= 1
     }
 
-    written = try put_literals(input, literals_start, at, end - at - min_match, edit out, written)
-    out.store_le16(written, u16(distance))
-    written = put_length(end - at - min_match, edit out, written + 2)
-
+    written = try put_sequence(input, literals_start, at, end, distance, edit out, written)
     at = end
     literals_start = end
     misses = 0
@@ -129,8 +146,10 @@ fn pack(input: [u8], edit out: [u8]) -> Size? {
     }
   }
 
-  written = try put_literals(input, literals_start, input.size, 0, edit out, written)
-  if written < input.size { written } else { none }
+  spec before = out
+  size = try put_literals(input, literals_start, input.size, 0, edit out, written)
+  proof last_sequence(before, written, out[..size], input, literals_start)
+  if size < input.size { size } else { none }
 }
 
 // Hashes a word's low six bytes. Shorter matches save little, and slow the decoder down.
@@ -140,16 +159,54 @@ fn hash(word: u64) -> Int {
 
 // Returns where the bytes from `start` on stop repeating those `distance` before them.
 inline fn match_end(input: [u8], start: Int, distance: Int) -> Int {
+  proved require 0 < distance <= start <= input.size - last_literals
+  claim result <= input.size - last_literals, repeats(input, start, distance, result - start)
+
   limit = input.size - last_literals
   var at = start
   while at <= limit - 8 {
+    invariant at <= limit, repeats(input, start, distance, at - start)
+
     difference = input.load_le64(at) ^ input.load_le64(at - distance)
+    proof copies.low_zeros_repeat(input, at, distance)
     if difference != 0 { return at + (difference.trailing_zeros() >> 3) }
     at += 8
   }
 
-  while at < limit and input[at] == input[at - distance] { at += 1 }
+  while at < limit and input[at] == input[at - distance] {
+    invariant at <= limit, repeats(input, start, distance, at - start)
+
+    at += 1
+  }
+
   at
+}
+
+// Writes a sequence of the literals from `start` up to `at`, and of a match from there up to `end`.
+// Returns where it ends, or none if the output has outgrown the input.
+inline fn put_sequence(
+  input: [u8],
+  start: Int,
+  at: Int,
+  end: Int,
+  distance: Int,
+  edit out: [u8],
+  written: Int,
+) -> Int? {
+  proved require 0 <= start <= at <= end - min_match, end < input.size, distance < 1 << 16
+  proved require repeats(input, at, distance, end - at), out.size == input.size + copy_margin
+  proved require 0 <= written <= out.size, leads_to(out, written, input, start)
+  claim never panics
+  claim if result is some(size) { 0 <= size <= out.size and leads_to(out, size, input, end) }
+
+  length = end - at - min_match
+  literals_end = try put_literals(input, start, at, length, edit out, written)
+  spec with_literals = out
+  out.store_le16(literals_end, u16(distance))
+  size = put_length(length, edit out, literals_end + 2)
+  proof literals_are_kept(with_literals, out, written, input, start, at - start, length)
+  proof one_more_sequence(old out, written, out, input, start, at - start, distance, length)
+  size
 }
 
 // Writes a sequence as far as the end of its literals, and returns where that is. Returns none if
@@ -162,6 +219,16 @@ inline fn put_literals(
   edit out: [u8],
   written: Int,
 ) -> Int? {
+  proved require 0 <= start <= end <= input.size, 0 <= match_length <= input.size
+  proved require 0 <= written <= out.size, out.size == input.size + copy_margin
+  claim never panics
+  claim if result is some(size) {
+    size == written + 1 + length_size(end - start) + end - start
+      and size + 2 + length_size(match_length) <= out.size
+      and agree(out, old out, written)
+      and has_literals(out, written, input, start, end - start, match_length)
+  }
+
   count = end - start
   if written + count + ((count + match_length) >> 7) > input.size + 16 { return none }
   out[written] = u8(min(count, long_length) * 16 + min(match_length, long_length))
@@ -177,9 +244,17 @@ inline fn put_literals(
 
 // Writes the part of a length that doesn't fit in four bits, and returns where it ends.
 inline fn put_length(length: Int, edit out: [u8], start: Int) -> Int {
+  proved require 0 <= start, start + length_size(length) <= out.size
+  claim never panics
+  claim result == start + length_size(length)
+  claim agree(out, old out, start), has_length(out, start, length)
+
   if length < long_length { return start }
   var at = start, rest = length - long_length
   while rest >= 255 {
+    invariant at >= start, rest >= 0, rest == length - long_length - 255 * (at - start)
+    invariant agree(out, old out, start), every i in start..at { out[i] == 255 }
+
     out[at] = 255
     at += 1
     rest -= 255
