@@ -5,6 +5,11 @@ pub spec fn byte_at(bytes: [u8], at: Int) -> Int {
   if 0 <= at < bytes.size { bytes[at] } else { 0 }
 }
 
+// The same, for a little-endian u16.
+pub spec fn u16_at(bytes: [u8], at: Int) -> Int {
+  byte_at(bytes, at) + 256 * byte_at(bytes, at + 1)
+}
+
 // Whether both start with the same `count` bytes.
 pub spec fn agree(a: [u8], b: [u8], count: Int) -> Bool {
   0 <= count <= a.size and count <= b.size and every i in 0..count { a[i] == b[i] }

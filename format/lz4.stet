@@ -13,7 +13,7 @@
 
 part proofs/lz4
 
-import ./copies { agree, byte_at, is_copy, repeats }
+import ./copies { agree, byte_at, is_copy, repeats, u16_at }
 
 const min_match = 4
 const long_length = 15
@@ -60,7 +60,7 @@ spec fn sequence_at(packed: [u8], at: Int) -> Sequence {
   Sequence {
     literals,
     count,
-    distance: byte_at(packed, literals + count) + 256 * byte_at(packed, literals + count + 1),
+    distance: u16_at(packed, literals + count),
     size: length_at(token % 16, packed, literals + count + 2) + min_match,
     end: length_end(token % 16, packed, literals + count + 2),
   }

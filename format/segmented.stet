@@ -17,7 +17,10 @@
 //
 // A size of 1 marks a long step. Its number of literals and its match's size follow it, as u16s.
 
+part proofs/segmented
+
 import masks
+import ./copies { agree, byte_at, is_copy, repeats, u16_at }
 import ./lz4 { Corrupt }
 
 // Packed data is smaller than this, so the directory's numbers fit.
@@ -57,6 +60,121 @@ type Seen = [Start; 1 << hash_bits]
 
 // How many bytes of literals and of steps there are before some point.
 data Counts { literals: Size = 0, steps: Size = 0 }
+
+// Whether `packed` stands for `original`. The packer and the decoder are each proved against this.
+pub spec fn spells(packed: [u8], original: [u8]) -> Bool {
+  count = original.size.ceil_div(segment_size)
+  steps_start = entry_size * count + literals_before(packed, count)
+  steps_start <= packed.size and every number in 0..count {
+    spells_segment(packed, packed[entry_size * count..], packed[steps_start..], original, number)
+  }
+}
+
+spec fn spells_segment(
+  directory: [u8],
+  literals: [u8],
+  steps: [u8],
+  original: [u8],
+  number: Int,
+) -> Bool {
+  opaque
+
+  (literals_start, literals_end) =
+    (literals_before(directory, number), literals_before(directory, number + 1))
+  (steps_start, steps_end) = (steps_before(directory, number), steps_before(directory, number + 1))
+  if not (literals_start <= literals_end <= literals.size) { return false }
+  if not (steps_start <= steps_end <= steps.size) { return false }
+  window = window_of(literals[..literals_start], original, number)
+  steps_spell(
+    literals[literals_start..literals_end],
+    steps[steps_start..steps_end],
+    window,
+    dictionary_size,
+    window.size,
+  )
+}
+
+spec fn literals_before(directory: [u8], number: Int) -> Int {
+  if number == 0 { 0 } else { u16_at(directory, entry_size * number - 4) }
+}
+
+spec fn steps_before(directory: [u8], number: Int) -> Int {
+  if number == 0 { 0 } else { u16_at(directory, entry_size * number - 2) }
+}
+
+// The window once this segment of the original has been unpacked, after these earlier literals.
+spec fn window_of(earlier: [u8], original: [u8], number: Int) -> [u8] {
+  opaque
+
+  claim dictionary_size <= result.size <= window_size, is_dictionary(result, earlier)
+  claim if 0 <= number * segment_size <= original.size {
+    result.size == dictionary_size + min(segment_size, original.size - number * segment_size)
+      and is_copy(
+        result,
+        dictionary_size,
+        original,
+        number * segment_size,
+        result.size - dictionary_size,
+      )
+  }
+
+  known = min(earlier.size, dictionary_size)
+  start = max(0, min(number * segment_size, original.size))
+  earlier[..known]
+    + repeated_byte(0, dictionary_size - known)
+    + original[start..min(start + segment_size, original.size)]
+}
+
+// Whether a window's first half has these literals, and then zeros.
+spec fn is_dictionary(window: [u8], literals: [u8]) -> Bool {
+  window.size >= dictionary_size
+    and every i in 0..dictionary_size { window[i] == byte_at(literals, i) }
+}
+
+// Whether the steps use up the literals, and stand for the window's bytes from `to` up to `end`.
+spec fn steps_spell(literals: [u8], steps: [u8], window: [u8], to: Int, end: Int) -> Bool {
+  opaque
+
+  decreases steps.size
+
+  if steps.is_empty() { return literals.is_empty() and to == end }
+  step = step_in(steps, 0)
+  width = step_width(steps, 0)
+  width <= steps.size
+    and has_step(window, to, step, literals, 0)
+    and steps_spell(
+      literals[step.count..],
+      steps[width..],
+      window,
+      to + step.count + step.size,
+      end,
+    )
+}
+
+// Whether a window has what a step stands for at `to`, if its literals start at `from`.
+spec fn has_step(window: [u8], to: Int, step: Step, literals: [u8], from: Int) -> Bool {
+  at = to + step.count
+  is_copy(window, to, literals, from, step.count)
+    and (step.size == 0 or repeats(window, at, at - step.source, step.size))
+}
+
+// The step at `at`, and how many bytes it takes.
+spec fn step_in(steps: [u8], at: Int) -> Step {
+  bits = step_bits(steps, at)
+  if bits / 16 % 64 == long_step {
+    Step { count: u16_at(steps, at + 3), size: u16_at(steps, at + 5), source: bits / 1024 }
+  } else {
+    Step { count: bits % 16, size: bits / 16 % 64, source: bits / 1024 }
+  }
+}
+
+spec fn step_width(steps: [u8], at: Int) -> Int {
+  if step_bits(steps, at) / 16 % 64 == long_step { step_size + 4 } else { step_size }
+}
+
+spec fn step_bits(steps: [u8], at: Int) -> Int {
+  u16_at(steps, at) + 65_536 * byte_at(steps, at + 2)
+}
 
 // Appends the packed form of `input` to `out` and returns true, if that's smaller than `input`.
 // Otherwise it leaves `out` as it was.
@@ -227,14 +345,63 @@ pub type Decoder {
 }
   claim @produced == 0 or dictionary_size + @produced <= @window.size
   claim @segment is none or @next.steps > 0
+  claim every i in @known..min(dictionary_size, @window.size) { @window[i] == 0 }
 
 pub fn Decoder.new() -> Decoder { Decoder {} }
 
 // Where in the original the decoder has stopped.
 pub fn Decoder.position(self) -> Int { (@segment else 0) * segment_size + @produced }
 
+// Whether it's in no segment, and so can start on any data.
+pub spec fn Decoder.is_idle(self) -> Bool { @segment is none }
+
+// Whether the window is right for `original` so far, and the segment's other steps spell the rest.
+pub spec fn Decoder.follows(self, packed: [u8], original: [u8]) -> Bool {
+  segment = @segment else return true
+  is_midway(
+    packed,
+    @next,
+    @end,
+    @window,
+    dictionary_size + @produced,
+    window_in(packed, original, segment),
+  )
+}
+
+// What `window_of` is for a segment of this packed data.
+spec fn window_in(packed: [u8], original: [u8], segment: Int) -> [u8] {
+  start = min(entry_size * original.size.ceil_div(segment_size), packed.size)
+  window_of(
+    packed[start..min(start + literals_before(packed, segment), packed.size)],
+    original,
+    segment,
+  )
+}
+
+spec fn is_midway(
+  packed: [u8],
+  next: Counts,
+  end: Counts,
+  window: [u8],
+  to: Int,
+  whole: [u8],
+) -> Bool {
+  agree(window, whole, to)
+    and next.literals <= end.literals <= packed.size
+    and next.steps <= end.steps <= packed.size
+    and steps_spell(
+      packed[next.literals..end.literals],
+      packed[next.steps..end.steps],
+      whole,
+      to,
+      whole.size,
+    )
+}
+
 // Gets ready for other packed data.
 pub fn Decoder.reset(edit self) {
+  claim @is_idle()
+
   @segment = none
   @produced = 0
 }
@@ -251,13 +418,38 @@ pub fn Decoder.advance(edit self, packed: [u8], size: Size, segment: Size, wante
   require wanted <= segment_size, segment * segment_size + wanted <= size
 
   claim if succeeds { @produced >= wanted }
+  claim every original: List<u8> {
+    if original.size == size
+        and wanted > 0
+        and spells(packed, original)
+        and (old self).follows(packed, original) {
+      succeeds
+        and @follows(packed, original)
+        and is_copy(@ready(), 0, original, segment * segment_size, wanted)
+    }
+  }
 
   @window.grow_to(window_size + margin, 0)
   if @segment != segment { @start(packed, size.ceil_div(segment_size), segment) }
+  prove every original: List<u8> {
+    if original.size == size
+        and wanted > 0
+        and spells(packed, original)
+        and (old self).follows(packed, original) {
+      is_midway(
+        packed,
+        @next,
+        @end,
+        @window[..window_size + margin],
+        dictionary_size + @produced,
+        window_in(packed, original, segment),
+      )
+    }
+  }
+
   if @produced < wanted {
     (next, produced) =
-      run_steps(packed, @next, edit @window[..window_size + margin], @produced, wanted)
-    if next.literals > @end.literals or next.steps > @end.steps { fail Corrupt {} }
+      run_steps(packed, @next, @end, edit @window[..window_size + margin], @produced, wanted)
     if produced > min(segment_size, size - segment * segment_size) { fail Corrupt {} }
     @next = next
     @produced = produced
@@ -266,6 +458,22 @@ pub fn Decoder.advance(edit self, packed: [u8], size: Size, segment: Size, wante
 
 fn Decoder.start(edit self, packed: [u8], segment_count: Size, segment: Size) fails Corrupt {
   require @window.size >= window_size, segment < segment_count
+
+  claim @window.size == old @window.size
+  claim if succeeds { @segment == segment and @produced == 0 }
+  claim every original: List<u8> {
+    if original.size.ceil_div(segment_size) == segment_count and spells(packed, original) {
+      succeeds and @follows(packed, original)
+    }
+  }
+
+  prove every original: List<u8> {
+    if original.size.ceil_div(segment_size) == segment_count and spells(packed, original) {
+      has_segment(packed, segment_count, segment, window_in(packed, original, segment))
+    }
+  } by {
+    segment_is_there(packed, original, segment)
+  }
 
   literals_start = entry_size * segment_count
   steps_start = literals_start + counts_before(packed, segment_count).literals
@@ -285,6 +493,12 @@ fn Decoder.start(edit self, packed: [u8], segment_count: Size, segment: Size) fa
 }
 
 fn counts_before(packed: [u8], segment: Size) -> Counts fails Corrupt {
+  claim succeeds == (entry_size * segment <= packed.size)
+  claim if succeeds {
+    result.literals == literals_before(packed, segment)
+      and result.steps == steps_before(packed, segment)
+  }
+
   if segment == 0 { return Counts {} }
   entry = packed.le32(entry_size * (segment - 1)) else fail Corrupt {}
   Counts { literals: entry & 0xffff, steps: entry >> 16 }
@@ -295,6 +509,7 @@ fn counts_before(packed: [u8], segment: Size) -> Counts fails Corrupt {
 simd fn run_steps(
   packed: [u8],
   next: Counts,
+  end: Counts,
   edit window: [u8],
   produced: Size,
   wanted: Size,
@@ -302,44 +517,109 @@ simd fn run_steps(
   require window.size == window_size + margin, produced <= wanted <= segment_size
   require next.steps > 0
 
+  claim agree(window, old window, dictionary_size)
+  claim if succeeds {
+    wanted <= result.1 <= segment_size + margin and result.0.steps > 0
+  }
+
+  claim every whole: List<u8> {
+    if dictionary_size + wanted <= whole.size <= window_size
+        and is_midway(packed, next, end, old window, dictionary_size + produced, whole) {
+      succeeds and is_midway(packed, result.0, end, window, dictionary_size + result.1, whole)
+    }
+  }
+
   var from: Int = next.literals, at: Int = next.steps, to: Int = dictionary_size + produced
   stop = dictionary_size + wanted
   while to < stop {
+    invariant 0 <= from <= Size.largest(), 0 < at <= Size.largest()
+    invariant dictionary_size <= to <= window.size, agree(window, old window, dictionary_size)
+    invariant every whole: List<u8> {
+      if dictionary_size + wanted <= whole.size <= window_size
+          and is_midway(packed, next, end, old window, dictionary_size + produced, whole) {
+        is_midway(packed, Counts { literals: from, steps: at }, end, window, to, whole)
+      }
+    }
+
     // Nearly every step is short, and is copied in pieces of a fixed size.
     while to < stop and at <= packed.size - step_size and from <= packed.size - 16 {
-      Step { count, size, source } = step_at(packed, at)
-      if size == long_step or source + size > to + count { break }
-      window[to..to + 16].copy_from(packed[from..from + 16])
-      window.copy32(source, to + count)
-      window.copy32(source + 32, to + count + 32)
-      (from, at, to) = (from + count, at + step_size, to + count + size)
+      invariant 0 <= from <= Size.largest(), 0 < at <= Size.largest()
+      invariant dictionary_size <= to <= window.size, agree(window, old window, dictionary_size)
+      invariant every whole: List<u8> {
+        if dictionary_size + wanted <= whole.size <= window_size
+            and is_midway(packed, next, end, old window, dictionary_size + produced, whole) {
+          is_midway(packed, Counts { literals: from, steps: at }, end, window, to, whole)
+        }
+      }
+
+      step = step_at(packed, at)
+      if step.size == long_step or step.source + step.size > to + step.count { break }
+      spec before = window
+      copy_short_step(packed, from, step, edit window, to)
+      proof step_is_right(packed, Counts { literals: from, steps: at }, end, before, window, to)
+      (from, at, to) = (from + step.count, at + step_size, to + step.count + step.size)
     }
 
     if to >= stop { break }
-    Step { count, size, source } = read_step(packed, edit at)
-    if count > packed.size - from or count + size > window_size - to { fail Corrupt {} }
-    window[to..to + count].copy_from(packed[from..from + count])
-    from += count
-    to += count
-    if size == 0 { continue }
-    if source >= to { fail Corrupt {} }
-    lz4.copy_match(edit window, to, to - source, size)
-    to += size
+    spec (before, here) = (window, Counts { literals: from, steps: at })
+    proof step_fits(packed, here, end, window, to)
+    step = read_step(packed, edit at)
+    copy_step(packed, from, step, edit window, to)
+    proof step_is_right(packed, here, end, before, window, to)
+    (from, to) = (from + step.count, to + step.count + step.size)
   }
 
+  if from > end.literals or at > end.steps { fail Corrupt {} }
   (Counts { literals: from, steps: at }, to - dictionary_size)
+}
+
+// Carries out a short step whose match doesn't overlap itself. It writes past the step's end.
+inline fn copy_short_step(packed: [u8], from: Int, step: Step, edit window: [u8], to: Int) {
+  proved require 0 <= from <= packed.size - 16, 0 <= to <= window.size - margin
+  proved require step.count <= max_literals, step.size <= max_match
+  proved require step.source + step.size <= to + step.count
+  claim agree(window, old window, to), has_step(window, to, step, packed, from)
+
+  window[to..to + 16].copy_from(packed[from..from + 16])
+  window.copy32(step.source, to + step.count)
+  window.copy32(step.source + 32, to + step.count + 32)
+}
+
+// Carries out any step.
+inline fn copy_step(packed: [u8], from: Int, step: Step, edit window: [u8], to: Int) fails Corrupt {
+  proved require 0 <= from, 0 <= to, window.size >= window_size
+  claim succeeds == can_run(step, packed, from, to)
+  claim agree(window, old window, min(to, window_size))
+  claim if succeeds { has_step(window, to, step, packed, from) }
+
+  Step { count, size, source } = step
+  if count > packed.size - from or count + size > window_size - to { fail Corrupt {} }
+  window[to..to + count].copy_from(packed[from..from + count])
+  if size == 0 { return }
+  if source >= to + count { fail Corrupt {} }
+  lz4.copy_match(edit window, to + count, to + count - source, size)
 }
 
 data Step { count: Size, size: Size, source: Size }
 
 // The byte before the step is loaded too, so that a last step needs none after it.
 inline fn step_at(packed: [u8], at: Int) -> Step {
+  proved require 0 < at <= packed.size - step_size
+  spec number = step_bits(packed, at)
+  claim result == Step { count: number % 16, size: number / 16 % 64, source: number / 1024 }
+
   bits = Int(packed.load_le32(at - 1) >> 8)
   Step { count: bits & 15, size: (bits >> 4) & 63, source: bits >> 10 }
 }
 
 // Reads a step of either kind, and moves past it.
 inline fn read_step(packed: [u8], edit at: Int) -> Step fails Corrupt {
+  proved require at > 0
+  claim succeeds == (old at + step_width(packed, old at) <= packed.size)
+  claim if succeeds {
+    result == step_in(packed, old at) and at == old at + step_width(packed, old at)
+  }
+
   if at > packed.size - step_size { fail Corrupt {} }
   step = step_at(packed, at)
   at += step_size

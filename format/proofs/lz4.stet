@@ -80,7 +80,7 @@ proof fn sequence_reads_back(
   spec end = literals_end + 2 + length_size(length)
 
   require has_literals(packed, at, input, start, count, length), length >= 0, end <= packed.size
-  require byte_at(packed, literals_end) + 256 * byte_at(packed, literals_end + 1) == distance
+  require u16_at(packed, literals_end) == distance
   require has_length(packed, literals_end + 2, length)
   require repeats(input, start + count, distance, length + min_match)
   require spells_from(packed, end, input, start + count + length + min_match)
@@ -112,7 +112,7 @@ proof fn one_more_sequence(
 
   require leads_to(before, at, input, start), agree(out, before, at)
   require has_literals(out, at, input, start, count, length), length >= 0, end <= out.size
-  require byte_at(out, literals_end) + 256 * byte_at(out, literals_end + 1) == distance
+  require u16_at(out, literals_end) == distance
   require has_length(out, literals_end + 2, length)
   require repeats(input, start + count, distance, length + min_match)
 
