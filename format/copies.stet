@@ -67,6 +67,21 @@ pub proof fn low_zeros_repeat(bytes: [u8], at: Int, distance: Int) {
 }
 
 proof fn same_byte(a: u64, b: u64, k: Int) {
-  require 0 <= k < 8, k < (a ^ b).trailing_zeros() >> 3
+  require 0 <= k < 8, k < (a ^ b).trailing_zeros() >> 3 or 7 - k < (a ^ b).leading_zeros() >> 3
   claim byte_of(a, k) == byte_of(b, k) by bits
+}
+
+// The same, for the high bits of the words that end at `at` and `distance` before it.
+pub proof fn high_zeros_repeat(bytes: [u8], at: Int, distance: Int) {
+  require 0 < distance <= at - 8, at <= bytes.size
+
+  spec (later, earlier) = (bytes.load_le64(at - 8), bytes.load_le64(at - distance - 8))
+  spec count = (later ^ earlier).leading_zeros() >> 3
+  claim repeats(bytes, at - count, distance, count)
+
+  loaded_word_has_bytes(bytes, at - 8)
+  loaded_word_has_bytes(bytes, at - distance - 8)
+  prove every i in at - count..at { bytes[i] == bytes[i - distance] } by {
+    same_byte(later, earlier, i - at + 8)
+  }
 }

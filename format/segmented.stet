@@ -181,9 +181,19 @@ spec fn step_bits(steps: [u8], at: Int) -> Int {
 pub fn pack_if_smaller(input: [u8], edit out: List<u8>) -> Bool {
   require input.size <= max_size
 
+  claim never panics
+  claim terminates
+  claim agree(out, old out, old out.size)
+  claim if result {
+    out.size - old out.size < input.size and spells(out[old out.size..], input)
+  } else {
+    out == old out
+  }
+
   start = out.size
   segment_count = input.size.ceil_div(segment_size)
   out.grow_by(entry_size * segment_count, 0)
+  spec literals_start = out.size
 
   var window: Window = [0; window_size + margin]
   var in_dictionary: Seen = [first_source; 1 << hash_bits]
@@ -191,8 +201,17 @@ pub fn pack_if_smaller(input: [u8], edit out: List<u8>) -> Bool {
   var all_steps = List<u8>(), literal_count = 0
   all_steps.reserve(input.size / 4)
   for number in 0..segment_count {
+    invariant agree(out, old out, start),
+      literal_count >= 0,
+      out.size == literals_start + literal_count
+    invariant is_before(in_dictionary, dictionary_size)
+    invariant number == segment_count or is_dictionary(window, out[literals_start..])
+    invariant spells_first(out[start..], out[literals_start..], all_steps, input, number)
+
+    spec (directory, earlier, earlier_steps) = (out[start..], out[literals_start..], all_steps)
     segment = input[number * segment_size..].first_items(segment_size)
     window[dictionary_size..dictionary_size + segment.size].copy_from(segment)
+    proof window_is_ready(window, earlier, input, number, segment.size)
     counts = pack_segment(window, segment.size, in_dictionary, edit literals, edit steps)
     out.extend(literals[..counts.literals])
     all_steps.extend(steps[..counts.steps])
@@ -205,16 +224,45 @@ pub fn pack_if_smaller(input: [u8], edit out: List<u8>) -> Bool {
     literal_count += counts.literals
     out.store_le16(start + entry_size * number, u16(literal_count))
     out.store_le16(start + entry_size * number + 2, u16(all_steps.size))
+    prove out[literals_start..] == earlier + literals[..counts.literals]
+    proof one_more_segment(
+      directory,
+      earlier,
+      earlier_steps,
+      input,
+      number,
+      out[start..],
+      literals[..counts.literals],
+      steps[..counts.steps],
+    )
   }
 
-  is_smaller = out.size - start + all_steps.size < input.size
-  if is_smaller { out.extend(all_steps) } else { out.truncate(start) }
-  is_smaller
+  if out.size - start + all_steps.size >= input.size {
+    out.truncate(start)
+    return false
+  }
+
+  spec (directory, all_literals) = (out[start..], out[literals_start..])
+  out.extend(all_steps)
+  proof all_segments(directory, all_literals, all_steps, input, out[start..])
+  true
+}
+
+// Whether every place that's been seen is before `at`, so that a match can start there.
+spec fn is_before(seen: Seen, at: Int) -> Bool {
+  every i in 0..seen.size { seen[i] < at }
 }
 
 // Adds as many of the literals as fit to a dictionary that has `start` bytes so far.
 fn add_to_dictionary(literals: [u8], start: Size, edit window: Window, edit seen: Seen) {
   require start < dictionary_size
+
+  claim never panics
+  claim if is_before(old seen, dictionary_size) { is_before(seen, dictionary_size) }
+  claim every i in 0..dictionary_size {
+    window[i]
+      == if start <= i < start + literals.size { literals[i - start] } else { (old window)[i] }
+  }
 
   end = min(start + literals.size, dictionary_size)
   window[start..end].copy_from(literals[..end - start])
@@ -230,25 +278,46 @@ simd fn pack_segment(
   edit steps: Scratch,
 ) -> Counts {
   require size <= segment_size
+  proved require is_before(in_dictionary, dictionary_size)
+
+  spec whole = window[..dictionary_size + size]
+  claim never panics
+  claim spells_so_far(literals, result.literals, steps, result.steps, whole, whole.size)
 
   end = dictionary_size + size
   var seen = copy in_dictionary
   var literals_start = dictionary_size, literal_count = 0, written = 0
   while find_match(window, literals_start, end, edit seen) is some((at, found)) {
-    before = window.load_le64(at - 8) ^ window.load_le64(found - 8)
-    back = min(before.leading_zeros() >> 3, at - literals_start)
+    // The literals and the steps each take no more room than the bytes that they stand for.
+    invariant max(literal_count, written) <= literals_start - dictionary_size <= size
+    invariant is_before(seen, literals_start)
+    invariant spells_so_far(literals, literal_count, steps, written, whole, literals_start)
+    decreases end - literals_start
+
+    back = min(common_size_before(window, found, at), at - literals_start)
     match_end = min(at + common_size(window, found, at, end), end)
     count = at - back - literals_start
+    prove repeats(whole, at - back, at - found, match_end - at + back)
+    spec (earlier, earlier_steps) = (literals[..literal_count], steps[..written])
     copy_literals(window, literals_start, count, edit literals, literal_count)
     literal_count += count
     written = put_steps(count, match_end - at + back, found - back, edit steps, written)
+    spec step = Step { count, size: match_end - at + back, source: found - back }
+    proof one_more_step(
+      earlier, earlier_steps, whole, literals_start, step, literals, steps, written,
+    )
     literals_start = match_end
   }
 
   if literals_start < end {
+    spec (earlier, earlier_steps) = (literals[..literal_count], steps[..written])
     copy_literals(window, literals_start, end - literals_start, edit literals, literal_count)
     literal_count += end - literals_start
     written = put_steps(end - literals_start, 0, 0, edit steps, written)
+    spec step = Step { count: end - literals_start, size: 0, source: 0 }
+    proof one_more_step(
+      earlier, earlier_steps, whole, literals_start, step, literals, steps, written,
+    )
   }
 
   Counts { literals: literal_count, steps: written }
@@ -256,13 +325,25 @@ simd fn pack_segment(
 
 // Returns the next place from `start` on whose bytes were seen before, and where they were.
 inline fn find_match(window: Window, start: Int, end: Int, edit seen: Seen) -> (Int, Start)? {
+  proved require dictionary_size <= start <= end <= window_size, is_before(seen, start)
+  claim never panics
+  claim if result is some((at, found)) {
+    start <= at <= end - min_match
+      and is_before(seen, at + 1)
+      and repeats(window, at, at - found, min_match)
+  }
+
   limit = end - min_match + 1
   for at in start..min(start + patience, limit) {
+    invariant is_before(seen, at)
+
     if look_up(window, at, edit seen) is some(found) { return (at, found) }
   }
 
   var at = start + patience
   while at < limit {
+    invariant start <= at, is_before(seen, at)
+
     if look_up(window, at, edit seen) is some(found) { return (at, found) }
     at += 1 + (at - start) / patience
   }
@@ -271,14 +352,24 @@ inline fn find_match(window: Window, start: Int, end: Int, edit seen: Seen) -> (
 }
 
 inline fn look_up(window: Window, at: Int, edit seen: Seen) -> Start? {
+  proved require dictionary_size <= at < window_size, is_before(seen, at)
+  claim is_before(seen, at + 1)
+  claim if result is some(found) { repeats(window, at, at - found, min_match) }
+
   word = window.load_le64(at)
   found = replace(edit seen[hash(word)], Start(at))
   if window.load_le32(found) == u32.wrap(word) { found } else { none }
 }
 
 inline fn copy_literals(window: Window, from: Int, count: Int, edit literals: Scratch, to: Int) {
+  proved require 0 <= from <= from + count <= window_size, 0 <= to <= segment_size - count
+  claim never panics
+  claim agree(literals, old literals, to), is_copy(literals, to, window, from, count)
+
   literals[to..to + 32].copy_from(window[from..from + 32])
   for done in 32..count by 32 {
+    invariant agree(literals, old literals, to), is_copy(literals, to, window, from, done)
+
     literals[to + done..to + done + 32].copy_from(window[from + done..from + done + 32])
   }
 }
@@ -286,40 +377,68 @@ inline fn copy_literals(window: Window, from: Int, count: Int, edit literals: Sc
 // Writes the steps for some literals and a match, and returns where they end. Two short steps are
 // both smaller and quicker than a long one.
 inline fn put_steps(count: Int, size: Int, source: Int, edit steps: Scratch, at: Int) -> Int {
+  proved require 0 <= count <= segment_size, 0 <= size <= segment_size, size != long_step
+  proved require 0 <= source <= window_size - max(size, 1), 0 <= at <= segment_size
+  claim never panics
+  claim at < result <= at + step_size + 4, size < min_match or result - at <= count + size
+  claim agree(steps, old steps, at), stands_for(steps[at..result], Step { count, size, source })
+
   if count <= max_literals and size <= max_match {
-    steps.store_le32(at, step_of(count, size, source))
+    put_step(count, size, source, edit steps, at)
     at + step_size
   } else if count <= 2 * max_literals and size <= max_match {
-    steps.store_le32(at, step_of(max_literals, 0, 0))
-    steps.store_le32(at + step_size, step_of(count - max_literals, size, source))
+    put_step(max_literals, 0, 0, edit steps, at)
+    put_step(count - max_literals, size, source, edit steps, at + step_size)
     at + 2 * step_size
   } else if count <= max_literals and size <= 2 * max_match {
     half = size >> 1
-    steps.store_le32(at, step_of(count, half, source))
-    steps.store_le32(at + step_size, step_of(0, size - half, source + half))
+    put_step(count, half, source, edit steps, at)
+    put_step(0, size - half, source + half, edit steps, at + step_size)
     at + 2 * step_size
   } else {
-    steps.store_le32(at, step_of(0, long_step, source))
+    put_step(0, long_step, source, edit steps, at)
     steps.store_le16(at + step_size, u16(count))
     steps.store_le16(at + step_size + 2, u16(size))
     at + step_size + 4
   }
 }
 
-inline fn step_of(count: Int, size: Int, source: Int) -> u32 {
-  u32(count + size * 16 + source * 1024)
+// Writes a step's three bytes, and one more.
+inline fn put_step(count: Int, size: Int, source: Int, edit steps: Scratch, at: Int) {
+  proved require 0 <= count <= max_literals, 0 <= size <= max_match, 0 <= source < window_size
+  proved require 0 <= at <= steps.size - 4
+  claim agree(steps, old steps, at), step_bits(steps, at) == count + size * 16 + source * 1024
+
+  steps.store_le32(at, u32(count + size * 16 + source * 1024))
 }
 
 // Hashes a word's low six bytes. Shorter matches save little, and slow the decoder down.
 inline fn hash(word: u64) -> Int { Int((word *% 0x79b1_85eb_ca87_0000) >> (64 - hash_bits)) }
 
+// Returns how many of the eight bytes before `at` repeat those before `source`, counting back.
+inline fn common_size_before(window: Window, source: Start, at: Int) -> Int {
+  proved require source < at < window_size
+  claim result <= 8, repeats(window, at - result, at - source, result)
+
+  proof copies.high_zeros_repeat(window, at, at - source)
+  (window.load_le64(at - 8) ^ window.load_le64(source - 8)).leading_zeros() >> 3
+}
+
 // Returns how many bytes from `at` on repeat those from `source` on. It may count some past `end`.
 inline fn common_size(window: Window, source: Int, at: Int, end: Int) -> Int {
+  proved require 0 <= source < at < end <= window_size
+  claim never panics
+  claim repeats(window, at, at - source, result)
+  claim if repeats(window, at, at - source, min_match) { result >= min_match }
+
   var size = 0
   loop {
+    invariant at + size < end, repeats(window, at, at - source, size), size == 0 or size >= 64
+
     earlier = window[source + size..source + size + 64]
     later = window[at + size..at + size + 64]
     differences = masks.bitmask_x64(k => earlier[k] != later[k])
+    proof first_difference(window, source + size, at + size, differences)
     if differences != 0 { return size + differences.trailing_zeros() }
     size += 64
     if at + size >= end { return size }

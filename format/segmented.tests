@@ -117,7 +117,8 @@ test "unpacking undoes packing" (pieces: List<Piece>) { expect_round_trip(build(
 const own_source: [u8] = embed "segmented.stet"
 
 test "real text" {
-  expect_round_trip(concat([own_source, numbered_lines(500), own_source]))
+  text = own_source.first_items(25_000)
+  expect_round_trip(concat([text, numbered_lines(500), text]))
 }
 
 test "a pattern of every short period, at sizes near a segment's ends" {
