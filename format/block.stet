@@ -221,9 +221,40 @@ pub type Memory { unpacked: List<u8> = [], segments: segmented.Decoder = segment
 
 pub fn Memory.new() -> Memory { Memory {} }
 
+// Whether these bytes have the marker, the size and both the checksums that the format asks for.
+pub spec fn passes_checks(stored: [u8]) -> Bool {
+  stored.size >= header_size
+    and stored[..6] == marker
+    and stored.size == header_size + stored.load_le32(48)
+    and stored.load_le32(6) == crc.crc32c_of(0, stored[10..header_size])
+    and stored.load_le32(52) == crc.crc32c_of(0, stored[header_size..])
+}
+
+// The checks notice any change to one byte, wherever it is and however the block is packed.
+pub proof fn a_changed_byte_is_noticed(stored: [u8], at: Int, byte: u8) {
+  require passes_checks(stored), 0 <= at < stored.size, byte != stored[at]
+  claim not passes_checks(stored.with_item_at(at, byte))
+
+  changed = stored.with_item_at(at, byte)
+  if at < 6 {
+    prove changed[..6][at] != stored[..6][at]
+  } else if at < 10 {
+    prove changed[10..header_size] == stored[10..header_size]
+    prove changed.load_le32(6) != stored.load_le32(6)
+  } else if at < header_size {
+    prove changed[10..header_size] == stored[10..header_size].with_item_at(at - 10, byte)
+    crc.crc32c_shows_change(0, stored[10..header_size], at - 10, byte)
+  } else {
+    prove changed[header_size..] == stored[header_size..].with_item_at(at - header_size, byte)
+    crc.crc32c_shows_change(0, stored[header_size..], at - header_size, byte)
+  }
+}
+
 // Checks a block's stored bytes. The checksum covers the packed body, and not the original data, so
 // that it can be checked without unpacking anything.
 pub fn Block.open(take bytes: List<u8>, take memory: Memory = Memory.new()) -> Block fails Damaged {
+  claim if succeeds { passes_checks(bytes) }
+
   header = Header.parse(bytes) else fail Damaged {}
   if bytes.size != header.stored_size() { fail Damaged {} }
   if crc.crc32c(0, bytes[header_size..]) != header.body_checksum { fail Damaged {} }
