@@ -38,7 +38,7 @@ pub fn a_read_keeps_to_its_range(edit reader: Reader<InMemory>, offset: Int, siz
   }
 
   // It asks a block only for bytes that are in the range, going by the block's own header.
-  claim before Block.with_bytes(opened, start, end, _) {
+  claim before Block.unpack(opened, start, end) {
     offset <= opened.header.place.offset + start < opened.header.place.offset + end <= offset + size
   }
 

@@ -76,8 +76,16 @@ pub fn Reader.record_count(self) -> Size { @index.end.record }
 
 // Returns `size` bytes of the original, from `offset` on.
 pub fn Reader.read(edit self, offset: Int, size: Int) -> List<u8> fails Error | S.Failure {
+  end = @end_of_range(offset, size)
   var bytes = List<u8>()
-  @read_with(offset, size, piece => add_piece(piece, edit bytes))
+  while bytes.size < size {
+    decreases size - bytes.size
+
+    at = offset + bytes.size
+    stop = @unpack(at, end)
+    add_piece(@piece(at, stop), edit bytes)
+  }
+
   bytes
 }
 
@@ -93,22 +101,49 @@ inline fn add_piece(piece: [u8], edit bytes: List<u8>) {
 // block.
 pub fn Reader.read_with<S, E>(edit self, offset: Int, size: Int, visit: fn([u8]) fails E)
     fails E | Error | S.Failure {
-  if offset < 0 or size < 0 or size > @size() - offset { fail Error.out_of_range }
-
-  end = offset + size
+  end = @end_of_range(offset, size)
   var at = offset
   while at < end {
     decreases end - at
 
-    edit current = @block_with(:byte(at))
-    start = current.header.place.offset
-    stop = min(end, start + current.header.size)
-    current.with_bytes(at - start, stop - start, visit) catch block.Damaged(_) {
-      fail damage_to(contents_of(current.header))
-    }
-
+    stop = @unpack(at, end)
+    visit(@piece(at, stop))
     at = stop
   }
+}
+
+inline fn Reader.end_of_range(self, offset: Int, size: Int) -> Size fails Error {
+  if offset < 0 or size < 0 or size > @size() - offset { fail Error.out_of_range }
+  offset + size
+}
+
+// Gets the original's bytes from `at` on ready for `piece`. Returns where they stop, which is
+// `end`, or the end of their block if that's sooner.
+fn Reader.unpack(edit self, at: Size, end: Size) -> Size fails Error | S.Failure {
+  require at < end
+
+  claim if succeeds { at < result <= end and @has_ready(at, result) }
+
+  edit current = @block_with(:byte(at))
+  start = current.header.place.offset
+  stop = min(end, start + current.header.size)
+  current.unpack(at - start, stop - start) catch _ { fail damage_to(contents_of(current.header)) }
+  stop
+}
+
+fn Reader.piece(self, at: Size, stop: Size) -> [u8] {
+  proved require @has_ready(at, stop)
+  claim never panics
+  claim result.size == stop - at
+
+  current = @current else never
+  current.piece(at - current.header.place.offset, stop - current.header.place.offset)
+}
+
+spec fn Reader.has_ready(self, at: Size, stop: Size) -> Bool {
+  current = @current else return false
+  start = current.header.place.offset
+  start <= at <= stop and current.has_ready(at - start, stop - start)
 }
 
 // Returns the record with this number. The first is number 0.

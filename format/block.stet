@@ -283,33 +283,29 @@ pub fn Block.unpacked_size(self) -> Int {
   if @header.is_segmented { @segments.position() } else { @decoder.produced }
 }
 
-// Calls `visit` with the block's data from `start` up to `end`.
-pub fn Block.with_bytes<E>(edit self, start: Size, end: Size, visit: fn([u8]) fails E) {
+// Gets the block's data from `start` up to `end` ready for `piece`.
+pub fn Block.unpack(edit self, start: Size, end: Size) fails Damaged {
   require start <= end <= @header.size
+
+  claim if succeeds { @has_ready(start, end) }
 
   // The decoder is asked for nothing past the end of the range.
   claim before lz4.Decoder.advance(_, _, _, wanted) { wanted == end }
 
   if @header.is_segmented {
-    @with_segmented_bytes(start, end, visit)
-    return
+    @unpack_segments(start, end)
+  } else if not @is_plain() {
+    @unpacked.grow_to(@header.size, 0)
+    @decoder.advance(@stored[@data_start..], edit @unpacked[..@header.size], end) catch _ {
+      fail Damaged {}
+    }
   }
-
-  if @stored.size - @data_start == @header.size {
-    visit(@stored[@data_start + start..@data_start + end])
-    return
-  }
-
-  @unpacked.grow_to(@header.size, 0)
-  @decoder.advance(@stored[@data_start..], edit @unpacked[..@header.size], end) catch _ {
-    fail Damaged {}
-  }
-
-  visit(@unpacked[start..end])
 }
 
-fn Block.with_segmented_bytes<E>(edit self, start: Size, end: Size, visit: fn([u8]) fails E) {
-  require start <= end <= @header.size
+fn Block.unpack_segments(edit self, start: Size, end: Size) fails Damaged {
+  require start <= end <= @header.size, @header.is_segmented
+
+  claim if succeeds { @has_ready(start, end) }
 
   // The decoder is asked only for segments that overlap the range, and for nothing past its end.
   claim before segmented.Decoder.advance(_, _, _, segment, wanted) {
@@ -319,6 +315,9 @@ fn Block.with_segmented_bytes<E>(edit self, start: Size, end: Size, visit: fn([u
   @unpacked.clear()
   var at: Size = start
   while at < end {
+    invariant start <= at <= end, @unpacked.size == at - start
+    invariant at == start or not is_in_one_segment(start, end)
+
     number = at / segmented.segment_size
     segment_start = number * segmented.segment_size
     stop = min(end, segment_start + segmented.segment_size)
@@ -326,17 +325,45 @@ fn Block.with_segmented_bytes<E>(edit self, start: Size, end: Size, visit: fn([u
       fail Damaged {}
     }
 
-    piece = @segments.ready()[at - segment_start..stop - segment_start]
-    if at == start and stop == end {
-      visit(piece)
-      return
-    }
-
-    @unpacked.extend(piece)
+    if is_in_one_segment(start, end) { return }
+    @unpacked.extend(@segments.ready()[at - segment_start..stop - segment_start])
     at = stop
   }
+}
 
-  visit(@unpacked)
+// Returns the data from `start` up to `end`, which has to be what `unpack` was last asked for.
+pub fn Block.piece(self, start: Size, end: Size) -> [u8] {
+  proved require @has_ready(start, end)
+  claim never panics
+  claim result.size == end - start
+
+  if not @header.is_segmented {
+    if @is_plain() {
+      @stored[@data_start + start..@data_start + end]
+    } else {
+      @unpacked[start..end]
+    }
+  } else if is_in_one_segment(start, end) {
+    from = start % segmented.segment_size
+    @segments.ready()[from..from + end - start]
+  } else {
+    @unpacked[..]
+  }
+}
+
+pub spec fn Block.has_ready(self, start: Size, end: Size) -> Bool {
+  if not (start <= end <= @header.size) { return false }
+  if not @header.is_segmented { return @is_plain() or end <= @unpacked.size }
+  if not is_in_one_segment(start, end) { return @unpacked.size == end - start }
+  start % segmented.segment_size + end - start <= @segments.ready().size
+}
+
+// Whether data that isn't segmented is stored as it is.
+fn Block.is_plain(self) -> Bool { @stored.size - @data_start == @header.size }
+
+// Such a range is read from the decoder's window, and needn't be joined.
+fn is_in_one_segment(start: Size, end: Size) -> Bool {
+  start < end <= (start / segmented.segment_size + 1) * segmented.segment_size
 }
 
 // Returns the offsets in the original of the start and end of a record that ends in this block.

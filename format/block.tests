@@ -9,9 +9,8 @@ fn block_of(data: [u8], ends: [Length] = [], place: Place = start_of_stream) -> 
 }
 
 fn Block.bytes(edit self, start: Size, end: Size) -> List<u8> {
-  var out = List<u8>()
-  @with_bytes(start, end, piece => out.extend(piece))
-  out
+  @unpack(start, end)
+  copy @piece(start, end)
 }
 
 test "the format, worked by hand" {
@@ -69,16 +68,14 @@ test "only the start of a block is unpacked to read its start" {
   expect block.bytes(0, text.size) == text.bytes
 }
 
-test "any range of a segmented block is visited in one piece" (ranges: List<(u16, u16)>) {
+test "any range of a segmented block is returned in one piece" (ranges: List<(u16, u16)>) {
   text = List.filled_by(1000, i => "line {i * i} of the text\n").join("")
   var block = Block.open(block_of(text))
   expect block.header.is_segmented
   for (a, b) in ranges + [(8191, 1), (8191, 2), (8192, 0), (8192, 8192)] {
     start = Int(a) % text.size
     end = min(start + b, text.size)
-    var pieces = List<List<u8>>()
-    block.with_bytes(start, end, piece => pieces.push(piece))
-    expect pieces == [text.bytes[start..end].list()]
+    expect block.bytes(start, end) == text.bytes[start..end]
   }
 }
 
