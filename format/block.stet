@@ -25,8 +25,11 @@
 // A body never contains the marker, since a 0 is put after anything that looks like the marker's
 // first five bytes. So a search for headers isn't fooled by a stream that holds another stream.
 
+part proofs/block
+
 import crc
 import leb128
+import ./copies { agree, has_varint, is_copy, u16_at }
 import ./lz4
 import ./segmented
 
@@ -143,6 +146,82 @@ pub fn Header.stored_size(self) -> Size { header_size + Int(@body_size) }
 // Whether this is the empty block that ends a stream.
 pub fn Header.is_end(self) -> Bool { @size == 0 and @record_count == 0 }
 
+// All that a block stands for. `ends` has the position in `data` at which each record ends.
+pub spec data Contents { stream_id: u32, place: Place, data: List<u8>, ends: List<Length> }
+
+pub spec fn Contents.is_valid(self) -> Bool {
+  @data.size <= max_size
+    and @ends.size <= max_records
+    and are_in_order(@ends, @data.size)
+    and @place.record_start <= @place.offset <= max_total - @data.size
+    and @place.first_record + @ends.size <= max_total
+}
+
+// The offset in the original at which a record starts, once `count` of this block's have ended.
+pub spec fn Contents.bound(self, count: Int) -> Int {
+  if count == 0 { @place.record_start } else { @place.offset + end_before(@ends, count) }
+}
+
+pub spec fn are_in_order(ends: [Length], size: Int) -> Bool {
+  every i in 0..ends.size { end_before(ends, i) <= ends[i] <= size }
+}
+
+spec fn end_before(ends: [Length], i: Int) -> Int {
+  if 0 < i <= ends.size { ends[i - 1] } else { 0 }
+}
+
+// Whether `stored` is a block with these contents. `put` and `Block` are each proved against this.
+pub spec fn spells(stored: [u8], contents: Contents) -> Bool {
+  opaque
+
+  claim if result {
+    passes_checks(stored) and stored.size <= max_stored_size and contents.is_valid()
+  }
+
+  if stored.size > max_stored_size or not passes_checks(stored) { return false }
+  header = Header.parse(stored) else return false
+  body = stored[header_size..]
+  header.spells(if header.is_escaped { unescaped(body) } else { body }, contents)
+}
+
+spec fn unescaped(body: [u8]) -> [u8] { body.replace(escaped_marker_start, marker_start) }
+
+spec fn Header.spells(self, body: [u8], contents: Contents) -> Bool {
+  contents.is_valid()
+    and @describes(contents)
+    and @packed_table_size <= body.size
+    and spells_ends(body[..@packed_table_size], @has_listed_ends, @table_size, contents.ends)
+    and spells_data(body[@packed_table_size..], @is_segmented, contents.data)
+}
+
+pub spec fn Header.describes(self, contents: Contents) -> Bool {
+  @stream_id == contents.stream_id
+    and @place == contents.place
+    and @size == contents.data.size
+    and @record_count == contents.ends.size
+}
+
+spec fn spells_data(packed: [u8], is_segmented: Bool, data: [u8]) -> Bool {
+  if is_segmented { return segmented.spells(packed, data) }
+  if packed.size == data.size { packed == data } else { lz4.spells(packed, data) }
+}
+
+spec fn spells_ends(packed: [u8], is_listed: Bool, table_size: Int, ends: [Length]) -> Bool {
+  if is_listed {
+    return packed.size == 2 * ends.size
+      and every i in 0..ends.size { u16_at(packed, 2 * i) == ends[i] }
+  }
+
+  table = table_of(ends, ends.size)
+  table.size == table_size and spells_data(packed, false, table)
+}
+
+// The varints for the first `count` records' sizes.
+spec fn table_of(ends: [Length], count: Int) -> [u8] {
+  if count <= 0 or count > ends.size { return [] }
+  table_of(ends, count - 1) + leb128.encoding(max(ends[count - 1] - end_before(ends, count - 1), 0))
+}
+
 // Appends a block that holds `data`. `ends` has the position in `data` at which each record ends.
 pub fn put(stream_id: u32, place: Place, data: [u8], ends: [Length], edit out: List<u8>) {
   require data.size <= max_size, ends.size <= max_records
@@ -216,6 +295,22 @@ spec fn Header.fits(self, ends: [Length]) -> Bool {
   ends.size == @record_count and every end in ends { end <= @size }
 }
 
+// Whether the block stands for these contents, and all that it has unpacked so far is right.
+pub spec fn Block.follows(self, contents: Contents) -> Bool {
+  opaque
+
+  claim if result { @header.describes(contents) }
+
+  (table, packed) = (@stored[header_size..@data_start], @stored[@data_start..])
+  contents.is_valid()
+    and @header.describes(contents)
+    and spells_ends(table, @header.has_listed_ends, @header.table_size, contents.ends)
+    and spells_data(packed, @header.is_segmented, contents.data)
+    and (@ends else contents.ends) == contents.ends
+    and @segments.follows(packed, contents.data)
+    and (@header.is_segmented or @is_plain() or @decoder.follows(packed, @unpacked, contents.data))
+}
+
 // What a block is unpacked into. Reusing it saves allocating and clearing more.
 pub type Memory { unpacked: List<u8> = [], segments: segmented.Decoder = segmented.Decoder.new() }
 
@@ -254,15 +349,25 @@ pub proof fn a_changed_byte_is_noticed(stored: [u8], at: Int, byte: u8) {
 // that it can be checked without unpacking anything.
 pub fn Block.open(take bytes: List<u8>, take memory: Memory = Memory.new()) -> Block fails Damaged {
   claim if succeeds { passes_checks(bytes) }
+  claim every contents: Contents {
+    if spells(bytes, contents) { succeeds and result.follows(contents) }
+  }
 
   header = Header.parse(bytes) else fail Damaged {}
   if bytes.size != header.stored_size() { fail Damaged {} }
   if crc.crc32c(0, bytes[header_size..]) != header.body_checksum { fail Damaged {} }
 
+  spec given = bytes
   var stored = bytes
   if header.is_escaped {
     body = stored.split_off(header_size)
     stored.append(body.replace(escaped_marker_start, marker_start))
+  }
+
+  prove every contents: Contents {
+    if spells(given, contents) { header.spells(stored[header_size..], contents) }
+  } by {
+    unfold spells(given, contents)
   }
 
   data_start = header_size + Int(header.packed_table_size)
@@ -288,6 +393,11 @@ pub fn Block.unpack(edit self, start: Size, end: Size) fails Damaged {
   require start <= end <= @header.size
 
   claim if succeeds { @has_ready(start, end) }
+  claim every contents: Contents {
+    if (old self).follows(contents) {
+      succeeds and @follows(contents) and @piece(start, end) == contents.data[start..end]
+    }
+  }
 
   // The decoder is asked for nothing past the end of the range.
   claim before lz4.Decoder.advance(_, _, _, wanted) { wanted == end }
@@ -306,6 +416,11 @@ fn Block.unpack_segments(edit self, start: Size, end: Size) fails Damaged {
   require start <= end <= @header.size, @header.is_segmented
 
   claim if succeeds { @has_ready(start, end) }
+  claim every contents: Contents {
+    if (old self).follows(contents) {
+      succeeds and @follows(contents) and @piece(start, end) == contents.data[start..end]
+    }
+  }
 
   // The decoder is asked only for segments that overlap the range, and for nothing past its end.
   claim before segmented.Decoder.advance(_, _, _, segment, wanted) {
@@ -317,6 +432,12 @@ fn Block.unpack_segments(edit self, start: Size, end: Size) fails Damaged {
   while at < end {
     invariant start <= at <= end, @unpacked.size == at - start
     invariant at == start or not is_in_one_segment(start, end)
+    invariant every contents: Contents {
+      if (old self).follows(contents) {
+        @segments.follows(@stored[@data_start..], contents.data)
+          and is_copy(@unpacked, 0, contents.data, start, at - start)
+      }
+    }
 
     number = at / segmented.segment_size
     segment_start = number * segmented.segment_size
@@ -371,6 +492,15 @@ fn is_in_one_segment(start: Size, end: Size) -> Bool {
 pub fn Block.record_bounds(edit self, index: Size) -> (Size, Size) fails Damaged {
   require index < @header.record_count
 
+  claim every contents: Contents {
+    if (old self).follows(contents) {
+      succeeds
+        and @follows(contents)
+        and result.0 == contents.bound(index)
+        and result.1 == contents.bound(index + 1)
+    }
+  }
+
   (start, end) = (if index == 0 { 0 } else { @record_end(index - 1) }, @record_end(index))
   if start > end { fail Damaged {} }
   place = @header.place
@@ -380,6 +510,12 @@ pub fn Block.record_bounds(edit self, index: Size) -> (Size, Size) fails Damaged
 // Returns where a record ends in the block's data.
 inline fn Block.record_end(edit self, index: Size) -> Length fails Damaged {
   require index < @header.record_count
+
+  claim every contents: Contents {
+    if (old self).follows(contents) {
+      succeeds and @follows(contents) and result == contents.ends[index]
+    }
+  }
 
   if @header.has_listed_ends {
     end = @stored[header_size..@data_start].le16(2 * index) else fail Damaged {}
@@ -394,19 +530,62 @@ inline fn Block.record_end(edit self, index: Size) -> Length fails Damaged {
 
 fn Block.read_table(self) -> List<Length> fails Damaged {
   claim if succeeds { @header.fits(result) }
-
-  var table = copy @stored[header_size..@data_start]
-  if table.size != @header.table_size {
-    packed = replace(edit table, List.filled(@header.table_size, u8(0)))
-    var decoder = lz4.Decoder.new()
-    decoder.advance(packed, edit table, table.size) catch _ { fail Damaged {} }
+  claim every contents: Contents {
+    if @follows(contents) and not @header.has_listed_ends { succeeds and result == contents.ends }
   }
 
-  var at = 0, end: Length = 0
-  List.filled_by(@header.record_count, _ => {
+  read_sizes(unpack_table(@stored[header_size..@data_start], @header.table_size), @header)
+}
+
+fn unpack_table(packed: [u8], size: u16) -> List<u8> fails Damaged {
+  claim every original: List<u8> {
+    if original.size == size and spells_data(packed, false, original) {
+      succeeds and result == original
+    }
+  }
+
+  if packed.size == size { return packed }
+  var table = List.filled(size, u8(0)), decoder = lz4.Decoder.new()
+  decoder.advance(packed, edit table, size) catch _ { fail Damaged {} }
+  table
+}
+
+// Returns the ends of the records whose sizes are in the table.
+fn read_sizes(table: [u8], header: Header) -> List<Length> fails Damaged {
+  claim if succeeds { header.fits(result) }
+  claim every written: List<Length> {
+    if header.has_table(table, written) { succeeds and result == written }
+  }
+
+  var ends = List<Length>(), at = 0, end: Length = 0
+  ends.reserve(header.record_count)
+  for count in 0..header.record_count {
+    invariant ends.size == count, every other in ends { other <= header.size }
+    invariant every written: List<Length> {
+      if header.has_table(table, written) {
+        ends == written[..count]
+          and end == end_before(written, count)
+          and at == table_of(written, count).size
+      }
+    }
+
+    prove every written: List<Length> {
+      if header.has_table(table, written) {
+        has_varint(table, at, written[count] - end, table_of(written, count + 1).size)
+      }
+    } by {
+      size_reads_back(written, count, header.size)
+    }
+
     size = leb128.read(table, edit at) else fail Damaged {}
-    if size > @header.size - end { fail Damaged {} }
+    if size > header.size - end { fail Damaged {} }
     end += Int(size)
-    end
-  })
+    ends.push(end)
+  }
+
+  ends
+}
+
+spec fn Header.has_table(self, table: [u8], ends: [Length]) -> Bool {
+  ends.size == @record_count and are_in_order(ends, @size) and table == table_of(ends, ends.size)
 }

@@ -1,4 +1,7 @@
-// Words for the claims of both codecs, about bytes that were copied. Nothing here runs.
+// Words for the format's claims, about what bytes hold and where they were copied from. Nothing
+// here runs.
+
+import leb128
 
 // The byte at `at`, or 0 if there's none.
 pub spec fn byte_at(bytes: [u8], at: Int) -> Int {
@@ -8,6 +11,25 @@ pub spec fn byte_at(bytes: [u8], at: Int) -> Int {
 // The same, for a little-endian u16.
 pub spec fn u16_at(bytes: [u8], at: Int) -> Int {
   byte_at(bytes, at) + 256 * byte_at(bytes, at + 1)
+}
+
+// Whether the bytes from `at` up to `end` are read as a varint of this number.
+pub spec fn has_varint(bytes: [u8], at: Int, number: Int, end: Int) -> Bool {
+  0 <= at < end <= bytes.size
+    and leb128.end(bytes[at..], 0) == end - at
+    and leb128.first(bytes[at..]) == number
+}
+
+pub proof fn varint_reads_back(bytes: [u8], at: Int, number: Int) {
+  require 0 <= number <= Size.largest()
+
+  spec varint = leb128.encoding(number)
+
+  require is_copy(varint, 0, bytes, at, varint.size)
+
+  claim has_varint(bytes, at, number, at + varint.size)
+
+  leb128.reads_back(bytes[at..], u64(number))
 }
 
 // Whether both start with the same `count` bytes.
