@@ -17,6 +17,8 @@
 //   16  u32      the CRC-32C of the trailer so far
 //   20  6 bytes  the end marker, whose last byte is the format's version
 
+part proofs/index
+
 import crc
 import leb128
 
@@ -55,10 +57,96 @@ pub fn Span.holds(self, target: Target) -> Bool {
   @end.is_past(target) and not @start.is_past(target)
 }
 
+// A stream's bytes and id, and the points before, between and after its blocks.
+pub spec data Indexed { stream: List<u8>, stream_id: u32, points: List<Point> }
+
+// Whether the stream ends with the index of those points. It says nothing of the blocks' own bytes.
+// `Builder` and `Index` are each proved against this.
+pub spec fn Indexed.has_index(self) -> Bool {
+  position = nth(@points, @points.size - 1).position
+  position <= @stream.size and spells(@stream[position..], @stream_id, @points)
+}
+
+pub spec fn spells(bytes: [u8], stream_id: u32, points: [Point]) -> Bool {
+  opaque
+
+  claim if result { are_in_order(points) }
+
+  (pages, top) = (pages_of(points, page_count(points)), top_of(points, page_count(points)))
+  are_in_order(points)
+    and bytes.size == pages.size + top.size + trailer_size
+    and bytes[..pages.size] == pages
+    and bytes[pages.size..pages.size + top.size] == top
+    and is_trailer(bytes[pages.size + top.size..], top, stream_id)
+}
+
+pub spec fn are_in_order(points: [Point]) -> Bool {
+  points.size > 0 and points[0] == Point {} and every j in 0..points.size {
+    every i in 0..j { points[i].is_at_or_before(points[j]) }
+  }
+}
+
+pub spec fn nth(points: [Point], i: Int) -> Point {
+  if 0 <= i < points.size { points[i] } else { Point {} }
+}
+
+spec fn page_count(points: [Point]) -> Int { (points.size - 1).ceil_div(blocks_per_page) }
+
+// How many blocks come before the page with this number.
+spec fn edge(points: [Point], number: Int) -> Int { min(number * blocks_per_page, points.size - 1) }
+
+spec fn entry_of(start: Point, end: Point) -> [u8] {
+  leb128.encoding(max(end.position - start.position, 0))
+    + leb128.encoding(max(end.offset - start.offset, 0))
+    + leb128.encoding(max(end.record - start.record, 0))
+}
+
+// The entries of the blocks between two of the points.
+spec fn entries_of(points: [Point], first: Int, last: Int) -> [u8] {
+  decreases max(last - first, 0)
+
+  if last <= first { return [] }
+  entries_of(points, first, last - 1) + entry_of(nth(points, last - 1), nth(points, last))
+}
+
+spec fn page_of(points: [Point], number: Int) -> [u8] {
+  entries_of(points, edge(points, number), edge(points, number + 1))
+}
+
+// The first `count` pages, and their entries in the top level.
+spec fn pages_of(points: [Point], count: Int) -> [u8] {
+  if count <= 0 { [] } else { pages_of(points, count - 1) + page_of(points, count - 1) }
+}
+
+spec fn top_of(points: [Point], count: Int) -> [u8] {
+  if count <= 0 { return [] }
+  top_of(points, count - 1)
+    + entry_of(nth(points, edge(points, count - 1)), nth(points, edge(points, count)))
+    + summary_of(page_of(points, count - 1))
+}
+
+// A page's size and checksum.
+spec fn summary_of(page: [u8]) -> [u8] {
+  claim result.size == 6
+  claim result.load_le16(0) == page.size % 65_536, result.load_le32(2) == crc.crc32c_of(0, page)
+
+  u16(page.size % 65_536).le_bytes() + crc.crc32c_of(0, page).le_bytes()
+}
+
+spec fn is_trailer(bytes: [u8], top: [u8], stream_id: u32) -> Bool {
+  bytes.size == trailer_size
+    and bytes.load_le64(0) == top.size
+    and bytes.load_le32(8) == crc.crc32c_of(0, top)
+    and bytes.load_le32(12) == stream_id
+    and bytes.load_le32(16) == crc.crc32c_of(0, bytes[..16])
+    and bytes[20..] == end_marker
+}
+
 fn put_entry(start: Point, end: Point, edit out: List<u8>) {
   require start.is_at_or_before(end)
 
   claim out.size <= old out.size + max_entry_size
+  claim out == old out + entry_of(start, end)
 
   leb128.put(edit out, u64(end.position - start.position))
   leb128.put(edit out, u64(end.offset - start.offset))
@@ -89,44 +177,93 @@ pub type Builder {
   page: List<u8> = [],
   page_start: Point = Point {},
   page_entries: Size = 0,
+  pub readonly points: ProofOnly<List<Point>> = proof_only([Point {}]),
 }
   claim @page_start.is_at_or_before(@end)
   claim @page_entries <= blocks_per_page, @page.size <= @page_entries * max_entry_size
+  claim are_in_order(@points), @end == nth(@points, @points.size - 1)
+  claim @is_up_to_date()
 
-pub fn Builder.new() -> Builder { Builder {} }
+// Whether the pages, the top level and the unfinished page are those of the points so far.
+spec fn Builder.is_up_to_date(self) -> Bool {
+  first = @points.size - 1 - @page_entries
+  count = first / blocks_per_page
+  first >= 0
+    and first % blocks_per_page == 0
+    and @page_start == nth(@points, first)
+    and @page == entries_of(@points, first, @points.size - 1)
+    and @pages == pages_of(@points, count)
+    and @top == top_of(@points, count)
+}
+
+pub fn Builder.new() -> Builder {
+  claim result.points == [Point {}]
+
+  Builder {}
+}
 
 // Adds a block that runs from the end of the last one to `end`.
 pub fn Builder.add(edit self, end: Point) {
   require @end.is_at_or_before(end)
 
-  claim @end == end
+  claim never panics
+  claim @end == end, @points == old @points + [end]
 
-  if @page_entries == blocks_per_page { @end_page() }
+  if @page_entries == blocks_per_page {
+    put_page(Span { start: @page_start, end: @end }, @page, edit @pages, edit @top)
+    @page.clear()
+    @page_start = @end
+    @page_entries = 0
+  }
+
+  spec first = @points.size - 1 - @page_entries
+  prove @pages == pages_of(@points, first / blocks_per_page),
+    @top == top_of(@points, first / blocks_per_page)
+  proof entries_are_kept(@points, end, first, @points.size - 1)
+  proof pages_are_kept(@points, end, first / blocks_per_page)
   put_entry(@end, end, edit @page)
   @end = end
   @page_entries += 1
+  @points = proof_only(@points + [end])
 }
 
-fn Builder.end_page(edit self) {
-  put_entry(@page_start, @end, edit @top)
-  @top.put_le16(u16(@page.size))
-  @top.put_le32(crc.crc32c(0, @page))
-  @pages.append(@page.take())
-  @page_start = @end
-  @page_entries = 0
+fn put_page(span: Span, page: [u8], edit pages: List<u8>, edit top: List<u8>) {
+  require span.start.is_at_or_before(span.end), page.size < 1 << 16
+
+  claim never panics
+  claim pages == old pages + page,
+    top == old top + entry_of(span.start, span.end) + summary_of(page)
+
+  put_entry(span.start, span.end, edit top)
+  top.put_le16(u16(page.size))
+  top.put_le32(crc.crc32c(0, page))
+  pages.extend(page)
 }
 
 // Returns the bytes that go after the last block.
 pub fn Builder.finish(take self, stream_id: u32) -> List<u8> {
-  var builder = take self
-  if builder.page_entries > 0 { builder.end_page() }
+  claim never panics
+  claim spells(result, stream_id, @points)
 
-  var trailer = List<u8>()
-  trailer.put_le64(u64(builder.top.size))
-  trailer.put_le32(crc.crc32c(0, builder.top))
-  trailer.put_le32(stream_id)
-  trailer.put_le32(crc.crc32c(0, trailer))
-  concat([builder.pages, builder.top, trailer, end_marker])
+  spec points = @points
+  (span, has_page) = (Span { start: @page_start, end: @end }, @page_entries > 0)
+  Builder { pages: full_pages, top: full_top, page, .. } = take self
+  var pages = full_pages, top = full_top
+  if has_page { put_page(span, page, edit pages, edit top) }
+  prove pages == pages_of(points, page_count(points)), top == top_of(points, page_count(points))
+  concat([pages, top, trailer_for(top, stream_id)])
+}
+
+fn trailer_for(top: [u8], stream_id: u32) -> [u8; trailer_size] {
+  claim is_trailer(result, top, stream_id)
+
+  var trailer = [u8(0); trailer_size]
+  trailer.store_le64(0, u64(top.size))
+  trailer.store_le32(8, crc.crc32c(0, top))
+  trailer.store_le32(12, stream_id)
+  trailer.store_le32(16, crc.crc32c(0, trailer[..16]))
+  trailer[20..].copy_from(end_marker)
+  trailer
 }
 
 // Where a page is. Its start counts from the end of the blocks.
