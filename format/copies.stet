@@ -44,6 +44,15 @@ pub spec fn is_copy(target: [u8], to: Int, source: [u8], from: Int, count: Int) 
     and every i in to..to + count { target[i] == source[i - to + from] }
 }
 
+pub proof fn parts_are_copies(first: [u8], second: [u8], source: [u8], from: Int) {
+  require is_copy(first + second, 0, source, from, first.size + second.size)
+  claim is_copy(first, 0, source, from, first.size)
+  claim is_copy(second, 0, source, from + first.size, second.size)
+
+  prove every i in 0..first.size { first[i] == (first + second)[i] }
+  prove every i in 0..second.size { second[i] == (first + second)[first.size + i] }
+}
+
 // Whether each of the `size` bytes at `at` is the same as the one `distance` before it.
 pub spec fn repeats(bytes: [u8], at: Int, distance: Int, size: Int) -> Bool {
   0 < distance <= at <= at + size <= bytes.size

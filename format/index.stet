@@ -21,6 +21,7 @@ part proofs/index
 
 import crc
 import leb128
+import ./copies { agree, is_copy }
 
 const blocks_per_page = 128
 const max_entry_size = 3 * leb128.max_size
@@ -63,14 +64,38 @@ pub spec data Indexed { stream: List<u8>, stream_id: u32, points: List<Point> }
 // Whether the stream ends with the index of those points. It says nothing of the blocks' own bytes.
 // `Builder` and `Index` are each proved against this.
 pub spec fn Indexed.has_index(self) -> Bool {
-  position = nth(@points, @points.size - 1).position
+  position = @end().position
   position <= @stream.size and spells(@stream[position..], @stream_id, @points)
 }
+
+// The span of the block with this number, and the number of the block that has a target.
+pub spec fn Indexed.span(self, number: Int) -> Span {
+  Span { start: nth(@points, number), end: nth(@points, number + 1) }
+}
+
+pub spec fn Indexed.number_of(self, target: Target) -> Int {
+  opaque
+
+  claim if are_in_order(@points) and @end().is_past(target) {
+    0 <= result < @points.size - 1 and @span(result).holds(target)
+  }
+
+  (@points.find_where(point => point.is_past(target)) else 0) - 1
+}
+
+// Only one block has it.
+pub proof fn is_the_block(indexed: Indexed, target: Target, number: Int) {
+  require are_in_order(indexed.points), 0 <= number < indexed.points.size - 1
+  require indexed.span(number).holds(target)
+  claim indexed.end().is_past(target), indexed.number_of(target) == number
+}
+
+pub spec fn Indexed.end(self) -> Point { nth(@points, @points.size - 1) }
 
 pub spec fn spells(bytes: [u8], stream_id: u32, points: [Point]) -> Bool {
   opaque
 
-  claim if result { are_in_order(points) }
+  claim if result { are_in_order(points) and bytes.size >= trailer_size }
 
   (pages, top) = (pages_of(points, page_count(points)), top_of(points, page_count(points)))
   are_in_order(points)
@@ -156,6 +181,7 @@ fn put_entry(start: Point, end: Point, edit out: List<u8>) {
 // Reads an entry that starts at the point `start`, and returns the point where it ends.
 fn read_entry(start: Point, bytes: [u8], edit at: Int) -> Point? {
   claim if result is not none { 0 <= old at < at <= bytes.size }
+  claim result == entry_at(start, bytes, old at), result is none or at == entry_end(bytes, old at)
 
   Point {
     position: try read_total(start.position, bytes, edit at),
@@ -165,6 +191,9 @@ fn read_entry(start: Point, bytes: [u8], edit at: Int) -> Point? {
 }
 
 inline fn read_total(before: Size, bytes: [u8], edit at: Int) -> Size? {
+  claim result == total_at(before, bytes, old at)
+  claim result is none or (at == varint_end(bytes, old at) and 0 <= old at < at <= bytes.size)
+
   amount = try Size.of(try leb128.read(bytes, edit at))
   Size.of(before + amount)
 }
@@ -273,7 +302,8 @@ data PageLocation { start: Size, size: u16, checksum: u32 }
 data Distance { position: u32, offset: u32, record: u32 }
 
 // The points between the blocks of the page with this number.
-data KeptPage { number: Size, points: List<Distance> }
+type KeptPage { number: Size, start: Point, points: List<Distance> }
+  claim every distance in @points { distance.fits_after(@start) }
 
 // An index that's open for reading. `page_points` has the points between pages, and `kept` has
 // pages that have been used, each at its number modulo `max_kept_pages`.
@@ -286,22 +316,85 @@ pub type Index {
 } where page_points.size == pages.size + 1, kept.size == min(pages.size, max_kept_pages)
   claim every page in @pages { @end.position + page.start <= Size.largest() }
 
+// Whether this is the stream's own index, and every page that it has kept is right.
+pub spec fn Index.follows(self, indexed: Indexed) -> Bool {
+  opaque
+
+  claim if result {
+    indexed.has_index() and @end == indexed.end() and @stream_id == indexed.stream_id
+  }
+
+  points = indexed.points
+  indexed.has_index()
+    and @stream_id == indexed.stream_id
+    and @end == indexed.end()
+    and @pages.size == page_count(points)
+    and are_pages_of(@pages, @page_points, points)
+    and every slot in 0..@kept.size {
+      if @kept[slot] is some(kept) { kept.has(points_of_page(points, kept.number)) }
+    }
+}
+
 // Reads the trailer and the top level. `fetch(position, size)` returns some of the stream's bytes,
 // or none if it doesn't have them all.
-pub fn Index.open<E>(stream_size: Size, fetch: fn(Size, Size) -> List<u8>? fails E) -> Index {
+pub inline fn Index.open<E>(
+  stream_size: Size,
+  fetch: fn(Size, Size) -> List<u8>? fails E,
+) -> Index {
   trailer_start = Size.of(stream_size - trailer_size) else fail Damaged {}
-  trailer = fetch(trailer_start, trailer_size) else fail Damaged {}
-  if trailer.size != trailer_size or not trailer.ends_with(end_marker) { fail Damaged {} }
-  if trailer.load_le32(16) != crc.crc32c(0, trailer[..16]) { fail Damaged {} }
-  top_size = Size.of(trailer.load_le64(0)) else fail Damaged {}
-  top_start = Size.of(trailer_start - top_size) else fail Damaged {}
-  top = fetch(top_start, top_size) else fail Damaged {}
-  if trailer.load_le32(8) != crc.crc32c(0, top) { fail Damaged {} }
+  bytes = fetch(trailer_start, trailer_size) else fail Damaged {}
+  trailer = Trailer.parse(bytes, trailer_start)
+  top = fetch(trailer.top_start, trailer.top_size) else fail Damaged {}
+  Index.from_top(top, trailer)
+}
+
+data Trailer { top_start: Size, top_size: Size, top_checksum: u32, stream_id: u32 }
+
+// Reads a trailer that was at this position.
+fn Trailer.parse(bytes: [u8], position: Size) -> Trailer fails Damaged {
+  claim every indexed: Indexed {
+    if indexed.has_trailer(bytes, position) { succeeds and result.is_of(indexed) }
+  }
+
+  prove every indexed: Indexed {
+    if indexed.has_trailer(bytes, position) { indexed.has_top_before(bytes, position) }
+  } by {
+    trailer_is_there(indexed, bytes, position)
+  }
+
+  if bytes.size != trailer_size or not bytes.ends_with(end_marker) { fail Damaged {} }
+  if bytes.load_le32(16) != crc.crc32c(0, bytes[..16]) { fail Damaged {} }
+  top_size = Size.of(bytes.load_le64(0)) else fail Damaged {}
+  top_start = Size.of(position - top_size) else fail Damaged {}
+  Trailer { top_start, top_size, top_checksum: bytes.load_le32(8), stream_id: bytes.load_le32(12) }
+}
+
+fn Index.from_top(top: [u8], trailer: Trailer) -> Index fails Damaged {
+  claim every indexed: Indexed {
+    if indexed.has_top(top, trailer) { succeeds and result.follows(indexed) }
+  }
+
+  if trailer.top_checksum != crc.crc32c(0, top) { fail Damaged {} }
 
   var pages = List<PageLocation>(), page_points: List<Point> = [Point {}]
   var end = Point {}, pages_size: Size = 0, at = 0
   while at < top.size {
     invariant every page in pages { page.start <= pages_size }
+    invariant every indexed: Indexed {
+      if indexed.has_top(top, trailer) {
+        pages.size <= page_count(indexed.points)
+          and at == top_of(indexed.points, pages.size).size
+          and pages_size == pages_of(indexed.points, pages.size).size
+          and end == nth(indexed.points, edge(indexed.points, pages.size))
+          and are_pages_of(pages, page_points, indexed.points)
+      }
+    }
+
+    prove every indexed: Indexed {
+      if indexed.has_top(top, trailer) { has_top_entry(top, indexed.points, pages.size) }
+    } by {
+      top_entry_is_there(indexed.points, pages.size)
+    }
 
     end = read_entry(end, top, edit at) else fail Damaged {}
     if at > top.size - 6 { fail Damaged {} }
@@ -317,53 +410,139 @@ pub fn Index.open<E>(stream_size: Size, fetch: fn(Size, Size) -> List<u8>? fails
     page_points.push(end)
   }
 
+  prove every indexed: Indexed {
+    if indexed.has_top(top, trailer) { pages.size == page_count(indexed.points) }
+  } by {
+    if pages.size < page_count(indexed.points) { top_entry_is_there(indexed.points, pages.size) }
+  }
+
   // If bytes were added or lost, or this trailer is of a stream inside a block, no position is
   // right.
-  if end.position + pages_size != top_start { fail Damaged {} }
+  if end.position + pages_size != trailer.top_start { fail Damaged {} }
   kept = List<KeptPage?>.filled(min(pages.size, max_kept_pages), none)
-  Index { stream_id: trailer.load_le32(12), end, pages, page_points, kept }
+  Index { stream_id: trailer.stream_id, end, pages, page_points, kept }
 }
 
 // Returns the span of the block that has the target, or none if that's past the end of the stream.
-pub fn Index.find<E>(
+pub inline fn Index.find<E>(
   edit self,
   target: Target,
   fetch: fn(Size, Size) -> List<u8>? fails E,
 ) -> Span? {
   claim if succeeds and result is some(span) { span.holds(target) }
 
-  (number, page_span) = try find_span(
-    Span { start: Point {}, end: @end },
-    @page_points.size,
-    n => @page_points[n],
-    target,
-  )
-  slot = number % max_kept_pages
-  if @kept[slot] is some(kept) and kept.number == number {
-    (_, span) = find_span(
-      page_span,
-      kept.points.size,
-      n => page_span.start.plus(kept.points[n]),
-      target,
-    ) else fail Damaged {}
-    return span
+  number = try @page_with(target)
+  if @find_in_kept(number, target) is some(span) { return span }
+  (position, size) = @where_is(number)
+  bytes = fetch(position, size) else fail Damaged {}
+  @find_in_fetched(number, bytes, target)
+}
+
+// Returns the number of the page that has the target.
+inline fn Index.page_with(self, target: Target) -> Size? {
+  claim if result is some(number) { number < @pages.size }
+  claim every indexed: Indexed {
+    if @follows(indexed) and @end.is_past(target) {
+      result is some(number) and indexed.is_page_with(target, number)
+    }
+  }
+
+  whole = Span { start: Point {}, end: @end }
+  (number, _) = try find_span(whole, @page_points.size, n => @page_points[n], target)
+  number
+}
+
+inline fn Index.page_span(self, number: Size) -> Span {
+  Span { start: @page_points[number], end: @page_points[number + 1] }
+}
+
+// Returns none if that page isn't in memory.
+inline fn Index.find_in_kept(self, number: Size, target: Target) -> Span? fails Damaged {
+  require number < @pages.size
+
+  claim if succeeds and result is some(span) { span.holds(target) }
+  claim every indexed: Indexed {
+    if @follows(indexed) and indexed.is_page_with(target, number) {
+      succeeds and (result is none or result == indexed.span(indexed.number_of(target)))
+    }
+  }
+
+  kept = try @kept[number % max_kept_pages]
+  if kept.number != number { return none }
+  whole = @page_span(number)
+  prove every indexed: Indexed {
+    if @follows(indexed) { kept.has(points_of_page(indexed.points, number)) }
+  }
+
+  (within, span) = find_span(whole, kept.points.size, n => kept.point(n), target)
+    else fail Damaged {}
+  prove every indexed: Indexed {
+    if @follows(indexed) { span == indexed.span(indexed.number_of(target)) }
+  } by {
+    prove span == indexed.span(edge(indexed.points, number) + within)
+    is_the_block(indexed, target, edge(indexed.points, number) + within)
+  }
+
+  span
+}
+
+// Returns a page's position and size in the stream.
+inline fn Index.where_is(self, number: Size) -> (Size, Size) {
+  require number < @pages.size
+
+  claim every indexed: Indexed {
+    if @follows(indexed) { indexed.has_page(number, result.0, result.1) }
+  } by {
+    page_is_there(indexed, number)
   }
 
   page = @pages[number]
-  bytes = fetch(@end.position + page.start, page.size) else fail Damaged {}
-  if crc.crc32c(0, bytes) != page.checksum { fail Damaged {} }
-  points = read_page(bytes, page_span) else fail Damaged {}
+  (@end.position + page.start, page.size)
+}
 
-  // Only a gap of gigabytes in a rebuilt index makes a page too long to keep.
-  if distances_from(page_span.start, points) is some(distances) {
-    @kept[slot] = KeptPage { number, points: distances }
+// Searches a page that has just been fetched, and keeps it.
+fn Index.find_in_fetched(edit self, number: Size, bytes: [u8], target: Target) -> Span
+    fails Damaged {
+  require number < @pages.size
+
+  claim if succeeds { result.holds(target) }
+  claim every indexed: Indexed {
+    if (old self).follows(indexed)
+        and indexed.is_page_with(target, number)
+        and bytes == page_of(indexed.points, number) {
+      succeeds and @follows(indexed) and result == indexed.span(indexed.number_of(target))
+    }
   }
 
-  (_, span) = find_span(page_span, points.size, n => points[n], target) else fail Damaged {}
+  if crc.crc32c(0, bytes) != @pages[number].checksum { fail Damaged {} }
+  whole = @page_span(number)
+  points = @read_page(number, bytes) else fail Damaged {}
+  (within, span) = find_span(whole, points.size, n => points[n], target) else fail Damaged {}
+  prove every indexed: Indexed {
+    if @follows(indexed) and bytes == page_of(indexed.points, number) {
+      points == points_of_page(indexed.points, number)
+        and span == indexed.span(indexed.number_of(target))
+    }
+  } by {
+    prove indexed.is_page(number, bytes, whole)
+    prove span == indexed.span(edge(indexed.points, number) + within)
+    is_the_block(indexed, target, edge(indexed.points, number) + within)
+  }
+
+  // Only a gap of gigabytes in a rebuilt index makes a page too long to keep.
+  if distances_from(whole.start, points) is some(distances) {
+    @kept[number % max_kept_pages] = KeptPage { number, start: whole.start, points: distances }
+  }
+
   span
 }
 
 fn distances_from(start: Point, points: [Point]) -> List<Distance>? {
+  claim if result is some(distances) {
+    distances.size == points.size
+      and every i in 0..points.size { distances[i].leads(start, points[i]) }
+  }
+
   var distances = List<Distance>()
   distances.reserve_exact(points.size)
   for point in points {
@@ -377,21 +556,63 @@ fn distances_from(start: Point, points: [Point]) -> List<Distance>? {
   distances
 }
 
-inline fn Point.plus(self, distance: Distance) -> Point fails Damaged {
+inline fn KeptPage.point(self, n: Size) -> Point {
+  distance = @points[n]
   Point {
-    position: Size.of(@position + distance.position) else fail Damaged {},
-    offset: Size.of(@offset + distance.offset) else fail Damaged {},
-    record: Size.of(@record + distance.record) else fail Damaged {},
+    position: @start.position + distance.position,
+    offset: @start.offset + distance.offset,
+    record: @start.record + distance.record,
   }
 }
 
 // Returns the points between a page's blocks, or none if they don't add up to the page's span.
-fn read_page(bytes: [u8], span: Span) -> List<Point>? {
+fn Index.read_page(self, number: Size, bytes: [u8]) -> List<Point>? {
+  require number < @pages.size
+
+  claim every indexed: Indexed {
+    if indexed.is_page(number, bytes, @page_span(number)) {
+      result is some(points) and points == points_of_page(indexed.points, number)
+    }
+  }
+
+  spec first = number * blocks_per_page
+  span = @page_span(number)
   var points: List<Point> = [span.start], end = span.start, at = 0
   points.reserve(blocks_per_page)
   while at < bytes.size {
+    invariant points.last() == end
+    invariant every indexed: Indexed {
+      if indexed.is_page(number, bytes, span) {
+        first + points.size - 1 <= edge(indexed.points, number + 1)
+          and points == indexed.points[first..first + points.size]
+          and at == entries_of(indexed.points, first, first + points.size - 1).size
+      }
+    }
+
+    prove every indexed: Indexed {
+      if indexed.is_page(number, bytes, span) {
+        first + points.size <= edge(indexed.points, number + 1)
+          and has_page_entry(bytes, indexed.points, first, first + points.size - 1)
+      }
+    } by {
+      page_entry_is_there(
+        indexed.points,
+        first,
+        first + points.size - 1,
+        edge(indexed.points, number + 1),
+      )
+    }
+
     end = try read_entry(end, bytes, edit at)
     points.push(end)
+  }
+
+  prove every indexed: Indexed {
+    if indexed.is_page(number, bytes, span) {
+      first + points.size - 1 == edge(indexed.points, number + 1)
+    }
+  } by {
+    entries_grow(indexed.points, first, first + points.size - 1, edge(indexed.points, number + 1))
   }
 
   if end == span.end { points } else { none }
@@ -399,13 +620,18 @@ fn read_page(bytes: [u8], span: Span) -> List<Point>? {
 
 // Returns the number and the span of the gap between two of `count` points that holds the target.
 // `whole` runs from the first to the last, which saves loading those two.
-inline fn find_span<E>(
+inline fn find_span(
   whole: Span,
   count: Size,
-  point_at: fn(Size) -> Point fails E,
+  point_at: fn(Size) -> Point,
   target: Target,
 ) -> (Size, Span)? {
-  claim if succeeds and result is some((number, span)) { number + 1 < count and span.holds(target) }
+  claim (result is not none) == (count >= 2 and whole.holds(target))
+  claim if result is some((number, span)) { number + 1 < count and span.holds(target) }
+  claim if result is some((number, span)) {
+    (if number == 0 { span.start == whole.start } else { point_at(number) == span.start })
+      and if number + 2 == count { span.end == whole.end } else { point_at(number + 1) == span.end }
+  }
 
   if count < 2 or not whole.holds(target) { return none }
   var low: Size = 0, high: Size = count - 1, span = whole
@@ -414,6 +640,10 @@ inline fn find_span<E>(
   guess = (span.share_before(target) * F64(high)).to_int_clamped(0, high)
   var tries = 0
   while high - low > 1 {
+    invariant low < high < count
+    invariant if low == 0 { span.start == whole.start } else { point_at(low) == span.start }
+    invariant if high + 1 == count { span.end == whole.end } else { point_at(high) == span.end }
+
     middle = if tries < 3 { guess.clamp(low + 1, high - 1) } else { (low + high) / 2 }
     point = point_at(middle)
     if point.is_past(target) {
