@@ -29,11 +29,51 @@ Error is Shown {
 // Reads one stream. It keeps the last block that it used, so nearby reads share their work. It can
 // still be used after any failure.
 pub type Reader<S: Source> { stream: Stream<S>, index: index.Index, current: block.Block? = none }
+  // No call, even one that fails, spoils a later one.
+  claim every method except [block_with] {
+    every layout: Layout {
+      if (old self).follows(layout) { @follows(layout) }
+    }
+  }
+
+// Whether this is a reader of that stream, and all that it keeps in memory is right.
+internal spec fn Reader.follows(self, layout: Layout) -> Bool {
+  @has_index_of(layout)
+    and (@current is none
+      or (@current is some(current)
+        and any number in 0..layout.blocks.size { was_opened(current, layout, number) }))
+}
+
+spec fn Reader.has_index_of(self, layout: Layout) -> Bool {
+  layout.is_valid() and @stream.holds(layout.indexed.stream) and @index.follows(layout.indexed)
+}
+
+spec fn Reader.is_at(self, layout: Layout, target: index.Target) -> Bool {
+  @current is some(current) and was_opened(current, layout, layout.indexed.number_of(target))
+}
+
+// Whether `current` came from the block with this number.
+spec fn was_opened(current: block.Block, layout: Layout, number: Int) -> Bool {
+  0 <= number < layout.blocks.size
+    and is_expected(current.header, layout.indexed.stream_id, layout.indexed.span(number))
+    and block.passes_checks(layout.stored(number))
+    and (not layout.is_intact(number) or current.follows(layout.blocks[number]))
+}
 
 // A source's bytes, followed by those of a rebuilt index if there is one.
 type Stream<S: Source> { source: S, source_size: Size, appended: List<u8> }
 
+spec fn Stream.holds(self, stream: [u8]) -> Bool {
+  @source.holds(stream) and @source_size == stream.size and stream.size <= 1 << 48
+}
+
 fn Stream.fetch(self, position: Size, size: Size) -> List<u8>? fails S.Failure {
+  claim every stream: List<u8> {
+    if @holds(stream) and position < stream.size {
+      succeeds and is_fetch_of(stream, position, size, result)
+    }
+  }
+
   if position < @source_size { return @source.fetch(position, size) }
   start = position - @source_size
   copy try @appended.slice(start, start + size)
@@ -41,6 +81,12 @@ fn Stream.fetch(self, position: Size, size: Size) -> List<u8>? fails S.Failure {
 
 fn Stream.fetch_reusing(self, position: Size, size: Size, take spare: List<u8>) -> List<u8>?
     fails S.Failure {
+  claim every stream: List<u8> {
+    if @holds(stream) and position < stream.size {
+      succeeds and is_fetch_of(stream, position, size, result)
+    }
+  }
+
   if position < @source_size {
     @source.fetch_reusing(position, size, spare)
   } else {
@@ -50,12 +96,26 @@ fn Stream.fetch_reusing(self, position: Size, size: Size, take spare: List<u8>) 
 
 // Reads the top level of the stream's index, and none of its blocks.
 pub fn Reader.open(take source: S) -> Reader<S> fails Error | S.Failure {
+  claim every layout: Layout {
+    if is_source_of(source, layout) { succeeds and result.follows(layout) }
+  }
+
   Reader.open_with_index(source, [])
+}
+
+internal spec fn is_source_of<S: Source>(source: S, layout: Layout) -> Bool {
+  layout.is_valid()
+    and source.holds(layout.indexed.stream)
+    and layout.indexed.stream.size <= 1 << 48
 }
 
 // Opens a stream as if an index from `rebuild_index` had been appended to it, without changing it.
 pub fn Reader.open_with_index(take source: S, take rebuilt: List<u8>) -> Reader<S>
     fails Error | S.Failure {
+  claim every layout: Layout {
+    if is_source_of(source, layout) and rebuilt.is_empty() { succeeds and result.follows(layout) }
+  }
+
   source_size = source.stream_size()
   total_size = Size.of(source_size + rebuilt.size) else fail Error.damaged_index
   stream = Stream { source, source_size, appended: rebuilt }
@@ -76,9 +136,29 @@ pub fn Reader.record_count(self) -> Size { @index.end.record }
 
 // Returns `size` bytes of the original, from `offset` on.
 pub fn Reader.read(edit self, offset: Int, size: Int) -> List<u8> fails Error | S.Failure {
+  claim every layout: Layout {
+    if (old self).follows(layout) {
+      (succeeds or not layout.can_read(offset, offset + size))
+        and if succeeds and (layout.can_read(offset, offset + size) or layout.has_no_forgery()) {
+          layout.original.has_range(offset, offset + size, result)
+        }
+    }
+  }
+
   end = @end_of_range(offset, size)
   var bytes = List<u8>()
   while bytes.size < size {
+    invariant bytes.size <= size
+    invariant every layout: Layout {
+      if (old self).follows(layout) { @follows(layout) }
+    }
+
+    invariant every layout: Layout {
+      if (old self).follows(layout) and (layout.can_read(offset, end) or layout.has_no_forgery()) {
+        layout.original.has_range(offset, offset + bytes.size, bytes)
+      }
+    }
+
     decreases size - bytes.size
 
     at = offset + bytes.size
@@ -104,6 +184,10 @@ pub fn Reader.read_with<S, E>(edit self, offset: Int, size: Int, visit: fn([u8])
   end = @end_of_range(offset, size)
   var at = offset
   while at < end {
+    invariant every layout: Layout {
+      if (old self).follows(layout) { @follows(layout) }
+    }
+
     decreases end - at
 
     stop = @unpack(at, end)
@@ -123,6 +207,16 @@ fn Reader.unpack(edit self, at: Size, end: Size) -> Size fails Error | S.Failure
   require at < end
 
   claim if succeeds { at < result <= end and @has_ready(at, result) }
+  claim every layout: Layout {
+    if (old self).follows(layout) and at < layout.original.bytes.size {
+      number = layout.indexed.number_of(:byte(at))
+      if layout.is_intact(number) {
+        succeeds and layout.original.has_range(at, result, @piece(at, result))
+      } else {
+        fails or not layout.has_no_forgery()
+      }
+    }
+  }
 
   edit current = @block_with(:byte(at))
   start = current.header.place.offset
@@ -132,7 +226,8 @@ fn Reader.unpack(edit self, at: Size, end: Size) -> Size fails Error | S.Failure
 }
 
 fn Reader.piece(self, at: Size, stop: Size) -> [u8] {
-  proved require @has_ready(at, stop)
+  require @has_ready(at, stop)
+
   claim never panics
   claim result.size == stop - at
 
@@ -140,7 +235,7 @@ fn Reader.piece(self, at: Size, stop: Size) -> [u8] {
   current.piece(at - current.header.place.offset, stop - current.header.place.offset)
 }
 
-spec fn Reader.has_ready(self, at: Size, stop: Size) -> Bool {
+fn Reader.has_ready(self, at: Size, stop: Size) -> Bool {
   current = @current else return false
   start = current.header.place.offset
   start <= at <= stop and current.has_ready(at - start, stop - start)
@@ -148,6 +243,15 @@ spec fn Reader.has_ready(self, at: Size, stop: Size) -> Bool {
 
 // Returns the record with this number. The first is number 0.
 pub fn Reader.record(edit self, number: Int) -> List<u8> fails Error | S.Failure {
+  claim every layout: Layout {
+    if (old self).follows(layout) {
+      (succeeds or not layout.can_read_record(number))
+        and if succeeds and (layout.can_read_record(number) or layout.has_no_forgery()) {
+          layout.original.has_record(number, result)
+        }
+    }
+  }
+
   range = @record_range(number)
   @read(range.start, range.end - range.start)
 }
@@ -155,6 +259,18 @@ pub fn Reader.record(edit self, number: Int) -> List<u8> fails Error | S.Failure
 // Returns where a record is in the original, without unpacking any of its bytes. Use it to read
 // part of a large record, or a run of records at once.
 pub fn Reader.record_range(edit self, number: Int) -> Range fails Error | S.Failure {
+  claim every layout: Layout {
+    if (old self).follows(layout) {
+      if layout.can_find_record(number) {
+        succeeds
+          and result.start == layout.original.bound(number)
+          and result.end == layout.original.bound(number + 1)
+      } else {
+        fails or not layout.has_no_forgery()
+      }
+    }
+  }
+
   if number < 0 or number >= @record_count() { fail Error.out_of_range }
 
   edit current = @block_with(:record(number))
@@ -167,6 +283,11 @@ pub fn Reader.record_range(edit self, number: Int) -> Range fails Error | S.Fail
 
 fn Reader.find(edit self, target: index.Target) -> index.Span fails Error | S.Failure {
   claim if succeeds { result.holds(target) }
+  claim every layout: Layout {
+    if (old self).follows(layout) and layout.indexed.end().is_past(target) {
+      succeeds and result == layout.indexed.span(layout.indexed.number_of(target))
+    }
+  }
 
   span = @index.find(target, (at, size) => @stream.fetch(at, size)) catch index.Damaged(_) {
     fail Error.damaged_index
@@ -178,16 +299,33 @@ fn Reader.find(edit self, target: index.Target) -> index.Span fails Error | S.Fa
 // Returns the block that has the target, and fetches it unless it's the current one.
 inline fn Reader.block_with(edit self, target: index.Target) -> edit block.Block
     fails Error | S.Failure {
-  if not (@current is some(current) and contents_of(current.header).holds(target)) {
-    @move_to(target)
-  }
-
+  @move_to(target)
   @current else never
 }
 
-fn Reader.move_to(edit self, target: index.Target) fails Error | S.Failure {
+inline fn Reader.move_to(edit self, target: index.Target) fails Error | S.Failure {
   claim if succeeds {
     @current is some(current) and contents_of(current.header).holds(target)
+  }
+
+  claim every layout: Layout {
+    if (old self).follows(layout) and layout.indexed.end().is_past(target) {
+      if succeeds {
+        @is_at(layout, target)
+      } else {
+        not layout.is_intact(layout.indexed.number_of(target))
+      }
+    }
+  }
+
+  if @current is some(current) and contents_of(current.header).holds(target) {
+    prove every layout: Layout {
+      if @follows(layout) { @is_at(layout, target) }
+    } by {
+      is_the_current_block(current, layout, target)
+    }
+
+    return
   }
 
   span = @find(target)
@@ -195,8 +333,30 @@ fn Reader.move_to(edit self, target: index.Target) fails Error | S.Failure {
   @current = fetched
 }
 
+proof fn is_the_current_block(current: block.Block, layout: Layout, target: index.Target) {
+  require layout.is_valid(), contents_of(current.header).holds(target)
+  claim every number in 0..layout.blocks.size {
+    if was_opened(current, layout, number) { layout.indexed.number_of(target) == number }
+  } by {
+    index.is_the_block(layout.indexed, target, number)
+  }
+}
+
 // The new block takes over the current one's memory.
 fn Reader.fetch_block(edit self, span: index.Span) -> block.Block? fails S.Failure {
+  claim every layout: Layout {
+    every number in 0..layout.blocks.size {
+      if (old self).follows(layout) and span == layout.indexed.span(number) {
+        succeeds
+          and if result is some(fetched) {
+            was_opened(fetched, layout, number)
+          } else {
+            not layout.is_intact(number)
+          }
+      }
+    }
+  }
+
   size = span.end.position - span.start.position
   if not (block.header_size <= size <= block.max_stored_size) { return none }
 
@@ -207,12 +367,12 @@ fn Reader.fetch_block(edit self, span: index.Span) -> block.Block? fails S.Failu
 
   bytes = try @stream.fetch_reusing(span.start.position, size, spare)
   fetched = block.Block.open(bytes, memory) catch block.Damaged(_) { return none }
-  if @is_expected(fetched.header, span) { fetched } else { none }
+  if is_expected(fetched.header, @index.stream_id, span) { fetched } else { none }
 }
 
 // An intact block can still be the wrong one, if it was saved in another's place.
-fn Reader.is_expected(self, header: block.Header, span: index.Span) -> Bool {
-  header.stream_id == @index.stream_id
+fn is_expected(header: block.Header, stream_id: u32, span: index.Span) -> Bool {
+  header.stream_id == stream_id
     and header.place.offset == span.start.offset
     and header.place.offset + header.size == span.end.offset
     and header.place.first_record == span.start.record

@@ -14,3 +14,4 @@ import system
 import ./batch
 import ./format/block
 import ./format/index
+import ./format/layout { Layout }

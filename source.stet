@@ -7,17 +7,36 @@ part of seekable
 pub trait Source {
   type Failure
 
+  // For proofs: whether the stream is always these bytes, and can always be read. You can leave
+  // this out.
+  spec holds(self, _stream: [u8]) -> Bool { false }
+
   // Returns the stream's size in bytes.
   stream_size(self) -> Size fails Self.Failure
+    claim every stream: List<u8> {
+      if @holds(stream) { succeeds and result == stream.size }
+    }
 
   // Returns `size` bytes from `position` on, or none if the stream ends before they do.
   fetch(self, position: Size, size: Size) -> List<u8>? fails Self.Failure
+    claim every stream: List<u8> {
+      if @holds(stream) { succeeds and is_fetch_of(stream, position, size, result) }
+    }
 
   // The same, but it may use the memory of a list that's no longer needed. You can leave this out.
   fetch_reusing(self, position: Size, size: Size, take _spare: List<u8>) -> List<u8>?
       fails Self.Failure {
+    claim every stream: List<u8> {
+      if @holds(stream) { succeeds and is_fetch_of(stream, position, size, result) }
+    }
+
     @fetch(position, size)
   }
+}
+
+spec fn is_fetch_of(stream: [u8], position: Size, size: Size, fetched: List<u8>?) -> Bool {
+  position + size > stream.size
+    or (fetched is some(bytes) and bytes == stream[position..position + size])
 }
 
 pub io.File is Source {
@@ -44,6 +63,8 @@ pub io.File is Source {
 pub data InMemory { bytes: List<u8> }
 
 pub InMemory is Source {
+  spec fn holds(self, stream: [u8]) -> Bool { @bytes == stream }
+
   fn stream_size(self) -> Size { @bytes.size }
 
   fn fetch(self, position: Size, size: Size) -> List<u8>? {

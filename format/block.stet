@@ -454,7 +454,8 @@ fn Block.unpack_segments(edit self, start: Size, end: Size) fails Damaged {
 
 // Returns the data from `start` up to `end`, which has to be what `unpack` was last asked for.
 pub fn Block.piece(self, start: Size, end: Size) -> [u8] {
-  proved require @has_ready(start, end)
+  require @has_ready(start, end)
+
   claim never panics
   claim result.size == end - start
 
@@ -472,7 +473,7 @@ pub fn Block.piece(self, start: Size, end: Size) -> [u8] {
   }
 }
 
-pub spec fn Block.has_ready(self, start: Size, end: Size) -> Bool {
+pub fn Block.has_ready(self, start: Size, end: Size) -> Bool {
   if not (start <= end <= @header.size) { return false }
   if not @header.is_segmented { return @is_plain() or end <= @unpacked.size }
   if not is_in_one_segment(start, end) { return @unpacked.size == end - start }

@@ -387,7 +387,7 @@ inline fn read_length(start: Int, input: [u8], edit from: Int) -> Int fails Corr
 }
 
 // Fills `size` bytes at `to` with those `distance` before them, which may be among the new ones.
-pub inline fn copy_match(edit output: [u8], to: Int, distance: Int, size: Int) {
+internal inline fn copy_match(edit output: [u8], to: Int, distance: Int, size: Int) {
   proved require 0 < distance <= to, 0 <= size <= output.size - to
   claim agree(output, old output, to), repeats(output, to, distance, size)
 

@@ -1,0 +1,102 @@
+// What it means for a whole stream to stand for an original. The writer and the reader are each
+// proved against this. Nothing here runs.
+
+import ./block { Contents }
+import ./copies { is_copy }
+import ./index { Indexed, Span }
+
+// What a writer was given. `bounds` has 0, and then the offset at which each record ends.
+pub spec data Original { bytes: List<u8> = [], bounds: List<Int> = [0] }
+
+pub spec fn Original.record_count(self) -> Int { @bounds.size - 1 }
+
+// Where the record with this number starts, or else the end of the bytes.
+pub spec fn Original.bound(self, number: Int) -> Int {
+  if 0 <= number < @bounds.size { @bounds[number] } else { @bytes.size }
+}
+
+// Whether a block's bytes and record ends are the original's, at the place that it names.
+pub spec fn Original.has(self, contents: Contents) -> Bool {
+  first = contents.place.first_record
+  contents.is_valid()
+    and is_copy(contents.data, 0, @bytes, contents.place.offset, contents.data.size)
+    and first + contents.ends.size < @bounds.size
+    and every number in first..first + contents.ends.size + 1 {
+      @bounds[number] == contents.bound(number - first)
+    }
+}
+
+// A stream, what each of its blocks was written with, and the original that those add up to.
+pub spec data Layout { indexed: Indexed, blocks: List<Contents>, original: Original }
+
+// Whether the index is intact, and lists those blocks. Their stored bytes may have been damaged.
+pub spec fn Layout.is_valid(self) -> Bool {
+  @indexed.has_index()
+    and @indexed.points.size == @blocks.size + 1
+    and @indexed.end().offset == @original.bytes.size
+    and @indexed.end().record == @original.record_count()
+    and every number in 0..@blocks.size {
+      @blocks[number].stream_id == @indexed.stream_id
+        and fills(@blocks[number], @indexed.span(number))
+        and @original.has(@blocks[number])
+    }
+}
+
+// Whether a block has just the bytes and records that a span says.
+pub spec fn fills(contents: Contents, span: Span) -> Bool {
+  contents.place.offset == span.start.offset
+    and contents.place.first_record == span.start.record
+    and contents.data.size == span.end.offset - span.start.offset
+    and contents.ends.size == span.end.record - span.start.record
+}
+
+// The bytes that are stored at a span's positions.
+pub spec fn stored_at(stream: [u8], span: Span) -> [u8] {
+  (start, end) = (span.start.position, span.end.position)
+  if start <= end <= stream.size { stream[start..end] } else { [] }
+}
+
+pub spec fn Layout.stored(self, number: Int) -> [u8] {
+  stored_at(@indexed.stream, @indexed.span(number))
+}
+
+// Whether the block with this number still stands for what it was written with.
+pub spec fn Layout.is_intact(self, number: Int) -> Bool {
+  0 <= number < @blocks.size and block.spells(@stored(number), @blocks[number])
+}
+
+// Whether the original has the bytes from `start` up to `end`, and their blocks are all intact.
+pub spec fn Layout.can_read(self, start: Int, end: Int) -> Bool {
+  0 <= start <= end <= @original.bytes.size and every number in 0..@blocks.size {
+    if overlaps(@indexed.span(number), start, end) { @is_intact(number) }
+  }
+}
+
+pub spec fn overlaps(span: Span, start: Int, end: Int) -> Bool {
+  max(start, span.start.offset) < min(end, span.end.offset)
+}
+
+// The same, for a record. That also needs the block in which it ends, even if it's empty.
+pub spec fn Layout.can_read_record(self, number: Int) -> Bool {
+  @can_find_record(number) and @can_read(@original.bound(number), @original.bound(number + 1))
+}
+
+pub spec fn Layout.can_find_record(self, number: Int) -> Bool {
+  0 <= number < @indexed.end().record and @is_intact(@indexed.number_of(:record(number)))
+}
+
+// Whether the checksums notice all the damage that there is.
+pub spec fn Layout.has_no_forgery(self) -> Bool {
+  every number in 0..@blocks.size {
+    @is_intact(number) or not block.passes_checks(@stored(number))
+  }
+}
+
+// Whether `bytes` is what the original has from `start` up to `end`.
+pub spec fn Original.has_range(self, start: Int, end: Int, bytes: [u8]) -> Bool {
+  0 <= start <= end <= @bytes.size and bytes == @bytes[start..end]
+}
+
+pub spec fn Original.has_record(self, number: Int, bytes: [u8]) -> Bool {
+  0 <= number < @record_count() and @has_range(@bound(number), @bound(number + 1), bytes)
+}
