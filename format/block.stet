@@ -120,6 +120,8 @@ pub fn Header.parse(bytes: [u8]) -> Header? {
 fn Header.store(self, edit bytes: [u8]) {
   require bytes.size == header_size
 
+  claim @is_at_start_of(bytes)
+
   bytes[..6].copy_from(marker)
   bytes.store_le32(10, @stream_id)
   bytes.store_le64(14, u64(@place.offset))
@@ -135,6 +137,27 @@ fn Header.store(self, edit bytes: [u8]) {
     | flag_if(@is_segmented, segmented_flag)
     | flag_if(@has_listed_ends, listed_flag)
   bytes.store_le32(6, crc.crc32c(0, bytes[10..]))
+}
+
+// The table at the top of this file.
+spec fn Header.is_at_start_of(self, bytes: [u8]) -> Bool {
+  bytes.size >= header_size
+    and bytes[..6] == marker
+    and bytes.load_le32(6) == crc.crc32c_of(0, bytes[10..header_size])
+    and bytes.load_le32(10) == @stream_id
+    and bytes.load_le64(14) == @place.offset
+    and bytes.load_le64(22) == @place.first_record
+    and bytes.load_le64(30) == @place.record_start
+    and bytes.load_le32(38) == @size
+    and bytes.load_le16(42) == @record_count
+    and bytes.load_le16(44) == @table_size
+    and bytes.load_le16(46) == @packed_table_size
+    and bytes.load_le32(48) == @body_size
+    and bytes.load_le32(52) == @body_checksum
+    and bytes[56] <= all_flags
+    and ((bytes[56] & escaped_flag) != 0) == @is_escaped
+    and ((bytes[56] & segmented_flag) != 0) == @is_segmented
+    and ((bytes[56] & listed_flag) != 0) == @has_listed_ends
 }
 
 fn flag_if(is_set: Bool, flag: u8) -> u8 {
@@ -225,7 +248,14 @@ spec fn table_of(ends: [Length], count: Int) -> [u8] {
 // Appends a block that holds `data`. `ends` has the position in `data` at which each record ends.
 pub fn put(stream_id: u32, place: Place, data: [u8], ends: [Length], edit out: List<u8>) {
   require data.size <= max_size, ends.size <= max_records
-  require (ends.last() else 0) <= data.size
+  require every i in 0..ends.size { (i == 0 or ends[i - 1] <= ends[i]) and ends[i] <= data.size }
+  require place.record_start <= place.offset <= max_total - data.size
+  require place.first_record + ends.size <= max_total
+
+  spec contents = Contents { stream_id, place, data, ends }
+  claim never panics
+  claim terminates
+  claim agree(out, old out, old out.size), spells(out[old out.size..], contents)
 
   start = out.size
   body_start = start + header_size
@@ -233,15 +263,12 @@ pub fn put(stream_id: u32, place: Place, data: [u8], ends: [Length], edit out: L
   has_listed_ends = max(min_segmented_size, ends.size * min_listed_record) <= data.size < 1 << 16
   table_size = if has_listed_ends { put_ends(ends, edit out) } else { put_sizes(ends, edit out) }
   packed_table_size = out.size - body_start
-  is_segmented = min_segmented_size <= data.size <= segmented.max_size
-    and segmented.pack_if_smaller(data, edit out)
-  if not is_segmented and not lz4.pack_if_smaller(data, edit out) { out.extend(data) }
-
-  is_escaped = out[body_start..].contains(marker_start)
-  if is_escaped {
-    body = out.split_off(body_start)
-    out.append(body.replace(marker_start, escaped_marker_start))
-  }
+  spec table = out[body_start..]
+  is_segmented = put_data(data, edit out)
+  spec body = out[body_start..]
+  prove body[..packed_table_size] == table, spells_ends(table, has_listed_ends, table_size, ends)
+  prove spells_data(body[packed_table_size..], is_segmented, data)
+  is_escaped = escape(edit out, body_start)
 
   header = Header {
     stream_id,
@@ -257,24 +284,72 @@ pub fn put(stream_id: u32, place: Place, data: [u8], ends: [Length], edit out: L
     has_listed_ends,
   }
 
+  prove header.spells(body, contents)
+  spec stored_body = out[body_start..]
   header.store(edit out[start..body_start])
+  prove out[start..][header_size..] == stored_body
+  proof is_spelled(out[start..], header, body, contents)
 }
 
 // These append the two kinds of record table, and return its size before any packing.
 fn put_ends(ends: [Length], edit out: List<u8>) -> Int {
+  proved require every end in ends { end < 1 << 16 }
+  claim never panics
+  claim agree(out, old out, old out.size),
+    out.size - old out.size == result,
+    result == 2 * ends.size
+  claim spells_ends(out[old out.size..], true, result, ends)
+
   out.put_le16s(ends, end => u16(end))
   2 * ends.size
 }
 
 fn put_sizes(ends: [Length], edit out: List<u8>) -> Int {
+  proved require are_in_order(ends, max_size), ends.size <= max_records
+  claim never panics
+  claim agree(out, old out, old out.size), out.size - old out.size <= result <= 4 * ends.size
+  claim spells_ends(out[old out.size..], false, result, ends)
+
   var table = List<u8>(), previous = 0
-  for end in ends {
+  for count, end in ends {
+    invariant table == table_of(ends, count), table.size <= 4 * count
+    invariant previous == end_before(ends, count)
+
+    prove leb128.encoding(end - previous).size <= 4 by { unfold leb128.encoding(end - previous) 4 }
     leb128.put(edit table, u64(end - previous))
     previous = end
   }
 
   if not lz4.pack_if_smaller(table, edit out) { out.extend(table) }
   table.size
+}
+
+// Appends the data, packed if that makes it smaller. Returns whether it's segmented.
+fn put_data(data: [u8], edit out: List<u8>) -> Bool {
+  claim never panics
+  claim agree(out, old out, old out.size), out.size - old out.size <= data.size
+  claim spells_data(out[old out.size..], result, data)
+
+  is_segmented = min_segmented_size <= data.size <= segmented.max_size
+    and segmented.pack_if_smaller(data, edit out)
+  if not is_segmented and not lz4.pack_if_smaller(data, edit out) { out.extend(data) }
+  is_segmented
+}
+
+// Escapes the bytes from `start` on, and returns whether there was any need.
+fn escape(edit out: List<u8>, start: Size) -> Bool {
+  require start <= out.size
+
+  spec body = (old out)[start..]
+  claim never panics
+  claim agree(out, old out, start), 5 * (out.size - start) <= 6 * body.size
+  claim body == if result { unescaped(out[start..]) } else { out[start..] }
+
+  if not out[start..].contains(marker_start) { return false }
+  proof escaping_is_undone(body)
+  escaped = out.split_off(start).replace(marker_start, escaped_marker_start)
+  out.append(escaped)
+  true
 }
 
 // A block whose checksums were right. It's unpacked only as far as it's been read.
