@@ -22,10 +22,40 @@ pub unique type Writer {
   place: block.Place = block.Place { offset: 0, first_record: 0, record_start: 0 },
   stream_id: u32? = none,
   batch: batch.Batch = batch.Batch.new(),
-  builder: index.Builder = index.Builder.new(),
+
+  // All the bytes and boundaries that it has been given.
+  given: ProofOnly<Original> = proof_only(Original {}),
 }
-  claim @place.record_start <= @place.offset, @ends.is_sorted()
-  claim (@ends.last() else 0) <= @pending.size <= @block_size, @ends.size <= block.max_records
+  claim @place.record_start <= @place.offset, block.are_in_order(@ends, @pending.size)
+  claim @pending.size <= @block_size, @ends.size <= block.max_records
+  // The blocks so far, and then what's pending, are just what it has been given.
+  claim every contents in @batch.blocks {
+    @given.has(contents) and @stream_id == contents.stream_id
+  }
+  claim batch.is_next(@place, @batch.blocks, @batch.blocks.size)
+  claim @given.ends_with(@place, @pending, @ends)
+  // A record that fits in a block is never split.
+  claim every pub method {
+    @block_size == old @block_size and if (old self).is_valid() { @is_valid() }
+  }
+
+// What the writer has been given, all that it has appended to any `out`, and its block size.
+internal spec fn Writer.input(self) -> Original { @given }
+internal spec fn Writer.output(self) -> [u8] { @batch.written }
+internal spec fn Writer.limit(self) -> Int { @block_size }
+
+// What holds between calls: no record that fits has been split, and one that has been split still
+// has some bytes pending.
+internal spec fn Writer.is_valid(self) -> Bool {
+  @keeps_records_whole(@given) and (@place.record_start == @place.offset or @pending.size > 0)
+}
+
+// Whether the blocks so far, and the start of the next, split none of these records that fits.
+spec fn Writer.keeps_records_whole(self, original: Original) -> Bool {
+  layout.keep_records_whole(@batch.blocks, original, @block_size)
+    and (@place.record_start == @place.offset
+      or original.record_size(@place.first_record) > @block_size)
+}
 
 // How many bytes the writer has been given, and the offset at which the current record starts.
 spec fn Writer.total(self) -> Int { @place.offset + @pending.size }
@@ -34,26 +64,37 @@ spec fn Writer.current_start(self) -> Int {
   if @ends.last() is some(end) { @place.offset + end } else { @place.record_start }
 }
 
-pub fn Writer.new(block_size: BlockSize = default_block_size) -> Writer { Writer { block_size } }
+pub fn Writer.new(block_size: BlockSize = default_block_size) -> Writer {
+  claim result.input() == Original {}, result.output().is_empty(), result.limit() == block_size
+  claim result.is_valid()
+
+  Writer { block_size }
+}
 
 // Adds bytes to the current record. How a record is divided among calls makes no difference.
 pub fn Writer.write(edit self, bytes: [u8], edit out: List<u8>) {
   spec start = old @current_start()
   spec total = old @total() + bytes.size
+  spec all = (old @input()).with_bytes(bytes)
 
-  claim @current_start() == start and @total() == total
+  claim never panics except [block.add_to_total]
+  claim batch.gain_the_same(old out, out, old @output(), @output())
+  claim @input() == all, @current_start() == start and @total() == total
 
   // A block ends where the current record starts, or inside it if it's too large for any block.
-  claim before batch.Batch.add(_, place, size, _, _) {
+  claim before batch.Batch.add(_, _, place, size, _, _) {
     place.offset + size == start
       or (place.offset + size > start and total - start > old @block_size)
   }
 
-  claim before batch.Batch.add(_, _, size, _, _) { 0 < size <= old @block_size }
+  claim before batch.Batch.add(_, _, _, size, _, _) { 0 < size <= old @block_size }
 
   var rest = bytes
   while @pending.size + rest.size > @block_size {
     invariant @current_start() == start and @total() + rest.size == total
+    invariant @given.with_bytes(rest) == all, @block_size == old @block_size
+    invariant batch.gain_the_same(old out, out, old @output(), @output())
+    invariant if (old self).is_valid() { @keeps_records_whole(all) }
     decreases @pending.size + rest.size
 
     if @last_boundary() > 0 {
@@ -61,26 +102,44 @@ pub fn Writer.write(edit self, bytes: [u8], edit out: List<u8>) {
       @end_block(@last_boundary(), edit out)
     } else {
       room = @block_size - @pending.size
-      @pending.extend(rest[..room])
+      @add_pending(rest[..room])
       rest = rest[room..]
       @end_block(@block_size, edit out)
     }
   }
 
-  @pending.extend(rest)
+  @add_pending(rest)
+}
+
+inline fn Writer.add_pending(edit self, bytes: [u8]) {
+  proved require @pending.size + bytes.size <= @block_size
+  claim @given == (old @given).with_bytes(bytes), @pending == old @pending + bytes
+
+  @pending.extend(bytes)
+  @given = proof_only(@given.with_bytes(bytes))
 }
 
 // Ends the current record, which may be empty. Records are numbered from 0.
 pub fn Writer.end_record(edit self, edit out: List<u8>) {
+  claim never panics except [block.add_to_total]
+  claim batch.gain_the_same(old out, out, old @output(), @output())
+  claim @input() == (old @input()).with_boundary()
   claim @current_start() == @total() and @total() == old @total()
-  claim before batch.Batch.add(_, place, size, _, _) { place.offset + size == old @current_start() }
+  claim before batch.Batch.add(_, _, place, size, _, _) {
+    place.offset + size == old @current_start()
+  }
 
   if @ends.size == block.max_records { @end_block(@last_boundary(), edit out) }
   @ends.push(@pending.size)
+  @given = proof_only(@given.with_boundary())
 }
 
 // Adds bytes to the current record, and ends it.
 pub fn Writer.write_record(edit self, bytes: [u8], edit out: List<u8>) {
+  claim never panics except [block.add_to_total]
+  claim batch.gain_the_same(old out, out, old @output(), @output())
+  claim @input() == (old @input()).with_bytes(bytes).with_boundary()
+
   // A new record that fits in a block is all still pending, so it's in one piece.
   claim if old @current_start() == old @total() and bytes.size <= old @block_size {
     @pending.ends_with(bytes) and @last_boundary() == @pending.size
@@ -93,25 +152,44 @@ pub fn Writer.write_record(edit self, bytes: [u8], edit out: List<u8>) {
 // Writes the blocks that are full but still wait to be packed. It doesn't end the current block, so
 // it changes when the stream's bytes come out, and not what they are.
 pub fn Writer.flush(edit self, edit out: List<u8>) {
-  if @stream_id is some(stream_id) { @batch.put(stream_id, edit @builder, edit out) }
+  claim never panics except [block.add_to_total]
+  claim batch.gain_the_same(old out, out, old @output(), @output())
+  claim @input() == old @input()
+
+  @batch.put(edit out)
 }
 
 // Writes the last block and the index. Any bytes after the last record's end become one more
 // record.
 pub fn Writer.finish(take self, edit out: List<u8>) {
+  claim never panics except [block.add_to_total]
+
+  // All that has come out is a stream of all that went in, whose blocks split no record that fits.
+  claim (old out).is_prefix_of(out)
+    and if @is_valid() {
+      any made: Layout {
+        made.spells(@output() + out[old out.size..], @input().finished())
+          and layout.keep_records_whole(made.blocks, made.original, @limit())
+      }
+    }
+
   // A block ends where the last record starts, or where the input ends.
-  claim before batch.Batch.add(_, place, size, _, _) {
+  claim before batch.Batch.add(_, _, place, size, _, _) {
     place.offset + size == old @current_start() or place.offset + size == old @total()
   }
 
   var writer = take self
   if writer.pending.size > writer.last_boundary() { writer.end_record(edit out) }
+  prove if old @is_valid() { writer.given == (old @given).finished() }
   if not writer.ends.is_empty() { writer.end_block(writer.pending.size, edit out) }
 
   // If the index is lost, this empty block shows that the stream wasn't cut short as well.
   stream_id = writer.end_block(0, edit out)
-  writer.flush(edit out)
-  out.append((take writer.builder).finish(stream_id))
+  spec (blocks, original) = (writer.batch.blocks, writer.given)
+  prove batch.gain_the_same(old out, out, old @output(), writer.output())
+  prove if old @is_valid() { layout.keep_records_whole(blocks, original, old @limit()) }
+  indexed = (take writer.batch).finish(stream_id, edit out)
+  prove Layout { indexed, blocks, original }.spells(old @output() + out[old out.size..], original)
 }
 
 // Where the current record's bytes start in `pending`.
@@ -122,19 +200,34 @@ fn Writer.last_boundary(self) -> block.Length { @ends.last() else 0 }
 fn Writer.end_block(edit self, size: block.Length, edit out: List<u8>) -> ignorable u32 {
   require @last_boundary() <= size <= @pending.size
 
+  claim never panics except [block.add_to_total]
+  claim batch.gain_the_same(old out, out, old @output(), @output())
+  claim @given == old @given, @stream_id == result, @ends.is_empty()
+  claim @pending == (old @pending)[size..], @place.record_start == old @current_start()
+  claim @batch.blocks
+    == old @batch.blocks + [
+      block.Contents {
+        stream_id: result,
+        place: old @place,
+        data: (old @pending)[..size],
+        ends: old @ends,
+      },
+    ]
+
   // The id tells this stream's blocks from those of one that was in the same file before. It comes
   // from the data, so that the same input always gives the same stream.
   stream_id = @stream_id else crc.crc32c(0, @pending[..size])
   @stream_id = stream_id
 
   place = @place
+  offset = block.add_to_total(place.offset, size)
   @place = block.Place {
-    offset: place.offset + size,
-    first_record: place.first_record + @ends.size,
+    offset,
+    first_record: block.add_to_total(place.first_record, @ends.size),
     record_start: if @ends.last() is some(end) { place.offset + end } else { place.record_start },
   }
 
-  @batch.add(place, size, edit @pending, edit @ends)
-  if @batch.is_full() { @batch.put(stream_id, edit @builder, edit out) }
+  @batch.add(stream_id, place, size, edit @pending, edit @ends)
+  if @batch.is_full() { @batch.put(edit out) }
   stream_id
 }

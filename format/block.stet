@@ -41,6 +41,11 @@ pub const max_records = 4096
 // The most bytes or records in a stream, which is the largest Size.
 pub const max_total = 1 << 56
 
+// Adds to a stream's count of bytes or records. This is the only place where writing can panic.
+pub fn add_to_total(total: Size, more: Size) -> Size {
+  Size.of(total + more) else panic("a stream can't have over 2^56 bytes or records")
+}
+
 pub const header_size = 57
 pub const marker: [u8] = [0xf5, 'S', 'e', 'K', 0xc1, 1]
 const marker_start: [u8] = [0xf5, 'S', 'e', 'K', 0xc1]

@@ -10,6 +10,22 @@ pub spec data Original { bytes: List<u8> = [], bounds: List<Int> = [0] }
 
 pub spec fn Original.record_count(self) -> Int { @bounds.size - 1 }
 
+pub spec fn Original.with_bytes(self, more: [u8]) -> Original {
+  Original { ..self, bytes: @bytes + more }
+}
+
+pub spec fn Original.with_boundary(self) -> Original {
+  Original { ..self, bounds: @bounds + [@bytes.size] }
+}
+
+// Any bytes after the last boundary become one more record.
+pub spec fn Original.finished(self) -> Original {
+  if @bound(@record_count()) < @bytes.size { @with_boundary() } else { self }
+}
+
+// A record's size, or its size so far if it hasn't ended.
+pub spec fn Original.record_size(self, number: Int) -> Int { @bound(number + 1) - @bound(number) }
+
 // Where the record with this number starts, or else the end of the bytes.
 pub spec fn Original.bound(self, number: Int) -> Int {
   if 0 <= number < @bounds.size { @bounds[number] } else { @bytes.size }
@@ -17,13 +33,22 @@ pub spec fn Original.bound(self, number: Int) -> Int {
 
 // Whether a block's bytes and record ends are the original's, at the place that it names.
 pub spec fn Original.has(self, contents: Contents) -> Bool {
-  first = contents.place.first_record
-  contents.is_valid()
-    and is_copy(contents.data, 0, @bytes, contents.place.offset, contents.data.size)
-    and first + contents.ends.size < @bounds.size
-    and every number in first..first + contents.ends.size + 1 {
-      @bounds[number] == contents.bound(number - first)
-    }
+  contents.is_valid() and @has_at(contents.place, contents.data, contents.ends)
+}
+
+pub spec fn Original.has_at(self, place: block.Place, data: [u8], ends: [block.Length]) -> Bool {
+  first = place.first_record
+  is_copy(data, 0, @bytes, place.offset, data.size)
+    and first + ends.size < @bounds.size
+    and @bounds[first] == place.record_start
+    and every n in 0..ends.size { place.offset + ends[n] == @bounds[first + n + 1] }
+}
+
+// The same, if nothing comes after them.
+pub spec fn Original.ends_with(self, place: block.Place, data: [u8], ends: [block.Length]) -> Bool {
+  @has_at(place, data, ends)
+    and place.offset + data.size == @bytes.size
+    and place.first_record + ends.size == @record_count()
 }
 
 // A stream, what each of its blocks was written with, and the original that those add up to.
@@ -63,6 +88,23 @@ pub spec fn Layout.stored(self, number: Int) -> [u8] {
 // Whether the block with this number still stands for what it was written with.
 pub spec fn Layout.is_intact(self, number: Int) -> Bool {
   0 <= number < @blocks.size and block.spells(@stored(number), @blocks[number])
+}
+
+// Whether this is an undamaged stream of `original`.
+pub spec fn Layout.spells(self, stream: [u8], original: Original) -> Bool {
+  @is_valid()
+    and @indexed.stream == stream
+    and @original == original
+    and every number in 0..@blocks.size { @is_intact(number) }
+}
+
+// Whether no block is too large, and none starts partway through a record that would fit in one.
+pub spec fn keep_records_whole(blocks: [Contents], original: Original, block_size: Int) -> Bool {
+  every contents in blocks {
+    contents.data.size <= block_size
+      and (contents.place.record_start == contents.place.offset
+        or original.record_size(contents.place.first_record) > block_size)
+  }
 }
 
 // Whether the original has the bytes from `start` up to `end`, and their blocks are all intact.
