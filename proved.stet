@@ -1,7 +1,133 @@
-// What's proved about whole calls, for a stream that may hold any bytes at all.
+// What's proved about whole calls. Each function makes the real calls, and its claims hold for any
+// arguments.
 
 import ./format/block { Block }
-import ./seekable { InMemory, Reader, rebuild_index }
+import ./format/layout { Layout, Original }
+import ./seekable { BlockSize, Error, InMemory, Reader, Writer, rebuild_index }
+
+// A call of a writer's method. `save` is the caller moving what has come out somewhere else.
+pub type Call = write(List<u8>) | end_record | write_record(List<u8>) | flush | save
+
+// A call of a reader's method, which may fail.
+pub type Request = range(Int, Int) | pieces(Int, Int) | record(Int) | record_range(Int)
+
+// The bytes and the records that a finished writer has been given.
+pub spec fn original_of(calls: [Call]) -> Original { input_of(calls).finished() }
+
+spec fn input_of(calls: [Call]) -> Original {
+  last = calls.last() else return Original {}
+  earlier = input_of(calls[..calls.size - 1])
+  match last {
+    :write(bytes) => earlier.with_bytes(bytes)
+    :end_record => earlier.with_boundary()
+    :write_record(bytes) => earlier.with_bytes(bytes).with_boundary()
+    :flush | :save => earlier
+  }
+}
+
+pub fn stream_of(block_size: BlockSize, calls: [Call]) -> List<u8> {
+  // Writing only panics if the stream passes 2^56 bytes or records, and it never loops forever.
+  claim never panics except [block.add_to_total]
+  claim terminates
+
+  // The stream has just what was written, and each record that fits is all in one of its blocks.
+  claim any made: Layout {
+    made.spells(result, original_of(calls)) and made.splits_no_record(block_size)
+  }
+
+  var writer = Writer.new(block_size), saved = List<u8>(), out = List<u8>()
+  for done, call in calls {
+    invariant writer.is_valid(), writer.limit() == block_size
+    invariant writer.input() == input_of(calls[..done]), writer.output() == saved + out
+
+    match call {
+      :write(bytes) => writer.write(bytes, edit out)
+      :end_record => writer.end_record(edit out)
+      :write_record(bytes) => writer.write_record(bytes, edit out)
+      :flush => writer.flush(edit out)
+      :save => saved.append(out.take())
+    }
+  }
+
+  spec (output, unsaved) = (writer.output(), out.size)
+  writer.finish(edit out)
+  prove saved + out == output + out[unsaved..]
+  saved + out
+}
+
+// Opens a stream and uses it, so that the claims below cover whatever a reader keeps in memory.
+fn reader_after(take stream: List<u8>, earlier: [Request]) -> Reader<InMemory> fails Error {
+  claim every made: Layout {
+    if made.is_valid() and made.indexed.stream == stream { succeeds and result.follows(made) }
+  }
+
+  spec bytes = stream
+  var reader = Reader.open(InMemory { bytes: stream })
+  for request in earlier {
+    invariant every made: Layout {
+      if made.is_valid() and made.indexed.stream == bytes { reader.follows(made) }
+    }
+
+    match request {
+      :range(offset, size) => {
+        _ = reader.read(offset, size) catch _ {}
+      }
+      :pieces(offset, size) => reader.read_with(offset, size, _ => {}) catch _ {}
+      :record(number) => {
+        _ = reader.record(number) catch _ {}
+      }
+      :record_range(number) => {
+        _ = reader.record_range(number) catch _ {}
+      }
+    }
+  }
+
+  reader
+}
+
+// Any range read equals the same range of the original.
+pub fn a_range_is_what_was_written(
+  block_size: BlockSize,
+  calls: [Call],
+  earlier: [Request],
+  offset: Int,
+  size: Int,
+) -> List<u8> fails Error {
+  spec original = original_of(calls).bytes
+  claim succeeds == (0 <= offset <= offset + size <= original.size)
+  claim if succeeds { result == original[offset..offset + size] }
+
+  var reader = reader_after(stream_of(block_size, calls), earlier)
+  reader.read(offset, size)
+}
+
+// So does any record.
+pub fn a_record_is_what_was_written(
+  block_size: BlockSize,
+  calls: [Call],
+  earlier: [Request],
+  number: Int,
+) -> List<u8> fails Error {
+  claim succeeds == (0 <= number < original_of(calls).record_count())
+  claim if succeeds { original_of(calls).has_record(number, result) }
+
+  var reader = reader_after(stream_of(block_size, calls), earlier)
+  reader.record(number)
+}
+
+pub fn the_sizes_are_what_was_written(
+  block_size: BlockSize,
+  calls: [Call],
+  earlier: [Request],
+) -> (Size, Size) fails Error {
+  spec original = original_of(calls)
+  claim succeeds and result.0 == original.bytes.size and result.1 == original.record_count()
+
+  reader = reader_after(stream_of(block_size, calls), earlier)
+  (reader.size(), reader.record_count())
+}
+
+// The rest is about a stream that may hold any bytes at all.
 
 pub fn opening_is_safe(take stream: List<u8>, take rebuilt: List<u8>) {
   claim never panics
@@ -46,7 +172,7 @@ pub fn a_read_keeps_to_its_range(edit reader: Reader<InMemory>, offset: Int, siz
 }
 
 pub fn a_read_is_never_short(edit reader: Reader<InMemory>, offset: Int, size: Int) -> List<u8>
-    fails seekable.Error {
+    fails Error {
   claim if succeeds {
     result.size == size and 0 <= offset <= old reader.size() - size
   }

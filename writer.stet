@@ -169,7 +169,7 @@ pub fn Writer.finish(take self, edit out: List<u8>) {
     and if @is_valid() {
       any made: Layout {
         made.spells(@output() + out[old out.size..], @input().finished())
-          and layout.keep_records_whole(made.blocks, made.original, @limit())
+          and made.splits_no_record(@limit())
       }
     }
 
@@ -189,7 +189,9 @@ pub fn Writer.finish(take self, edit out: List<u8>) {
   prove batch.gain_the_same(old out, out, old @output(), writer.output())
   prove if old @is_valid() { layout.keep_records_whole(blocks, original, old @limit()) }
   indexed = (take writer.batch).finish(stream_id, edit out)
-  prove Layout { indexed, blocks, original }.spells(old @output() + out[old out.size..], original)
+  spec made = Layout { indexed, blocks, original }
+  prove made.spells(old @output() + out[old out.size..], original)
+  proof if old @is_valid() { layout.no_record_is_split(made, old @limit()) }
 }
 
 // Where the current record's bytes start in `pending`.

@@ -98,6 +98,47 @@ pub spec fn Layout.spells(self, stream: [u8], original: Original) -> Bool {
     and every number in 0..@blocks.size { @is_intact(number) }
 }
 
+// Whether each record of up to `block_size` bytes is all in the block where it ends.
+pub spec fn Layout.splits_no_record(self, block_size: Int) -> Bool {
+  (every contents in @blocks { contents.data.size <= block_size })
+    and every number in 0..@original.record_count() {
+      @original.record_size(number) > block_size or @is_in_one_block(number)
+    }
+}
+
+spec fn Layout.is_in_one_block(self, number: Int) -> Bool {
+  if not (0 <= number < @indexed.end().record) { return false }
+  span = @indexed.span(@indexed.number_of(:record(number)))
+  span.start.offset <= @original.bound(number) and @original.bound(number + 1) <= span.end.offset
+}
+
+// What a record's block says of its bounds.
+proof fn record_is_in_order(layout: Layout, number: Int) {
+  require layout.is_valid(), 0 <= number < layout.indexed.end().record
+
+  spec (start, end) = (layout.original.bound(number), layout.original.bound(number + 1))
+  claim 0 <= start <= end <= layout.original.bytes.size
+  spec place = layout.blocks[layout.indexed.number_of(:record(number))].place
+  claim layout.is_in_one_block(number)
+    or (place.first_record == number and place.record_start < place.offset)
+
+  contents = layout.blocks[layout.indexed.number_of(:record(number))]
+  within = number - contents.place.first_record
+  prove layout.original.has(contents), 0 <= within < contents.ends.size
+  prove start == contents.bound(within), end == contents.bound(within + 1)
+}
+
+pub proof fn no_record_is_split(layout: Layout, block_size: Int) {
+  require layout.is_valid(), keep_records_whole(layout.blocks, layout.original, block_size)
+  claim layout.splits_no_record(block_size)
+
+  prove every number in 0..layout.original.record_count() {
+    layout.original.record_size(number) > block_size or layout.is_in_one_block(number)
+  } by {
+    record_is_in_order(layout, number)
+  }
+}
+
 // Whether no block is too large, and none starts partway through a record that would fit in one.
 pub spec fn keep_records_whole(blocks: [Contents], original: Original, block_size: Int) -> Bool {
   every contents in blocks {
