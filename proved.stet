@@ -127,6 +127,78 @@ pub fn the_sizes_are_what_was_written(
   (reader.size(), reader.record_count())
 }
 
+// Damage to one block, of any kind that leaves the stream's other bytes where they are, leaves the
+// other blocks readable.
+pub fn damage_spares_other_ranges(
+  take damaged: List<u8>,
+  which: Int,
+  earlier: [Request],
+  offset: Int,
+  size: Int,
+) -> List<u8> fails Error {
+  claim every made: Layout {
+    if made.differs_only_in(which, damaged)
+        and made.has_range_outside(which, offset, offset + size) {
+      succeeds and made.original.has_range(offset, offset + size, result)
+    }
+  }
+
+  proof layout.other_ranges_are_intact(which, damaged, offset, offset + size)
+  var reader = reader_after(damaged, earlier)
+  reader.read(offset, size)
+}
+
+pub fn damage_spares_other_records(
+  take damaged: List<u8>,
+  which: Int,
+  earlier: [Request],
+  number: Int,
+) -> List<u8> fails Error {
+  claim every made: Layout {
+    if made.differs_only_in(which, damaged) and made.has_record_outside(which, number) {
+      succeeds and made.original.has_record(number, result)
+    }
+  }
+
+  proof layout.other_records_are_intact(which, damaged, number)
+  var reader = reader_after(damaged, earlier)
+  reader.record(number)
+}
+
+// If any one byte of any block is changed, a read is still right, or else it fails.
+pub fn a_changed_byte_gives_no_wrong_range(
+  take damaged: List<u8>,
+  at: Int,
+  earlier: [Request],
+  offset: Int,
+  size: Int,
+) -> List<u8> fails Error {
+  claim every made: Layout {
+    if succeeds and made.differs_only_at(at, damaged) {
+      made.original.has_range(offset, offset + size, result)
+    }
+  }
+
+  proof layout.one_byte_forges_nothing(at, damaged)
+  var reader = reader_after(damaged, earlier)
+  reader.read(offset, size)
+}
+
+pub fn a_changed_byte_gives_no_wrong_record(
+  take damaged: List<u8>,
+  at: Int,
+  earlier: [Request],
+  number: Int,
+) -> List<u8> fails Error {
+  claim every made: Layout {
+    if succeeds and made.differs_only_at(at, damaged) { made.original.has_record(number, result) }
+  }
+
+  proof layout.one_byte_forges_nothing(at, damaged)
+  var reader = reader_after(damaged, earlier)
+  reader.record(number)
+}
+
 // The rest is about a stream that may hold any bytes at all.
 
 pub fn opening_is_safe(take stream: List<u8>, take rebuilt: List<u8>) {

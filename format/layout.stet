@@ -183,3 +183,118 @@ pub spec fn Original.has_range(self, start: Int, end: Int, bytes: [u8]) -> Bool 
 pub spec fn Original.has_record(self, number: Int, bytes: [u8]) -> Bool {
   0 <= number < @record_count() and @has_range(@bound(number), @bound(number + 1), bytes)
 }
+
+// Whether this stream is undamaged, and `damaged` is the same but for some of its blocks' bytes,
+// from `start` up to `end`.
+spec fn Layout.differs_only_between(self, start: Int, end: Int, damaged: [u8]) -> Bool {
+  stream = @indexed.stream
+  @spells(stream, @original)
+    and end <= @indexed.end().position
+    and damaged.size == stream.size
+    and every i in 0..stream.size { start <= i < end or damaged[i] == stream[i] }
+}
+
+// The same, for the block with this number, and for one byte.
+pub spec fn Layout.differs_only_in(self, which: Int, damaged: [u8]) -> Bool {
+  span = @indexed.span(which)
+  0 <= which < @blocks.size
+    and @differs_only_between(span.start.position, span.end.position, damaged)
+}
+
+pub spec fn Layout.differs_only_at(self, at: Int, damaged: [u8]) -> Bool {
+  @differs_only_between(at, at + 1, damaged)
+}
+
+// Whether the original has this range, and the block `which` has none of it.
+pub spec fn Layout.has_range_outside(self, which: Int, start: Int, end: Int) -> Bool {
+  0 <= start <= end <= @original.bytes.size and not overlaps(@indexed.span(which), start, end)
+}
+
+// Whether it has this record, and that neither has bytes in the block nor ends there.
+pub spec fn Layout.has_record_outside(self, which: Int, number: Int) -> Bool {
+  span = @indexed.span(which)
+  0 <= number < @original.record_count()
+    and not (span.start.record <= number < span.end.record)
+    and not overlaps(span, @original.bound(number), @original.bound(number + 1))
+}
+
+pub spec fn Layout.with_stream(self, stream: [u8]) -> Layout {
+  Layout { ..self, indexed: Indexed { ..@indexed, stream } }
+}
+
+proof fn index_is_spared(made: Layout, start: Int, end: Int, damaged: [u8]) {
+  require made.differs_only_between(start, end, damaged)
+  claim made.with_stream(damaged).is_valid()
+
+  position = made.indexed.end().position
+  prove damaged[position..] == made.indexed.stream[position..]
+}
+
+proof fn other_blocks_are_intact(made: Layout, which: Int, damaged: [u8]) {
+  require made.differs_only_in(which, damaged)
+
+  spec now = made.with_stream(damaged)
+  claim now.is_valid(),
+    every number in 0..made.blocks.size { number == which or now.is_intact(number) }
+
+  span = made.indexed.span(which)
+  index_is_spared(made, span.start.position, span.end.position, damaged)
+  prove every number in 0..made.blocks.size { number == which or now.is_intact(number) } by {
+    other = made.indexed.span(number)
+    prove other.end.position <= span.start.position or span.end.position <= other.start.position
+    prove now.stored(number) == made.stored(number)
+  }
+}
+
+pub proof fn other_ranges_are_intact(which: Int, damaged: [u8], start: Int, end: Int) {
+  claim every made: Layout {
+    if made.differs_only_in(which, damaged) and made.has_range_outside(which, start, end) {
+      made.with_stream(damaged).is_valid() and made.with_stream(damaged).can_read(start, end)
+    }
+  } by {
+    other_blocks_are_intact(made, which, damaged)
+  }
+}
+
+pub proof fn other_records_are_intact(which: Int, damaged: [u8], number: Int) {
+  claim every made: Layout {
+    if made.differs_only_in(which, damaged) and made.has_record_outside(which, number) {
+      made.with_stream(damaged).is_valid() and made.with_stream(damaged).can_read_record(number)
+    }
+  } by {
+    other_blocks_are_intact(made, which, damaged)
+    record_is_in_order(made, number)
+  }
+}
+
+proof fn is_intact_or_refused(made: Layout, at: Int, damaged: [u8], number: Int) {
+  require made.differs_only_at(at, damaged), 0 <= number < made.blocks.size
+
+  spec now = made.with_stream(damaged)
+  claim now.is_intact(number) or not block.passes_checks(now.stored(number))
+
+  within = at - made.indexed.span(number).start.position
+  prove made.is_intact(number)
+  if 0 <= within < made.stored(number).size and damaged[at] != made.indexed.stream[at] {
+    prove now.stored(number) == made.stored(number).with_item_at(within, damaged[at])
+    block.a_changed_byte_is_noticed(made.stored(number), within, damaged[at])
+  } else {
+    prove now.stored(number) == made.stored(number)
+  }
+}
+
+pub proof fn one_byte_forges_nothing(at: Int, damaged: [u8]) {
+  claim every made: Layout {
+    if made.differs_only_at(at, damaged) {
+      made.with_stream(damaged).is_valid() and made.with_stream(damaged).has_no_forgery()
+    }
+  } by {
+    now = made.with_stream(damaged)
+    index_is_spared(made, at, at + 1, damaged)
+    prove every number in 0..made.blocks.size {
+      now.is_intact(number) or not block.passes_checks(now.stored(number))
+    } by {
+      is_intact_or_refused(made, at, damaged, number)
+    }
+  }
+}
