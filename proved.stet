@@ -243,6 +243,26 @@ pub fn a_read_keeps_to_its_range(edit reader: Reader<InMemory>, offset: Int, siz
   _ = reader.read(offset, size) catch _ { return }
 }
 
+pub fn a_record_keeps_to_its_blocks(edit reader: Reader<InMemory>, number: Int) {
+  // It fetches only the block in which the record ends, and those that have its bytes.
+  claim before Reader.fetch_block(_, span) {
+    span.start.record <= number < span.end.record
+      or any Reader.record_range(_, asked) returned range {
+        asked == number and layout.overlaps(span, range.start, range.end)
+      }
+  }
+
+  // It asks a block only for the record's own bytes.
+  claim before Block.unpack(opened, start, end) {
+    offset = opened.header.place.offset
+    any Reader.record_range(_, asked) returned range {
+      asked == number and range.start <= offset + start < offset + end <= range.end
+    }
+  }
+
+  _ = reader.record(number) catch _ { return }
+}
+
 pub fn a_read_is_never_short(edit reader: Reader<InMemory>, offset: Int, size: Int) -> List<u8>
     fails Error {
   claim if succeeds {

@@ -344,6 +344,11 @@ proof fn is_the_current_block(current: block.Block, layout: Layout, target: inde
 
 // The new block takes over the current one's memory.
 fn Reader.fetch_block(edit self, span: index.Span) -> block.Block? fails S.Failure {
+  // The source is asked for this block's bytes, and no others.
+  claim before Stream.fetch_reusing(_, position, size, _) {
+    position == span.start.position and position + size == span.end.position
+  }
+
   claim every layout: Layout {
     every number in 0..layout.blocks.size {
       if (old self).follows(layout) and span == layout.indexed.span(number) {

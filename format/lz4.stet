@@ -290,6 +290,9 @@ pub fn Decoder.advance(edit self, input: [u8], edit output: [u8], wanted: Size) 
     }
   }
 
+  // No sequence is decoded once there's enough.
+  claim before run_sequence(_, _, _, produced) { produced < wanted }
+
   var from: Int = @consumed, to: Int = @produced
   while to < wanted {
     invariant every original: List<u8> {

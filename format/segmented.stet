@@ -548,6 +548,10 @@ pub fn Decoder.advance(edit self, packed: [u8], size: Size, segment: Size, wante
     }
   }
 
+  // No step is carried out once there's enough.
+  claim before copy_short_step(_, _, _, _, to) { to < dictionary_size + wanted }
+  claim before copy_step(_, _, _, _, to) { to < dictionary_size + wanted }
+
   @window.grow_to(window_size + margin, 0)
   if @segment != segment { @start(packed, size.ceil_div(segment_size), segment) }
   prove every original: List<u8> {
