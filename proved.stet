@@ -101,6 +101,48 @@ pub fn a_range_is_what_was_written(
   reader.read(offset, size)
 }
 
+// So do the pieces that `read_with` gives.
+pub fn the_pieces_are_what_was_written(
+  block_size: BlockSize,
+  calls: [Call],
+  earlier: [Request],
+  offset: Int,
+  size: Int,
+) -> List<u8> fails Error {
+  spec original = original_of(calls).bytes
+  claim succeeds == (0 <= offset <= offset + size <= original.size)
+  claim if succeeds { result == original[offset..offset + size] }
+
+  var reader = reader_after(stream_of(block_size, calls), earlier)
+  joined_pieces(edit reader, offset, size)
+}
+
+fn joined_pieces(edit reader: Reader<InMemory>, offset: Int, size: Int) -> List<u8> fails Error {
+  claim if succeeds {
+    0 <= offset <= offset + size <= old reader.size() and result.size == size
+  }
+
+  claim every made: Layout {
+    if (old reader).follows(made) and made.can_read(offset, offset + size) {
+      succeeds and made.original.has_range(offset, offset + size, result)
+    }
+  }
+
+  spec before = reader
+  var bytes = List<u8>()
+  reader.read_with(offset, size, piece => {
+    invariant every made: Layout {
+      if before.follows(made) and made.can_read(offset, offset + size) {
+        made.original.has_range(offset, offset + bytes.size, bytes)
+      }
+    }
+
+    bytes.extend(piece)
+  })
+
+  bytes
+}
+
 // So does any record.
 pub fn a_record_is_what_was_written(
   block_size: BlockSize,
@@ -270,4 +312,23 @@ pub fn a_read_is_never_short(edit reader: Reader<InMemory>, offset: Int, size: I
   }
 
   reader.read(offset, size)
+}
+
+// All of that holds for `read_with` too.
+pub fn a_read_in_pieces_is_alike(edit reader: Reader<InMemory>, offset: Int, size: Int) -> List<u8>
+    fails Error {
+  claim never panics
+  claim terminates
+  claim before Reader.fetch_block(_, span) { layout.overlaps(span, offset, offset + size) }
+  claim before Block.unpack(opened, start, end) {
+    offset <= opened.header.place.offset + start < opened.header.place.offset + end <= offset + size
+  }
+
+  claim if succeeds {
+    result.size == size and 0 <= offset <= old reader.size() - size
+  }
+
+  var bytes = List<u8>()
+  reader.read_with(offset, size, piece => bytes.extend(piece))
+  bytes
 }

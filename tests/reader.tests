@@ -55,6 +55,11 @@ test "any range equals the same range of the original" (
   for (a, b) in ranges {
     (offset, size) = range_in(sample, a, b)
     expect reader.read(offset, size) == sample.original[offset..offset + size]
+
+    var pieces = List<List<u8>>()
+    reader.read_with(offset, size, piece => pieces.push(piece))
+    expect pieces.join([]) == sample.original[offset..offset + size]
+    expect pieces.all(piece => 0 < piece.size <= block_size)
   }
 
   expect reader.read(0, reader.size()) == sample.original
@@ -89,6 +94,7 @@ test "a range that isn't all there is refused" {
     (smallest, 1),
   ] {
     expect reader.read(offset, size) fails :out_of_range
+    expect reader.read_with(offset, size, _ => panic("nothing is visited")) fails :out_of_range
   }
 
   expect reader.read(30, 0) == []
