@@ -1,6 +1,8 @@
 // What it means for a whole stream to stand for an original. The writer and the reader are each
 // proved against this. Nothing here runs.
 
+part proofs/layout
+
 import ./block { Contents }
 import ./copies { is_copy }
 import ./index { Indexed, Span }
@@ -112,33 +114,6 @@ spec fn Layout.is_in_one_block(self, number: Int) -> Bool {
   span.start.offset <= @original.bound(number) and @original.bound(number + 1) <= span.end.offset
 }
 
-// What a record's block says of its bounds.
-proof fn record_is_in_order(layout: Layout, number: Int) {
-  require layout.is_valid(), 0 <= number < layout.indexed.end().record
-
-  spec (start, end) = (layout.original.bound(number), layout.original.bound(number + 1))
-  claim 0 <= start <= end <= layout.original.bytes.size
-  spec place = layout.blocks[layout.indexed.number_of(:record(number))].place
-  claim layout.is_in_one_block(number)
-    or (place.first_record == number and place.record_start < place.offset)
-
-  contents = layout.blocks[layout.indexed.number_of(:record(number))]
-  within = number - contents.place.first_record
-  prove layout.original.has(contents), 0 <= within < contents.ends.size
-  prove start == contents.bound(within), end == contents.bound(within + 1)
-}
-
-pub proof fn no_record_is_split(layout: Layout, block_size: Int) {
-  require layout.is_valid(), keep_records_whole(layout.blocks, layout.original, block_size)
-  claim layout.splits_no_record(block_size)
-
-  prove every number in 0..layout.original.record_count() {
-    layout.original.record_size(number) > block_size or layout.is_in_one_block(number)
-  } by {
-    record_is_in_order(layout, number)
-  }
-}
-
 // Whether no block is too large, and none starts partway through a record that would fit in one.
 pub spec fn keep_records_whole(blocks: [Contents], original: Original, block_size: Int) -> Bool {
   every contents in blocks {
@@ -220,81 +195,4 @@ pub spec fn Layout.has_record_outside(self, which: Int, number: Int) -> Bool {
 
 pub spec fn Layout.with_stream(self, stream: [u8]) -> Layout {
   Layout { ..self, indexed: Indexed { ..@indexed, stream } }
-}
-
-proof fn index_is_spared(made: Layout, start: Int, end: Int, damaged: [u8]) {
-  require made.differs_only_between(start, end, damaged)
-  claim made.with_stream(damaged).is_valid()
-
-  position = made.indexed.end().position
-  prove damaged[position..] == made.indexed.stream[position..]
-}
-
-proof fn other_blocks_are_intact(made: Layout, which: Int, damaged: [u8]) {
-  require made.differs_only_in(which, damaged)
-
-  spec now = made.with_stream(damaged)
-  claim now.is_valid(),
-    every number in 0..made.blocks.size { number == which or now.is_intact(number) }
-
-  span = made.indexed.span(which)
-  index_is_spared(made, span.start.position, span.end.position, damaged)
-  prove every number in 0..made.blocks.size { number == which or now.is_intact(number) } by {
-    other = made.indexed.span(number)
-    prove other.end.position <= span.start.position or span.end.position <= other.start.position
-    prove now.stored(number) == made.stored(number)
-  }
-}
-
-pub proof fn other_ranges_are_intact(which: Int, damaged: [u8], start: Int, end: Int) {
-  claim every made: Layout {
-    if made.differs_only_in(which, damaged) and made.has_range_outside(which, start, end) {
-      made.with_stream(damaged).is_valid() and made.with_stream(damaged).can_read(start, end)
-    }
-  } by {
-    other_blocks_are_intact(made, which, damaged)
-  }
-}
-
-pub proof fn other_records_are_intact(which: Int, damaged: [u8], number: Int) {
-  claim every made: Layout {
-    if made.differs_only_in(which, damaged) and made.has_record_outside(which, number) {
-      made.with_stream(damaged).is_valid() and made.with_stream(damaged).can_read_record(number)
-    }
-  } by {
-    other_blocks_are_intact(made, which, damaged)
-    record_is_in_order(made, number)
-  }
-}
-
-proof fn is_intact_or_refused(made: Layout, at: Int, damaged: [u8], number: Int) {
-  require made.differs_only_at(at, damaged), 0 <= number < made.blocks.size
-
-  spec now = made.with_stream(damaged)
-  claim now.is_intact(number) or not block.passes_checks(now.stored(number))
-
-  within = at - made.indexed.span(number).start.position
-  prove made.is_intact(number)
-  if 0 <= within < made.stored(number).size and damaged[at] != made.indexed.stream[at] {
-    prove now.stored(number) == made.stored(number).with_item_at(within, damaged[at])
-    block.a_changed_byte_is_noticed(made.stored(number), within, damaged[at])
-  } else {
-    prove now.stored(number) == made.stored(number)
-  }
-}
-
-pub proof fn one_byte_forges_nothing(at: Int, damaged: [u8]) {
-  claim every made: Layout {
-    if made.differs_only_at(at, damaged) {
-      made.with_stream(damaged).is_valid() and made.with_stream(damaged).has_no_forgery()
-    }
-  } by {
-    now = made.with_stream(damaged)
-    index_is_spared(made, at, at + 1, damaged)
-    prove every number in 0..made.blocks.size {
-      now.is_intact(number) or not block.passes_checks(now.stored(number))
-    } by {
-      is_intact_or_refused(made, at, damaged, number)
-    }
-  }
 }
