@@ -185,8 +185,6 @@ pub fn Batch.finish(take self, stream_id: u32, edit out: List<u8>) -> ProofOnly<
   spec (blocks, written, points) = (batch.blocks, batch.written, batch.builder.points)
   bytes = (take batch.builder).finish(stream_id)
   out.extend(bytes)
-  proof blocks_are_kept(blocks, written, points, bytes)
-  prove (written + bytes)[written.size..] == bytes
   proof_only(index.Indexed { stream: written + bytes, stream_id, points })
 }
 
@@ -217,16 +215,6 @@ fn Slot.put(self, edit out: List<u8>) {
   block.put(@stream_id, @place, @bytes, @ends, edit out)
 }
 
-proof fn blocks_are_kept(blocks: [Contents], written: [u8], points: [Point], more: [u8]) {
-  require are_written(blocks, written, points)
-  claim every n in 0..points.size - 1 {
-    is_written(blocks[n], written + more, Span { start: points[n], end: points[n + 1] })
-  } by {
-    span = Span { start: points[n], end: points[n + 1] }
-    prove stored_at(written + more, span) == stored_at(written, span)
-  }
-}
-
 proof fn one_more_block(
   blocks: [Contents],
   written: [u8],
@@ -242,7 +230,4 @@ proof fn one_more_block(
   require end.position == written.size + stored.size
 
   claim are_written(blocks, written + stored, points + [end])
-
-  blocks_are_kept(blocks, written, points, stored)
-  prove stored_at(written + stored, Span { start, end }) == stored
 }

@@ -37,7 +37,6 @@ pub fn stream_of(block_size: BlockSize, calls: [Call]) -> List<u8> {
 
   var writer = Writer.new(block_size), saved = List<u8>(), out = List<u8>()
   for done, call in calls {
-    invariant writer.is_valid(), writer.limit() == block_size
     invariant writer.input() == input_of(calls[..done]), writer.output() == saved + out
 
     match call {
@@ -49,9 +48,7 @@ pub fn stream_of(block_size: BlockSize, calls: [Call]) -> List<u8> {
     }
   }
 
-  spec (output, unsaved) = (writer.output(), out.size)
   writer.finish(edit out)
-  prove saved + out == output + out[unsaved..]
   saved + out
 }
 
@@ -61,13 +58,8 @@ fn reader_after(take stream: List<u8>, earlier: [Request]) -> Reader<InMemory> f
     if made.is_valid() and made.indexed.stream == stream { succeeds and result.follows(made) }
   }
 
-  spec bytes = stream
   var reader = Reader.open(InMemory { bytes: stream })
   for request in earlier {
-    invariant every made: Layout {
-      if made.is_valid() and made.indexed.stream == bytes { reader.follows(made) }
-    }
-
     match request {
       :range(offset, size) => {
         _ = reader.read(offset, size) catch _ {}

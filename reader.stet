@@ -136,6 +136,7 @@ pub fn Reader.record_count(self) -> Size { @index.end.record }
 
 // Returns `size` bytes of the original, from `offset` on.
 pub fn Reader.read(edit self, offset: Int, size: Int) -> List<u8> fails Error | S.Failure {
+  // It succeeds if the range's blocks are intact, and is only wrong if damage passed the checksums.
   claim every layout: Layout {
     if (old self).follows(layout) {
       (succeeds or not layout.can_read(offset, offset + size))
@@ -148,11 +149,7 @@ pub fn Reader.read(edit self, offset: Int, size: Int) -> List<u8> fails Error | 
   end = @end_of_range(offset, size)
   var bytes = List<u8>()
   while bytes.size < size {
-    invariant bytes.size <= size
-    invariant every layout: Layout {
-      if (old self).follows(layout) { @follows(layout) }
-    }
-
+    // The bytes so far are right.
     invariant every layout: Layout {
       if (old self).follows(layout) and (layout.can_read(offset, end) or layout.has_no_forgery()) {
         layout.original.has_range(offset, offset + bytes.size, bytes)
@@ -184,10 +181,6 @@ pub fn Reader.read_with<S, E>(edit self, offset: Int, size: Int, visit: fn([u8])
   end = @end_of_range(offset, size)
   var at = offset
   while at < end {
-    invariant every layout: Layout {
-      if (old self).follows(layout) { @follows(layout) }
-    }
-
     decreases end - at
 
     stop = @unpack(at, end)
@@ -318,28 +311,11 @@ inline fn Reader.move_to(edit self, target: index.Target) fails Error | S.Failur
     }
   }
 
-  if @current is some(current) and contents_of(current.header).holds(target) {
-    prove every layout: Layout {
-      if @follows(layout) { @is_at(layout, target) }
-    } by {
-      is_the_current_block(current, layout, target)
-    }
-
-    return
-  }
+  if @current is some(current) and contents_of(current.header).holds(target) { return }
 
   span = @find(target)
   fetched = @fetch_block(span) else fail damage_to(span)
   @current = fetched
-}
-
-proof fn is_the_current_block(current: block.Block, layout: Layout, target: index.Target) {
-  require layout.is_valid(), contents_of(current.header).holds(target)
-  claim every number in 0..layout.blocks.size {
-    if was_opened(current, layout, number) { layout.indexed.number_of(target) == number }
-  } by {
-    index.is_the_block(layout.indexed, target, number)
-  }
 }
 
 // The new block takes over the current one's memory.

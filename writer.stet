@@ -180,14 +180,12 @@ pub fn Writer.finish(take self, edit out: List<u8>) {
 
   var writer = take self
   if writer.pending.size > writer.last_boundary() { writer.end_record(edit out) }
-  prove if old @is_valid() { writer.given == (old @given).finished() }
   if not writer.ends.is_empty() { writer.end_block(writer.pending.size, edit out) }
 
   // If the index is lost, this empty block shows that the stream wasn't cut short as well.
   stream_id = writer.end_block(0, edit out)
   spec (blocks, original) = (writer.batch.blocks, writer.given)
   prove batch.gain_the_same(old out, out, old @output(), writer.output())
-  prove if old @is_valid() { layout.keep_records_whole(blocks, original, old @limit()) }
   indexed = (take writer.batch).finish(stream_id, edit out)
   spec made = Layout { indexed, blocks, original }
   prove made.spells(old @output() + out[old out.size..], original)

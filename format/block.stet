@@ -268,11 +268,7 @@ pub fn put(stream_id: u32, place: Place, data: [u8], ends: [Length], edit out: L
   has_listed_ends = max(min_segmented_size, ends.size * min_listed_record) <= data.size < 1 << 16
   table_size = if has_listed_ends { put_ends(ends, edit out) } else { put_sizes(ends, edit out) }
   packed_table_size = out.size - body_start
-  spec table = out[body_start..]
   is_segmented = put_data(data, edit out)
-  spec body = out[body_start..]
-  prove body[..packed_table_size] == table, spells_ends(table, has_listed_ends, table_size, ends)
-  prove spells_data(body[packed_table_size..], is_segmented, data)
   is_escaped = escape(edit out, body_start)
 
   header = Header {
@@ -289,11 +285,7 @@ pub fn put(stream_id: u32, place: Place, data: [u8], ends: [Length], edit out: L
     has_listed_ends,
   }
 
-  prove header.spells(body, contents)
-  spec stored_body = out[body_start..]
   header.store(edit out[start..body_start])
-  prove out[start..][header_size..] == stored_body
-  proof is_spelled(out[start..], header, body, contents)
 }
 
 // These append the two kinds of record table, and return its size before any packing.
@@ -320,7 +312,7 @@ fn put_sizes(ends: [Length], edit out: List<u8>) -> Int {
     invariant table == table_of(ends, count), table.size <= 4 * count
     invariant previous == end_before(ends, count)
 
-    prove leb128.encoding(end - previous).size <= 4 by { unfold leb128.encoding(end - previous) 4 }
+    prove leb128.encoding(end - previous).size <= 4
     leb128.put(edit table, u64(end - previous))
     previous = end
   }
@@ -410,17 +402,10 @@ pub proof fn a_changed_byte_is_noticed(stored: [u8], at: Int, byte: u8) {
   require passes_checks(stored), 0 <= at < stored.size, byte != stored[at]
   claim not passes_checks(stored.with_item_at(at, byte))
 
-  changed = stored.with_item_at(at, byte)
-  if at < 6 {
-    prove changed[..6][at] != stored[..6][at]
-  } else if at < 10 {
-    prove changed[10..header_size] == stored[10..header_size]
-    prove changed.load_le32(6) != stored.load_le32(6)
-  } else if at < header_size {
-    prove changed[10..header_size] == stored[10..header_size].with_item_at(at - 10, byte)
+  // The first ten bytes are compared outright, and a checksum covers each of the others.
+  if 10 <= at < header_size {
     crc.crc32c_shows_change(0, stored[10..header_size], at - 10, byte)
-  } else {
-    prove changed[header_size..] == stored[header_size..].with_item_at(at - header_size, byte)
+  } else if at >= header_size {
     crc.crc32c_shows_change(0, stored[header_size..], at - header_size, byte)
   }
 }
@@ -437,17 +422,10 @@ pub fn Block.open(take bytes: List<u8>, take memory: Memory = Memory.new()) -> B
   if bytes.size != header.stored_size() { fail Damaged {} }
   if crc.crc32c(0, bytes[header_size..]) != header.body_checksum { fail Damaged {} }
 
-  spec given = bytes
   var stored = bytes
   if header.is_escaped {
     body = stored.split_off(header_size)
     stored.append(body.replace(escaped_marker_start, marker_start))
-  }
-
-  prove every contents: Contents {
-    if spells(given, contents) { header.spells(stored[header_size..], contents) }
-  } by {
-    unfold spells(given, contents)
   }
 
   data_start = header_size + Int(header.packed_table_size)
@@ -641,7 +619,6 @@ fn read_sizes(table: [u8], header: Header) -> List<Length> fails Damaged {
   var ends = List<Length>(), at = 0, end: Length = 0
   ends.reserve(header.record_count)
   for count in 0..header.record_count {
-    invariant ends.size == count, every other in ends { other <= header.size }
     invariant every written: List<Length> {
       if header.has_table(table, written) {
         ends == written[..count]

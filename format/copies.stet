@@ -20,18 +20,6 @@ pub spec fn has_varint(bytes: [u8], at: Int, number: Int, end: Int) -> Bool {
     and leb128.first(bytes[at..]) == number
 }
 
-pub proof fn varint_reads_back(bytes: [u8], at: Int, number: Int) {
-  require 0 <= number <= Size.largest()
-
-  spec varint = leb128.encoding(number)
-
-  require is_copy(varint, 0, bytes, at, varint.size)
-
-  claim has_varint(bytes, at, number, at + varint.size)
-
-  leb128.reads_back(bytes[at..], u64(number))
-}
-
 // Whether both start with the same `count` bytes.
 pub spec fn agree(a: [u8], b: [u8], count: Int) -> Bool {
   0 <= count <= a.size and count <= b.size and every i in 0..count { a[i] == b[i] }
@@ -48,9 +36,6 @@ pub proof fn parts_are_copies(first: [u8], second: [u8], source: [u8], from: Int
   require is_copy(first + second, 0, source, from, first.size + second.size)
   claim is_copy(first, 0, source, from, first.size)
   claim is_copy(second, 0, source, from + first.size, second.size)
-
-  prove every i in 0..first.size { first[i] == (first + second)[i] }
-  prove every i in 0..second.size { second[i] == (first + second)[first.size + i] }
 }
 
 // Whether each of the `size` bytes at `at` is the same as the one `distance` before it.

@@ -246,8 +246,6 @@ pub fn Builder.add(edit self, end: Point) {
   }
 
   spec first = @points.size - 1 - @page_entries
-  prove @pages == pages_of(@points, first / blocks_per_page),
-    @top == top_of(@points, first / blocks_per_page)
   proof entries_are_kept(@points, end, first, @points.size - 1)
   proof pages_are_kept(@points, end, first / blocks_per_page)
   put_entry(@end, end, edit @page)
@@ -274,12 +272,10 @@ pub fn Builder.finish(take self, stream_id: u32) -> List<u8> {
   claim never panics
   claim spells(result, stream_id, @points)
 
-  spec points = @points
   (span, has_page) = (Span { start: @page_start, end: @end }, @page_entries > 0)
   Builder { pages: full_pages, top: full_top, page, .. } = take self
   var pages = full_pages, top = full_top
   if has_page { put_page(span, page, edit pages, edit top) }
-  prove pages == pages_of(points, page_count(points)), top == top_of(points, page_count(points))
   concat([pages, top, trailer_for(top, stream_id)])
 }
 
@@ -354,12 +350,6 @@ data Trailer { top_start: Size, top_size: Size, top_checksum: u32, stream_id: u3
 fn Trailer.parse(bytes: [u8], position: Size) -> Trailer fails Damaged {
   claim every indexed: Indexed {
     if indexed.has_trailer(bytes, position) { succeeds and result.is_of(indexed) }
-  }
-
-  prove every indexed: Indexed {
-    if indexed.has_trailer(bytes, position) { indexed.has_top_before(bytes, position) }
-  } by {
-    trailer_is_there(indexed, bytes, position)
   }
 
   if bytes.size != trailer_size or not bytes.ends_with(end_marker) { fail Damaged {} }
@@ -470,9 +460,6 @@ inline fn Index.find_in_kept(self, number: Size, target: Target) -> Span? fails 
   kept = try @kept[number % max_kept_pages]
   if kept.number != number { return none }
   whole = @page_span(number)
-  prove every indexed: Indexed {
-    if @follows(indexed) { kept.has(points_of_page(indexed.points, number)) }
-  }
 
   (within, span) = find_span(whole, kept.points.size, n => kept.point(n), target)
     else fail Damaged {}
@@ -641,7 +628,6 @@ inline fn find_span(
   var tries = 0
   while high - low > 1 {
     invariant low < high < count
-    invariant if low == 0 { span.start == whole.start } else { point_at(low) == span.start }
     invariant if high + 1 == count { span.end == whole.end } else { point_at(high) == span.end }
 
     middle = if tries < 3 { guess.clamp(low + 1, high - 1) } else { (low + high) / 2 }

@@ -129,7 +129,6 @@ fn pack(input: [u8], edit out: [u8]) -> Size? {
       continue
     }
 
-    prove repeats(input, at, distance, min_match)
     end = match_end(input, at + min_match, distance)
     while at > literals_start and at > distance and input[at - 1] == input[at - 1 - distance] {
       invariant repeats(input, at, distance, end - at), literals_start <= at <= end - min_match
@@ -173,11 +172,7 @@ inline fn match_end(input: [u8], start: Int, distance: Int) -> Int {
     at += 8
   }
 
-  while at < limit and input[at] == input[at - distance] {
-    invariant at <= limit, repeats(input, start, distance, at - start)
-
-    at += 1
-  }
+  while at < limit and input[at] == input[at - distance] { at += 1 }
 
   at
 }
@@ -253,7 +248,6 @@ inline fn put_length(length: Int, edit out: [u8], start: Int) -> Int {
   var at = start, rest = length - long_length
   while rest >= 255 {
     invariant at >= start, rest >= 0, rest == length - long_length - 255 * (at - start)
-    invariant agree(out, old out, start), every i in start..at { out[i] == 255 }
 
     out[at] = 255
     at += 1
@@ -334,22 +328,9 @@ inline fn run_sequence(input: [u8], start: Int, edit output: [u8], produced: Int
     if from + count > input.size - 2 { fail Corrupt {} }
   }
 
-  spec sequence = sequence_at(input, start)
-  prove from == sequence.literals, count == sequence.count
-  prove agree(output, old output, to), is_copy(output, to, input, from, count)
-
   distance = Int(input.load_le16(from + count))
   from += count + 2
   to += count
-  prove distance == sequence.distance
-  prove every original: List<u8> {
-    if original.size == output.size and is_midway(input, start, old output, produced, original) {
-      agree(output, original, to)
-        and repeats(original, to, distance, sequence.size)
-        and sequence.end <= input.size
-        and spells_from(input, sequence.end, original, to + sequence.size)
-    }
-  }
 
   if distance == 0 or distance > to { fail Corrupt {} }
 
@@ -357,7 +338,6 @@ inline fn run_sequence(input: [u8], start: Int, edit output: [u8], produced: Int
   length = Int(token & 15)
   if length < long_length and distance >= 18 and to <= output.size - 32 {
     output.copy32(to - distance, to)
-    proof copies.match_is_right(before, output, to, distance, length + min_match)
     return (from, to + length + min_match)
   }
 
@@ -379,7 +359,6 @@ inline fn read_length(start: Int, input: [u8], edit from: Int) -> Int fails Corr
   if start < long_length { return start }
   var length = start
   loop {
-    invariant skip_255s(input, from) == skip_255s(input, old from)
     invariant length == start + 255 * (from - old from)
 
     byte = input.get(from) else fail Corrupt {}
@@ -395,11 +374,7 @@ internal inline fn copy_match(edit output: [u8], to: Int, distance: Int, size: I
   claim agree(output, old output, to), repeats(output, to, distance, size)
 
   if distance >= 32 and to + size <= output.size - 32 {
-    for at in to..to + size by 32 {
-      invariant agree(output, old output, to), repeats(output, to, distance, at - to)
-
-      output.copy32(at - distance, at)
-    }
+    for at in to..to + size by 32 { output.copy32(at - distance, at) }
 
     return
   }
@@ -407,7 +382,6 @@ internal inline fn copy_match(edit output: [u8], to: Int, distance: Int, size: I
   // The bytes repeat, so each copy can be twice as long as the last.
   var done = 0
   while done < size {
-    invariant agree(output, old output, to), repeats(output, to, distance, done)
     invariant done == size or is_copy(output, to + done - distance, output, to - distance, distance)
 
     count = min(distance + done, size - done)

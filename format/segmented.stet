@@ -37,7 +37,8 @@ const max_match = 63
 const long_step = 1
 const min_match = 4
 
-// Short copies and comparisons go past their real end, so buffers have this much spare room.
+// Short copies and comparisons go past their real end, so buffers have this much spare room. The
+// packer's `never panics` proves that it's enough.
 const margin = 128
 
 const hash_bits = 12
@@ -204,14 +205,14 @@ pub fn pack_if_smaller(input: [u8], edit out: List<u8>) -> Bool {
     invariant agree(out, old out, start),
       literal_count >= 0,
       out.size == literals_start + literal_count
-    invariant is_before(in_dictionary, dictionary_size)
     invariant number == segment_count or is_dictionary(window, out[literals_start..])
+
+    // What's been written stands for the segments so far.
     invariant spells_first(out[start..], out[literals_start..], all_steps, input, number)
 
     spec (directory, earlier, earlier_steps) = (out[start..], out[literals_start..], all_steps)
     segment = input[number * segment_size..].first_items(segment_size)
     window[dictionary_size..dictionary_size + segment.size].copy_from(segment)
-    proof window_is_ready(window, earlier, input, number, segment.size)
     counts = pack_segment(window, segment.size, in_dictionary, edit literals, edit steps)
     out.extend(literals[..counts.literals])
     all_steps.extend(steps[..counts.steps])
@@ -224,7 +225,6 @@ pub fn pack_if_smaller(input: [u8], edit out: List<u8>) -> Bool {
     literal_count += counts.literals
     out.store_le16(start + entry_size * number, u16(literal_count))
     out.store_le16(start + entry_size * number + 2, u16(all_steps.size))
-    prove out[literals_start..] == earlier + literals[..counts.literals]
     proof one_more_segment(
       directory,
       earlier,
@@ -290,14 +290,14 @@ simd fn pack_segment(
   while find_match(window, literals_start, end, edit seen) is some((at, found)) {
     // The literals and the steps each take no more room than the bytes that they stand for.
     invariant max(literal_count, written) <= literals_start - dictionary_size <= size
-    invariant is_before(seen, literals_start)
+
+    // Together, they stand for the segment as far as the last match.
     invariant spells_so_far(literals, literal_count, steps, written, whole, literals_start)
     decreases end - literals_start
 
     back = min(common_size_before(window, found, at), at - literals_start)
     match_end = min(at + common_size(window, found, at, end), end)
     count = at - back - literals_start
-    prove repeats(whole, at - back, at - found, match_end - at + back)
     spec (earlier, earlier_steps) = (literals[..literal_count], steps[..written])
     copy_literals(window, literals_start, count, edit literals, literal_count)
     literal_count += count
@@ -335,15 +335,11 @@ inline fn find_match(window: Window, start: Int, end: Int, edit seen: Seen) -> (
 
   limit = end - min_match + 1
   for at in start..min(start + patience, limit) {
-    invariant is_before(seen, at)
-
     if look_up(window, at, edit seen) is some(found) { return (at, found) }
   }
 
   var at = start + patience
   while at < limit {
-    invariant start <= at, is_before(seen, at)
-
     if look_up(window, at, edit seen) is some(found) { return (at, found) }
     at += 1 + (at - start) / patience
   }
@@ -368,8 +364,6 @@ inline fn copy_literals(window: Window, from: Int, count: Int, edit literals: Sc
 
   literals[to..to + 32].copy_from(window[from..from + 32])
   for done in 32..count by 32 {
-    invariant agree(literals, old literals, to), is_copy(literals, to, window, from, done)
-
     literals[to + done..to + done + 32].copy_from(window[from + done..from + done + 32])
   }
 }
@@ -433,12 +427,9 @@ inline fn common_size(window: Window, source: Int, at: Int, end: Int) -> Int {
 
   var size = 0
   loop {
-    invariant at + size < end, repeats(window, at, at - source, size), size == 0 or size >= 64
-
     earlier = window[source + size..source + size + 64]
     later = window[at + size..at + size + 64]
     differences = masks.bitmask_x64(k => earlier[k] != later[k])
-    proof first_difference(window, source + size, at + size, differences)
     if differences != 0 { return size + differences.trailing_zeros() }
     size += 64
     if at + size >= end { return size }
@@ -554,21 +545,6 @@ pub fn Decoder.advance(edit self, packed: [u8], size: Size, segment: Size, wante
 
   @window.grow_to(window_size + margin, 0)
   if @segment != segment { @start(packed, size.ceil_div(segment_size), segment) }
-  prove every original: List<u8> {
-    if original.size == size
-        and wanted > 0
-        and spells(packed, original)
-        and (old self).follows(packed, original) {
-      is_midway(
-        packed,
-        @next,
-        @end,
-        @window[..window_size + margin],
-        dictionary_size + @produced,
-        window_in(packed, original, segment),
-      )
-    }
-  }
 
   if @produced < wanted {
     (next, produced) =
@@ -588,14 +564,6 @@ fn Decoder.start(edit self, packed: [u8], segment_count: Size, segment: Size) fa
     if original.size.ceil_div(segment_size) == segment_count and spells(packed, original) {
       succeeds and @follows(packed, original)
     }
-  }
-
-  prove every original: List<u8> {
-    if original.size.ceil_div(segment_size) == segment_count and spells(packed, original) {
-      has_segment(packed, segment_count, segment, window_in(packed, original, segment))
-    }
-  } by {
-    segment_is_there(packed, original, segment)
   }
 
   literals_start = entry_size * segment_count
@@ -656,7 +624,6 @@ simd fn run_steps(
   stop = dictionary_size + wanted
   while to < stop {
     invariant 0 <= from <= Size.largest(), 0 < at <= Size.largest()
-    invariant dictionary_size <= to <= window.size, agree(window, old window, dictionary_size)
     invariant every whole: List<u8> {
       if dictionary_size + wanted <= whole.size <= window_size
           and is_midway(packed, next, end, old window, dictionary_size + produced, whole) {
@@ -685,7 +652,6 @@ simd fn run_steps(
 
     if to >= stop { break }
     spec (before, here) = (window, Counts { literals: from, steps: at })
-    proof step_fits(packed, here, end, window, to)
     step = read_step(packed, edit at)
     copy_step(packed, from, step, edit window, to)
     proof step_is_right(packed, here, end, before, window, to)

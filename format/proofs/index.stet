@@ -17,11 +17,7 @@ proof fn pages_are_kept(points: [Point], next: Point, count: Int) {
   claim pages_of(points + [next], count) == pages_of(points, count)
   claim top_of(points + [next], count) == top_of(points, count)
 
-  if count > 0 {
-    pages_are_kept(points, next, count - 1)
-    entries_are_kept(points, next, edge(points, count - 1), edge(points, count))
-    prove page_of(points + [next], count - 1) == page_of(points, count - 1)
-  }
+  if count > 0 { pages_are_kept(points, next, count - 1) }
 }
 
 // What a reader makes of the entry at `at`, and where that entry ends.
@@ -54,19 +50,11 @@ proof fn entry_reads_back(bytes: [u8], at: Int, start: Point, end: Point) {
   require start.is_at_or_before(end), is_copy(entry, 0, bytes, at, entry.size)
 
   claim entry_at(start, bytes, at) == end, entry_end(bytes, at) == at + entry.size
-
-  first = leb128.encoding(end.position - start.position)
-  second = leb128.encoding(end.offset - start.offset)
-  copies.parts_are_copies(first + second, leb128.encoding(end.record - start.record), bytes, at)
-  copies.parts_are_copies(first, second, bytes, at)
-  copies.varint_reads_back(bytes, at, end.position - start.position)
-  copies.varint_reads_back(bytes, at + first.size, end.offset - start.offset)
-  copies.varint_reads_back(bytes, at + first.size + second.size, end.record - start.record)
 }
 
 proof fn varint_is_short(number: Int) {
   require 0 <= number <= Size.largest()
-  claim leb128.encoding(number).size <= leb128.max_size by { unfold leb128.encoding(number) 10 }
+  claim leb128.encoding(number).size <= leb128.max_size
 }
 
 proof fn entries_grow(points: [Point], first: Int, middle: Int, last: Int) {
@@ -82,6 +70,8 @@ proof fn entries_grow(points: [Point], first: Int, middle: Int, last: Int) {
   if middle < last {
     entries_grow(points, first, middle, last - 1)
     (start, end) = (nth(points, last - 1), nth(points, last))
+
+    // An entry is three varints, and none is longer than `leb128.max_size`.
     varint_is_short(max(end.position - start.position, 0))
     varint_is_short(max(end.offset - start.offset, 0))
     varint_is_short(max(end.record - start.record, 0))
@@ -111,7 +101,6 @@ proof fn page_entry_is_there(points: [Point], first: Int, number: Int, last: Int
   (page, earlier) = (entries_of(points, first, last), entries_of(points, first, number))
   entries_grow(points, first, number + 1, last)
   copies.parts_are_copies(earlier, entry_of(points[number], points[number + 1]), page, 0)
-  entry_reads_back(page, earlier.size, points[number], points[number + 1])
 }
 
 // The same, for the top level and a page.
@@ -137,8 +126,6 @@ proof fn top_entry_is_there(points: [Point], number: Int) {
   (earlier, entry) = (top_of(points, number), entry_of(points[first], points[last]))
   pages_grow(points, number + 1, page_count(points))
   entries_grow(points, first, first, last)
-  copies.parts_are_copies(earlier + entry, summary_of(page_of(points, number)), top, 0)
-  copies.parts_are_copies(earlier, entry, top, 0)
   entry_reads_back(top, earlier.size, points[first], points[last])
 }
 
@@ -158,25 +145,7 @@ proof fn page_is_there(indexed: Indexed, number: Int) {
     page_of(points, number).size,
   )
 
-  unfold spells(indexed.stream[start..], indexed.stream_id, points)
   pages_grow(points, number + 1, page_count(points))
-  copies.parts_are_copies(pages_of(points, number), page_of(points, number), indexed.stream, start)
-}
-
-spec fn Indexed.has_top_before(self, trailer: [u8], position: Int) -> Bool {
-  top = top_of(@points, page_count(@points))
-  start = @end().position + pages_of(@points, page_count(@points)).size
-  start + top.size == position
-    and position <= @stream.size
-    and @stream[start..position] == top
-    and is_trailer(trailer, top, @stream_id)
-}
-
-proof fn trailer_is_there(indexed: Indexed, trailer: [u8], position: Int) {
-  require indexed.has_trailer(trailer, position)
-  claim indexed.has_top_before(trailer, position)
-
-  unfold spells(indexed.stream[indexed.end().position..], indexed.stream_id, indexed.points)
 }
 
 spec fn Trailer.is_of(self, indexed: Indexed) -> Bool {

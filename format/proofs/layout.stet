@@ -21,20 +21,6 @@ proof fn record_is_in_order(layout: Layout, number: Int) {
 pub proof fn no_record_is_split(layout: Layout, block_size: Int) {
   require layout.is_valid(), keep_records_whole(layout.blocks, layout.original, block_size)
   claim layout.splits_no_record(block_size)
-
-  prove every number in 0..layout.original.record_count() {
-    layout.original.record_size(number) > block_size or layout.is_in_one_block(number)
-  } by {
-    record_is_in_order(layout, number)
-  }
-}
-
-proof fn index_is_spared(made: Layout, start: Int, end: Int, damaged: [u8]) {
-  require made.differs_only_between(start, end, damaged)
-  claim made.with_stream(damaged).is_valid()
-
-  position = made.indexed.end().position
-  prove damaged[position..] == made.indexed.stream[position..]
 }
 
 proof fn other_blocks_are_intact(made: Layout, which: Int, damaged: [u8]) {
@@ -44,11 +30,7 @@ proof fn other_blocks_are_intact(made: Layout, which: Int, damaged: [u8]) {
   claim now.is_valid(),
     every number in 0..made.blocks.size { number == which or now.is_intact(number) }
 
-  span = made.indexed.span(which)
-  index_is_spared(made, span.start.position, span.end.position, damaged)
   prove every number in 0..made.blocks.size { number == which or now.is_intact(number) } by {
-    other = made.indexed.span(number)
-    prove other.end.position <= span.start.position or span.end.position <= other.start.position
     prove now.stored(number) == made.stored(number)
   }
 }
@@ -81,7 +63,6 @@ proof fn is_intact_or_refused(made: Layout, at: Int, damaged: [u8], number: Int)
   claim now.is_intact(number) or not block.passes_checks(now.stored(number))
 
   within = at - made.indexed.span(number).start.position
-  prove made.is_intact(number)
   if 0 <= within < made.stored(number).size and damaged[at] != made.indexed.stream[at] {
     prove now.stored(number) == made.stored(number).with_item_at(within, damaged[at])
     block.a_changed_byte_is_noticed(made.stored(number), within, damaged[at])
@@ -97,7 +78,6 @@ pub proof fn one_byte_forges_nothing(at: Int, damaged: [u8]) {
     }
   } by {
     now = made.with_stream(damaged)
-    index_is_spared(made, at, at + 1, damaged)
     prove every number in 0..made.blocks.size {
       now.is_intact(number) or not block.passes_checks(now.stored(number))
     } by {

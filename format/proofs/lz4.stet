@@ -50,21 +50,10 @@ proof fn literals_are_kept(
   claim has_literals(later, at, input, start, count, length)
 }
 
-proof fn skips_to(packed: [u8], at: Int, last: Int) {
-  require 0 <= at <= last < packed.size, packed[last] < 255
-  require every i in at..last { packed[i] == 255 }
-  decreases last - at
-  claim skip_255s(packed, at) == last
-
-  if at < last { skips_to(packed, at + 1, last) }
-}
-
 proof fn length_reads_back(packed: [u8], at: Int, length: Int) {
   require has_length(packed, at, length)
   claim length_at(min(length, long_length), packed, at) == length
   claim length_end(min(length, long_length), packed, at) == at + length_size(length)
-
-  if length >= long_length { skips_to(packed, at, at + length_size(length) - 1) }
 }
 
 proof fn sequence_reads_back(
@@ -86,14 +75,6 @@ proof fn sequence_reads_back(
   require spells_from(packed, end, input, start + count + length + min_match)
 
   claim spells_from(packed, at, input, start)
-
-  length_reads_back(packed, at + 1, count)
-  length_reads_back(packed, literals_end + 2, length)
-  prove byte_at(packed, at) / 16 == min(count, long_length)
-  prove byte_at(packed, at) % 16 == min(length, long_length)
-  prove sequence_at(packed, at)
-    == Sequence { literals: literals_end - count, count, distance, size: length + min_match, end }
-  unfold spells_from(packed, at, input, start)
 }
 
 proof fn one_more_sequence(
@@ -118,13 +99,10 @@ proof fn one_more_sequence(
 
   claim leads_to(out, end, input, done)
 
-  unfold leads_to(before, at, input, start)
   prove every packed: List<u8> {
     if agree(packed, out, end) and spells_from(packed, end, input, done) { spells(packed, input) }
   } by {
-    literals_are_kept(out, packed, at, input, start, count, length)
     sequence_reads_back(packed, at, input, start, count, distance, length)
-    prove agree(packed, before, at)
   }
 }
 
@@ -134,6 +112,4 @@ proof fn last_sequence(before: [u8], at: Int, packed: [u8], input: [u8], start: 
   claim spells(packed, input)
 
   length_reads_back(packed, at + 1, input.size - start)
-  prove spells_from(packed, at, input, start) by { unfold spells_from(packed, at, input, start) }
-  unfold leads_to(before, at, input, start)
 }
