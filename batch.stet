@@ -201,7 +201,9 @@ fn pack_all(edit slots: [Slot], blocks: ProofOnly<List<Contents>>) {
 }
 
 fn Slot.pack(edit self) {
-  claim if old @size == old @bytes.size { @has(old @contents(), true) }
+  proved require @has(@contents(), false)
+  claim never panics
+  claim @has(old @contents(), true)
 
   var stored = List<u8>()
   stored.reserve(@size / 2)
@@ -211,6 +213,10 @@ fn Slot.pack(edit self) {
 }
 
 fn Slot.put(self, edit out: List<u8>) {
+  proved require @contents().is_valid()
+  claim never panics
+  claim agree(out, old out, old out.size), block.spells(out[old out.size..], @contents())
+
   // allow(slow-guard): Checking the order of the ends costs little beside packing their records.
   block.put(@stream_id, @place, @bytes, @ends, edit out)
 }
