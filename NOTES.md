@@ -19,7 +19,7 @@
 - A block also ends after 4,096 records, so that finding one stays quick.
 - The same records and block size always give the same stream, however the input is divided among calls, and on any number of cores.
 - Full blocks come out of a writer once it has 500 KiB or 256 of them, or at a flush. A crash before then loses them.
-- A stream can hold up to 2^56 bytes, and as many records.
+- A stream can hold up to 2^56 bytes, and as many records. A writer panics past that.
 - A record's size is kept in the block where it ends. If that block is damaged, the record's earlier bytes can still be read by offset, but not by number.
 - A damaged index page fails the reads of its 128 blocks with `damaged_index`, until the index is rebuilt. A reader that already has the page in memory doesn't notice.
 - If bytes are added to a stream or dropped from it, its index counts as damaged, and has to be rebuilt.

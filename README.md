@@ -90,18 +90,36 @@ bench/main.stet times the package on a file of yours. These are for the first 10
 | 128 KiB | 30% | 55 µs |
 
 ## What's proved
-- The writer ends a block only between two records, or inside one that's larger than the block size. So it never splits a record that fits in one block. That those blocks are then written as they were cut is only tested.
+proved.stet makes the real calls, and claims these for all inputs. Its readers read a stream in memory. Other sources go through the same code, but are only tested.
 
-The rest is proved for a stream in memory, whatever bytes it holds (proved.stet). Other sources go through the same code, but are only tested.
+**Writing,** with any block size and any series of calls, whether blocks are packed singly or in a batch for several cores:
+- A record that fits in one block is all in one block of the stream that comes out.
+- It never loops forever, and only panics if the stream passes 2^56 bytes or records. That covers both compressors' fixed buffers.
+
+**Reading what was written,** after any earlier reads, even ones that failed:
+- A read of any range of the original succeeds, and equals that range. So do the pieces from `read_with`, once joined. Any other range is refused.
+- The same goes for any record, and `size()` and `record_count()` are right.
+- If one block's bytes are overwritten with anything at all, every range outside it still reads correctly. So does every record that has no bytes there and doesn't end there.
+- If any one byte of any block is changed, `read` and `record` still give the right bytes, or else fail.
+
+**Reading any bytes at all:**
 - A range read fetches only blocks that overlap the range, and asks each only for bytes inside it.
+- A record's read fetches only the block where it ends and those that overlap its `record_range`, and asks them only for bytes in that range.
+- A decoder starts no step or LZ4 sequence once it has enough.
+- A block is only used if its size and both its checksums are right.
 - A range read that succeeds returns exactly as many bytes as were asked for.
-- Opening a stream, reading a range or a record, and rebuilding an index never panic or loop forever, short of running out of memory.
+- Opening a stream, reading a range or a record, and rebuilding an index never panic or loop forever.
+
+No proof covers running out of memory. The proofs about what a read returns need the stream's own index, undamaged, and so don't cover a rebuilt one.
+
+Each codec, the block and the index has a spec function, `spells`, that says what its bytes stand for, and format/layout.stet joins those. The code that writes and the code that reads are each proved against them, with lemmas in format/proofs/. `stet prove` notes that some of reader.stet's claims are empty. That's in the programs that only read files, whose bytes a proof doesn't know. A program that imports the writer proves 13 of its claims again, which takes about 20 s the first time.
 
 ## What's only tested
-- That a read of an intact stream succeeds, and returns the bytes that were written. It's compared with the original on generated streams, and past 4 GiB. Each codec is compared with a plain decoder.
-- That a stream is the same on any number of cores, and however often it's flushed.
-- That the decoder stops once it has enough, which is at the end of a step or an LZ4 sequence, and that reading a record fetches only its own blocks.
-- That damage to a block is noticed, and leaves the other blocks readable.
-- That a rebuilt index is the same as the lost one, and keeps every intact block when one is overwritten, shortened, lengthened or dropped.
-
-The compressors' indexes and the writer's sums are checked at run time.
+- That the bytes are laid out as the top of each file in format/ says, and that older streams still read. The proofs show that the writer and the reader agree, and not that the format has stayed the same.
+- That data gets smaller.
+- That a file source returns the right bytes, asks the disk for just the block that's needed, and passes its failures on.
+- That a stream is the same on any number of cores, however the input is divided among calls, and however often it's flushed.
+- That a record which isn't empty has some bytes in the block where it ends.
+- That damage to the index, or to several bytes of a block, is noticed. A checksum can miss that, about once in 2^32.
+- Which failure a read gives, and what it says was lost.
+- That a rebuilt index is the same as the lost one, and keeps every intact block when one is overwritten, shortened, lengthened or dropped, even across a gap of over 4 GiB.
