@@ -79,6 +79,21 @@ test "a stream that's cut short anywhere keeps its whole blocks" {
   }
 }
 
+test "a stream that was cut short can be repaired twice" {
+  sample = text_sample([40, 40, 40], 40)
+  cut = sample.stream[..blocks_of(sample.stream)[2].end_position - 5]
+  :cut_short(index) = rebuild(cut) else panic("the end is missing")
+  var reader = recover(concat([cut, index]))
+  expect reader.record_count() == 2 and reader.read(0, reader.size()) == sample.original[..80]
+}
+
+test "a block that was written in part, and then again in full, is kept" {
+  sample = text_sample([40, 40, 40], 40)
+  block = blocks_of(sample.stream)[1]
+  stream = without_index(sample)
+  expect_only_lost(sample, concat([stream[..block.end_position - 5], stream[block.position..]]), [])
+}
+
 type Harm = flip | erase | drop_byte | drop_rest | drop_block | insert
 
 test "damage to one block, with the index lost too" (
