@@ -94,6 +94,40 @@ test "a block that was written in part, and then again in full, is kept" {
   expect_only_lost(sample, concat([stream[..block.end_position - 5], stream[block.position..]]), [])
 }
 
+type Sequel = bytes(List<u8>) | zeros(u8) | new_index | retry(u16)
+
+test "whatever follows a cut, the stream ends at its last whole block" (
+  sizes: List<RecordSize>,
+  block_size: SmallBlockSize,
+  place: u16,
+  sequel: Sequel,
+) {
+  sample = small_sample(sizes, block_size)
+  written = without_index(sample)
+  cut = written[..57 + Int(place) % (written.size - 56)]
+  stream = concat([
+    cut,
+    match sequel {
+      :bytes(bytes) => bytes
+      :zeros(count) => List.filled(count, u8(0))
+      :new_index => match rebuild(cut) {
+        :complete(index) | :cut_short(index) => index
+      }
+      :retry(from) => {
+        blocks = blocks_of(written).filter(block => block.position <= cut.size)
+        copy written[blocks[Int(from) % blocks.size].position..]
+      }
+    },
+  ])
+
+  whole =
+    blocks_of(written).filter(block => stream.contains(written[block.position..block.end_position]))
+  expect (rebuild(stream) is :complete(_)) == (whole.size == blocks_of(written).size)
+  var reader = recover(stream)
+  expect reader.read(0, reader.size()) == sample.original[..whole.last()?.end else 0]
+  expect reader.record_count() == whole.sum(block => block.record_count)
+}
+
 type Harm = flip | erase | drop_byte | drop_rest | drop_block | insert
 
 test "damage to one block, with the index lost too" (
