@@ -18,47 +18,57 @@ data Found { position: Size, header: block.Header }
 // offsets and record numbers, and a read of it fails with `damaged_block`.
 pub fn rebuild_index<S: Source>(source: S) -> Rebuilt fails Error | S.Failure {
   size = source.stream_size()
-  var found = search(source, 0, size, none, index.Point {}) else fail Error.no_blocks
-  var builder = index.Builder.new()
-  stream_id = found.header.stream_id
-
-  while next_block(source, size, found, builder.end) is some(next) {
-    decreases size - found.position
-
-    if is_at_or_after(next.header, found.end()) { add_block(edit builder, found, next.position) }
-    found = next
-  }
-
-  // A last block that was only partly written is left out, so the stream ends where it's whole.
-  if found.end().position <= size { add_block(edit builder, found, size) }
-  add_gap(edit builder, index.Point { ..builder.end, position: size })
-  bytes = builder.finish(stream_id)
-  if found.header.is_end() { :complete(bytes) } else { :cut_short(bytes) }
-}
-
-// Returns the block that comes after `found`, or one that should be taken in its place. `known` is
-// where the blocks before `found` end.
-fn next_block<S: Source>(source: S, size: Size, found: Found, known: index.Point) -> Found?
-    fails S.Failure {
-  claim if succeeds and is_at_or_after(found.header, known) and result is some(next) {
-    found.position < next.position <= size and is_at_or_after(next.header, known)
-  }
+  first = search(source, 0, size) else fail Error.no_blocks
+  stream_id = first.header.stream_id
 
   // A block that skips ahead either follows damage, or is a later block's copy in the wrong place.
-  is_certain = starts_at(found.header, known)
-  if is_certain and found.header.is_end() { return none }
+  // So each is held until the next one agrees with it.
+  var builder = index.Builder.new(), held: Found? = none, next: Found? = first
+  while next is some(found) {
+    next = next_header(source, size, found)
+    if found.header.stream_id != stream_id or not found.comes_after(builder.end) { continue }
+    if not is_whole(source, size, found, next) { continue }
 
-  end = found.end()
-  stream_id = found.header.stream_id
-  if header_at(source, end.position, size) is some(header)
-      and header.stream_id == stream_id
-      and starts_at(header, end) {
-    return Found { position: end.position, header }
+    if held is some(previous) and found.comes_after(previous.end()) {
+      add_block(edit builder, previous)
+    }
+
+    held = found
+    if found.header.is_end() and starts_at(found.header, builder.end) { break }
+  }
+
+  if held is some(last) { add_block(edit builder, last) }
+  add_gap(edit builder, index.Point { ..builder.end, position: size })
+  bytes = builder.finish(stream_id)
+  if held is some(last) and last.header.is_end() { :complete(bytes) } else { :cut_short(bytes) }
+}
+
+// Returns the header of the block that follows on from `found`, or else the next intact one.
+fn next_header<S: Source>(source: S, size: Size, found: Found) -> Found? fails S.Failure {
+  claim if succeeds and result is some(next) { found.position < next.position <= size }
+
+  position = found.end().position
+  if header_at(source, position, size) is some(header) {
+    next = Found { position, header }
+    if next.follows_on_from(found) { return next }
   }
 
   // The search starts inside this block, since some of its bytes may have been dropped.
-  earliest = if is_certain { end } else { known }
-  search(source, found.position + 1, size, stream_id, earliest)
+  search(source, found.position + 1, size)
+}
+
+// Whether all of a block was written. It was if its successor starts where it ends, and otherwise
+// only its checksum can tell.
+fn is_whole<S: Source>(source: S, size: Size, found: Found, next: Found?) -> Bool fails S.Failure {
+  if next is some(following) and following.follows_on_from(found) { return true }
+
+  // No block has a header inside it. Testing that first means that no byte is checked twice.
+  stored_size = found.header.stored_size()
+  if found.end().position > (next?.position else size) { return false }
+  if stored_size > block.max_stored_size { return false }
+  stored = source.fetch(found.position, stored_size) else return false
+  _ = block.Block.open(stored) catch block.Damaged(_) { return false }
+  true
 }
 
 fn header_at<S: Source>(source: S, position: Size, size: Size) -> block.Header? fails S.Failure {
@@ -67,18 +77,9 @@ fn header_at<S: Source>(source: S, position: Size, size: Size) -> block.Header? 
   block.Header.parse(try source.fetch(position, block.header_size))
 }
 
-// Returns the first intact header from `start` on whose contents don't come before `earliest`, and
-// that has the stream's id if that's known.
-fn search<S: Source>(
-  source: S,
-  start: Size,
-  size: Size,
-  stream_id: u32?,
-  earliest: index.Point,
-) -> Found? fails S.Failure {
-  claim if succeeds and result is some(found) {
-    start <= found.position <= size and is_at_or_after(found.header, earliest)
-  }
+// Returns the first intact header from `start` on.
+fn search<S: Source>(source: S, start: Size, size: Size) -> Found? fails S.Failure {
+  claim if succeeds and result is some(found) { start <= found.position <= size }
 
   for position in start..size by search_window {
     // Windows overlap, so that a header which starts in one is all there.
@@ -89,9 +90,7 @@ fn search<S: Source>(
     var at = 0
     while window[at..].find_bytes(block.marker) is some(skipped) {
       at += skipped
-      if block.Header.parse(window[at..]) is some(header)
-          and header.stream_id == (stream_id else header.stream_id)
-          and is_at_or_after(header, earliest) {
+      if block.Header.parse(window[at..]) is some(header) {
         return Found { position: position + at, header }
       }
 
@@ -102,22 +101,23 @@ fn search<S: Source>(
   none
 }
 
-// Adds a block, and anything that's missing before it. Its stored bytes can't go past `limit`.
-fn add_block(edit builder: index.Builder, found: Found, limit: Size) {
-  place = found.header.place
-  add_gap(edit builder, index.Point {
-    position: found.position,
-    offset: place.offset,
-    record: place.first_record,
-  })
-
-  end = found.end()
-  builder.add(index.Point { ..end, position: min(end.position, limit) })
+// Adds a block, and anything that's missing before it.
+fn add_block(edit builder: index.Builder, found: Found) {
+  add_gap(edit builder, found.start())
+  builder.add(found.end())
 }
 
 // A gap is indexed as if it were a block. A reader finds no header there, and so reports damage.
 fn add_gap(edit builder: index.Builder, end: index.Point) {
   if end != builder.end { builder.add(end) }
+}
+
+fn Found.start(self) -> index.Point {
+  index.Point {
+    position: @position,
+    offset: @header.place.offset,
+    record: @header.place.first_record,
+  }
 }
 
 // Where the block ends, according to its header.
@@ -133,6 +133,9 @@ fn starts_at(header: block.Header, point: index.Point) -> Bool {
   header.place.offset == point.offset and header.place.first_record == point.record
 }
 
-fn is_at_or_after(header: block.Header, point: index.Point) -> Bool {
-  header.place.offset >= point.offset and header.place.first_record >= point.record
+// Whether it comes after the point, both in the source and in the original.
+fn Found.comes_after(self, point: index.Point) -> Bool { point.is_at_or_before(@start()) }
+
+fn Found.follows_on_from(self, previous: Found) -> Bool {
+  @header.stream_id == previous.header.stream_id and @start() == previous.end()
 }
