@@ -169,6 +169,27 @@ test "a copy of one block over another loses only that one" {
   expect_only_lost(sample, stream, [to])
 }
 
+test "a copy of the last two blocks over an early one loses only that one" {
+  sample = text_sample(List.filled(6, Size(10)), 10)
+  blocks = blocks_of(sample.stream)
+  var stream = without_index(sample)
+  stream.replace_range(
+    blocks[1].position,
+    blocks[1].end_position,
+    copy stream[blocks[5].position..],
+  )
+  expect_only_lost(sample, stream, [blocks[1]])
+}
+
+test "two pieces that have changed places lose only their own blocks" {
+  sample = text_sample(List.filled(12, Size(10)), 10)
+  blocks = blocks_of(sample.stream)
+  pieces = [(0, 1), (8, 10), (3, 8), (1, 3), (10, 13)].map(
+    ((from, to)) => copy sample.stream[blocks[from].position..blocks[to - 1].end_position]
+  )
+  expect_only_lost(sample, pieces.join([]), [blocks[1], blocks[2], blocks[8], blocks[9]])
+}
+
 test "the search finds a header on either side of its window's edge" {
   sample = text_sample([10, 10, 10], 10)
   block = blocks_of(sample.stream)[1]
