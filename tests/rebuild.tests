@@ -190,6 +190,72 @@ test "two pieces that have changed places lose only their own blocks" {
   expect_only_lost(sample, pieces.join([]), [blocks[1], blocks[2], blocks[8], blocks[9]])
 }
 
+// Every block that's still where it was written can be read, and no read of the others is wrong.
+fn expect_untouched_kept(sample: Sample, stream: [u8]) {
+  var reader = recover(stream)
+  for block in blocks_of(sample.stream).filter(block => block.start < block.end) {
+    (from, to) = (block.position, block.end_position)
+    bytes = reader.read(block.start, block.end - block.start) catch _ {
+      expect stream[from..to] != sample.stream[from..to]
+      continue
+    }
+
+    expect bytes == sample.original[block.start..block.end]
+  }
+}
+
+test "any piece of a stream that's copied over any other spares the rest" (
+  sizes: List<RecordSize>,
+  block_size: SmallBlockSize,
+  seed: u16,
+) {
+  sample = small_sample(sizes + [120, 120, 120, 120], block_size)
+  var stream = without_index(sample), rng = random.new(seed)
+  length = rng.below(stream.size / 3)
+  stream.copy_items(
+    rng.below(stream.size - length + 1),
+    rng.below(stream.size - length + 1),
+    length,
+  )
+  expect_untouched_kept(sample, stream)
+}
+
+type BlockNumber = Int where 0 <= it <= 20
+
+// The most of these numbers that can be picked in rising order, found the slow way.
+fn most_in_order(numbers: [BlockNumber]) -> Int {
+  var ending_at = List<Int>()
+  for at, number in numbers {
+    var best = 0
+    for earlier in 0..at {
+      if numbers[earlier] < number { best = max(best, ending_at[earlier]) }
+    }
+
+    ending_at.push(best + 1)
+  }
+
+  ending_at.max() else 0
+}
+
+test "however blocks are moved, repeated or dropped, as many are kept as an index can list" (
+  numbers: List<BlockNumber>,
+) {
+  if numbers.is_empty() { return }
+  sample = text_sample(List.filled(20, Size(10)), 10)
+  blocks = blocks_of(sample.stream)
+  stream = numbers.flat_map(n => copy sample.stream[blocks[n].position..blocks[n].end_position])
+
+  // Number 20 is the empty block that marks the end.
+  var reader = recover(stream), kept = if rebuild(stream) is :complete(_) { 1 } else { 0 }
+  for number in 0..20 {
+    record = reader.record(number) catch _ { continue }
+    expect record == sample.record(number)
+    kept += 1
+  }
+
+  expect kept == most_in_order(numbers)
+}
+
 test "the search finds a header on either side of its window's edge" {
   sample = text_sample([10, 10, 10], 10)
   block = blocks_of(sample.stream)[1]
