@@ -21,26 +21,103 @@ pub fn rebuild_index<S: Source>(source: S) -> Rebuilt fails Error | S.Failure {
   first = search(source, 0, size) else fail Error.no_blocks
   stream_id = first.header.stream_id
 
-  // A block that skips ahead either follows damage, or is a later block's copy in the wrong place.
-  // So each is held until the next one agrees with it.
-  var builder = index.Builder.new(), held: Found? = none, next: Found? = first
-  while next is some(found) {
-    next = next_header(source, size, found)
-    if found.header.stream_id != stream_id or not found.comes_after(builder.end) { continue }
-    if not is_whole(source, size, found, next) { continue }
+  var builder = index.Builder.new()
+  var blocks = walk(source, size, first, edit builder), is_complete = false
 
-    if held is some(previous) and found.comes_after(previous.end()) {
-      add_block(edit builder, previous)
-    }
+  // What's left may be in any order, and needn't all be this stream's.
+  blocks.retain(found => found.header.stream_id == stream_id and found.comes_after(builder.end))
+  prove end_within(blocks, size)
+  drop_leftovers(edit blocks)
+  prove end_within(blocks, size)
+  for number in longest_rising(blocks.map(found => progress(found.start()))) {
+    invariant builder.end.position <= size
 
-    held = found
-    if found.header.is_end() and starts_at(found.header, builder.end) { break }
+    found = blocks[number]
+
+    // Blocks can only overlap if they're from two streams with the same id.
+    if not found.comes_after(builder.end) { continue }
+    add_gap(edit builder, found.start())
+    builder.add(found.end())
+    is_complete = found.header.is_end()
   }
 
-  if held is some(last) { add_block(edit builder, last) }
   add_gap(edit builder, index.Point { ..builder.end, position: size })
   bytes = builder.finish(stream_id)
-  if held is some(last) and last.header.is_end() { :complete(bytes) } else { :cut_short(bytes) }
+  if is_complete { :complete(bytes) } else { :cut_short(bytes) }
+}
+
+// Goes through the source's whole blocks. Those with data or records that come before any damage
+// go straight into the index, which takes far less memory. It returns the others.
+fn walk<S: Source>(source: S, size: Size, first: Found, edit builder: index.Builder) -> List<Found>
+    fails S.Failure {
+  require first.position <= size, builder.end.position <= size
+
+  claim if succeeds { builder.end.position <= size and end_within(result, size) }
+
+  var others = List<Found>(), next: Found? = first
+  while next is some(found) {
+    invariant builder.end.position <= size, end_within(others, size)
+    invariant next is none or (next is some(ahead) and ahead.position <= size)
+    decreases if next is some(ahead) { size + 1 - ahead.position } else { 0 }
+
+    is_in_place = found.header.stream_id == first.header.stream_id and found.start() == builder.end
+    next = if is_in_place and found.header.is_end() {
+      none
+    } else {
+      next_header(source, size, found)
+    }
+
+    if not is_whole(source, size, found, next) { continue }
+
+    if is_in_place and not found.header.is_end() {
+      builder.add(found.end())
+    } else {
+      others.push(found)
+    }
+  }
+
+  others
+}
+
+spec fn end_within(blocks: [Found], size: Size) -> Bool {
+  every found in blocks { found.position + found.header.stored_size() <= size }
+}
+
+// Drops what follows the stream's end and goes past it, which is left from a longer stream.
+inline fn drop_leftovers(edit blocks: List<Found>) {
+  last = blocks.first_where(found => found.header.is_end()) else return
+  blocks.retain(
+    found => found.position < last.position or progress(found.end()) <= progress(last.end())
+  )
+}
+
+// A number that rises from each of a stream's blocks to the next, even if one has no bytes.
+fn progress(point: index.Point) -> Int { point.offset + point.record }
+
+// Returns the indexes of as many of the values as can be picked in rising order. An index has to
+// list blocks in the order that they're stored, so this loses the fewest. A tie goes to the series
+// that ends first, since a stream comes before any leftovers.
+fn longest_rising(values: [Int]) -> List<Size> {
+  claim every number in result { number < values.size }
+
+  // For each length, the lowest value that ends a rising series of that length so far. For each
+  // value, the length of the longest series that it ends.
+  var lowest = List<Int>(), lengths = List<Int>()
+  for value in values {
+    shorter = lowest.partition_point(low => low < value)
+    if shorter == lowest.size { lowest.push(value) } else { lowest[shorter] = value }
+    lengths.push(shorter + 1)
+  }
+
+  // Going back, the nearest value that ends a series of the next length down is always lower.
+  lengths.truncate((lengths.find(lowest.size) else return []) + 1)
+  var picked = List<Size>()
+  for number, length in reverse lengths {
+    if length == lowest.size - picked.size { picked.push(number) }
+  }
+
+  picked.reverse()
+  picked
 }
 
 // Returns the header of the block that follows on from `found`, or else the next intact one.
@@ -60,6 +137,10 @@ fn next_header<S: Source>(source: S, size: Size, found: Found) -> Found? fails S
 // Whether all of a block was written. It was if its successor starts where it ends, and otherwise
 // only its checksum can tell.
 fn is_whole<S: Source>(source: S, size: Size, found: Found, next: Found?) -> Bool fails S.Failure {
+  require next is none or (next is some(following) and following.position <= size)
+
+  claim if succeeds and result { found.position + found.header.stored_size() <= size }
+
   if next is some(following) and following.follows_on_from(found) { return true }
 
   // No block has a header inside it. Testing that first means that no byte is checked twice.
@@ -101,12 +182,6 @@ fn search<S: Source>(source: S, start: Size, size: Size) -> Found? fails S.Failu
   none
 }
 
-// Adds a block, and anything that's missing before it.
-fn add_block(edit builder: index.Builder, found: Found) {
-  add_gap(edit builder, found.start())
-  builder.add(found.end())
-}
-
 // A gap is indexed as if it were a block. A reader finds no header there, and so reports damage.
 fn add_gap(edit builder: index.Builder, end: index.Point) {
   if end != builder.end { builder.add(end) }
@@ -127,10 +202,6 @@ fn Found.end(self) -> index.Point {
     offset: @header.place.offset + @header.size,
     record: @header.place.first_record + @header.record_count,
   }
-}
-
-fn starts_at(header: block.Header, point: index.Point) -> Bool {
-  header.place.offset == point.offset and header.place.first_record == point.record
 }
 
 // Whether it comes after the point, both in the source and in the original.

@@ -286,6 +286,25 @@ test "blocks left over from an earlier stream in the same file are ignored" {
   expect reader.read(0, reader.size()) == later.original[..20]
 }
 
+test "a longer stream with the same first block adds nothing past the end" {
+  earlier = text_sample(List.filled(30, Size(10)), 10)
+  later = sample_of(earlier.original[..10] + "abcdefghij".repeat(3).bytes, [10, 10, 10, 10], 10)
+  damaged = blocks_of(later.stream)[1]
+  var stream = concat([later.stream, earlier.stream[later.stream.size..]])
+  stream[damaged.position] = 0
+  expect_only_lost(later, stream, [damaged])
+}
+
+test "of two endings with the same id, the first is taken" {
+  later = text_sample(List.filled(6, Size(10)), 10)
+  earlier =
+    sample_of(later.original[..10] + "abcdefghij".repeat(5).bytes, List.filled(6, Size(10)), 10)
+  damaged = blocks_of(later.stream)[1]
+  var stream = concat([later.stream, earlier.stream[blocks_of(earlier.stream)[4].position..]])
+  stream[damaged.position] = 0
+  expect_only_lost(later, stream, [damaged])
+}
+
 // Rewrites a block's header, as if this many more bytes and records had come before it.
 fn move_later(edit header: [u8], bytes: Size, records: Size) {
   for (at, amount) in [(14, bytes), (22, records), (30, bytes)] {
