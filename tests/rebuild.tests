@@ -286,6 +286,15 @@ test "blocks left over from an earlier stream in the same file are ignored" {
   expect reader.read(0, reader.size()) == later.original[..20]
 }
 
+test "a piece of another stream over the first block loses only that block" {
+  sample = text_sample(List.filled(6, Size(10)), 10)
+  other = sample_of("abcdefghij".repeat(6), List.filled(6, Size(10)), 10)
+  (first, piece) = (blocks_of(sample.stream)[0], blocks_of(other.stream)[3])
+  var stream = without_index(sample)
+  stream.replace_range(0, first.end_position, other.stream[piece.position..piece.end_position])
+  expect_only_lost(sample, stream, [first])
+}
+
 test "a longer stream with the same first block adds nothing past the end" {
   earlier = text_sample(List.filled(30, Size(10)), 10)
   later = sample_of(earlier.original[..10] + "abcdefghij".repeat(3).bytes, [10, 10, 10, 10], 10)
