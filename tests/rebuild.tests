@@ -295,6 +295,43 @@ test "a piece of another stream over the first block loses only that block" {
   expect_only_lost(sample, stream, [first])
 }
 
+// A stream with nothing in common with the samples' text, and more of it.
+fn other_stream(sample: Sample, block_size: SmallBlockSize) -> List<u8> {
+  var rng = random.new(3)
+  size = 2 * sample.original.size + 1000
+  sample_of(rng.bytes(size), [size], block_size).stream
+}
+
+test "a piece from late in another stream is never read, wherever it lands" (
+  sizes: List<RecordSize>,
+  block_size: SmallBlockSize,
+  seed: u16,
+) {
+  sample = small_sample(sizes + [120, 120, 120, 120], block_size)
+  other = other_stream(sample, block_size)
+  var stream = without_index(sample), rng = random.new(seed)
+  from = other.size / 2 + rng.below(other.size / 2)
+  piece = other[from..].first_items(rng.below(stream.size / 4))
+  at = each(0, rng.below(57), rng.below(stream.size - piece.size + 1))
+  stream[at..at + piece.size].copy_from(piece)
+  expect_untouched_kept(sample, stream)
+}
+
+test "a larger stream after this one is never read, even if the first header is damaged" (
+  sizes: List<RecordSize>,
+  block_size: SmallBlockSize,
+  is_left_over: Bool,
+) {
+  sample = small_sample(sizes + [120], block_size)
+  other = other_stream(sample, block_size)
+  var stream = without_index(sample)
+
+  // It was either appended, or in the file before this one was written over its start.
+  stream.extend(if is_left_over { other[min(stream.size, other.size)..] } else { other[..] })
+  stream[0] = 0
+  expect_only_lost(sample, stream, [blocks_of(sample.stream)[0]])
+}
+
 test "a longer stream with the same first block adds nothing past the end" {
   earlier = text_sample(List.filled(30, Size(10)), 10)
   later = sample_of(earlier.original[..10] + "abcdefghij".repeat(3).bytes, [10, 10, 10, 10], 10)
