@@ -19,12 +19,11 @@ data Found { position: Size, header: block.Header }
 pub fn rebuild_index<S: Source>(source: S) -> Rebuilt fails Error | S.Failure {
   size = source.stream_size()
   first = search(source, 0, size) else fail Error.no_blocks
-  stream_id = first.header.stream_id
-
   var builder = index.Builder.new()
   var blocks = walk(source, size, first, edit builder), is_complete = false
 
   // What's left may be in any order, and needn't all be this stream's.
+  stream_id = choose_stream(first, blocks)
   blocks.retain(found => found.header.stream_id == stream_id and found.comes_after(builder.end))
   prove end_within(blocks, size)
   drop_leftovers(edit blocks)
@@ -81,6 +80,24 @@ fn walk<S: Source>(source: S, size: Size, first: Found, edit builder: index.Buil
 
 spec fn end_within(blocks: [Found], size: Size) -> Bool {
   every found in blocks { found.position + found.header.stored_size() <= size }
+}
+
+// Returns the id of the stream that the source is meant to hold. That's the first header's, unless
+// it's a stray piece over the start of a stream that has more blocks.
+fn choose_stream(first: Found, blocks: [Found]) -> u32 {
+  var chosen = first.header.stream_id
+  if progress(first.start()) == 0 { return chosen }
+
+  var most = blocks.count(found => found.header.stream_id == chosen)
+  for stream_id, own in blocks.group_by(found => found.header.stream_id) {
+    // A stream that has its own start was appended. One that's further along is left over.
+    start = own[0].start()
+    if own.size > most and progress(start) > 0 and start.offset <= first.start().offset {
+      (chosen, most) = (stream_id, own.size)
+    }
+  }
+
+  chosen
 }
 
 // Drops what follows the stream's end and goes past it, which is left from a longer stream.
