@@ -36,7 +36,7 @@ To read a file, write `Reader.open(io.open(path))`, and grant the package `may u
 |-|-|
 | `Writer.new(block_size)` | Starts a stream. A block holds up to 32 KiB by default, and you can choose from 1 byte to 16 MiB. |
 | `write(bytes, edit out)`, `end_record(edit out)` | Add bytes to the current record, and end it. `write_record` does both. |
-| `flush(edit out)` | Writes the blocks that are full. Otherwise they wait until there's about 512 KiB, to be packed on several cores. |
+| `flush(edit out)` | Writes the blocks that have ended. Otherwise they wait until there's about 512 KiB, to be packed on several cores. The current block stays in memory, even if it's exactly full. |
 | `finish(edit out)` | Writes the last block and the index. |
 | `Reader.open(source)` | Reads the index's top level. `size()` and `record_count()` come from that. |
 | `read(offset, size)` | Returns a range of the original. `read_with` passes it to a closure in pieces instead. |
@@ -44,6 +44,8 @@ To read a file, write `Reader.open(io.open(path))`, and grant the package `may u
 | `rebuild_index(source)` | Makes a new index from the block headers. Append it to the stream, or pass it to `Reader.open_with_index`. |
 
 A read fails with `:out_of_range`, `:damaged_index`, `:damaged_block(bytes, records)` or the source's own failure, and the reader can still be used afterward. Checksums catch accidents, but not forgery.
+
+Write each stream to a new or empty file. After a crash, a rebuild can take an older stream's leftover blocks for the new one's, if the two start with the same block.
 
 ## The demo
 demo/main.stet is a command that uses the package on files, with each line as a record.
@@ -57,7 +59,7 @@ demo/main.stet is a command that uses the package on files, with each line as a 
     tmp/demo repair tmp/numbers.sk
 
 ## The format
-A stream is its blocks, an empty block that marks their end, and a two-level index. A block has a 57-byte header that says where it belongs, a table of its records, and its packed data. A block of 1 to 64 KiB is packed in 8 KiB segments that can each be unpacked alone, and any other in LZ4's block format. The index takes about 7 bytes for each block, in pages of 128 blocks. A reader keeps the top level, one block, and up to 1,024 pages of 1.5 KB each in memory. The top of each file in format/ has the details.
+A stream is its blocks, an empty block that marks their end, and a two-level index. A block has a 57-byte header that says where it belongs, a table of its records, and its packed data. A block of 1 to 64 KiB is packed in 8 KiB segments that can each be unpacked alone, and any other in LZ4's block format. The index takes about 7 bytes for each block, in pages of 128 blocks. A reader keeps the top level, one block, and up to 1,024 pages of 1.5 KB each in memory. A rebuild takes about 130 bytes for each block after the first damage. The top of each file in format/ has the details.
 
 Streams from before there were segments are still read. But that version of the package takes the newer blocks for damaged ones, so update readers before writers.
 
@@ -105,7 +107,7 @@ proved.stet makes the real calls, and claims these for all inputs. Its readers r
 **Reading any bytes at all:**
 - A range read fetches only blocks that overlap the range, and asks each only for bytes inside it.
 - A record's read fetches only the block where it ends and those that overlap its `record_range`, and asks them only for bytes in that range.
-- A decoder starts no step or LZ4 sequence once it has enough.
+- A decoder starts no step or LZ4 sequence once it has enough. It finishes the one that it's in, which in very repetitive data can be a whole block.
 - A block is only used if its size and both its checksums are right.
 - A range read that succeeds returns exactly as many bytes as were asked for.
 - Opening a stream, reading a range or a record, and rebuilding an index never panic or loop forever.
@@ -123,3 +125,4 @@ Each codec, the block and the index has a spec function, `spells`, that says wha
 - That damage to the index, or to several bytes of a block, is noticed. A checksum can miss that, about once in 2^32.
 - Which failure a read gives, and what it says was lost.
 - That a rebuilt index is the same as the lost one, and keeps every intact block when one is overwritten, shortened, lengthened or dropped, even across a gap of over 4 GiB.
+- That a rebuild leaves out a block that was only partly written, keeps as many misplaced blocks as are in order, and ignores a stray piece from late in another stream. NOTES.md has the cases where it can pick another stream's blocks.

@@ -149,8 +149,8 @@ pub fn Writer.write_record(edit self, bytes: [u8], edit out: List<u8>) {
   @end_record(edit out)
 }
 
-// Writes the blocks that are full but still wait to be packed. It doesn't end the current block, so
-// it changes when the stream's bytes come out, and not what they are.
+// Writes the blocks that have ended but still wait to be packed. It doesn't end the current block,
+// even a full one, so it changes when the stream's bytes come out, and not what they are.
 pub fn Writer.flush(edit self, edit out: List<u8>) {
   claim never panics except [block.add_to_total]
   claim batch.gain_the_same(old out, out, old @output(), @output())
