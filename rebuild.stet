@@ -29,6 +29,7 @@ pub fn rebuild_index<S: Source>(source: S) -> Rebuilt fails Error | S.Failure {
   drop_leftovers(edit blocks)
   prove end_within(blocks, size)
   for number in longest_rising(blocks.map(found => progress(found.start()))) {
+    // The index never passes the end of the source, so the last gap can't go backward.
     invariant builder.end.position <= size
 
     found = blocks[number]
@@ -55,6 +56,7 @@ fn walk<S: Source>(source: S, size: Size, first: Found, edit builder: index.Buil
 
   var others = List<Found>(), next: Found? = first
   while next is some(found) {
+    // Whatever a header says, nothing that's kept runs past the end of the source.
     invariant builder.end.position <= size, end_within(others, size)
     invariant next is none or (next is some(ahead) and ahead.position <= size)
     decreases if next is some(ahead) { size + 1 - ahead.position } else { 0 }

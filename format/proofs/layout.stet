@@ -67,6 +67,7 @@ proof fn is_intact_or_refused(made: Layout, at: Int, damaged: [u8], number: Int)
     prove now.stored(number) == made.stored(number).with_item_at(within, damaged[at])
     block.a_changed_byte_is_noticed(made.stored(number), within, damaged[at])
   } else {
+    // The change missed this block, so it's still intact.
     prove now.stored(number) == made.stored(number)
   }
 }
