@@ -20,7 +20,7 @@
 ## Other rules
 - A record may be empty. One that's larger than a block starts a new block, and its last part shares a block with the records after it.
 - A block also ends after 4,096 records, so that finding one stays quick.
-- The same records and block size always give the same stream, however the input is divided among calls, and on any number of cores.
+- The same records, block size and id always give the same stream, however the input is divided among calls, and on any number of cores.
 - A block ends when more input comes than it has room for. Ended blocks come out of a writer once it has 500 KiB or 256 of them, or at a flush. A crash before then loses them.
 - A stream can hold up to 2^56 bytes, and as many records. A writer panics past that.
 - A record's size is kept in the block where it ends. If that block is damaged, the record's earlier bytes can still be read by offset, but not by number.

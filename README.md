@@ -34,11 +34,11 @@ To read a file, write `Reader.open(io.open(path))`, and grant the package `may u
 
 | Call | What it does |
 |-|-|
-| `Writer.new(block_size)` | Starts a stream. A block holds up to 32 KiB by default, and you can choose from 1 byte to 16 MiB. |
+| `Writer.new(block_size, stream_id)` | Starts a stream. A block holds up to 32 KiB by default, and you can choose from 1 byte to 16 MiB. The id is any number from 0 to 4,294,967,295, and by default is a checksum of the first block's data. |
 | `write(bytes, edit out)`, `end_record(edit out)` | Add bytes to the current record, and end it. `write_record` does both. |
 | `flush(edit out)` | Writes the blocks that have ended. Otherwise they wait until there's about 512 KiB, to be packed on several cores. The current block stays in memory, even if it's exactly full. |
 | `finish(edit out)` | Writes the last block and the index. |
-| `Reader.open(source)` | Reads the index's top level. `size()` and `record_count()` come from that. |
+| `Reader.open(source)` | Reads the index's top level. `size()`, `record_count()` and `stream_id()` come from that. |
 | `read(offset, size)` | Returns a range of the original. `read_with` passes it to a closure in pieces instead. |
 | `record(number)` | Returns a record, counting from 0. `record_range` returns where it is instead. |
 | `rebuild_index(source)` | Makes a new index from the block headers. Append it to the stream, or pass it to `Reader.open_with_index`. |
@@ -94,13 +94,13 @@ bench/main.stet times the package on a file of yours. These are for the first 10
 ## What's proved
 proved.stet makes the real calls, and claims these for all inputs. Its readers read a stream in memory. Other sources go through the same code, but are only tested.
 
-**Writing,** with any block size and any series of calls, whether blocks are packed singly or in a batch for several cores:
+**Writing,** with any block size, any id and any series of calls, whether blocks are packed singly or in a batch for several cores:
 - A record that fits in one block is all in one block of the stream that comes out.
 - It never loops forever, and only panics if the stream passes 2^56 bytes or records. That covers both compressors' fixed buffers.
 
 **Reading what was written,** after any earlier reads, even ones that failed:
 - A read of any range of the original succeeds, and equals that range. So do the pieces from `read_with`, once joined. Any other range is refused.
-- The same goes for any record, and `size()` and `record_count()` are right.
+- The same goes for any record, and `size()` and `record_count()` are right. If the writer was given an id, `stream_id()` is that id.
 - If one block's bytes are overwritten with anything at all, every range outside it still reads correctly. So does every record that has no bytes there and doesn't end there.
 - If any one byte of any block is changed, `read` and `record` still give the right bytes, or else fail.
 

@@ -25,19 +25,23 @@ spec fn input_of(calls: [Call]) -> Original {
   }
 }
 
-pub fn stream_of(block_size: BlockSize, calls: [Call]) -> List<u8> {
+pub fn stream_of(block_size: BlockSize, stream_id: u32?, calls: [Call]) -> List<u8> {
   // Writing only panics if the stream passes 2^56 bytes or records, and it never loops forever.
   claim never panics except [block.add_to_total]
   claim terminates
 
-  // The stream has just what was written, and each record that fits is all in one of its blocks.
+  // The stream has just what was written and any id that was given, and each record that fits is
+  // all in one of its blocks.
   claim any made: Layout {
-    made.spells(result, original_of(calls)) and made.splits_no_record(block_size)
+    made.spells(result, original_of(calls))
+      and made.splits_no_record(block_size)
+      and (stream_id is none or stream_id == made.indexed.stream_id)
   }
 
-  var writer = Writer.new(block_size), saved = List<u8>(), out = List<u8>()
+  var writer = Writer.new(block_size, stream_id), saved = List<u8>(), out = List<u8>()
   for done, call in calls {
     invariant writer.input() == input_of(calls[..done]), writer.output() == saved + out
+    invariant stream_id is none or writer.id() == stream_id
 
     match call {
       :write(bytes) => writer.write(bytes, edit out)
@@ -80,6 +84,7 @@ fn reader_after(take stream: List<u8>, earlier: [Request]) -> Reader<InMemory> f
 // Any range read equals the same range of the original.
 pub fn a_range_is_what_was_written(
   block_size: BlockSize,
+  stream_id: u32?,
   calls: [Call],
   earlier: [Request],
   offset: Int,
@@ -89,13 +94,14 @@ pub fn a_range_is_what_was_written(
   claim succeeds == (0 <= offset <= offset + size <= original.size)
   claim if succeeds { result == original[offset..offset + size] }
 
-  var reader = reader_after(stream_of(block_size, calls), earlier)
+  var reader = reader_after(stream_of(block_size, stream_id, calls), earlier)
   reader.read(offset, size)
 }
 
 // So do the pieces that `read_with` gives.
 pub fn the_pieces_are_what_was_written(
   block_size: BlockSize,
+  stream_id: u32?,
   calls: [Call],
   earlier: [Request],
   offset: Int,
@@ -105,7 +111,7 @@ pub fn the_pieces_are_what_was_written(
   claim succeeds == (0 <= offset <= offset + size <= original.size)
   claim if succeeds { result == original[offset..offset + size] }
 
-  var reader = reader_after(stream_of(block_size, calls), earlier)
+  var reader = reader_after(stream_of(block_size, stream_id, calls), earlier)
   joined_pieces(edit reader, offset, size)
 }
 
@@ -138,6 +144,7 @@ fn joined_pieces(edit reader: Reader<InMemory>, offset: Int, size: Int) -> List<
 // So does any record.
 pub fn a_record_is_what_was_written(
   block_size: BlockSize,
+  stream_id: u32?,
   calls: [Call],
   earlier: [Request],
   number: Int,
@@ -145,20 +152,32 @@ pub fn a_record_is_what_was_written(
   claim succeeds == (0 <= number < original_of(calls).record_count())
   claim if succeeds { original_of(calls).has_record(number, result) }
 
-  var reader = reader_after(stream_of(block_size, calls), earlier)
+  var reader = reader_after(stream_of(block_size, stream_id, calls), earlier)
   reader.record(number)
 }
 
 pub fn the_sizes_are_what_was_written(
   block_size: BlockSize,
+  stream_id: u32?,
   calls: [Call],
   earlier: [Request],
 ) -> (Size, Size) fails Error {
   spec original = original_of(calls)
   claim succeeds and result.0 == original.bytes.size and result.1 == original.record_count()
 
-  reader = reader_after(stream_of(block_size, calls), earlier)
+  reader = reader_after(stream_of(block_size, stream_id, calls), earlier)
   (reader.size(), reader.record_count())
+}
+
+pub fn the_id_is_the_one_that_was_given(
+  block_size: BlockSize,
+  stream_id: u32,
+  calls: [Call],
+  earlier: [Request],
+) -> u32 fails Error {
+  claim succeeds and result == stream_id
+
+  reader_after(stream_of(block_size, stream_id, calls), earlier).stream_id()
 }
 
 // Damage to one block, of any kind that leaves the stream's other bytes where they are, leaves the

@@ -134,6 +134,10 @@ pub fn Reader.size(self) -> Size { @index.end.offset }
 
 pub fn Reader.record_count(self) -> Size { @index.end.record }
 
+// The id of the stream that the index belongs to. If a file was reused, and still ends in an older
+// stream's index, this is the older stream's.
+pub fn Reader.stream_id(self) -> u32 { @index.stream_id }
+
 // Returns `size` bytes of the original, from `offset` on.
 pub fn Reader.read(edit self, offset: Int, size: Int) -> List<u8> fails Error | S.Failure {
   // It succeeds if the range's blocks are intact, and is only wrong if damage passed the checksums.

@@ -20,7 +20,9 @@ pub unique type Writer {
 
   // Where the next block belongs.
   place: block.Place = block.Place { offset: 0, first_record: 0, record_start: 0 },
-  stream_id: u32? = none,
+
+  // The caller's id for the stream, or else none until the first block ends.
+  stream_id: u32?,
   batch: batch.Batch = batch.Batch.new(),
 
   // All the bytes and boundaries that it has been given.
@@ -38,11 +40,14 @@ pub unique type Writer {
   claim every pub method {
     @block_size == old @block_size and if (old self).is_valid() { @is_valid() }
   }
+  // Once the stream has an id, it keeps it.
+  claim every method { old @stream_id is none or @stream_id == old @stream_id }
 
-// What the writer has been given, all that it has appended to any `out`, and its block size.
+// What the writer has been given, all that it has appended to any `out`, its block size and its id.
 internal spec fn Writer.input(self) -> Original { @given }
 internal spec fn Writer.output(self) -> [u8] { @batch.written }
 internal spec fn Writer.limit(self) -> Int { @block_size }
+internal spec fn Writer.id(self) -> u32? { @stream_id }
 
 // What holds between calls: no record that fits has been split, and one that has been split still
 // has some bytes pending.
@@ -64,11 +69,13 @@ spec fn Writer.current_start(self) -> Int {
   if @ends.last() is some(end) { @place.offset + end } else { @place.record_start }
 }
 
-pub fn Writer.new(block_size: BlockSize = default_block_size) -> Writer {
+// A stream's id tells its blocks from those of any other in the same file, so give each stream a
+// new one if you reuse a file or a device. By default it's a checksum of the first block's data.
+pub fn Writer.new(block_size: BlockSize = default_block_size, stream_id: u32? = none) -> Writer {
   claim result.input() == Original {}, result.output().is_empty(), result.limit() == block_size
-  claim result.is_valid()
+  claim result.id() == stream_id, result.is_valid()
 
-  Writer { block_size }
+  Writer { block_size, stream_id }
 }
 
 // Adds bytes to the current record. How a record is divided among calls makes no difference.
@@ -170,6 +177,7 @@ pub fn Writer.finish(take self, edit out: List<u8>) {
       any made: Layout {
         made.spells(@output() + out[old out.size..], @input().finished())
           and made.splits_no_record(@limit())
+          and (@id() is none or @id() == made.indexed.stream_id)
       }
     }
 
@@ -214,8 +222,7 @@ fn Writer.end_block(edit self, size: block.Length, edit out: List<u8>) -> ignora
       },
     ]
 
-  // The id tells this stream's blocks from those of one that was in the same file before. It comes
-  // from the data, so that the same input always gives the same stream.
+  // The default id comes from the data, so that the same input always gives the same stream.
   stream_id = @stream_id else crc.crc32c(0, @pending[..size])
   @stream_id = stream_id
 

@@ -23,8 +23,14 @@ pub fn text_of_size(size: Size, seed: Int = 1) -> List<u8> {
   text
 }
 
-pub fn sample_of(original: [u8], record_sizes: [Size], block_size: BlockSize) -> Sample {
-  var writer = Writer.new(block_size), stream = List<u8>(), bounds: List<Size> = [0], start = 0
+pub fn sample_of(
+  original: [u8],
+  record_sizes: [Size],
+  block_size: BlockSize,
+  stream_id: u32? = none,
+) -> Sample {
+  var writer = Writer.new(block_size, stream_id), stream = List<u8>()
+  var bounds: List<Size> = [0], start = 0
   for size in record_sizes {
     writer.write_record(original[start..start + size], edit stream)
     start += size

@@ -1,5 +1,6 @@
+import crc
 import seekable { BlockSize, InMemory, Reader, Writer }
-import ./samples { RecordSize, SmallBlockSize, blocks_of, small_sample, text_sample }
+import ./samples { RecordSize, SmallBlockSize, blocks_of, sample_of, small_sample, text_sample }
 
 fn block_sizes(record_sizes: [Size], block_size: Int) -> List<Int> {
   blocks_of(text_sample(record_sizes, block_size).stream).map(block => block.end - block.start)
@@ -73,6 +74,28 @@ test "bytes after the last boundary become a record" {
 test "a block ends at 4096 records" {
   blocks = blocks_of(text_sample(List.filled(8193, Size(each(0, 1))), 65_536).stream)
   expect blocks.map(block => block.record_count) == [4096, 4096, 1, 0]
+}
+
+test "the caller's id is in every block, and the reader tells it" (
+  sizes: List<RecordSize>,
+  block_size: SmallBlockSize,
+  stream_id: u32,
+) {
+  original = small_sample(sizes, block_size).original
+  stream = sample_of(original, sizes.map(size => Size(size)), block_size, stream_id).stream
+  expect blocks_of(stream).all(block => stream.load_le32(block.position + 10) == stream_id)
+  var reader = Reader.open(InMemory { bytes: stream })
+  expect reader.stream_id() == stream_id and reader.read(0, reader.size()) == original
+}
+
+test "with no id given, it's the checksum of the first block's data" (
+  sizes: List<RecordSize>,
+  block_size: SmallBlockSize,
+) {
+  sample = small_sample(sizes, block_size)
+  checksum = crc.crc32c(0, sample.original[..blocks_of(sample.stream)[0].end])
+  expect Reader.open(InMemory { bytes: sample.stream }).stream_id() == checksum
+  expect sample_of(sample.original, sizes.map(size => Size(size)), block_size, checksum) == sample
 }
 
 test "text is compressed" {
