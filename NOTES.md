@@ -16,6 +16,7 @@
 4. Damage to one block leaves all the others readable.
 5. If I lose the index, I can rebuild it, and every byte and record keeps its number.
 6. No stream, however damaged, crashes or hangs the program that reads it.
+7. If I name my stream, other streams' blocks cost me only the blocks of mine that they overwrote.
 
 ## Other rules
 - A record may be empty. One that's larger than a block starts a new block, and its last part shares a block with the records after it.
@@ -28,4 +29,4 @@
 - If bytes are added to a stream or dropped from it, its index counts as damaged, and has to be rebuilt.
 - A stream that was cut short ends at its last whole block, whatever comes after the cut. Bytes there of a record that never ended can be read by offset, but aren't a record.
 - If blocks are out of order or repeated, a rebuild keeps as many as are in order. The rest count as damaged. `complete` only says that the stream's end was found, and not that nothing was lost.
-- A rebuild keeps one stream's blocks, and ignores any other's. That's the stream of the first intact header, unless another has more blocks and is missing some of its start, but no more of it than the first is.
+- A rebuild keeps one stream's blocks, and ignores any other's. If none is named, that's the stream of the first intact header, unless another has more blocks and is missing some of its start, but no more of it than the first is.

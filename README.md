@@ -41,7 +41,7 @@ To read a file, write `Reader.open(io.open(path))`, and grant the package `may u
 | `Reader.open(source)` | Reads the index's top level. `size()`, `record_count()` and `stream_id()` come from that. |
 | `read(offset, size)` | Returns a range of the original. `read_with` passes it to a closure in pieces instead. |
 | `record(number)` | Returns a record, counting from 0. `record_range` returns where it is instead. |
-| `rebuild_index(source)` | Makes a new index from the block headers. Append it to the stream, or pass it to `Reader.open_with_index`. |
+| `rebuild_index(source, stream_id)` | Makes a new index from the block headers. Append it to the stream, or pass it to `Reader.open_with_index`. The id is optional, and names the stream that you want, wherever it lies in the file. |
 
 A read fails with `:out_of_range`, `:damaged_index`, `:damaged_block(bytes, records)` or the source's own failure, and the reader can still be used afterward. Checksums catch accidents, but not forgery.
 

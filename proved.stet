@@ -275,11 +275,11 @@ pub fn reading_a_record_is_safe(edit reader: Reader<InMemory>, number: Int) {
   _ = reader.record(number) catch _ { return }
 }
 
-pub fn rebuilding_is_safe(stream: InMemory) {
+pub fn rebuilding_is_safe(stream: InMemory, stream_id: u32?) {
   claim never panics
   claim terminates
 
-  _ = rebuild_index(stream) catch _ { return }
+  _ = rebuild_index(stream, stream_id) catch _ { return }
 }
 
 pub fn a_read_keeps_to_its_range(edit reader: Reader<InMemory>, offset: Int, size: Int) {

@@ -8,7 +8,8 @@ pub data Range { start: Size, end: Size }
 // - `out_of_range`: the stream doesn't have all that was asked for.
 // - `damaged_index`: the index is missing or damaged, or this isn't a stream at all.
 // - `damaged_block`: a block is damaged. It held these bytes, and these records ended in it.
-// - `no_blocks`: there's no intact block header to rebuild an index from.
+// - `no_blocks`: there's no intact block header to rebuild an index from, or none with the id
+//   that was named.
 pub type Error =
   | out_of_range
   | damaged_index

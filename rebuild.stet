@@ -16,15 +16,19 @@ data Found { position: Size, header: block.Header }
 // Rebuilds the index of a stream whose own is damaged or was never written. It decodes nothing, and
 // fetches only the headers, unless it has to search past damage. What can't be found keeps its
 // offsets and record numbers, and a read of it fails with `damaged_block`.
-pub fn rebuild_index<S: Source>(source: S) -> Rebuilt fails Error | S.Failure {
+//
+// With a `stream_id`, it rebuilds that stream wherever it lies, and any other's blocks count as
+// damage.
+pub fn rebuild_index<S: Source>(source: S, stream_id: u32? = none) -> Rebuilt
+    fails Error | S.Failure {
   size = source.stream_size()
-  first = search(source, 0, size) else fail Error.no_blocks
+  first = search(source, 0, size, found => found.matches(stream_id)) else fail Error.no_blocks
   var builder = index.Builder.new()
-  var blocks = walk(source, size, first, edit builder), is_complete = false
+  var blocks = walk(source, size, stream_id, first, edit builder), is_complete = false
 
   // What's left may be in any order, and needn't all be this stream's.
-  stream_id = choose_stream(first, blocks)
-  blocks.retain(found => found.header.stream_id == stream_id and found.comes_after(builder.end))
+  chosen = choose_stream(first, blocks)
+  blocks.retain(found => found.header.stream_id == chosen and found.comes_after(builder.end))
   prove end_within(blocks, size)
   drop_leftovers(edit blocks)
   prove end_within(blocks, size)
@@ -42,14 +46,19 @@ pub fn rebuild_index<S: Source>(source: S) -> Rebuilt fails Error | S.Failure {
   }
 
   add_gap(edit builder, index.Point { ..builder.end, position: size })
-  bytes = builder.finish(stream_id)
+  bytes = builder.finish(chosen)
   if is_complete { :complete(bytes) } else { :cut_short(bytes) }
 }
 
 // Goes through the source's whole blocks. Those with data or records that come before any damage
 // go straight into the index, which takes far less memory. It returns the others.
-fn walk<S: Source>(source: S, size: Size, first: Found, edit builder: index.Builder) -> List<Found>
-    fails S.Failure {
+fn walk<S: Source>(
+  source: S,
+  size: Size,
+  named: u32?,
+  first: Found,
+  edit builder: index.Builder,
+) -> List<Found> fails S.Failure {
   require first.position <= size, builder.end.position <= size
 
   claim if succeeds { builder.end.position <= size and end_within(result, size) }
@@ -65,7 +74,7 @@ fn walk<S: Source>(source: S, size: Size, first: Found, edit builder: index.Buil
     next = if is_in_place and found.header.is_end() {
       none
     } else {
-      next_header(source, size, found)
+      next_header(source, size, named, found)
     }
 
     if not is_whole(source, size, found, next) { continue }
@@ -139,8 +148,10 @@ fn longest_rising(values: [Int]) -> List<Size> {
   picked
 }
 
-// Returns the header of the block that follows on from `found`, or else the next intact one.
-fn next_header<S: Source>(source: S, size: Size, found: Found) -> Found? fails S.Failure {
+// Returns the header of the block that follows on from `found`, or else the next intact one. If a
+// stream is named, it has to be that stream's.
+fn next_header<S: Source>(source: S, size: Size, named: u32?, found: Found) -> Found?
+    fails S.Failure {
   claim if succeeds and result is some(next) { found.position < next.position <= size }
 
   position = found.end().position
@@ -150,7 +161,7 @@ fn next_header<S: Source>(source: S, size: Size, found: Found) -> Found? fails S
   }
 
   // The search starts inside this block, since some of its bytes may have been dropped.
-  search(source, found.position + 1, size)
+  search(source, found.position + 1, size, later => later.matches(named))
 }
 
 // Whether all of a block was written. It was if its successor starts where it ends, and otherwise
@@ -177,8 +188,9 @@ fn header_at<S: Source>(source: S, position: Size, size: Size) -> block.Header? 
   block.Header.parse(try source.fetch(position, block.header_size))
 }
 
-// Returns the first intact header from `start` on.
-fn search<S: Source>(source: S, start: Size, size: Size) -> Found? fails S.Failure {
+// Returns the first intact header from `start` on that's wanted.
+fn search<S: Source>(source: S, start: Size, size: Size, is_wanted: fn(Found) -> Bool) -> Found?
+    fails S.Failure {
   claim if succeeds and result is some(found) { start <= found.position <= size }
 
   for position in start..size by search_window {
@@ -191,7 +203,8 @@ fn search<S: Source>(source: S, start: Size, size: Size) -> Found? fails S.Failu
     while window[at..].find_bytes(block.marker) is some(skipped) {
       at += skipped
       if block.Header.parse(window[at..]) is some(header) {
-        return Found { position: position + at, header }
+        found = Found { position: position + at, header }
+        if is_wanted(found) { return found }
       }
 
       at += block.marker.size
@@ -222,6 +235,9 @@ fn Found.end(self) -> index.Point {
     record: @header.place.first_record + @header.record_count,
   }
 }
+
+// Whether it's a block of the stream that's named. If none is, any block matches.
+fn Found.matches(self, named: u32?) -> Bool { named is none or named == @header.stream_id }
 
 // Whether it comes after the point, both in the source and in the original.
 fn Found.comes_after(self, point: index.Point) -> Bool { point.is_at_or_before(@start()) }

@@ -5,16 +5,18 @@ import ./samples {
   RecordSize, Sample, SmallBlockSize, StoredBlock, blocks_of, sample_of, small_sample, text_sample,
 }
 
-fn rebuild(stream: [u8]) -> Rebuilt { rebuild_index(InMemory { bytes: stream }) }
+pub fn rebuild(stream: [u8], stream_id: u32? = none) -> Rebuilt {
+  rebuild_index(InMemory { bytes: stream }, stream_id)
+}
 
-fn recover(stream: [u8]) -> Reader<InMemory> {
-  match rebuild(stream) {
+pub fn recover(stream: [u8], stream_id: u32? = none) -> Reader<InMemory> {
+  match rebuild(stream, stream_id) {
     :complete(index) | :cut_short(index) =>
       Reader.open_with_index(InMemory { bytes: stream }, index)
   }
 }
 
-fn without_index(sample: Sample) -> List<u8> {
+pub fn without_index(sample: Sample) -> List<u8> {
   copy sample.stream[..blocks_of(sample.stream).last()?.end_position else 0]
 }
 

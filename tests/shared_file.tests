@@ -1,0 +1,183 @@
+// Rebuilding a file that has the blocks of several streams.
+
+import crc
+import random
+import seekable { InMemory, Reader }
+import ./rebuild { rebuild, recover, without_index }
+import ./samples { Sample, StoredBlock, blocks_of, sample_of }
+
+fn padded(text: Str) -> List<u8> { text.pad_end(100).into_bytes() }
+
+// Ten records, each in a block of its own: `first`, and then "NAME 1" to "NAME 9".
+fn log_of(first: Str, name: Str, stream_id: u32) -> Sample {
+  records = List.filled_by(10, n => if n == 0 { padded(first) } else { padded("{name} {n}") })
+  sample_of(records.join([]), List.filled(10, Size(100)), 100, stream_id)
+}
+
+fn stream_a() -> Sample { log_of("a 0", "a", 1) }
+fn stream_b() -> Sample { log_of("b 0", "b", 2) }
+
+fn first_blocks(sample: Sample, count: Size) -> [u8] {
+  sample.stream[..blocks_of(sample.stream)[count].position]
+}
+
+fn overwritten(file: [u8], at: Size, piece: [u8]) -> List<u8> {
+  concat([file[..at], piece, file[min(at + piece.size, file.size)..]])
+}
+
+fn new_log_over_old() -> List<u8> {
+  overwritten(
+    without_index(log_of("header", "old", 1)),
+    0,
+    first_blocks(log_of("header", "new", 2), 4),
+  )
+}
+
+fn b_over_the_start_of_a() -> List<u8> {
+  overwritten(without_index(stream_a()), 0, first_blocks(stream_b(), 2))
+}
+
+fn a_and_then_b() -> List<u8> { stream_a().stream + stream_b().stream }
+
+test "a new log that's named gets none of the old one's records" {
+  expect rebuild(new_log_over_old(), 2) is :cut_short(_)
+  var reader = recover(new_log_over_old(), 2)
+  expect reader.record_count() == 4 and reader.record(3) == padded("new 3")
+  expect reader.record(4) fails :out_of_range
+}
+
+test "a stream that's named is found behind another's first blocks" {
+  expect rebuild(b_over_the_start_of_a(), 1) is :complete(_)
+  var reader = recover(b_over_the_start_of_a(), 1)
+  expect reader.record_count() == 10
+  for number in 0..2 { expect reader.record(number) fails :damaged_block(_, _) }
+  for number in 2..10 { expect reader.record(number) == padded("a {number}") }
+}
+
+test "either of two joined streams can be named" {
+  (stream_id, name) = each((u32(1), "a"), (2, "b"))
+  :complete(index) = rebuild(a_and_then_b(), stream_id) else panic("its end is there")
+  var reader = Reader.open(InMemory { bytes: a_and_then_b() + index })
+  expect reader.stream_id() == stream_id and reader.record_count() == 10 and reader.size() == 1000
+  for number in 0..10 { expect reader.record(number) == padded("{name} {number}") }
+}
+
+test "an id that no header has gives no blocks" {
+  expect rebuild(each(a_and_then_b(), stream_a().stream), each(u32(0), 3)) fails :no_blocks
+}
+
+test "the lowest and the highest id are kept, with the index or without it" {
+  (sample, stream_id) = each(
+    (sample_of("", [], 100, 0), u32(0)),
+    (sample_of("x", [1], 100, 4_294_967_295), u32(4_294_967_295)),
+  )
+  expect Reader.open(InMemory { bytes: sample.stream }).stream_id() == stream_id
+  var reader = recover(without_index(sample), each(none, some(stream_id)))
+  expect reader.stream_id() == stream_id and reader.record_count() == sample.record_count()
+  expect reader.read(0, reader.size()) == sample.original
+}
+
+test "a file that still ends in an older stream's index opens with that stream's id" {
+  file = overwritten(stream_a().stream, 0, first_blocks(stream_b(), 2))
+  var reader = Reader.open(InMemory { bytes: file })
+  expect reader.stream_id() == 1 and reader.record(2) == padded("a 2")
+  expect reader.record(0) fails :damaged_block(_, _)
+}
+
+// Blocks of random bytes, which are at the same positions in any stream with the same block size.
+fn noise(stream_id: u32, block_size: Size, block_count: Size) -> Sample {
+  var rng = random.new(stream_id)
+  sizes = List.filled(block_count, block_size)
+  sample_of(rng.bytes(block_size * block_count), sizes, block_size, stream_id)
+}
+
+test "a stream that's named is found inside another's block, which is all that the other loses" {
+  (outer, inner) = (noise(1, 2000, 3), noise(2, 10, 3))
+  file = overwritten(outer.stream, blocks_of(outer.stream)[1].position + 500, inner.stream)
+  var reader = recover(file, 2)
+  expect reader.read(0, reader.size()) == inner.original
+
+  reader = recover(file, 1)
+  expect reader.record(0) == outer.record(0) and reader.record(2) == outer.record(2)
+  expect reader.record(1) fails :damaged_block(_, _)
+}
+
+type Extent = whole | start | end | middle
+type Landing = after_the_rest | at_the_start | at_a_block | anywhere
+
+// A stream of its own, some of which is written to a file that may have others.
+data Write { block_size: Size, extent: Extent, landing: Landing }
+  where block_size == 10 or block_size == 100 or block_size == 700
+
+type Writes = List<Write> where 1 <= it.size <= 4
+
+// Returns the file, and the streams, whose ids count from 0.
+fn file_after(writes: Writes, seed: u16) -> (List<u8>, List<Sample>) {
+  var file = List<u8>(), samples = List<Sample>(), rng = random.new(seed)
+  for stream_id, write in writes {
+    sample = noise(u32(stream_id), write.block_size, rng.below(8))
+    size = sample.stream.size
+    from = if write.extent is :whole | :start { 0 } else { rng.below(size) }
+    to = if write.extent is :whole | :end { size } else { from + rng.below(size - from + 1) }
+    at = match write.landing {
+      :after_the_rest => file.size
+      :at_the_start => 0
+      :at_a_block => rng.choice(headers_in(file).map(header => header.position)) else 0
+      :anywhere => rng.below(file.size + 1)
+    }
+
+    file = overwritten(file, at, sample.stream[from..to])
+    samples.push(sample)
+  }
+
+  (file, samples)
+}
+
+data Header { position: Size, stream_id: u32 }
+
+// Finds the intact headers by the format's description alone.
+fn headers_in(file: [u8]) -> List<Header> {
+  file.find_all_bytes([0xf5, 'S', 'e', 'K', 0xc1, 1])
+    .filter(
+      at => at + 57 <= file.size and file.load_le32(at + 6) == crc.crc32c(0, file[at + 10..at + 57])
+    )
+    .map(at => Header { position: at, stream_id: file.load_le32(at + 10) })
+}
+
+// Whether the file has this block's header, and the next block's just where this one ends.
+fn is_followed(block: StoredBlock, sample: Sample, file: [u8]) -> Bool {
+  next_header = sample.stream.slice(block.end_position, block.end_position + 57) else return false
+  at = file.find_bytes(sample.stream[block.position..block.position + 57]) else return false
+  file.find_bytes(next_header) == at + block.end_position - block.position
+}
+
+test "a stream that's named keeps each block that no other overwrote, and gets none of theirs" (
+  writes: Writes,
+  seed: u16,
+) {
+  (file, samples) = file_after(writes, seed)
+  for number, sample in samples {
+    stream_id = u32(number)
+    if not headers_in(file).any(header => header.stream_id == stream_id) {
+      expect rebuild(file, stream_id) fails :no_blocks
+      continue
+    }
+
+    blocks = blocks_of(sample.stream)
+    kept = blocks.filter(block => file.contains(sample.stream[block.position..block.end_position]))
+    expect (rebuild(file, stream_id) is :complete(_)) == (kept.last() == blocks.last())
+    var reader = recover(file, stream_id)
+    expect reader.stream_id() == stream_id
+
+    // A block that's followed by the next one's header was all written, even if it's damaged now.
+    last = blocks.last_where(block => kept.has(block) or is_followed(block, sample, file))
+    expect reader.size() == (last?.end else 0)
+    for record in 0..reader.record_count() {
+      if kept.has(blocks[record]) {
+        expect reader.record(record) == sample.record(record)
+      } else {
+        expect reader.record(record) fails :damaged_block(_, _)
+      }
+    }
+  }
+}
