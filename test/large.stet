@@ -62,6 +62,25 @@ fn largest_blocks(path: Path) {
   }
 }
 
+// Only its checksum can show that the last block before a cut is whole.
+fn cut_after_largest_blocks() {
+  block_size = 1 << 24
+  var rng = random.new(3), writer = Writer.new(block_size), stream = List<u8>()
+  records = List.filled_by(4, _ => rng.bytes(block_size))
+  for bytes in records { writer.write_record(bytes, edit stream) }
+  writer.flush(edit stream)
+  fourth_block = stream.size
+  writer.finish(edit stream)
+  stream.truncate(fourth_block + 10)
+
+  :cut_short(index) = seekable.rebuild_index(InMemory { bytes: stream }) else panic("an end")
+  var reader = Reader.open_with_index(InMemory { bytes: stream }, index)
+  check(reader.record_count() == 3, "the number of large records before a cut")
+  for number, bytes in records[..3] {
+    check(reader.record(number) == bytes, "large record {number} before a cut")
+  }
+}
+
 // Only a built program has several cores. Flushing often keeps the writer to one.
 fn same_on_any_cores() {
   var rng = random.new(2)
@@ -94,5 +113,6 @@ fn same_on_any_cores() {
 fn main() {
   same_on_any_cores()
   past_four_gibibytes()
+  cut_after_largest_blocks()
   io.with_temp_folder(folder => largest_blocks("{folder}/stream"))
 }

@@ -81,6 +81,27 @@ test "a stream that's cut short anywhere keeps its whole blocks" {
   }
 }
 
+test "the last whole block before a cut is kept, however large" {
+  var rng = random.new(1)
+  sample = sample_of(rng.bytes(120_000), List.filled(4, Size(30_000)), seekable.default_block_size)
+  cut = sample.stream[..blocks_of(sample.stream)[3].position + 10]
+  expect rebuild(cut) is :cut_short(_)
+  var reader = recover(cut)
+  expect reader.record_count() == 3
+  for number in 0..3 { expect reader.record(number) == sample.record(number) }
+}
+
+test "a block of empty records isn't taken for the stream's end" {
+  sample = text_sample(List.filled(12_288, Size(0)), seekable.default_block_size)
+  blocks = blocks_of(sample.stream)
+  var stream = copy sample.stream[..blocks[2].end_position]
+  stream[..blocks[0].end_position].fill(0)
+  expect rebuild(stream) is :cut_short(_)
+  var reader = recover(stream)
+  expect reader.record_count() == 12_288 and reader.record(4096).is_empty()
+  expect reader.record(4095) fails :damaged_block(_, _)
+}
+
 test "a stream that was cut short can be repaired twice" {
   sample = text_sample([40, 40, 40], 40)
   cut = sample.stream[..blocks_of(sample.stream)[2].end_position - 5]

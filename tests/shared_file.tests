@@ -91,6 +91,17 @@ fn noise(stream_id: u32, block_size: Size, block_count: Size) -> Sample {
   sample_of(rng.bytes(block_size * block_count), sizes, block_size, stream_id)
 }
 
+test "a block that was only partly written is left out, even if another stream's follows on" {
+  (earlier, later) = (noise(1, 100, 10), noise(2, 100, 10))
+  expect blocks_of(earlier.stream) == blocks_of(later.stream)
+  file =
+    overwritten(earlier.stream, 0, later.stream[..blocks_of(later.stream)[4].end_position - 20])
+  expect rebuild(file, 2) is :cut_short(_)
+  var reader = recover(file, 2)
+  expect reader.record_count() == 4 and reader.record(3) == later.record(3)
+  expect reader.record(4) fails :out_of_range
+}
+
 test "a stream that's named is found inside another's block, which is all that the other loses" {
   (outer, inner) = (noise(1, 2000, 3), noise(2, 10, 3))
   file = overwritten(outer.stream, blocks_of(outer.stream)[1].position + 500, inner.stream)
