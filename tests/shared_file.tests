@@ -39,6 +39,18 @@ fn b_over_the_start_of_a() -> List<u8> {
 
 fn a_and_then_b() -> List<u8> { stream_a().stream + stream_b().stream }
 
+test "a rebuild doesn't choose between a new log and the old one under it" {
+  expect rebuild(new_log_over_old()) fails _
+}
+
+test "a rebuild doesn't take another stream's first blocks for the stream" {
+  expect rebuild(b_over_the_start_of_a()) fails _
+}
+
+test "a rebuild doesn't drop the second of two joined streams" {
+  expect rebuild(a_and_then_b()) fails _
+}
+
 test "a new log that's named gets none of the old one's records" {
   expect rebuild(new_log_over_old(), 2) is :cut_short(_)
   var reader = recover(new_log_over_old(), 2)
