@@ -204,3 +204,30 @@ test "a stream that's named keeps each block that no other overwrote, and gets n
     }
   }
 }
+
+// Whether a header is inside another's block, and the next header of that block's stream is in its
+// place. A rebuild steps over such a block without reading it (NOTES.md).
+fn is_hidden(header: Header, file: [u8], samples: [Sample]) -> Bool {
+  samples.any(sample => blocks_of(sample.stream).any(block => {
+    at = file.find_bytes(sample.stream[block.position..block.position + 57]) else return false
+    at < header.position < at + block.end_position - block.position
+      and is_followed(block, sample, file)
+  }))
+}
+
+test "with no id named, a file is rebuilt only if it has one stream" (writes: Writes, seed: u16) {
+  (file, samples) = file_after(writes, seed)
+  headers = headers_in(file)
+  first = headers.first() else {
+    expect rebuild(file) fails :no_blocks
+    return
+  }
+
+  if headers.any(
+    other => other.stream_id != first.stream_id and not is_hidden(other, file, samples)
+  ) {
+    expect rebuild(file) fails _
+  } else {
+    expect rebuild(file) == rebuild(file, first.stream_id)
+  }
+}
