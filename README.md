@@ -45,7 +45,17 @@ To read a file, write `Reader.open(io.open(path))`, and grant the package `may u
 
 A read fails with `:out_of_range`, `:damaged_index`, `:damaged_block(bytes, records)` or the source's own failure, and the reader can still be used afterward. Checksums catch accidents, but not forgery.
 
-Write each stream to a new or empty file. After a crash, a rebuild can take an older stream's leftover blocks for the new one's, if the two start with the same block.
+## Streams that share a file
+A file can end up with the blocks of several streams, as when a new one is written over an old one, or two are joined.
+
+- `rebuild_index(source, stream_id: 2)` rebuilds that stream, and any other's blocks count as damage. It fails with `:no_blocks` if no intact header has that id.
+- `rebuild_index(source)` fails with `:several_streams(streams)` if it finds intact headers with more than one id, even after a stream's end. The list is in the order that the streams first appear. Each has its `id`, the `position` of its first intact header, and its `header_count`, which includes the empty block at its end.
+
+There are two limits:
+- **Streams with the same id can't be told apart,** and by default two have the same id if their first blocks have the same data. So if you reuse a file or a device, give each stream a new id, as in `Writer.new(stream_id: 2)`.
+- **A file that still ends in an older stream's intact index opens as that stream.** The reader's `stream_id()` shows which one you have.
+
+To stay quick, a rebuild doesn't read a block's data if its header and the next one's are in place. So with no id, it doesn't notice another stream that lies wholly inside such data. The block that it overwrote fails as damaged, and naming the inner stream finds it.
 
 ## The demo
 demo/main.stet is a command that uses the package on files, with each line as a record.
@@ -59,7 +69,7 @@ demo/main.stet is a command that uses the package on files, with each line as a 
     tmp/demo repair tmp/numbers.sk
 
 ## The format
-A stream is its blocks, an empty block that marks their end, and a two-level index. A block has a 57-byte header that says where it belongs, a table of its records, and its packed data. A block of 1 to 64 KiB is packed in 8 KiB segments that can each be unpacked alone, and any other in LZ4's block format. The index takes about 7 bytes for each block, in pages of 128 blocks. A reader keeps the top level, one block, and up to 1,024 pages of 1.5 KB each in memory. A rebuild takes about 130 bytes for each block after the first damage. The top of each file in format/ has the details.
+A stream is its blocks, an empty block that marks their end, and a two-level index. A block has a 57-byte header that says where it belongs, a table of its records, and its packed data. A block of 1 to 64 KiB is packed in 8 KiB segments that can each be unpacked alone, and any other in LZ4's block format. The index takes about 7 bytes for each block, in pages of 128 blocks. A reader keeps the top level, one block, and up to 1,024 pages of 1.5 KB each in memory. A rebuild takes about 130 bytes for each block after the first damage, or for all of them if the stream isn't at the file's start. The top of each file in format/ has the details.
 
 Streams from before there were segments are still read. But that version of the package takes the newer blocks for damaged ones, so update readers before writers.
 
@@ -125,4 +135,6 @@ Each codec, the block and the index has a spec function, `spells`, that says wha
 - That damage to the index, or to several bytes of a block, is noticed. A checksum can miss that, about once in 2^32.
 - Which failure a read gives, and what it says was lost.
 - That a rebuilt index is the same as the lost one, and keeps every intact block when one is overwritten, shortened, lengthened or dropped, even across a gap of over 4 GiB.
-- That a rebuild leaves out a block that was only partly written, keeps as many misplaced blocks as are in order, and ignores a stray piece from late in another stream. NOTES.md has the cases where it can pick another stream's blocks.
+- That a rebuild leaves out a block that was only partly written, keeps a whole one of any size, keeps as many misplaced blocks as are in order, and says `complete` only if it found the end.
+- That a stream which is named keeps every block that no other overwrote, and gets none of theirs.
+- That a rebuild with no id refuses a file of several streams, and what it lists.

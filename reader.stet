@@ -10,11 +10,14 @@ pub data Range { start: Size, end: Size }
 // - `damaged_block`: a block is damaged. It held these bytes, and these records ended in it.
 // - `no_blocks`: there's no intact block header to rebuild an index from, or none with the id
 //   that was named.
+// - `several_streams`: a rebuild has to be told which of these is meant. They're in the order that
+//   they first appear.
 pub type Error =
   | out_of_range
   | damaged_index
   | damaged_block(bytes: Range, records: Range)
   | no_blocks
+  | several_streams(List<FoundStream>)
 
 Error is Shown {
   fn text(self) -> Text {
@@ -23,6 +26,8 @@ Error is Shown {
       :damaged_index => "the stream's index is missing or damaged"
       :damaged_block(bytes, _) => "the block with bytes {bytes.start}..{bytes.end} is damaged"
       :no_blocks => "no block of a seekable stream was found"
+      :several_streams(streams) =>
+        "blocks of {streams.size} streams were found, so name one by its id"
     }
   }
 }

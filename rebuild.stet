@@ -8,6 +8,10 @@ part of seekable
 //   found.
 pub type Rebuilt = complete(List<u8>) | cut_short(List<u8>)
 
+// One of several streams in a source: its id, the position of its first intact header, and how many
+// intact headers it has, counting that of the empty block at its end.
+pub data FoundStream { id: u32, position: Size, header_count: Size }
+
 // How much is fetched at a time to look for a header.
 const search_window = 16 << 10
 
@@ -18,7 +22,8 @@ data Found { position: Size, header: block.Header }
 // offsets and record numbers, and a read of it fails with `damaged_block`.
 //
 // With a `stream_id`, it rebuilds that stream wherever it lies, and any other's blocks count as
-// damage.
+// damage. With none, it searches past the stream's end too, and fails with `several_streams` if it
+// finds a header with another id.
 pub fn rebuild_index<S: Source>(source: S, stream_id: u32? = none) -> Rebuilt
     fails Error | S.Failure {
   size = source.stream_size()
@@ -26,9 +31,8 @@ pub fn rebuild_index<S: Source>(source: S, stream_id: u32? = none) -> Rebuilt
   var builder = index.Builder.new()
   var blocks = walk(source, size, stream_id, first, edit builder), is_complete = false
 
-  // What's left may be in any order, and needn't all be this stream's.
-  chosen = choose_stream(first, blocks)
-  blocks.retain(found => found.header.stream_id == chosen and found.comes_after(builder.end))
+  // What's left may be in any order.
+  blocks.retain(found => found.comes_after(builder.end))
   prove end_within(blocks, size)
   drop_leftovers(edit blocks)
   prove end_within(blocks, size)
@@ -46,23 +50,25 @@ pub fn rebuild_index<S: Source>(source: S, stream_id: u32? = none) -> Rebuilt
   }
 
   add_gap(edit builder, index.Point { ..builder.end, position: size })
-  bytes = builder.finish(chosen)
+  bytes = builder.finish(first.header.stream_id)
   if is_complete { :complete(bytes) } else { :cut_short(bytes) }
 }
 
-// Goes through the source's whole blocks. Those with data or records that come before any damage
-// go straight into the index, which takes far less memory. It returns the others.
+// Goes through the whole blocks of the stream that `first` is in. Those with data or records that
+// come before any damage go straight into the index, which takes far less memory. It returns the
+// others.
 fn walk<S: Source>(
   source: S,
   size: Size,
   named: u32?,
   first: Found,
   edit builder: index.Builder,
-) -> List<Found> fails S.Failure {
+) -> List<Found> fails Error | S.Failure {
   require first.position <= size, builder.end.position <= size
 
   claim if succeeds { builder.end.position <= size and end_within(result, size) }
 
+  stream_id = first.header.stream_id
   var others = List<Found>(), next: Found? = first
   while next is some(found) {
     // Whatever a header says, nothing that's kept runs past the end of the source.
@@ -70,11 +76,18 @@ fn walk<S: Source>(
     invariant next is none or (next is some(ahead) and ahead.position <= size)
     decreases if next is some(ahead) { size + 1 - ahead.position } else { 0 }
 
-    is_in_place = found.header.stream_id == first.header.stream_id and found.start() == builder.end
-    next = if is_in_place and found.header.is_end() {
-      none
-    } else {
+    if found.header.stream_id != stream_id {
+      fail Error.several_streams(list_streams(source, size))
+    }
+
+    is_in_place = found.start() == builder.end
+    next = if not (is_in_place and found.header.is_end()) {
       next_header(source, size, named, found)
+    } else if named is none {
+      // This stream has ended, but another may follow it.
+      search(source, found.position + 1, size, later => later.header.stream_id != stream_id)
+    } else {
+      none
     }
 
     if not is_whole(source, size, found, next) { continue }
@@ -93,22 +106,28 @@ spec fn end_within(blocks: [Found], size: Size) -> Bool {
   every found in blocks { found.position + found.header.stored_size() <= size }
 }
 
-// Returns the id of the stream that the source is meant to hold. That's the first header's, unless
-// it's a stray piece over the start of a stream that has more blocks.
-fn choose_stream(first: Found, blocks: [Found]) -> u32 {
-  var chosen = first.header.stream_id
-  if progress(first.start()) == 0 { return chosen }
+// Lists the streams in the order that they first appear. This reads the whole source.
+fn list_streams<S: Source>(source: S, size: Size) -> List<FoundStream> fails S.Failure {
+  var streams = Map<u32, FoundStream>()
+  for position in 0..size by search_window {
+    // No count overflows, since no two headers start at the same byte.
+    invariant every _, stream in streams { stream.header_count <= position }
 
-  var most = blocks.count(found => found.header.stream_id == chosen)
-  for stream_id, own in blocks.group_by(found => found.header.stream_id) {
-    // A stream that has its own start was appended. One that's further along is left over.
-    start = own[0].start()
-    if own.size > most and progress(start) > 0 and start.offset <= first.start().offset {
-      (chosen, most) = (stream_id, own.size)
+    window = Window.fetch(source, position, size) else break
+    var from = position
+    while window.first_header(from) is some(found) {
+      invariant position <= from <= position + search_window
+      invariant every _, stream in streams { stream.header_count <= from }
+      decreases position + search_window - from
+
+      id = found.header.stream_id
+      new = FoundStream { id, position: found.position, header_count: 0 }
+      streams.get_or_insert(id, new).header_count += 1
+      from = found.position + 1
     }
   }
 
-  chosen
+  streams.values()
 }
 
 // Drops what follows the stream's end and goes past it, which is left from a longer stream.
@@ -194,21 +213,53 @@ fn search<S: Source>(source: S, start: Size, size: Size, is_wanted: fn(Found) ->
   claim if succeeds and result is some(found) { start <= found.position <= size }
 
   for position in start..size by search_window {
-    // Windows overlap, so that a header which starts in one is all there.
-    window_size = min(search_window + block.header_size - 1, size - position)
-    window = try source.fetch(position, window_size)
-    if window.size > window_size { panic("a Source returned more bytes than it was asked for") }
+    window = try Window.fetch(source, position, size)
+    var from = position
+    while window.first_header(from) is some(found) {
+      decreases position + search_window - from
 
-    var at = 0
-    while window[at..].find_bytes(block.marker) is some(skipped) {
-      at += skipped
-      if block.Header.parse(window[at..]) is some(header) {
-        found = Found { position: position + at, header }
-        if is_wanted(found) { return found }
-      }
-
-      at += block.marker.size
+      if is_wanted(found) { return found }
+      from = found.position + 1
     }
+  }
+
+  none
+}
+
+// The source's bytes from `position` on. Windows overlap, so that a header which starts in the
+// first `search_window` bytes of one is all there.
+data Window { position: Size, bytes: List<u8> }
+  where bytes.size < search_window + block.header_size, position + bytes.size <= Size.largest()
+
+fn Window.fetch<S: Source>(source: S, position: Size, size: Size) -> Window? fails S.Failure {
+  require position <= size
+
+  claim if succeeds and result is some(window) {
+    window.position == position and position + window.bytes.size <= size
+  }
+
+  window_size = min(search_window + block.header_size - 1, size - position)
+  bytes = try source.fetch(position, window_size)
+  if bytes.size > window_size { panic("a Source returned more bytes than it was asked for") }
+  Window { position, bytes }
+}
+
+// Returns the first intact header from this position in the source on.
+fn Window.first_header(self, from: Size) -> Found? {
+  require @position <= from <= @position + @bytes.size
+
+  claim if result is some(found) {
+    from <= found.position <= @position + @bytes.size - block.header_size
+  }
+
+  var at = from - @position
+  while @bytes[at..].find_bytes(block.marker) is some(skipped) {
+    at += skipped
+    if block.Header.parse(@bytes[at..]) is some(header) {
+      return Found { position: @position + at, header }
+    }
+
+    at += block.marker.size
   }
 
   none

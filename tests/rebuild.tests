@@ -20,10 +20,12 @@ pub fn without_index(sample: Sample) -> List<u8> {
   copy sample.stream[..blocks_of(sample.stream).last()?.end_position else 0]
 }
 
+fn id_of(sample: Sample) -> u32 { sample.stream.load_le32(10) }
+
 // Every block but the lost ones reads as it was written, and so does every record outside them.
-fn expect_only_lost(sample: Sample, stream: [u8], lost: [StoredBlock]) {
-  expect rebuild(stream) is :complete(_)
-  var reader = recover(stream), first_record = 0
+fn expect_only_lost(sample: Sample, stream: [u8], lost: [StoredBlock], named: u32? = none) {
+  expect rebuild(stream, named) is :complete(_)
+  var reader = recover(stream, named), first_record = 0
   expect reader.size() == sample.original.size and reader.record_count() == sample.record_count()
   for block in blocks_of(sample.stream) {
     if not lost.has(block) {
@@ -214,8 +216,8 @@ test "two pieces that have changed places lose only their own blocks" {
 }
 
 // Every block that's still where it was written can be read, and no read of the others is wrong.
-fn expect_untouched_kept(sample: Sample, stream: [u8]) {
-  var reader = recover(stream)
+fn expect_untouched_kept(sample: Sample, stream: [u8], named: u32? = none) {
+  var reader = recover(stream, named)
   for block in blocks_of(sample.stream).filter(block => block.start < block.end) {
     (from, to) = (block.position, block.end_position)
     bytes = reader.read(block.start, block.end - block.start) catch _ {
@@ -304,8 +306,8 @@ test "blocks left over from an earlier stream in the same file are ignored" {
   later = text_sample([10, 10, 10], 10)
   written = blocks_of(later.stream)[1].end_position
   stream = concat([later.stream[..written], earlier.stream[written..]])
-  expect rebuild(stream) is :cut_short(_)
-  var reader = recover(stream)
+  expect rebuild(stream, id_of(later)) is :cut_short(_)
+  var reader = recover(stream, id_of(later))
   expect reader.read(0, reader.size()) == later.original[..20]
 }
 
@@ -315,7 +317,7 @@ test "a piece of another stream over the first block loses only that block" {
   (first, piece) = (blocks_of(sample.stream)[0], blocks_of(other.stream)[3])
   var stream = without_index(sample)
   stream.replace_range(0, first.end_position, other.stream[piece.position..piece.end_position])
-  expect_only_lost(sample, stream, [first])
+  expect_only_lost(sample, stream, [first], id_of(sample))
 }
 
 // A stream with nothing in common with the samples' text, and more of it.
@@ -337,7 +339,7 @@ test "a piece from late in another stream is never read, wherever it lands" (
   piece = other[from..].first_items(rng.below(stream.size / 4))
   at = each(0, rng.below(57), rng.below(stream.size - piece.size + 1))
   stream[at..at + piece.size].copy_from(piece)
-  expect_untouched_kept(sample, stream)
+  expect_untouched_kept(sample, stream, id_of(sample))
 }
 
 test "a larger stream after this one is never read, even if the first header is damaged" (
@@ -352,7 +354,7 @@ test "a larger stream after this one is never read, even if the first header is 
   // It was either appended, or in the file before this one was written over its start.
   stream.extend(if is_left_over { other[min(stream.size, other.size)..] } else { other[..] })
   stream[0] = 0
-  expect_only_lost(sample, stream, [blocks_of(sample.stream)[0]])
+  expect_only_lost(sample, stream, [blocks_of(sample.stream)[0]], id_of(sample))
 }
 
 test "a longer stream with the same first block adds nothing past the end" {

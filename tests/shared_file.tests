@@ -2,7 +2,7 @@
 
 import crc
 import random
-import seekable { InMemory, Reader }
+import seekable { FoundStream, InMemory, Reader }
 import ./rebuild { rebuild, recover, without_index }
 import ./samples { Sample, StoredBlock, blocks_of, sample_of }
 
@@ -39,16 +39,41 @@ fn b_over_the_start_of_a() -> List<u8> {
 
 fn a_and_then_b() -> List<u8> { stream_a().stream + stream_b().stream }
 
+// The streams that a rebuild with no id lists, or none of them if it doesn't refuse.
+fn refusal(file: [u8]) -> List<FoundStream> {
+  _ = rebuild(file) catch :several_streams(streams) { return streams }
+  []
+}
+
+fn listed(id: u32, position: Size, header_count: Size) -> FoundStream {
+  FoundStream { id, position, header_count }
+}
+
 test "a rebuild doesn't choose between a new log and the old one under it" {
-  expect rebuild(new_log_over_old()) fails _
+  written = first_blocks(log_of("header", "new", 2), 4).size
+  expect refusal(new_log_over_old()) == [listed(2, 0, 4), listed(1, written, 7)]
 }
 
 test "a rebuild doesn't take another stream's first blocks for the stream" {
-  expect rebuild(b_over_the_start_of_a()) fails _
+  expect refusal(b_over_the_start_of_a())
+    == [listed(2, 0, 2), listed(1, first_blocks(stream_a(), 2).size, 9)]
 }
 
 test "a rebuild doesn't drop the second of two joined streams" {
-  expect rebuild(a_and_then_b()) fails _
+  expect refusal(a_and_then_b()) == [listed(1, 0, 11), listed(2, stream_a().stream.size, 11)]
+}
+
+test "one header long after the end is found and counted once, wherever a search's window ends" {
+  (a, empty) = (stream_a().stream, without_index(sample_of("", [], 100, 2)))
+  for position in (16 << 10) - 60..(16 << 10) + a.size {
+    file = concat([a, a, List.filled(position - 2 * a.size, u8(0)), empty])
+    expect refusal(file) == [listed(1, 0, 22), listed(2, position, 1)]
+  }
+}
+
+test "one stream twice over isn't several" {
+  var reader = recover(stream_a().stream + stream_a().stream)
+  expect reader.stream_id() == 1 and reader.read(0, reader.size()) == stream_a().original
 }
 
 test "a new log that's named gets none of the old one's records" {
@@ -215,6 +240,17 @@ fn is_hidden(header: Header, file: [u8], samples: [Sample]) -> Bool {
   }))
 }
 
+fn streams_of(headers: [Header]) -> List<FoundStream> {
+  var streams = List<FoundStream>()
+  for header in headers {
+    id = header.stream_id
+    if streams.any(stream => stream.id == id) { continue }
+    streams.push(listed(id, header.position, headers.count(other => other.stream_id == id)))
+  }
+
+  streams
+}
+
 test "with no id named, a file is rebuilt only if it has one stream" (writes: Writes, seed: u16) {
   (file, samples) = file_after(writes, seed)
   headers = headers_in(file)
@@ -226,7 +262,7 @@ test "with no id named, a file is rebuilt only if it has one stream" (writes: Wr
   if headers.any(
     other => other.stream_id != first.stream_id and not is_hidden(other, file, samples)
   ) {
-    expect rebuild(file) fails _
+    expect refusal(file) == streams_of(headers)
   } else {
     expect rebuild(file) == rebuild(file, first.stream_id)
   }

@@ -48,3 +48,14 @@ test "a disk's failure isn't taken for damage, and the read can be tried again" 
   expect reader.record(1) fails io.Error { reason: :busy, .. }
   expect reader.record(1) == sample.record(1)
 }
+
+test "a rebuild of one stream reads little more than its headers" {
+  sample = text_sample(List.filled(10, Size(100_000)), 100_000)
+  io.save("stream", sample.stream)
+  named = each(none, some(sample.stream.load_le32(10)))
+  expect seekable.rebuild_index(io.open("stream"), named) is :complete(_)
+
+  // The first header is searched for in 16 KiB, and the others are where they should be.
+  total = Disk.read_at.calls.sum(call => if call.result is some(:ok(count)) { count } else { 0 })
+  expect 16 << 10 < total < 18 << 10 and sample.stream.size > 100_000
+}
