@@ -2,7 +2,7 @@
 
 import cli
 import io
-import seekable { Reader, Writer }
+import seekable { Error, Reader, Writer, rebuild_index }
 
 // Packs a file so that any part of it can be read quickly.
 data Demo { command: Command }
@@ -11,7 +11,7 @@ type Command =
   | pack(input: cli.File, stream: cli.File)  // compress a file
   | bytes(stream: cli.File, offset: Size, size: Size)  // print a range of the original
   | line(stream: cli.File, number: Size)  // print a line, counting from 0
-  | repair(stream: cli.File)  // append a new index to a stream that has lost its own
+  | repair(stream: cli.File, id: u32?)  // append a new index to a stream that has lost its own
 
 Demo is cli.Cli { command as "COMMAND" }
 
@@ -27,7 +27,7 @@ fn main() -> u8 {
       var reader = Reader.open(io.open(stream.path()))
       io.write_stdout(reader.record(number))
     }
-    :repair(stream) => repair(stream.path())
+    :repair(stream, id) => repair(stream.path(), id)
   }
 
   0
@@ -51,8 +51,16 @@ fn pack(input: Path, stream: Path) {
   })
 }
 
-fn repair(stream: Path) {
-  index = match seekable.rebuild_index(io.open(stream)) {
+fn repair(stream: Path, id: u32?) {
+  rebuilt = rebuild_index(io.open(stream), id) catch Error.several_streams(streams) {
+    for found in streams {
+      Log.line("id {found.id}: position {found.position}, headers {found.header_count}")
+    }
+
+    fail Error.several_streams(streams)
+  }
+
+  index = match rebuilt {
     :complete(bytes) => bytes
     :cut_short(bytes) => {
       Log.line("the stream was cut short, so only its start can be read")
