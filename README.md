@@ -121,10 +121,11 @@ proved.stet makes the real calls, and claims these for all inputs. Its readers r
 - A record's read fetches only the block where it ends and those that overlap its `record_range`, and asks them only for bytes in that range.
 - A decoder starts no step or LZ4 sequence once it has enough. It finishes the one that it's in, which in very repetitive data can be a whole block.
 - A block is only used if its size and both its checksums are right.
+- If a rebuild is given an id, a reader that's opened with its index has that id, and takes bytes and records only from blocks whose headers have it. Which of those blocks the rebuild finds is only tested.
 - A range read that succeeds returns exactly as many bytes as were asked for.
 - Opening a stream, reading a range or a record, and rebuilding an index never panic or loop forever.
 
-No proof covers running out of memory. The proofs about what a read returns need the stream's own index, undamaged, and so don't cover a rebuilt one.
+No proof covers running out of memory. The proofs that a read equals the original need the stream's own index, undamaged, and so don't cover a rebuilt one.
 
 Each codec, the block and the index has a spec function, `spells`, that says what its bytes stand for, and format/layout.stet joins those. The code that writes and the code that reads are each proved against them, with lemmas in format/proofs/. `stet prove` notes that some of reader.stet's claims are empty. That's in the programs that only read files, whose bytes a proof doesn't know. A program that imports the writer proves 13 of its claims again, which takes about 20 s the first time.
 
@@ -138,5 +139,5 @@ Each codec, the block and the index has a spec function, `spells`, that says wha
 - Which failure a read gives, and what it says was lost.
 - That a rebuilt index is the same as the lost one, and keeps every intact block when one is overwritten, shortened, lengthened or dropped, even across a gap of over 4 GiB.
 - That a rebuild leaves out a block that was only partly written, keeps a whole one of any size, keeps as many misplaced blocks as are in order, and says `complete` only if it found the end.
-- That a stream which is named keeps every block that no other overwrote, and gets none of theirs.
+- That a stream which is named keeps every block that no other overwrote.
 - That a rebuild with no id refuses a file of several streams, and what it lists.

@@ -63,7 +63,12 @@ fn reader_after(take stream: List<u8>, earlier: [Request]) -> Reader<InMemory> f
   }
 
   var reader = Reader.open(InMemory { bytes: stream })
-  for request in earlier {
+  make_requests(edit reader, earlier)
+  reader
+}
+
+inline fn make_requests(edit reader: Reader<InMemory>, requests: [Request]) {
+  for request in requests {
     match request {
       :range(offset, size) => {
         _ = reader.read(offset, size) catch _ {}
@@ -77,8 +82,6 @@ fn reader_after(take stream: List<u8>, earlier: [Request]) -> Reader<InMemory> f
       }
     }
   }
-
-  reader
 }
 
 // Any range read equals the same range of the original.
@@ -280,6 +283,24 @@ pub fn rebuilding_is_safe(stream: InMemory, stream_id: u32?) {
   claim terminates
 
   _ = rebuild_index(stream, stream_id) catch _ { return }
+}
+
+// Whatever else the file holds, a stream that's rebuilt by its id is read only from its own blocks.
+pub fn a_named_stream_gives_only_its_own_bytes(
+  take file: InMemory,
+  stream_id: u32,
+  requests: [Request],
+) -> u32 fails Error {
+  claim if succeeds { result == stream_id }
+  claim before Block.unpack(opened, _, _) { opened.header.stream_id == stream_id }
+  claim before Block.record_bounds(opened, _) { opened.header.stream_id == stream_id }
+
+  var reader = match rebuild_index(file, stream_id) {
+    :complete(index) | :cut_short(index) => Reader.open_with_index(file, index)
+  }
+
+  make_requests(edit reader, requests)
+  reader.stream_id()
 }
 
 pub fn a_read_keeps_to_its_range(edit reader: Reader<InMemory>, offset: Int, size: Int) {

@@ -41,6 +41,8 @@ pub type Reader<S: Source> { stream: Stream<S>, index: index.Index, current: blo
       if (old self).follows(layout) { @follows(layout) }
     }
   }
+  // It never holds another stream's block.
+  claim if @current is some(current) { current.header.stream_id == @index.stream_id }
 
 // Whether this is a reader of that stream, and all that it keeps in memory is right.
 internal spec fn Reader.follows(self, layout: Layout) -> Bool {
@@ -120,6 +122,10 @@ pub fn Reader.open_with_index(take source: S, take rebuilt: List<u8>) -> Reader<
     fails Error | S.Failure {
   claim every layout: Layout {
     if is_source_of(source, layout) and rebuilt.is_empty() { succeeds and result.follows(layout) }
+  }
+
+  claim every id: u32 {
+    if succeeds and index.ends_with_id(rebuilt, id) { result.stream_id() == id }
   }
 
   source_size = source.stream_size()

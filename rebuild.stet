@@ -26,6 +26,12 @@ data Found { position: Size, header: block.Header }
 // finds a header with another id.
 pub fn rebuild_index<S: Source>(source: S, stream_id: u32? = none) -> Rebuilt
     fails Error | S.Failure {
+  claim if succeeds and stream_id is some(id) {
+    match result {
+      :complete(bytes) | :cut_short(bytes) => index.ends_with_id(bytes, id)
+    }
+  }
+
   size = source.stream_size()
   first = search(source, 0, size, found => found.matches(stream_id)) else fail Error.no_blocks
   var builder = index.Builder.new()
@@ -208,9 +214,15 @@ fn header_at<S: Source>(source: S, position: Size, size: Size) -> block.Header? 
 }
 
 // Returns the first intact header from `start` on that's wanted.
-fn search<S: Source>(source: S, start: Size, size: Size, is_wanted: fn(Found) -> Bool) -> Found?
-    fails S.Failure {
-  claim if succeeds and result is some(found) { start <= found.position <= size }
+fn search<S: Source>(
+  source: S,
+  start: Size,
+  size: Size,
+  is_wanted: pure fn(Found) -> Bool,
+) -> Found? fails S.Failure {
+  claim if succeeds and result is some(found) {
+    start <= found.position <= size and is_wanted(found)
+  }
 
   for position in start..size by search_window {
     window = try Window.fetch(source, position, size)

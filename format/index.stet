@@ -167,6 +167,11 @@ spec fn is_trailer(bytes: [u8], top: [u8], stream_id: u32) -> Bool {
     and bytes[20..] == end_marker
 }
 
+// Whether these bytes end in a trailer with this id.
+pub spec fn ends_with_id(bytes: [u8], stream_id: u32) -> Bool {
+  bytes.size >= trailer_size and bytes.load_le32(bytes.size - trailer_size + 12) == stream_id
+}
+
 fn put_entry(start: Point, end: Point, edit out: List<u8>) {
   require start.is_at_or_before(end)
 
@@ -270,7 +275,7 @@ fn put_page(span: Span, page: [u8], edit pages: List<u8>, edit top: List<u8>) {
 // Returns the bytes that go after the last block.
 pub fn Builder.finish(take self, stream_id: u32) -> List<u8> {
   claim never panics
-  claim spells(result, stream_id, @points)
+  claim spells(result, stream_id, @points), ends_with_id(result, stream_id)
 
   (span, has_page) = (Span { start: @page_start, end: @end }, @page_entries > 0)
   Builder { pages: full_pages, top: full_top, page, .. } = take self
@@ -363,6 +368,8 @@ fn Index.from_top(top: [u8], trailer: Trailer) -> Index fails Damaged {
   claim every indexed: Indexed {
     if indexed.has_top(top, trailer) { succeeds and result.follows(indexed) }
   }
+
+  claim if succeeds { result.stream_id == trailer.stream_id }
 
   if trailer.top_checksum != crc.crc32c(0, top) { fail Damaged {} }
 
