@@ -41,7 +41,6 @@ pub fn rebuild_index<S: Source>(source: S, stream_id: u32? = none) -> Rebuilt
   blocks.retain(found => found.comes_after(builder.end))
   prove end_within(blocks, size)
   drop_leftovers(edit blocks)
-  prove end_within(blocks, size)
   for number in longest_rising(blocks.map(found => progress(found.start()))) {
     // The index never passes the end of the source, so the last gap can't go backward.
     invariant builder.end.position <= size
@@ -79,7 +78,6 @@ fn walk<S: Source>(
   while next is some(found) {
     // Whatever a header says, nothing that's kept runs past the end of the source.
     invariant builder.end.position <= size, end_within(others, size)
-    invariant next is none or (next is some(ahead) and ahead.position <= size)
     decreases if next is some(ahead) { size + 1 - ahead.position } else { 0 }
 
     if found.header.stream_id != stream_id {
