@@ -1,5 +1,5 @@
-// Runs the built package at sizes that the other tests can't reach: an original of over 4 GiB, and
-// the largest block, through a real file. It also packs on several cores, which they can't.
+// Runs the built package at sizes that the other tests can't reach: an original of over 4 GiB, the
+// largest block, and a file of very many streams. It also packs on several cores, which they can't.
 
 import io
 import random
@@ -81,6 +81,27 @@ fn cut_after_largest_blocks() {
   }
 }
 
+// Listing the streams, or finding the last, has to take time in proportion to the file's size.
+fn many_streams() {
+  stream_count = 300_000
+  var file = List<u8>(), expected = List<seekable.FoundStream>()
+  for number in reverse 0..stream_count {
+    expected.push(seekable.FoundStream { id: u32(number), position: file.size, header_count: 2 })
+    var writer = Writer.new(stream_id: u32(number))
+    writer.write_record("stream {number}", edit file)
+    writer.finish(edit file)
+  }
+
+  source = InMemory { bytes: file }
+  var listed = List<seekable.FoundStream>()
+  _ = seekable.rebuild_index(source) catch :several_streams(streams) { listed = streams }
+  check(listed == expected, "the list of streams")
+
+  :complete(index) = seekable.rebuild_index(source, 0) else panic("no end")
+  var reader = Reader.open_with_index(source, index)
+  check(reader.record_count() == 1 and reader.record(0) == "stream 0", "the last stream")
+}
+
 // Only a built program has several cores. Flushing often keeps the writer to one.
 fn same_on_any_cores() {
   var rng = random.new(2)
@@ -114,5 +135,6 @@ fn main() {
   same_on_any_cores()
   past_four_gibibytes()
   cut_after_largest_blocks()
+  many_streams()
   io.with_temp_folder(folder => largest_blocks("{folder}/stream"))
 }
