@@ -1,7 +1,7 @@
 # Notes
 
 ## Open questions about the spec
-- **Should a rebuild with no id read every byte of the file?** It's meant to notice another id anywhere, and also to stay as quick as it was for one stream, and it can't quite do both. It steps over a block's data if that block's header and the next one's are in place, so it misses another stream that lies wholly inside such blocks' data. It then rebuilds the outer stream, where those blocks fail as damaged. No read is wrong, and naming the inner stream finds it, but this is an exception to rule 7. Closing it makes every rebuild with no id read the whole file, which takes about four times as long at the default block size, and far longer with large blocks. To do that, call `list_streams` first in `rebuild_index`.
+- **Should a rebuild with no id read every byte of the file?** It's meant to notice another id anywhere, and also to stay as quick as it was for one stream, and it can't quite do both. It steps over a block's data if that block's header and the next one's are in place, so it misses another stream that lies wholly inside such blocks' data. It then rebuilds the outer stream, where those blocks fail as damaged. No read is wrong, and naming the inner stream finds it, but this is an exception to rule 7. Closing it makes every rebuild with no id read the whole file, which takes about five times as long at the default block size, and far longer with large blocks. To do that, call `list_streams` first in `rebuild_index`.
 
 ## Rules that must always hold
 1. A range or a record that I read is exactly what I wrote there. If it can't be, the read fails.

@@ -141,3 +141,4 @@ Each codec, the block and the index has a spec function, `spells`, that says wha
 - That a rebuild leaves out a block that was only partly written, keeps a whole one of any size, keeps as many misplaced blocks as are in order, and says `complete` only if it found the end.
 - That a stream which is named keeps every block that no other overwrote.
 - That a rebuild with no id refuses a file of several streams, and what it lists.
+- That a rebuild of one undamaged stream reads little more than its headers.

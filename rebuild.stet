@@ -23,7 +23,7 @@ data Found { position: Size, header: block.Header }
 //
 // With a `stream_id`, it rebuilds that stream wherever it lies, and any other's blocks count as
 // damage. With none, it searches past the stream's end too, and fails with `several_streams` if it
-// finds a header with another id.
+// finds a header with another id. It doesn't look inside a block whose successor is in place.
 pub fn rebuild_index<S: Source>(source: S, stream_id: u32? = none) -> Rebuilt
     fails Error | S.Failure {
   claim if succeeds and stream_id is some(id) {
