@@ -51,11 +51,10 @@ A file can end up with the blocks of several streams, as when a new one is writt
 - `rebuild_index(source, stream_id: 2)` rebuilds that stream, and any other's blocks count as damage. It fails with `:no_blocks` if no intact header has that id.
 - `rebuild_index(source)` fails with `:several_streams(streams)` if it finds intact headers with more than one id, even after a stream's end. The list is in the order that the streams first appear. Each has its `id`, the `position` of its first intact header, and its `header_count`, which includes the empty block at its end.
 
-There are two limits:
+There are three limits:
 - **Streams with the same id can't be told apart,** and by default two have the same id if their first blocks have the same data. So if you reuse a file or a device, give each stream a new id, as in `Writer.new(stream_id: 2)`.
 - **A file that still ends in an older stream's intact index opens as that stream.** The reader's `stream_id()` shows which one you have.
-
-To stay quick, a rebuild doesn't read a block's data if its header and the next one's are in place. So with no id, it doesn't notice another stream that lies wholly inside such data. The block that it overwrote fails as damaged, and naming the inner stream finds it.
+- **With no id, a stream that lies wholly inside another's block data may go unnoticed.** To stay quick, a rebuild doesn't read a block's data if its header and the next one's are in place. The block that it overwrote fails as damaged, and naming the inner stream finds it.
 
 ## The demo
 demo/main.stet is a command that uses the package on files, with each line as a record.
