@@ -37,6 +37,7 @@ To read a file, write `Reader.open(io.open(path))`, and grant the package `may u
 | `Writer.new(block_size, stream_id)` | Starts a stream. A block holds up to 32 KiB by default, and you can choose from 1 byte to 16 MiB. The id is any number from 0 to 4,294,967,295, and by default is a checksum of the first block's data. |
 | `write(bytes, edit out)`, `end_record(edit out)` | Add bytes to the current record, and end it. `write_record` does both. |
 | `flush(edit out)` | Writes the blocks that have ended. Otherwise they wait until there's about 512 KiB, to be packed on several cores. The current block stays in memory, even if it's exactly full. |
+| `make_safe(edit out)` | Writes every record that has ended, in whole blocks. The current block ends with the last of them, and a record that you're still writing stays open. |
 | `finish(edit out)` | Writes the last block and the index. |
 | `Reader.open(source)` | Reads the index's top level. `size()`, `record_count()` and `stream_id()` come from that. |
 | `read(offset, size)` | Returns a range of the original. `read_with` passes it to a closure in pieces instead. |

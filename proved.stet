@@ -6,7 +6,7 @@ import ./format/layout { Layout, Original }
 import ./seekable { BlockSize, Error, InMemory, Reader, Writer, rebuild_index }
 
 // A call of a writer's method. `save` is the caller moving what has come out somewhere else.
-pub type Call = write(List<u8>) | end_record | write_record(List<u8>) | flush | save
+pub type Call = write(List<u8>) | end_record | write_record(List<u8>) | flush | make_safe | save
 
 // A call of a reader's method, which may fail.
 pub type Request = range(Int, Int) | pieces(Int, Int) | record(Int) | record_range(Int)
@@ -21,7 +21,7 @@ spec fn input_of(calls: [Call]) -> Original {
     :write(bytes) => earlier.with_bytes(bytes)
     :end_record => earlier.with_boundary()
     :write_record(bytes) => earlier.with_bytes(bytes).with_boundary()
-    :flush | :save => earlier
+    :flush | :make_safe | :save => earlier
   }
 }
 
@@ -48,6 +48,7 @@ pub fn stream_of(block_size: BlockSize, stream_id: u32?, calls: [Call]) -> List<
       :end_record => writer.end_record(edit out)
       :write_record(bytes) => writer.write_record(bytes, edit out)
       :flush => writer.flush(edit out)
+      :make_safe => writer.make_safe(edit out)
       :save => saved.append(out.take())
     }
   }

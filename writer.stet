@@ -166,6 +166,18 @@ pub fn Writer.flush(edit self, edit out: List<u8>) {
   @batch.put(edit out)
 }
 
+// Writes every record that has ended, in whole blocks, so that no crash can lose them once you've
+// saved `out`. The current block ends with the last of them, and a record that's still being
+// written stays open.
+pub fn Writer.make_safe(edit self, edit out: List<u8>) {
+  claim never panics except [block.add_to_total]
+  claim batch.gain_the_same(old out, out, old @output(), @output())
+  claim @input() == old @input()
+
+  if not @ends.is_empty() { @end_block(@last_boundary(), edit out) }
+  @flush(edit out)
+}
+
 // Writes the last block and the index. Any bytes after the last record's end become one more
 // record.
 pub fn Writer.finish(take self, edit out: List<u8>) {
