@@ -33,58 +33,83 @@ pub fn rebuild_index<S: Source>(source: S, stream_id: u32? = none) -> Rebuilt
   }
 
   size = source.stream_size()
-  first = search(source, 0, size, found => found.matches(stream_id)) else fail Error.no_blocks
-  var builder = index.Builder.new()
-  var blocks = walk(source, size, stream_id, first, edit builder), is_complete = false
+  survey = Survey.of(source, size, stream_id)
+  end = survey.end_block()
+  var builder = take survey.builder
+  if end is some(found) { builder.add(found.end()) }
+  add_gap(edit builder, index.Point { ..builder.end, position: size })
+  bytes = builder.finish(survey.first.header.stream_id)
+  if end is not none { :complete(bytes) } else { :cut_short(bytes) }
+}
+
+// What's been found of a stream: its first intact header, its last whole block, and an index of all
+// that comes before the empty block at its end.
+type Survey { first: Found, last: Found? = none, builder: index.Builder = index.Builder.new() }
+
+fn Survey.of<S: Source>(source: S, size: Size, named: u32?) -> Survey fails Error | S.Failure {
+  claim if succeeds { result.first.matches(named) and result.is_within(size) }
+
+  first = search(source, 0, size, found => found.matches(named)) else fail Error.no_blocks
+  var survey = Survey { first }
+  var blocks = walk(source, size, named, edit survey)
 
   // What's left may be in any order.
-  blocks.retain(found => found.comes_after(builder.end))
+  blocks.retain(found => found.comes_after(survey.builder.end))
   prove end_within(blocks, size)
   drop_leftovers(edit blocks)
   for number in longest_rising(blocks.map(found => progress(found.start()))) {
     // The index never passes the end of the source, so the last gap can't go backward.
-    invariant builder.end.position <= size
-
-    found = blocks[number]
+    invariant survey.is_within(size), survey.first == first
 
     // Blocks can only overlap if they're from two streams with the same id.
-    if not found.comes_after(builder.end) { continue }
-    add_gap(edit builder, found.start())
-    builder.add(found.end())
-    is_complete = found.header.is_end()
+    if blocks[number].comes_after(survey.builder.end) { survey.add(blocks[number]) }
   }
 
-  add_gap(edit builder, index.Point { ..builder.end, position: size })
-  bytes = builder.finish(first.header.stream_id)
-  if is_complete { :complete(bytes) } else { :cut_short(bytes) }
+  survey
 }
 
-// Goes through the whole blocks of the stream that `first` is in. Those with data or records that
-// come before any damage go straight into the index, which takes far less memory. It returns the
-// others.
-fn walk<S: Source>(
-  source: S,
-  size: Size,
-  named: u32?,
-  first: Found,
-  edit builder: index.Builder,
-) -> List<Found> fails Error | S.Failure {
-  require first.position <= size, builder.end.position <= size
+inline fn Survey.add(edit self, found: Found) {
+  add_gap(edit @builder, found.start())
+  if not found.header.is_end() { @builder.add(found.end()) }
+  @last = found
+}
 
-  claim if succeeds { builder.end.position <= size and end_within(result, size) }
+// The empty block at the stream's end, if that was found.
+fn Survey.end_block(self) -> Found? {
+  if @last is some(last) and last.header.is_end() { last } else { none }
+}
 
-  stream_id = first.header.stream_id
-  var others = List<Found>(), next: Found? = first
+// Whether the index stops at the last block, and nothing runs past the end of the source.
+spec fn Survey.is_within(self, size: Size) -> Bool {
+  @first.position <= size
+    and if @last is some(last) {
+      last.position + last.header.stored_size() <= size
+        and @builder.end == if last.header.is_end() { last.start() } else { last.end() }
+    } else {
+      @builder.end == index.Point {}
+    }
+}
+
+// Goes through a stream's whole blocks. Those with data or records that come before any damage go
+// straight into the survey, which takes far less memory. It returns the others.
+fn walk<S: Source>(source: S, size: Size, named: u32?, edit survey: Survey) -> List<Found>
+    fails Error | S.Failure {
+  proved require survey.is_within(size)
+  claim survey.first == old survey.first
+  claim if succeeds { survey.is_within(size) and end_within(result, size) }
+
+  stream_id = survey.first.header.stream_id
+  var others = List<Found>(), next: Found? = survey.first
   while next is some(found) {
     // Whatever a header says, nothing that's kept runs past the end of the source.
-    invariant builder.end.position <= size, end_within(others, size)
+    invariant survey.is_within(size), end_within(others, size)
     decreases if next is some(ahead) { size + 1 - ahead.position } else { 0 }
 
     if found.header.stream_id != stream_id {
       fail Error.several_streams(list_streams(source, size))
     }
 
-    is_in_place = found.start() == builder.end
+    is_in_place = found.start() == survey.builder.end
     next = if not (is_in_place and found.header.is_end()) {
       next_header(source, size, named, found)
     } else if named is none {
@@ -96,11 +121,7 @@ fn walk<S: Source>(
 
     if not is_whole(source, size, found, next) { continue }
 
-    if is_in_place and not found.header.is_end() {
-      builder.add(found.end())
-    } else {
-      others.push(found)
-    }
+    if is_in_place and not found.header.is_end() { survey.add(found) } else { others.push(found) }
   }
 
   others
