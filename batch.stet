@@ -95,6 +95,9 @@ pub fn Batch.new() -> Batch {
   Batch {}
 }
 
+// A batch whose blocks follow those that `builder` has indexed.
+pub fn Batch.after(take builder: index.Builder) -> Batch { Batch { builder } }
+
 pub fn Batch.is_full(self) -> Bool { @size >= max_bytes or @count >= max_blocks }
 
 // Adds a block of the first `size` bytes of `data`, with all of `ends`, and removes them from those

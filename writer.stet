@@ -78,6 +78,13 @@ pub fn Writer.new(block_size: BlockSize = default_block_size, stream_id: u32? = 
   Writer { block_size, stream_id }
 }
 
+// A writer whose blocks follow those that `builder` has indexed, starting with a new record.
+fn Writer.after(take builder: index.Builder, block_size: BlockSize, stream_id: u32) -> Writer {
+  end = builder.end
+  place = block.Place { offset: end.offset, first_record: end.record, record_start: end.offset }
+  Writer { block_size, place, stream_id, batch: batch.Batch.after(builder) }
+}
+
 // Adds bytes to the current record. How a record is divided among calls makes no difference.
 pub fn Writer.write(edit self, bytes: [u8], edit out: List<u8>) {
   spec start = old @current_start()
