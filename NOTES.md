@@ -26,11 +26,11 @@
 - A block also ends after 4,096 records, so that finding one stays quick.
 - The same records, block size and id, made safe at the same places, always give the same stream, however the input is divided among calls, and on any number of cores.
 - A block ends when more input comes than it has room for, or when I make its records safe. Ended blocks come out of a writer once it has 500 KiB or 256 of them, at a flush, or when I make records safe. A crash before then loses them.
-- A stream can hold up to 2^56 bytes, and as many records. A writer panics past that.
+- A stream can hold up to 2^56 bytes, and as many records. A writer panics past that, and carrying on fails with `out_of_range` if an interrupted record would pass it.
 - A record's size is kept in the block where it ends. If that block is damaged, the record's earlier bytes can still be read by offset, but not by number.
 - A damaged index page fails the reads of its 128 blocks with `damaged_index`, until the index is rebuilt. A reader that already has the page in memory doesn't notice.
 - If bytes are added to a stream or dropped from it, its index counts as damaged, and has to be rebuilt.
-- A stream that was cut short ends at its last whole block, whatever comes after the cut. Bytes there of a record that never ended can be read by offset, but aren't a record until I carry on. Then they take up a number, and reading that fails as damaged. A record with no surviving bytes takes up none.
+- A stream that was cut short ends at its last whole block, whatever comes after the cut. Bytes there of a record that never ended can be read by offset, but aren't a record until I carry on. Then they take up a number, and reading that fails with `damaged_block`, whose range of bytes is empty. A record with no surviving bytes takes up none.
 - If blocks are out of order or repeated, a rebuild keeps as many as are in order. The rest count as damaged. `complete` only says that the stream's end was found, and not that nothing was lost.
 - An id counts as a stream in the file if even one intact header has it, whether or not the rest of that block is there.
 - Carrying on goes by the blocks, as a rebuild does, and never by an index that's in the file. Damaged blocks at the end keep their numbers only if a whole block or the stream's end comes after them. So a stream with no whole block goes on from offset 0 and record 0.

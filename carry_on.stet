@@ -11,7 +11,8 @@ pub data SoFar { bytes_to_keep: Size, is_cut_short: Bool, size: Size, record_cou
 // gives. All that followed the stream is then gone, even another stream.
 //
 // It finds the stream as `rebuild_index` does, and fails as that does, except that an empty source
-// starts a new stream. `block_size` is for the new records.
+// starts a new stream. `block_size` is for the new records. If the stream stops inside a record,
+// that record takes up its number, and can only be read by offset.
 pub fn Writer.carry_on<S: Source>(
   source: S,
   block_size: BlockSize = default_block_size,
@@ -26,8 +27,14 @@ pub fn Writer.carry_on<S: Source>(
   survey = Survey.of(source, size, stream_id)
   is_cut_short = survey.end_block() is none
   var builder = take survey.builder
-  if survey.last is none {
-    add_gap(edit builder, index.Point { position: survey.first.position })
+  match survey.last {
+    none => add_gap(edit builder, index.Point { position: survey.first.position })
+    some(last) => if is_cut_short and stops_inside_record(source, size, last) {
+      // That record ends in a gap of no bytes, so reading it fails. The next block's header skips
+      // its number, and so a rebuild makes the same gap.
+      record = Size.of(builder.end.record + 1) else fail Error.out_of_range
+      add_gap(edit builder, index.Point { ..builder.end, record })
+    }
   }
 
   end = builder.end
@@ -35,4 +42,23 @@ pub fn Writer.carry_on<S: Source>(
     Writer.after(builder, block_size, survey.first.header.stream_id),
     SoFar { bytes_to_keep: end.position, is_cut_short, size: end.offset, record_count: end.record },
   )
+}
+
+// Whether a block ends with bytes of a record that doesn't end in it. If damage hides that, it's
+// taken to, since a number that's skipped does less harm than one that's given to two records.
+fn stops_inside_record<S: Source>(source: S, size: Size, last: Found) -> Bool fails S.Failure {
+  require last.position + last.header.stored_size() <= size
+
+  // The next header says, if it's there. If it isn't, this block has passed its checksum.
+  end = last.end()
+  if header_at(source, end.position, size) is some(header)
+      and Found { position: end.position, header }.follows_on_from(last) {
+    return header.place.record_start < end.offset
+  }
+
+  stored = source.fetch(last.position, last.header.stored_size()) else return true
+  var opened = block.Block.open(stored) catch block.Damaged(_) { return true }
+  number = Size.of(Int(opened.header.record_count) - 1) else return true
+  (_, record_end) = opened.record_bounds(number) catch block.Damaged(_) { return true }
+  record_end < end.offset
 }
