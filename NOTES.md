@@ -32,6 +32,7 @@
 - If bytes are added to a stream or dropped from it, its index counts as damaged, and has to be rebuilt.
 - A stream that was cut short ends at its last whole block, whatever comes after the cut. Bytes there of a record that never ended can be read by offset, but aren't a record until I carry on. Then they take up a number, and reading that fails with `damaged_block`, whose range of bytes is empty. A record with no surviving bytes takes up none.
 - If blocks are out of order or repeated, a rebuild keeps as many as are in order. The rest count as damaged. `complete` only says that the stream's end was found, and not that nothing was lost.
+- A rebuild ignores blocks that follow the stream's end and go past it. But if as many blocks are in order without an end as with it, that end is a stray copy, and hides nothing.
 - An id counts as a stream in the file if even one intact header has it, whether or not the rest of that block is there.
 - Carrying on goes by the blocks, as a rebuild does, and never by an index that's in the file. Damaged blocks at the end keep their numbers only if a whole block or the stream's end comes after them. So a stream with no whole block goes on from offset 0 and record 0.
 - An empty file doesn't count as cut short.

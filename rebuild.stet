@@ -56,8 +56,7 @@ fn Survey.of<S: Source>(source: S, size: Size, named: u32?) -> Survey fails Erro
   // What's left may be in any order.
   blocks.retain(found => found.comes_after(survey.builder.end))
   prove end_within(blocks, size)
-  drop_leftovers(edit blocks)
-  for number in longest_rising(blocks.map(found => progress(found.start()))) {
+  for number in longest_rising(blocks) {
     // The index never passes the end of the source, so the last gap can't go backward.
     invariant survey.is_within(size), survey.first == first
 
@@ -155,37 +154,43 @@ fn list_streams<S: Source>(source: S, size: Size) -> List<FoundStream> fails S.F
   streams.values()
 }
 
-// Drops what follows the stream's end and goes past it, which is left from a longer stream.
-inline fn drop_leftovers(edit blocks: List<Found>) {
-  last = blocks.first_where(found => found.header.is_end()) else return
-  blocks.retain(
-    found => found.position < last.position or progress(found.end()) <= progress(last.end())
-  )
-}
-
 // A number that rises from each of a stream's blocks to the next, even if one has no bytes.
 fn progress(point: index.Point) -> Int { point.offset + point.record }
 
-// Returns the indexes of as many of the values as can be picked in rising order. An index has to
+// Returns the indexes of as many of the blocks as can be picked in rising order. An index has to
 // list blocks in the order that they're stored, so this loses the fewest. A tie goes to the series
 // that ends first, since a stream comes before any leftovers.
-fn longest_rising(values: [Int]) -> List<Size> {
-  claim every number in result { number < values.size }
+//
+// What follows the stream's end and goes past it is left from a longer stream. But an empty block
+// is only the end while no other series is as long as its own. Otherwise it's a stray copy, which
+// carrying on leaves in the file, and it mustn't hide the records that are added then.
+fn longest_rising(blocks: [Found]) -> List<Size> {
+  claim every number in result { number < blocks.size }
 
-  // For each length, the lowest value that ends a rising series of that length so far. For each
-  // value, the length of the longest series that it ends.
-  var lowest = List<Int>(), lengths = List<Int>()
-  for value in values {
-    shorter = lowest.partition_point(low => low < value)
-    if shorter == lowest.size { lowest.push(value) } else { lowest[shorter] = value }
+  // For each length, the lowest progress at which the last block of such a series starts so far.
+  // For each block, the length of the longest series that it ends, or 0 if it's left out.
+  var lowest = List<Int>(), lengths = List<Int>(), end: Int? = none
+  for found in blocks {
+    start = progress(found.start())
+    shorter = lowest.partition_point(low => low < start)
+    is_leftover = end is some(limit) and progress(found.end()) > limit
+    if is_leftover or (found.header.is_end() and shorter < lowest.size) {
+      lengths.push(0)
+      continue
+    }
+
+    if shorter == lowest.size { lowest.push(start) } else { lowest[shorter] = start }
     lengths.push(shorter + 1)
+    if shorter + 1 == lowest.size {
+      end = if found.header.is_end() { start } else { none }
+    }
   }
 
-  // Going back, the nearest value that ends a series of the next length down is always lower.
+  // Going back, the nearest block that ends a series of the next length down is always lower.
   lengths.truncate((lengths.find(lowest.size) else return []) + 1)
   var picked = List<Size>()
   for number, length in reverse lengths {
-    if length == lowest.size - picked.size { picked.push(number) }
+    if length > 0 and length == lowest.size - picked.size { picked.push(number) }
   }
 
   picked.reverse()

@@ -2,7 +2,8 @@
 
 import crc
 import random
-import seekable { FoundStream, InMemory, Reader }
+import seekable { FoundStream, InMemory, Reader, Writer }
+import ./damaged_log { expect_carried_on }
 import ./rebuild { rebuild, recover, without_index }
 import ./samples { Sample, StoredBlock, blocks_of, sample_of }
 
@@ -266,4 +267,24 @@ test "with no id named, a file is rebuilt only if it has one stream" (writes: Wr
   } else {
     expect rebuild(file) == rebuild(file, first.stream_id)
   }
+}
+
+test "whatever shares its file, a stream is carried on just where a rebuild finds it" (
+  writes: Writes,
+  seed: u16,
+  stream_id: u8?,
+) {
+  (file, _) = file_after(writes, seed)
+  if file.is_empty() { return }
+  named = stream_id.map(id => u32(id % 5))
+  _ = rebuild(file, named) catch failure {
+    _ = Writer.carry_on(InMemory { bytes: file }, stream_id: named) catch again {
+      expect again == failure
+      return
+    }
+
+    panic("a file that can't be rebuilt was carried on")
+  }
+
+  expect_carried_on(file, named)
 }
