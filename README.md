@@ -70,6 +70,11 @@ demo/main.stet is a command that uses the package on files, with each line as a 
 
 If the file has several streams, `repair` lists them and changes nothing. Add an id after the file's name to choose one.
 
+`append STREAM [ID]` adds the lines of its standard input to a stream, and creates the file if need be. Each whole line is safe on disk before it waits for more input, and it finishes the stream when the input ends. It refuses the same files as `repair`, and a second `append` waits for the first to end.
+
+    echo 1000001 | tmp/demo append tmp/numbers.sk
+    tmp/demo line tmp/numbers.sk 1000000    # 1000001
+
 ## The format
 A stream is its blocks, an empty block that marks their end, and a two-level index. A block has a 57-byte header that says where it belongs, a table of its records, and its packed data. A block of 1 to 64 KiB is packed in 8 KiB segments that can each be unpacked alone, and any other in LZ4's block format. The index takes about 7 bytes for each block, in pages of 128 blocks. A reader keeps the top level, one block, and up to 1,024 pages of 1.5 KB each in memory. A rebuild takes about 130 bytes for each block after the first damage, or for all of them if the stream isn't at the file's start. The top of each file in format/ has the details.
 

@@ -2,7 +2,7 @@
 
 import cli
 import io
-import seekable { Error, Reader, Writer, rebuild_index }
+import seekable { Error, FoundStream, Reader, Writer, rebuild_index }
 
 // Packs a file so that any part of it can be read quickly.
 data Demo { command: Command }
@@ -12,6 +12,7 @@ type Command =
   | bytes(stream: cli.File, offset: Size, size: Size)  // print a range of the original
   | line(stream: cli.File, number: Size)  // print a line, counting from 0
   | repair(stream: cli.File, id: u32?)  // append a new index to a stream that has lost its own
+  | append(stream: cli.File, id: u32?)  // add the lines of standard input to a stream
 
 Demo is cli.Cli { command as "COMMAND" }
 
@@ -28,6 +29,7 @@ fn main() -> u8 {
       io.write_stdout(reader.record(number))
     }
     :repair(stream, id) => repair(stream.path(), id)
+    :append(stream, id) => append(stream.path(), id)
   }
 
   0
@@ -37,11 +39,7 @@ fn pack(input: Path, stream: Path) {
   io.save_with(stream, add => {
     var writer = Writer.new(), out = List<u8>()
     io.open(input).read_with(chunk => {
-      for piece in chunk.split_inclusive('\n') {
-        writer.write(piece, edit out)
-        if piece.ends_with("\n") { writer.end_record(edit out) }
-      }
-
+      write_lines(chunk, edit writer, edit out)
       add(out)
       out.clear()
     })
@@ -51,13 +49,17 @@ fn pack(input: Path, stream: Path) {
   })
 }
 
+// A line may start in one chunk and end in another.
+fn write_lines(chunk: [u8], edit writer: Writer, edit out: List<u8>) {
+  for piece in chunk.split_inclusive('\n') {
+    writer.write(piece, edit out)
+    if piece.ends_with("\n") { writer.end_record(edit out) }
+  }
+}
+
 fn repair(stream: Path, id: u32?) {
   rebuilt = rebuild_index(io.open(stream), id) catch Error.several_streams(streams) {
-    for found in streams {
-      Log.line("id {found.id}: position {found.position}, headers {found.header_count}")
-    }
-
-    fail Error.several_streams(streams)
+    refuse(streams)
   }
 
   index = match rebuilt {
@@ -71,4 +73,39 @@ fn repair(stream: Path, id: u32?) {
   file = io.open_to_write(stream, create: false)
   file.add(index)
   file.sync()
+}
+
+fn append(stream: Path, id: u32?) {
+  // An Appender makes a second run wait its turn, and takes back what a failed sync didn't save.
+  var log = io.open_appender(stream)
+  var (writer, so_far) = Writer.carry_on(
+    log.file,
+    stream_id: id,
+  ) catch Error.several_streams(streams) {
+    refuse(streams)
+  }
+
+  // The cut is synced first, so that no crash leaves new blocks among the old bytes.
+  log.cut_to(so_far.bytes_to_keep)
+  log.sync()
+
+  var out = List<u8>()
+  while io.read_stdin_chunk() is some(chunk) {
+    write_lines(chunk, edit writer, edit out)
+    writer.make_safe(edit out)
+    log.add(out.take())
+    log.sync()
+  }
+
+  writer.finish(edit out)
+  log.add(out)
+  log.sync()
+}
+
+fn refuse(streams: [FoundStream]) -> never {
+  for found in streams {
+    Log.line("id {found.id}: position {found.position}, headers {found.header_count}")
+  }
+
+  fail Error.several_streams(streams)
 }

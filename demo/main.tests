@@ -1,4 +1,5 @@
-import server/scenarios { CommandResult, read_file_bytes, run_command, write_file }
+import seekable { InMemory }
+import server/scenarios { CommandResult, read_file_bytes, run_command, start_command, write_file }
 
 fn numbered_lines(count: Size) -> Text { List.filled_by(count, n => "this is line {n}\n").join("") }
 
@@ -49,5 +50,73 @@ test "repairs a file of two streams only if it's told which" with scenarios {
     expect run_command("line log.sk 0") == CommandResult { stdout: "second\n" }
     expect run_command("repair log.sk 7") == CommandResult {}
     expect run_command("line log.sk 0") == CommandResult { stdout: "first\n" }
+  })
+}
+
+fn reader_of(path: Str) -> Reader<InMemory> {
+  Reader.open(InMemory { bytes: read_file_bytes(path) else panic("it was saved") })
+}
+
+fn lines_of(path: Str) -> List<Text> {
+  var reader = reader_of(path), lines = List<Text>()
+  for number in 0..reader.record_count() { lines.push(reader.record(number).utf8_lossy()) }
+  lines
+}
+
+test "whole lines outlast a kill or a power loss while it waits for more" with scenarios {
+  loses_power = each(false, true)
+  scenarios.run(main, autostart: false, () => {
+    first = start_command("append log.sk")
+    first.type_text("a\nb\nc")
+    expect first.wait_for_exit(1s) is none
+    if loses_power { scenarios.power_loss() } else { first.signal(:kill) }
+    expect run_command("append log.sk", input: "d\n") == CommandResult {}
+    expect lines_of("log.sk") == ["a\n", "b\n", "d\n"]
+  })
+}
+
+test "appends to a new or a finished stream, whose last line needs no newline" with scenarios {
+  scenarios.run(main, autostart: false, () => {
+    expect run_command("append log.sk 7") == CommandResult {}
+    expect run_command("append log.sk", input: "a\nb") == CommandResult {}
+    expect run_command("append log.sk 7", input: "c\n") == CommandResult {}
+    expect lines_of("log.sk") == ["a\n", "b", "c\n"] and reader_of("log.sk").stream_id() == 7
+  })
+}
+
+test "append refuses a file as repair does, and leaves it unchanged" with scenarios {
+  scenarios.run(main, autostart: false, () => {
+    var two = List<u8>()
+    for id in [u32(1), 2] { Writer.new(stream_id: id).finish(edit two) }
+    for (file, id) in [(two, ""), (two, " 3"), (copy "hello".bytes, "")] {
+      write_file("log.sk", file)
+      refused = run_command("append log.sk{id}", input: "a\n")
+      expect refused.exit_code == 1 and refused == run_command("repair log.sk{id}")
+      expect read_file_bytes("log.sk") == file
+    }
+  })
+}
+
+test "two appends at once take turns" with scenarios {
+  scenarios.run(main, autostart: false, () => {
+    expect run_command("append log.sk", input: "a\n") == CommandResult {}
+    scenarios.check_concurrent(
+      "append log.sk",
+      "append log.sk",
+      first_input: "b\n",
+      second_input: "c\n",
+    )
+  })
+}
+
+test "no crash or failing disk during an append loses an earlier line" with scenarios {
+  scenarios.run(main, autostart: false, () => {
+    expect run_command("append log.sk", input: "a\n") == CommandResult {}
+    interrupted = simulate(() => run_command("append log.sk", input: "b\n"))
+
+    expect run_command("append log.sk", input: "c\n") == CommandResult {}
+    lines = lines_of("log.sk")
+    expect lines == ["a\n", "b\n", "c\n"]
+      or (interrupted.exit_code != 0 and lines == ["a\n", "c\n"])
   })
 }
