@@ -39,12 +39,57 @@ To read a file, write `Reader.open(io.open(path))`, and grant the package `may u
 | `flush(edit out)` | Writes the blocks that have ended. Otherwise they wait until there's about 512 KiB, to be packed on several cores. The current block stays in memory, even if it's exactly full. |
 | `make_safe(edit out)` | Writes every record that has ended, in whole blocks. The current block ends with the last of them, and a record that you're still writing stays open. |
 | `finish(edit out)` | Writes the last block and the index. |
+| `Writer.carry_on(source, block_size, stream_id)` | Returns a writer that adds to the stream in a file, and a `SoFar` with `bytes_to_keep`, `is_cut_short`, `size` and `record_count`. The block size and the id are optional. |
 | `Reader.open(source)` | Reads the index's top level. `size()`, `record_count()` and `stream_id()` come from that. |
 | `read(offset, size)` | Returns a range of the original. `read_with` passes it to a closure in pieces instead. |
 | `record(number)` | Returns a record, counting from 0. `record_range` returns where it is instead. |
 | `rebuild_index(source, stream_id)` | Makes a new index from the block headers. Append it to the stream, or pass it to `Reader.open_with_index`. The id is optional, and names the stream that you want, wherever it lies in the file. |
 
 A read fails with `:out_of_range`, `:damaged_index`, `:damaged_block(bytes, records)` or the source's own failure, and the reader can still be used afterward. Checksums catch accidents, but not forgery.
+
+## A log that survives a crash
+This adds three lines to a log each time that it runs, however the last run ended.
+
+```stet
+import io
+import me/seekable { Writer }
+
+fn main() {
+  var log = io.open_appender("service.sk")  // This creates the file, and makes other runs wait.
+  var (writer, so_far) = Writer.carry_on(log.file)
+  if so_far.is_cut_short { Log.line("the last run didn't finish") }
+  log.cut_to(so_far.bytes_to_keep)
+  log.sync()
+
+  var out = List<u8>()
+  for number in so_far.record_count..so_far.record_count + 3 {
+    writer.write_record("request {number}\n", edit out)
+    writer.make_safe(edit out)
+    log.add(out.take())
+    log.sync()  // From here on, no crash loses this line.
+  }
+
+  writer.finish(edit out)
+  log.add(out)
+  log.sync()
+}
+```
+
+`carry_on` finds the stream as `rebuild_index` does, whether it was finished, cut short or repaired, and fails in the same ways. But an empty file starts a new stream. It changes nothing itself, so cut the file where it says, and let only one writer add to a file at a time. Until the stream is finished, read it with a rebuilt index.
+
+- You keep everything before the empty block at the stream's end. If that wasn't found, you keep up to the end of its last whole block, or failing that, up to its first intact header. **What follows is lost, even another stream.**
+- The stream keeps its id, and its offsets and record numbers go on from where they stopped. Damaged blocks stay damaged, and keep theirs.
+- If it stopped inside a record, that record's surviving bytes can be read by offset. It takes up its number, and reading it by number fails with `:damaged_block`.
+- A crash inside a new file's first 57 bytes leaves no intact header, so `carry_on` fails with `:no_blocks` until you empty the file.
+
+Making records safe ends a block, and small blocks hardly compress. These are for the 1 GB of logs under Speed, whose lines average 189 bytes, from `tmp/load safe tmp/log tmp/log.sk`. Carrying on takes as long as a rebuild, since it visits every block.
+
+| Made safe | Stream's size | Carrying on |
+|-|-|-|
+| After every line | 132% | 3.5 s |
+| Every 10 lines | 62% | 0.56 s |
+| Every 100 lines | 36% | 0.08 s |
+| Never | 34% | 0.04 s |
 
 ## Streams that share a file
 A file can end up with the blocks of several streams, as when a new one is written over an old one, or two are joined.
@@ -76,7 +121,9 @@ If the file has several streams, `repair` lists them and changes nothing. Add an
     tmp/demo line tmp/numbers.sk 1000000    # 1000001
 
 ## The format
-A stream is its blocks, an empty block that marks their end, and a two-level index. A block has a 57-byte header that says where it belongs, a table of its records, and its packed data. A block of 1 to 64 KiB is packed in 8 KiB segments that can each be unpacked alone, and any other in LZ4's block format. The index takes about 7 bytes for each block, in pages of 128 blocks. A reader keeps the top level, one block, and up to 1,024 pages of 1.5 KB each in memory. A rebuild takes about 130 bytes for each block after the first damage, or for all of them if the stream isn't at the file's start. The top of each file in format/ has the details.
+A stream is its blocks, an empty block that marks their end, and a two-level index. A block has a 57-byte header that says where it belongs, a table of its records, and its packed data. A block of 1 to 64 KiB is packed in 8 KiB segments that can each be unpacked alone, and any other in LZ4's block format. The index takes about 7 bytes for each block, in pages of 128 blocks. A reader keeps the top level, one block, and up to 1,024 pages of 1.5 KB each in memory. A rebuild takes about 130 bytes for each block after the first damage or interrupted record, or for all of them if the stream isn't at the file's start. The top of each file in format/ has the details.
+
+A record that a crash interrupted is a gap of no bytes in the index, and the next block's header skips its number. So streams that were made safe or carried on need nothing new of a reader.
 
 Streams from before there were segments are still read. But that version of the package takes the newer blocks for damaged ones, so update readers before writers.
 

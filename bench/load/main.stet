@@ -11,8 +11,9 @@ import ./logs
 data Load { command: Command }
 
 type Command =
-  | make(log: cli.File, megabytes: Size)  // make up a log, with each record's size before it
-  | run(log: cli.File, stream: cli.File)  // write that log as a stream, and read it
+  | make(log: cli.File, megabytes: Size)   // make up a log, with each record's size before it
+  | run(log: cli.File, stream: cli.File)   // write that log as a stream, and read it
+  | safe(log: cli.File, stream: cli.File)  // write it with its records made safe, and carry it on
 
 Load is cli.Cli { command as "COMMAND" }
 
@@ -27,6 +28,11 @@ fn main() -> u8 {
       timed("write", () => write_stream(log.path(), stream.path()))
       read_stream(stream.path())
     })
+    :safe(log, stream) => for interval in [100, 10, 1] {
+      timed("each {interval}", () => write_stream(log.path(), stream.path(), interval))
+      timed("rebuild", () => rebuild(stream.path()))
+      timed("carry on", () => Writer.carry_on(io.open(stream.path())).1.record_count)
+    }
   }
 
   0
@@ -44,15 +50,17 @@ fn make_log(path: Path, size: Int) {
   })
 }
 
-// Returns the stream's size.
-fn write_stream(log: Path, stream: Path) -> Int {
+// Returns the stream's size. With a `safe_interval`, it makes the records safe after that many.
+fn write_stream(log: Path, stream: Path, safe_interval: Int? = none) -> Int {
   io.save_with(stream, durable: false, add => {
-    var writer = Writer.new(), input = List<u8>(), out = List<u8>()
+    var writer = Writer.new(), input = List<u8>(), out = List<u8>(), count = 0
     io.open(log).read_with(chunk => {
       input.extend(chunk)
       var at = 0
       while input.le32(at) is some(size) and input.slice(at + 4, at + 4 + size) is some(record) {
         writer.write_record(record, edit out)
+        count += 1
+        if safe_interval is some(interval) and count % interval == 0 { writer.make_safe(edit out) }
         at += 4 + record.size
         if out.size >= 64 << 10 {
           add(out)
@@ -95,11 +103,15 @@ fn read_stream(path: Path) -> Int {
     total
   })
 
-  timed("rebuild", () => match seekable.rebuild_index(io.open(path)) {
-    :complete(index) | :cut_short(index) => index.size
-  })
-
+  timed("rebuild", () => rebuild(path))
   size
+}
+
+// Returns the new index's size.
+fn rebuild(path: Path) -> Int {
+  match seekable.rebuild_index(io.open(path)) {
+    :complete(index) | :cut_short(index) => index.size
+  }
 }
 
 // A number that's quick to work out, and that two builds should agree on.
