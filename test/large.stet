@@ -29,6 +29,21 @@ fn past_four_gibibytes() {
   stream.truncate(stream.size - 1000)
   :complete(index) = seekable.rebuild_index(InMemory { bytes: stream }) else panic("no end")
   check_reads(Reader.open_with_index(InMemory { bytes: stream }, index))
+
+  var reader = Reader.open(InMemory { bytes: with_new_record(stream) })
+  check(reader.record(record_count) == "new", "the record after 4 GiB")
+  check(reader.read(record_count * record_size, 3) == "new", "the bytes after 4 GiB")
+  check(reader.record(record_count - 1) == record(record_count - 1), "the last old record")
+}
+
+// Carries on the stream in a file, adds the record "new", and finishes.
+fn with_new_record(take file: List<u8>, stream_id: u32? = none) -> List<u8> {
+  var (writer, so_far) = Writer.carry_on(InMemory { bytes: file }, stream_id: stream_id)
+  var stream = file
+  stream.truncate(so_far.bytes_to_keep)
+  writer.write_record("new", edit stream)
+  writer.finish(edit stream)
+  stream
 }
 
 fn check_reads(take opened: Reader<InMemory>) {
@@ -81,6 +96,22 @@ fn cut_after_largest_blocks() {
   }
 }
 
+// Only a block's record table can show that the stream stops inside a record.
+fn crash_inside_largest_blocks() {
+  block_size = 1 << 24
+  var rng = random.new(4), writer = Writer.new(block_size), stream = List<u8>()
+  bytes = rng.bytes(block_size + 1)
+  writer.end_record(edit stream)
+  writer.write(bytes, edit stream)
+  writer.make_safe(edit stream)
+
+  var reader = Reader.open(InMemory { bytes: with_new_record(stream) })
+  check(reader.record_count() == 3 and reader.record(2) == "new", "the record after a crash")
+  check(reader.read(0, block_size) == bytes[..block_size], "a large interrupted record's bytes")
+  _ = reader.record(1) catch :damaged_block(_, _) { return }
+  panic("a large interrupted record was read as whole")
+}
+
 // Listing the streams, or finding the last, has to take time in proportion to the file's size.
 fn many_streams() {
   stream_count = 300_000
@@ -100,6 +131,9 @@ fn many_streams() {
   :complete(index) = seekable.rebuild_index(source, 0) else panic("no end")
   var reader = Reader.open_with_index(source, index)
   check(reader.record_count() == 1 and reader.record(0) == "stream 0", "the last stream")
+
+  reader = Reader.open(InMemory { bytes: with_new_record(source.bytes, 0) })
+  check(reader.record(0) == "stream 0" and reader.record(1) == "new", "the last stream, carried on")
 }
 
 // Only a built program has several cores. Flushing often keeps the writer to one.
@@ -135,6 +169,7 @@ fn main() {
   same_on_any_cores()
   past_four_gibibytes()
   cut_after_largest_blocks()
+  crash_inside_largest_blocks()
   many_streams()
   io.with_temp_folder(folder => largest_blocks("{folder}/stream"))
 }
