@@ -4,7 +4,7 @@
 import ./format/block { Contents }
 import ./format/copies { agree }
 import ./format/index { Point, Span, nth }
-import ./format/layout { fills, stored_at }
+import ./format/layout { Kept, fills, repeated, stored_at }
 
 // A batch is packed once it has this many bytes or blocks.
 const max_bytes = 500 << 10
@@ -41,24 +41,28 @@ pub type Batch {
   size: Size = 0,
   builder: index.Builder = index.Builder.new(),
 
-  // Every block that has ever been added, and all the bytes that have come out.
+  // Every block that has ever been added, and all the bytes that have come out. Both start with
+  // stand-ins for anything that was kept.
+  pub readonly kept: ProofOnly<Kept> = proof_only(Kept {}),
   pub readonly blocks: ProofOnly<List<Contents>> = proof_only([]),
   pub readonly written: ProofOnly<List<u8>> = proof_only([]),
 } where count <= slots.size
   // Each block has either been written as it was cut, or is still in its slot.
   claim @builder.points.size - 1 + @count == @blocks.size,
-    are_written(@blocks, @written, @builder.points)
+    are_written(@kept, @blocks, @written, @builder.points)
   claim @count <= @blocks.size and are_in_slots(@blocks[@blocks.size - @count..], @slots, false)
-  claim are_consecutive(@blocks), @builder.end.offset + @size == end_of(@blocks, @blocks.size).0
+  claim are_consecutive(@kept, @blocks)
+  claim @builder.end.offset + @size == end_of(@blocks, @blocks.size).0
 
 // Whether `written` is the first few blocks' stored forms, and these are the points between them.
-pub spec fn are_written(blocks: [Contents], written: [u8], points: [Point]) -> Bool {
+pub spec fn are_written(kept: Kept, blocks: [Contents], written: [u8], points: [Point]) -> Bool {
   end = nth(points, points.size - 1)
-  0 < points.size <= blocks.size + 1
+  0 <= kept.count < points.size <= blocks.size + 1
+    and points[kept.count] == kept.end
     and end.position == written.size
     and end.offset == end_of(blocks, points.size - 1).0
     and end.record == end_of(blocks, points.size - 1).1
-    and every n in 0..points.size - 1 {
+    and every n in kept.count..points.size - 1 {
       is_written(blocks[n], written, Span { start: points[n], end: points[n + 1] })
     }
 }
@@ -73,8 +77,8 @@ spec fn are_in_slots(blocks: [Contents], slots: [Slot], is_packed: Bool) -> Bool
   blocks.size <= slots.size and every n in 0..blocks.size { slots[n].has(blocks[n], is_packed) }
 }
 
-spec fn are_consecutive(blocks: [Contents]) -> Bool {
-  every n in 0..blocks.size { is_next(blocks[n].place, blocks, n) }
+spec fn are_consecutive(kept: Kept, blocks: [Contents]) -> Bool {
+  every n in max(kept.count, 0)..blocks.size { is_next(blocks[n].place, blocks, n) }
 }
 
 // Whether a block at this place would start just where the first `count` of these end.
@@ -90,13 +94,26 @@ pub spec fn end_of(blocks: [Contents], count: Int) -> (Int, Int) {
 }
 
 pub fn Batch.new() -> Batch {
-  claim result.blocks.is_empty(), result.written.is_empty()
+  claim result.blocks.is_empty(), result.written.is_empty(), result.kept == Kept {}
 
   Batch {}
 }
 
-// A batch whose blocks follow those that `builder` has indexed.
-pub fn Batch.after(take builder: index.Builder) -> Batch { Batch { builder } }
+// A batch whose blocks follow those that `builder` has indexed. An empty block at their end stands
+// in for each of them.
+pub fn Batch.after(take builder: index.Builder, stand_in: ProofOnly<Contents>) -> Batch {
+  spec kept = Kept { count: (old builder).points.size - 1, end: (old builder).end }
+  proved require fills(stand_in, Span { start: builder.end, end: builder.end })
+  claim result.kept == kept, result.blocks == repeated(stand_in, kept.count)
+  claim result.written.size == kept.end.position
+
+  Batch {
+    kept: proof_only(kept),
+    blocks: proof_only(repeated(stand_in, kept.count)),
+    written: proof_only(repeated(u8(0), kept.end.position)),
+    builder,
+  }
+}
 
 pub fn Batch.is_full(self) -> Bool { @size >= max_bytes or @count >= max_blocks }
 
@@ -146,7 +163,7 @@ pub fn Batch.put(edit self, edit out: List<u8>) {
   prove are_in_slots(waiting, @slots, is_parallel)
   for number, slot in @slots[..@count] {
     invariant @builder.points.size - 1 == done + number
-    invariant are_written(@blocks, @written, @builder.points)
+    invariant are_written(@kept, @blocks, @written, @builder.points)
     invariant gain_the_same(old out, out, old @written, @written)
 
     prove slot.has(waiting[number], is_parallel), is_next(slot.place, @blocks, done + number)
@@ -158,7 +175,7 @@ pub fn Batch.put(edit self, edit out: List<u8>) {
       record: slot.place.first_record + slot.ends.size,
     }
 
-    proof one_more_block(@blocks, @written, @builder.points, out[size_before..], end)
+    proof one_more_block(@kept, @blocks, @written, @builder.points, out[size_before..], end)
     @builder.add(end)
     @written = proof_only(@written + out[size_before..])
   }
@@ -168,6 +185,11 @@ pub fn Batch.put(edit self, edit out: List<u8>) {
 }
 
 pub spec fn Batch.is_empty(self) -> Bool { @count == 0 }
+
+// Whether all that has come out is whole blocks, in which this many records end.
+pub spec fn Batch.has_written_records(self, count: Int) -> Bool {
+  are_written(@kept, @blocks, @written, @builder.points) and @builder.end.record == count
+}
 
 // Whether the same bytes have been appended to `out` and to `written`.
 pub spec fn gain_the_same(old_out: [u8], out: [u8], old_written: [u8], written: [u8]) -> Bool {
@@ -181,7 +203,10 @@ pub fn Batch.finish(take self, stream_id: u32, edit out: List<u8>) -> ProofOnly<
   claim result.has_index(), result.stream_id == stream_id, result.points.size == @blocks.size + 1
   claim result.end().offset == end_of(@blocks, @blocks.size).0
   claim result.end().record == end_of(@blocks, @blocks.size).1
-  claim every n in 0..@blocks.size { is_written(@blocks[n], result.stream, result.span(n)) }
+  claim 0 <= @kept.count <= @blocks.size, nth(result.points, @kept.count) == @kept.end
+  claim every n in @kept.count..@blocks.size {
+    is_written(@blocks[n], result.stream, result.span(n))
+  }
 
   var batch = take self
   batch.put(edit out)
@@ -225,18 +250,19 @@ fn Slot.put(self, edit out: List<u8>) {
 }
 
 proof fn one_more_block(
+  kept: Kept,
   blocks: [Contents],
   written: [u8],
   points: [Point],
   stored: [u8],
   end: Point,
 ) {
-  require are_written(blocks, written, points), points.size <= blocks.size
+  require are_written(kept, blocks, written, points), points.size <= blocks.size
 
   spec (start, contents) = (points[points.size - 1], blocks[points.size - 1])
 
   require block.spells(stored, contents), fills(contents, Span { start, end })
   require end.position == written.size + stored.size
 
-  claim are_written(blocks, written + stored, points + [end])
+  claim are_written(kept, blocks, written + stored, points + [end])
 }

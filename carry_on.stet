@@ -6,6 +6,10 @@ part of seekable
 // `size` and `record_count` are the original's, so they're the next record's offset and number.
 pub data SoFar { bytes_to_keep: Size, is_cut_short: Bool, size: Size, record_count: Size }
 
+internal spec fn SoFar.end(self) -> index.Point {
+  index.Point { position: @bytes_to_keep, offset: @size, record: @record_count }
+}
+
 // Returns a writer that carries on the stream in `source`, whether that was finished, cut short or
 // repaired. It changes nothing itself: cut the file where it says, and append what the writer
 // gives. All that followed the stream is then gone, even another stream.
@@ -18,6 +22,11 @@ pub fn Writer.carry_on<S: Source>(
   block_size: BlockSize = default_block_size,
   stream_id: u32? = none,
 ) -> (Writer, SoFar) fails Error | S.Failure {
+  claim if succeeds { result.0.starts_at(result.1.end()) }
+  claim every stream: List<u8> {
+    if succeeds and source.holds(stream) { result.1.bytes_to_keep <= stream.size }
+  }
+
   size = source.stream_size()
   if size == 0 {
     nothing = SoFar { bytes_to_keep: 0, is_cut_short: false, size: 0, record_count: 0 }

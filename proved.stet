@@ -279,6 +279,13 @@ pub fn reading_a_record_is_safe(edit reader: Reader<InMemory>, number: Int) {
   _ = reader.record(number) catch _ { return }
 }
 
+pub fn carrying_on_is_safe(file: InMemory, block_size: BlockSize, stream_id: u32?) {
+  claim never panics
+  claim terminates
+
+  _ = Writer.carry_on(file, block_size, stream_id) catch _ { return }
+}
+
 pub fn rebuilding_is_safe(stream: InMemory, stream_id: u32?) {
   claim never panics
   claim terminates

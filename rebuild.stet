@@ -60,8 +60,10 @@ fn Survey.of<S: Source>(source: S, size: Size, named: u32?) -> Survey fails Erro
     // The index never passes the end of the source, so the last gap can't go backward.
     invariant survey.is_within(size), survey.first == first
 
+    found = blocks[number]
+
     // Blocks can only overlap if they're from two streams with the same id.
-    if blocks[number].comes_after(survey.builder.end) { survey.add(blocks[number]) }
+    if found.comes_after(survey.builder.end) { survey.add(found) }
   }
 
   survey
@@ -165,6 +167,8 @@ fn progress(point: index.Point) -> Int { point.offset + point.record }
 // is only the end while no other series is as long as its own. Otherwise it's a stray copy, which
 // carrying on leaves in the file, and it mustn't hide the records that are added then.
 fn longest_rising(blocks: [Found]) -> List<Size> {
+  proved require end_within(blocks, Size.largest())
+  claim never panics
   claim every number in result { number < blocks.size }
 
   // For each length, the lowest progress at which the last block of such a series starts so far.

@@ -14,4 +14,4 @@ import system
 import ./batch
 import ./format/block
 import ./format/index
-import ./format/layout { Layout, Original }
+import ./format/layout { Kept, Layout, Original, repeated }

@@ -40,10 +40,13 @@ pub unique type Writer {
   claim every pub method {
     @block_size == old @block_size and if (old self).is_valid() { @is_valid() }
   }
+  claim every method { @kept() == (old self).kept() }
   // Once the stream has an id, it keeps it.
   claim every method { old @stream_id is none or @stream_id == old @stream_id }
 
 // What the writer has been given, all that it has appended to any `out`, its block size and its id.
+// If it carries on a stream, the first two start with stand-ins for what was kept.
+internal spec fn Writer.kept(self) -> Kept { @batch.kept }
 internal spec fn Writer.input(self) -> Original { @given }
 internal spec fn Writer.output(self) -> [u8] { @batch.written }
 internal spec fn Writer.limit(self) -> Int { @block_size }
@@ -53,6 +56,11 @@ internal spec fn Writer.id(self) -> u32? { @stream_id }
 // has some bytes pending.
 internal spec fn Writer.is_valid(self) -> Bool {
   @keeps_records_whole(@given) and (@place.record_start == @place.offset or @pending.size > 0)
+}
+
+// Whether every record that has ended is in the whole blocks that have come out.
+internal spec fn Writer.has_written_every_record(self) -> Bool {
+  @batch.has_written_records(@given.record_count())
 }
 
 // Whether the blocks so far, and the start of the next, split none of these records that fits.
@@ -73,16 +81,40 @@ spec fn Writer.current_start(self) -> Int {
 // new one if you reuse a file or a device. By default it's a checksum of the first block's data.
 pub fn Writer.new(block_size: BlockSize = default_block_size, stream_id: u32? = none) -> Writer {
   claim result.input() == Original {}, result.output().is_empty(), result.limit() == block_size
-  claim result.id() == stream_id, result.is_valid()
+  claim result.id() == stream_id, result.is_valid(), result.kept() == Kept {}
 
   Writer { block_size, stream_id }
 }
 
 // A writer whose blocks follow those that `builder` has indexed, starting with a new record.
 fn Writer.after(take builder: index.Builder, block_size: BlockSize, stream_id: u32) -> Writer {
+  claim result.starts_at(builder.end), result.id() == stream_id, result.limit() == block_size
+
   end = builder.end
   place = block.Place { offset: end.offset, first_record: end.record, record_start: end.offset }
-  Writer { block_size, place, stream_id, batch: batch.Batch.after(builder) }
+  spec stand_in = block.Contents { stream_id, place, data: [], ends: [] }
+  spec given = Original {
+    bytes: repeated(u8(0), end.offset),
+    bounds: repeated(Int(end.offset), end.record + 1),
+  }
+
+  Writer {
+    block_size,
+    place,
+    stream_id,
+    batch: batch.Batch.after(builder, proof_only(stand_in)),
+    given: proof_only(given),
+  }
+}
+
+// Whether it has been given nothing yet, and its first block and record will start at this point.
+internal spec fn Writer.starts_at(self, point: index.Point) -> Bool {
+  @is_valid()
+    and @kept().end == point
+    and @output().size == point.position
+    and @input().bytes.size == point.offset
+    and @input().record_count() == point.record
+    and @input().bound(point.record) == point.offset
 }
 
 // Adds bytes to the current record. How a record is divided among calls makes no difference.
@@ -168,7 +200,7 @@ pub fn Writer.write_record(edit self, bytes: [u8], edit out: List<u8>) {
 pub fn Writer.flush(edit self, edit out: List<u8>) {
   claim never panics except [block.add_to_total]
   claim batch.gain_the_same(old out, out, old @output(), @output())
-  claim @input() == old @input()
+  claim @input() == old @input(), @batch.is_empty()
 
   @batch.put(edit out)
 }
@@ -179,7 +211,7 @@ pub fn Writer.flush(edit self, edit out: List<u8>) {
 pub fn Writer.make_safe(edit self, edit out: List<u8>) {
   claim never panics except [block.add_to_total]
   claim batch.gain_the_same(old out, out, old @output(), @output())
-  claim @input() == old @input()
+  claim @input() == old @input(), @has_written_every_record()
 
   if not @ends.is_empty() { @end_block(@last_boundary(), edit out) }
   @flush(edit out)
@@ -194,8 +226,8 @@ pub fn Writer.finish(take self, edit out: List<u8>) {
   claim (old out).is_prefix_of(out)
     and if @is_valid() {
       any made: Layout {
-        made.spells(@output() + out[old out.size..], @input().finished())
-          and made.splits_no_record(@limit())
+        made.spells_after(@kept(), @output() + out[old out.size..], @input().finished())
+          and (@kept() != Kept {} or made.splits_no_record(@limit()))
           and (@id() is none or @id() == made.indexed.stream_id)
       }
     }
@@ -211,12 +243,12 @@ pub fn Writer.finish(take self, edit out: List<u8>) {
 
   // If the index is lost, this empty block shows that the stream wasn't cut short as well.
   stream_id = writer.end_block(0, edit out)
-  spec (blocks, original) = (writer.batch.blocks, writer.given)
+  spec (blocks, original, kept) = (writer.batch.blocks, writer.given, writer.kept())
   prove batch.gain_the_same(old out, out, old @output(), writer.output())
   indexed = (take writer.batch).finish(stream_id, edit out)
-  spec made = Layout { indexed, blocks, original }
-  prove made.spells(old @output() + out[old out.size..], original)
-  proof if old @is_valid() { layout.no_record_is_split(made, old @limit()) }
+  spec made = Layout { indexed, blocks, original, kept }
+  prove made.spells_after(kept, old @output() + out[old out.size..], original)
+  proof if old @is_valid() and kept == Kept {} { layout.no_record_is_split(made, old @limit()) }
 }
 
 // Where the current record's bytes start in `pending`.

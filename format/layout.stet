@@ -5,7 +5,7 @@ part proofs/layout
 
 import ./block { Contents }
 import ./copies { is_copy }
-import ./index { Indexed, Span }
+import ./index { Indexed, Point, Span, nth }
 
 // What a writer was given. `bounds` has 0, and then the offset at which each record ends.
 pub spec data Original { bytes: List<u8> = [], bounds: List<Int> = [0] }
@@ -53,8 +53,18 @@ pub spec fn Original.ends_with(self, place: block.Place, data: [u8], ends: [bloc
     and place.first_record + ends.size == @record_count()
 }
 
+// What a stream already had when it was carried on: `count` blocks or gaps, which stop at `end`.
+// Proofs don't know what's in those, so their bytes, contents and records are only stand-ins.
+pub spec data Kept { count: Int = 0, end: Point = Point {} }
+
+pub spec fn repeated<T: Exact>(item: T, count: Int) -> [T] {
+  claim result.size == max(count, 0), every i in 0..result.size { result[i] == item }
+
+  if count <= 0 { [] } else { repeated(item, count - 1) + [item] }
+}
+
 // A stream, what each of its blocks was written with, and the original that those add up to.
-pub spec data Layout { indexed: Indexed, blocks: List<Contents>, original: Original }
+pub spec data Layout { indexed: Indexed, blocks: List<Contents>, original: Original, kept: Kept }
 
 // Whether the index is intact, and lists those blocks. Their stored bytes may have been damaged.
 pub spec fn Layout.is_valid(self) -> Bool {
@@ -62,7 +72,9 @@ pub spec fn Layout.is_valid(self) -> Bool {
     and @indexed.points.size == @blocks.size + 1
     and @indexed.end().offset == @original.bytes.size
     and @indexed.end().record == @original.record_count()
-    and every number in 0..@blocks.size {
+    and 0 <= @kept.count <= @blocks.size
+    and @kept.end == nth(@indexed.points, @kept.count)
+    and every number in @kept.count..@blocks.size {
       @blocks[number].stream_id == @indexed.stream_id
         and fills(@blocks[number], @indexed.span(number))
         and @original.has(@blocks[number])
@@ -89,15 +101,21 @@ pub spec fn Layout.stored(self, number: Int) -> [u8] {
 
 // Whether the block with this number still stands for what it was written with.
 pub spec fn Layout.is_intact(self, number: Int) -> Bool {
-  0 <= number < @blocks.size and block.spells(@stored(number), @blocks[number])
+  max(@kept.count, 0) <= number < @blocks.size and block.spells(@stored(number), @blocks[number])
 }
 
 // Whether this is an undamaged stream of `original`.
 pub spec fn Layout.spells(self, stream: [u8], original: Original) -> Bool {
+  @spells_after(Kept {}, stream, original)
+}
+
+// The same, apart from what was kept when it was carried on.
+pub spec fn Layout.spells_after(self, kept: Kept, stream: [u8], original: Original) -> Bool {
   @is_valid()
+    and @kept == kept
     and @indexed.stream == stream
     and @original == original
-    and every number in 0..@blocks.size { @is_intact(number) }
+    and every number in kept.count..@blocks.size { @is_intact(number) }
 }
 
 // Whether each record of up to `block_size` bytes is all in the block where it ends.

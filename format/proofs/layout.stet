@@ -4,7 +4,7 @@ part of layout
 
 // What a record's block says of its bounds.
 proof fn record_is_in_order(layout: Layout, number: Int) {
-  require layout.is_valid(), 0 <= number < layout.indexed.end().record
+  require layout.is_valid(), layout.kept.end.record <= number < layout.indexed.end().record
 
   spec (start, end) = (layout.original.bound(number), layout.original.bound(number + 1))
   claim 0 <= start <= end <= layout.original.bytes.size
@@ -19,7 +19,8 @@ proof fn record_is_in_order(layout: Layout, number: Int) {
 }
 
 pub proof fn no_record_is_split(layout: Layout, block_size: Int) {
-  require layout.is_valid(), keep_records_whole(layout.blocks, layout.original, block_size)
+  require layout.is_valid(), layout.kept == Kept {}
+  require keep_records_whole(layout.blocks, layout.original, block_size)
   claim layout.splits_no_record(block_size)
 }
 
