@@ -158,15 +158,20 @@ bench/main.stet times the package on a file of yours. These are for the first 10
 ## What's proved
 proved.stet makes the real calls, and claims these for all inputs. Its readers read a stream in memory. Other sources go through the same code, but are only tested.
 
-**Writing,** with any block size, any id and any series of calls, whether blocks are packed singly or in a batch for several cores:
+**Writing,** with any block size, any id and any series of calls to a new writer, whether blocks are packed singly or in a batch for several cores:
 - A record that fits in one block is all in one block of the stream that comes out.
+- Once records have been made safe, all that has come out is whole blocks, and every record that has ended is in them. That a rebuild then finds those blocks is only tested.
 - It never loops forever, and only panics if the stream passes 2^56 bytes or records. That covers both compressors' fixed buffers.
 
-**Reading what was written,** after any earlier reads, even ones that failed:
+**Reading what a new writer wrote,** after any earlier reads, even ones that failed:
 - A read of any range of the original succeeds, and equals that range. So do the pieces from `read_with`, once joined. Any other range is refused.
 - The same goes for any record, and `size()` and `record_count()` are right. If the writer was given an id, `stream_id()` is that id.
 - If one block's bytes are overwritten with anything at all, every range outside it still reads correctly. So does every record that has no bytes there and doesn't end there.
 - If any one byte of any block is changed, `read` and `record` still give the right bytes, or else fail.
+
+**Carrying on** any file that isn't refused, whatever it holds:
+- The part to keep is within the file. Once the file is cut there, and all that the writer gives up to its finish is appended, it opens.
+- Each new record, and each range of the new bytes, then reads just as it was written, counting on from the `record_count` and `size` that you were told. So no old byte is joined to a new record.
 
 **Reading any bytes at all:**
 - A range read fetches only blocks that overlap the range, and asks each only for bytes inside it.
@@ -175,11 +180,11 @@ proved.stet makes the real calls, and claims these for all inputs. Its readers r
 - A block is only used if its size and both its checksums are right.
 - If a rebuild is given an id, a reader that's opened with its index has that id, and takes bytes and records only from blocks whose headers have it. Which of those blocks the rebuild finds is only tested.
 - A range read that succeeds returns exactly as many bytes as were asked for.
-- Opening a stream, reading a range or a record, and rebuilding an index never panic or loop forever.
+- Opening a stream, reading a range or a record, rebuilding an index and `carry_on` never panic or loop forever.
 
 No proof covers running out of memory. The proofs that a read equals the original need the stream's own index, undamaged, and so don't cover a rebuilt one.
 
-Each codec, the block and the index has a spec function, `spells`, that says what its bytes stand for, and format/layout.stet joins those. The code that writes and the code that reads are each proved against them, with lemmas in format/proofs/. `stet prove` notes that some of reader.stet's claims are empty. That's in the programs that only read files, whose bytes a proof doesn't know. A program that imports the writer proves 13 of its claims again, which takes about 20 s the first time.
+Each codec, the block and the index has a spec function, `spells`, that says what its bytes stand for, and format/layout.stet joins those. The code that writes and the code that reads are each proved against them, with lemmas in format/proofs/. `stet prove` notes that some of reader.stet's and carry_on.stet's claims are empty. That's in the programs that only read files, whose bytes a proof doesn't know. A program that imports the writer proves some of its claims again, which takes a while the first time.
 
 ## What's only tested
 - That the bytes are laid out as the top of each file in format/ says, and that older streams still read. The proofs show that the writer and the reader agree, and not that the format has stayed the same.
@@ -193,4 +198,8 @@ Each codec, the block and the index has a spec function, `spells`, that says wha
 - That a rebuild leaves out a block that was only partly written, keeps a whole one of any size, keeps as many misplaced blocks as are in order, and says `complete` only if it found the end.
 - That a stream which is named keeps every block that no other overwrote.
 - That a rebuild with no id refuses a file of several streams, and what it lists.
+- That carrying on refuses just the files that a rebuild does, keeps the stream's id, and tells the right place to cut, size and record count.
+- That it loses nothing that could be read before, and that no series of crashes loses a safe record or passes off an interrupted one.
+- That a stream which is carried on is byte for byte one that was made safe at the same places, and that its new records that fit in a block aren't split.
+- That the demo's `append` keeps its whole lines through a kill, a power loss or a failing disk, and takes turns with another.
 - That a rebuild of one undamaged stream reads little more than its headers.

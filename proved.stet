@@ -3,7 +3,7 @@
 
 import ./format/block { Block }
 import ./format/layout { Layout, Original }
-import ./seekable { BlockSize, Error, InMemory, Reader, Writer, rebuild_index }
+import ./seekable { BlockSize, Error, InMemory, Reader, SoFar, Writer, rebuild_index }
 
 // A call of a writer's method. `save` is the caller moving what has come out somewhere else.
 pub type Call = write(List<u8>) | end_record | write_record(List<u8>) | flush | make_safe | save
@@ -43,18 +43,51 @@ pub fn stream_of(block_size: BlockSize, stream_id: u32?, calls: [Call]) -> List<
     invariant writer.input() == input_of(calls[..done]), writer.output() == saved + out
     invariant stream_id is none or writer.id() == stream_id
 
-    match call {
-      :write(bytes) => writer.write(bytes, edit out)
-      :end_record => writer.end_record(edit out)
-      :write_record(bytes) => writer.write_record(bytes, edit out)
-      :flush => writer.flush(edit out)
-      :make_safe => writer.make_safe(edit out)
-      :save => saved.append(out.take())
-    }
+    make_call(call, edit writer, edit saved, edit out)
   }
 
   writer.finish(edit out)
   saved + out
+}
+
+inline fn make_call(call: Call, edit writer: Writer, edit saved: List<u8>, edit out: List<u8>) {
+  match call {
+    :write(bytes) => writer.write(bytes, edit out)
+    :end_record => writer.end_record(edit out)
+    :write_record(bytes) => writer.write_record(bytes, edit out)
+    :flush => writer.flush(edit out)
+    :make_safe => writer.make_safe(edit out)
+    :save => saved.append(out.take())
+  }
+}
+
+// Carries on any file at all, and returns what it becomes, or none if it's refused.
+fn carried_on(
+  file: InMemory,
+  block_size: BlockSize,
+  stream_id: u32?,
+  calls: [Call],
+) -> (List<u8>, SoFar)? {
+  claim if result is some((stream, so_far)) {
+    any made: Layout { made.adds(stream, so_far.end(), original_of(calls)) }
+  }
+
+  var (writer, so_far) = Writer.carry_on(file, block_size, stream_id) catch _ { return none }
+  spec stand_in = writer.output()
+  var saved = List<u8>(), out = List<u8>()
+  for done, call in calls {
+    invariant writer.input().continues_with(so_far.end(), input_of(calls[..done]))
+    invariant writer.output() == stand_in + saved + out
+    invariant writer.is_valid(), writer.kept().end == so_far.end()
+
+    make_call(call, edit writer, edit saved, edit out)
+  }
+
+  prove writer.input().finished().continues_with(so_far.end(), original_of(calls))
+  writer.finish(edit out)
+  kept = file.bytes[..so_far.bytes_to_keep]
+  proof layout.kept_bytes_may_be_any(stand_in, kept, saved + out)
+  (concat([kept, saved + out]), so_far)
 }
 
 // Opens a stream and uses it, so that the claims below cover whatever a reader keeps in memory.
@@ -182,6 +215,45 @@ pub fn the_id_is_the_one_that_was_given(
   claim succeeds and result == stream_id
 
   reader_after(stream_of(block_size, stream_id, calls), earlier).stream_id()
+}
+
+// Whatever a file held, if it's carried on and finished, it opens. Each new record then reads as it
+// was written, at the number that follows on from the count that the caller was told.
+pub fn a_new_record_is_what_was_written(
+  file: InMemory,
+  block_size: BlockSize,
+  stream_id: u32?,
+  calls: [Call],
+  earlier: [Request],
+  number: Size,
+) -> List<u8>? fails Error {
+  claim succeeds or number >= original_of(calls).record_count()
+  claim if succeeds and result is some(record) { original_of(calls).has_record(number, record) }
+
+  (stream, so_far) = try carried_on(file, block_size, stream_id, calls)
+  proof layout.added_records_are_intact(stream, so_far.end(), original_of(calls), number)
+  var reader = reader_after(stream, earlier)
+  reader.record(so_far.record_count + number)
+}
+
+// So does any range of the new bytes, from the size that the caller was told.
+pub fn a_new_range_is_what_was_written(
+  file: InMemory,
+  block_size: BlockSize,
+  stream_id: u32?,
+  calls: [Call],
+  earlier: [Request],
+  offset: Size,
+  size: Size,
+) -> List<u8>? fails Error {
+  spec added = original_of(calls)
+  claim if offset + size <= added.bytes.size {
+    succeeds and if result is some(bytes) { added.has_range(offset, offset + size, bytes) }
+  }
+
+  (stream, so_far) = try carried_on(file, block_size, stream_id, calls)
+  var reader = reader_after(stream, earlier)
+  reader.read(so_far.size + offset, size)
 }
 
 // Damage to one block, of any kind that leaves the stream's other bytes where they are, leaves the

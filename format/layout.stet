@@ -33,6 +33,17 @@ pub spec fn Original.bound(self, number: Int) -> Int {
   if 0 <= number < @bounds.size { @bounds[number] } else { @bytes.size }
 }
 
+// Whether this is some bytes and records that stop at `point`, and then just those of `added`.
+pub spec fn Original.continues_with(self, point: Point, added: Original) -> Bool {
+  @bytes.size == point.offset + added.bytes.size
+    and is_copy(added.bytes, 0, @bytes, point.offset, added.bytes.size)
+    and @bounds.size == point.record + added.bounds.size
+    and added.bounds.size > 0
+    and every n in 0..added.bounds.size {
+      added.bounds[n] >= 0 and @bounds[point.record + n] == point.offset + added.bounds[n]
+    }
+}
+
 // Whether a block's bytes and record ends are the original's, at the place that it names.
 pub spec fn Original.has(self, contents: Contents) -> Bool {
   contents.is_valid() and @has_at(contents.place, contents.data, contents.ends)
@@ -209,6 +220,13 @@ pub spec fn Layout.has_record_outside(self, which: Int, number: Int) -> Bool {
   0 <= number < @original.record_count()
     and not (span.start.record <= number < span.end.record)
     and not overlaps(span, @original.bound(number), @original.bound(number + 1))
+}
+
+// Whether this is `stream`, which is undamaged from `point` on, and has just `added` there.
+pub spec fn Layout.adds(self, stream: [u8], point: Point, added: Original) -> Bool {
+  @spells_after(@kept, stream, @original)
+    and @kept.end == point
+    and @original.continues_with(point, added)
 }
 
 pub spec fn Layout.with_stream(self, stream: [u8]) -> Layout {

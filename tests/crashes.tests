@@ -120,6 +120,16 @@ fn survivors(out: [u8], saved: [u8]) -> (Size, Size) {
   (size, record_count)
 }
 
+// `out` has a run's blocks, whose records start at `offset` and have these ends.
+fn expect_none_split(out: [u8], ends: [Size], offset: Size, block_size: Size) {
+  var start = 0
+  for end in ends.map(end => end - offset) {
+    pieces = blocks_of(out).count(block => max(start, block.start) < min(end, block.end))
+    expect pieces == (end - start).ceil_div(block_size)
+    start = end
+  }
+}
+
 test "however often it crashes and carries on, a log keeps its safe records" (runs: Runs) {
   // A crash inside a file's very first header leaves nothing to carry on (NOTES.md).
   var file = List<u8>(), log = Log { bytes: r(0), ends: [30] }
@@ -144,6 +154,7 @@ test "however often it crashes and carries on, a log keeps its safe records" (ru
       writer.finish(edit out)
       if log.has_open_record() { log.ends.push(log.bytes.size) }
       log.expect_in(open(file + out))
+      expect_none_split(out, log.ends[so_far.record_count..], so_far.size, run.block_size)
       log.expect_in(recover(file + out))
     }
 

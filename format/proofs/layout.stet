@@ -87,3 +87,32 @@ pub proof fn one_byte_forges_nothing(at: Int, damaged: [u8]) {
     }
   }
 }
+
+// The bytes that were kept make no difference to the new blocks or the index.
+pub proof fn kept_bytes_may_be_any(stand_in: [u8], kept: [u8], new: [u8]) {
+  require kept.size == stand_in.size
+
+  claim every made: Layout {
+    if made.spells_after(made.kept, stand_in + new, made.original)
+        and made.kept.end.position == kept.size {
+      made.with_stream(kept + new).spells_after(made.kept, kept + new, made.original)
+    }
+  } by {
+    now = made.with_stream(kept + new)
+    position = made.indexed.end().position
+    prove now.indexed.stream[position..] == made.indexed.stream[position..]
+    prove every number in made.kept.count..made.blocks.size { now.is_intact(number) } by {
+      prove now.stored(number) == made.stored(number)
+    }
+  }
+}
+
+pub proof fn added_records_are_intact(stream: [u8], point: Point, added: Original, number: Int) {
+  claim every made: Layout {
+    if made.adds(stream, point, added) and 0 <= number < added.record_count() {
+      made.can_read_record(point.record + number)
+    }
+  } by {
+    record_is_in_order(made, point.record + number)
+  }
+}
