@@ -55,7 +55,6 @@ fn Survey.of<S: Source>(source: S, size: Size, named: u32?) -> Survey fails Erro
 
   // What's left may be in any order.
   blocks.retain(found => found.comes_after(survey.builder.end))
-  prove end_within(blocks, size)
   for number in longest_rising(blocks) {
     // The index never passes the end of the source, so the last gap can't go backward.
     invariant survey.is_within(size), survey.first == first

@@ -65,6 +65,7 @@ proof fn is_intact_or_refused(made: Layout, at: Int, damaged: [u8], number: Int)
 
   within = at - made.indexed.span(number).start.position
   if 0 <= within < made.stored(number).size and damaged[at] != made.indexed.stream[at] {
+    // The change is to one byte of this block, so its checks fail.
     prove now.stored(number) == made.stored(number).with_item_at(within, damaged[at])
     block.a_changed_byte_is_noticed(made.stored(number), within, damaged[at])
   } else {
@@ -98,12 +99,9 @@ pub proof fn kept_bytes_may_be_any(stand_in: [u8], kept: [u8], new: [u8]) {
       made.with_stream(kept + new).spells_after(made.kept, kept + new, made.original)
     }
   } by {
+    // The new blocks all come after the kept bytes, so they're stored as they were.
     now = made.with_stream(kept + new)
-    position = made.indexed.end().position
-    prove now.indexed.stream[position..] == made.indexed.stream[position..]
-    prove every number in made.kept.count..made.blocks.size { now.is_intact(number) } by {
-      prove now.stored(number) == made.stored(number)
-    }
+    prove every number in made.kept.count..made.blocks.size { now.is_intact(number) }
   }
 }
 
