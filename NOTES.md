@@ -2,6 +2,7 @@
 
 ## Open questions about the spec
 - **Should I be able to carry on a file that a crash cut inside its very first header?** Such a file has under 57 bytes of the stream, or only zeros, so it has no intact header and isn't empty. It fails with `no_blocks`, as a file that holds "hello" has to, and so a service can't start its log until someone empties the file. No safe record is lost. Starting afresh instead would risk cutting a file that was never a stream.
+- **Should carrying on also consult an intact index?** It finds the stream as a rebuild does, so rule 10 covers what a rebuild can read. An old index can read more only where misplaced blocks with the same id are at least as many as the real ones. One such file has a stray copy of the end before its last block, and its real end damaged too. Carrying on then cuts at the copy, and that last block is lost.
 
 ## Rules that must always hold
 1. A range or a record that I read is exactly what I wrote there. If it can't be, the read fails.
