@@ -1,8 +1,7 @@
 # Notes
 
 ## Open questions about the spec
-- **Should I be able to carry on a file that a crash cut inside its very first header?** Such a file has under 57 bytes of the stream, or only zeros, so it has no intact header and isn't empty. It fails with `no_blocks`, as a file that holds "hello" has to, and so a service can't start its log until someone empties the file. No safe record is lost. Starting afresh instead would risk cutting a file that was never a stream.
-- **Should carrying on also consult an intact index?** It finds the stream as a rebuild does, so rule 10 covers what a rebuild can read. An old index can read more only where misplaced blocks with the same id are at least as many as the real ones. One such file has a stray copy of the end before its last block, and its real end damaged too. Carrying on then cuts at the copy, and that last block is lost.
+- **Should `tail` go on past a line that's lost?** It reads one run, so it prints the lines before a damaged block or an interrupted record, and then fails. The newer lines only show with a smaller COUNT. Going on would show them, but would leave a hole in the output.
 
 ## Rules that must always hold
 1. A range or a record that I read is exactly what I wrote there. If it can't be, the read fails.
@@ -14,12 +13,15 @@
 7. If the streams in a file have different ids, a rebuild never gives me one's bytes as another's, and never picks between them for me. The limit is that a stream which lies wholly inside another's block data may go unnoticed when I name no id, so that a rebuild stays quick.
 8. If I name my stream, other streams' blocks cost me only the blocks of mine that they overwrote.
 9. Once I've made records safe and saved what came out, no later crash loses them, however often I carry on.
-10. Whatever I could read of a stream before I carried it on, I can still read, at the same offset and record number.
+10. Whatever I could read of a stream before I carried it on, I can still read, at the same offset and record number. There are two limits. Carrying on goes by the blocks, and never by an old index, so it can lose a block that only that index could find. And a reader that I opened before carrying on can fail with `damaged_index` afterward, so I have to open it again.
 11. A record that a crash interrupted is never passed off as whole, or joined to my next one.
+12. A run unpacks only the blocks that hold its records.
+13. `tail` never changes the file.
 
 ## Other rules
 - The bytes after the last boundary that the caller marks are one last record, so a stream with no marks is a single record.
 - A range that runs past the end is refused, so that a short answer is never mistaken for a whole one.
+- A run stops at the first record that I couldn't read by its number, even an empty or an interrupted one, and fails as that read would. Damage never leaves me with just the start of a record, however many blocks it spans.
 - A reader doesn't rebuild a lost index by itself. That visits every block, and may find that the stream was cut short, so the caller asks for it.
 - A flush doesn't end the current block, so that flushing never changes the stream. A crash after one still loses up to a block of the latest records, unless I made them safe.
 - Segments are 8 KiB, which makes logs about 7% larger than LZ4 does, and a random read three times as quick. Those of 4 KiB would gain 5% more speed for 5% more size, which isn't worth it.
@@ -35,5 +37,7 @@
 - If blocks are out of order or repeated, a rebuild keeps as many as are in order. The rest count as damaged. `complete` only says that the stream's end was found, and not that nothing was lost.
 - A rebuild ignores blocks that follow the stream's end and go past it. But if as many blocks are in order without an end as with it, that end is a stray copy, and hides nothing.
 - An id counts as a stream in the file if even one intact header has it, whether or not the rest of that block is there.
-- Carrying on goes by the blocks, as a rebuild does, and never by an index that's in the file. Damaged blocks at the end keep their numbers only if a whole block or the stream's end comes after them. So a stream with no whole block goes on from offset 0 and record 0.
+- When I carry on, damaged blocks at the end keep their numbers only if a whole block or the stream's end comes after them. So a stream with no whole block goes on from offset 0 and record 0.
 - An empty file doesn't count as cut short.
+- `tail` shows the lines that were whole when it opened the file, whatever an `append` does meanwhile. It doesn't warn that a stream was cut short, since one that's being written always is.
+- If the file opens, but a page of its index is damaged, `tail` fails as other reads do.
