@@ -80,7 +80,12 @@ fn main() {
 - You keep everything before the empty block at the stream's end. If that wasn't found, you keep up to the end of its last whole block, or failing that, up to its first intact header. **What follows is lost, even another stream.**
 - The stream keeps its id, and its offsets and record numbers go on from where they stopped. Damaged blocks stay damaged, and keep theirs.
 - If it stopped inside a record, that record's surviving bytes can be read by offset. It takes up its number, and reading it by number fails with `:damaged_block`.
-- A crash inside a new file's first 57 bytes leaves no intact header, so `carry_on` fails with `:no_blocks` until you empty the file.
+
+Whatever you could read before carrying on, you can still read, at the same offset and record number. That has two limits:
+- **Carrying on goes by the blocks, and never by an old index.** So it can cut off a block that only that index could find, as when a stray copy of the stream's end comes before its last block, and the real end is damaged too.
+- **A reader that you opened before carrying on can fail with `:damaged_index` afterward,** since its index is cut off. Open it again.
+
+Another limit is that **a file that isn't empty and has no intact header is refused,** since it may never have been a stream. A crash inside a new file's first 57 bytes leaves such a file, so `carry_on` fails with `:no_blocks` until you empty it. No safe record is lost.
 
 Making records safe ends a block, and small blocks hardly compress. These are for the 1 GB of logs under Speed, whose lines average 189 bytes, from `tmp/load safe tmp/log tmp/log.sk`. Carrying on takes as long as a rebuild, since it visits every block.
 

@@ -131,7 +131,7 @@ fn expect_none_split(out: [u8], ends: [Size], offset: Size, block_size: Size) {
 }
 
 test "however often it crashes and carries on, a log keeps its safe records" (runs: Runs) {
-  // A crash inside a file's very first header leaves nothing to carry on (NOTES.md).
+  // A crash inside a file's very first header leaves nothing to carry on (README.md).
   var file = List<u8>(), log = Log { bytes: r(0), ends: [30] }
   append(edit file, [r(0)], stream_id: 1)
 
