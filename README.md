@@ -15,6 +15,10 @@ fn main() {
   Console.print(reader.record(1).utf8_lossy().trim())  // beta
   Console.print(reader.read(11, 3).utf8_lossy())  // gam
 
+  var page = List<u8>()
+  reader.records_with(1, 2, piece => page.extend(piece))
+  Console.print(page.utf8_lossy().trim())  // beta and gamma
+
   // The index is at the end, so it's the first thing that a crash loses.
   stream.truncate(stream.size - 10)
   index = match seekable.rebuild_index(InMemory { bytes: stream }) {
@@ -43,6 +47,7 @@ To read a file, write `Reader.open(io.open(path))`, and grant the package `may u
 | `Reader.open(source)` | Reads the index's top level. `size()`, `record_count()` and `stream_id()` come from that. |
 | `read(offset, size)` | Returns a range of the original. `read_with` passes it to a closure in pieces instead. |
 | `record(number)` | Returns a record, counting from 0. `record_range` returns where it is instead. |
+| `records_with(first, count, visit)` | Passes the bytes of a run of records to a closure, in order and in pieces. Records can share a piece. If one is damaged or was interrupted, you get those before it, and then the run fails. |
 | `rebuild_index(source, stream_id)` | Makes a new index from the block headers. Append it to the stream, or pass it to `Reader.open_with_index`. The id is optional, and names the stream that you want, wherever it lies in the file. |
 
 A read fails with `:out_of_range`, `:damaged_index`, `:damaged_block(bytes, records)` or the source's own failure, and the reader can still be used afterward. Checksums catch accidents, but not forgery.
@@ -79,7 +84,7 @@ fn main() {
 
 - You keep everything before the empty block at the stream's end. If that wasn't found, you keep up to the end of its last whole block, or failing that, up to its first intact header. **What follows is lost, even another stream.**
 - The stream keeps its id, and its offsets and record numbers go on from where they stopped. Damaged blocks stay damaged, and keep theirs.
-- If it stopped inside a record, that record's surviving bytes can be read by offset. It takes up its number, and reading it by number fails with `:damaged_block`.
+- If it stopped inside a record, that record's surviving bytes can be read by offset. It takes up its number, and reading it by number or in a run fails with `:damaged_block`.
 
 Whatever you could read before carrying on, you can still read, at the same offset and record number. That has two limits:
 - **Carrying on goes by the blocks, and never by an old index.** So it can cut off a block that only that index could find, as when a stray copy of the stream's end comes before its last block, and the real end is damaged too.

@@ -265,8 +265,30 @@ pub fn Reader.record(edit self, number: Int) -> List<u8> fails Error | S.Failure
   @read(range.start, range.end - range.start)
 }
 
+// Passes the bytes of `count` records, from number `first` on, to `visit` in order. A piece has a
+// block's worth at most, and records can share one. If a record is damaged or was interrupted, it
+// fails as `record` would, after it has visited the records before that one.
+pub fn Reader.records_with<S, E>(edit self, first: Int, count: Int, visit: fn([u8]) fails E)
+    fails E | Error | S.Failure {
+  if first < 0 or count < 0 or count > @record_count() - first { fail Error.out_of_range }
+
+  // This goes by the blocks where records end. One range for the whole run would step over a
+  // record that was interrupted, and join its bytes to the next.
+  end = first + count
+  var number = first
+  while number < end {
+    decreases end - number
+
+    held = contents_of(@block_with(:record(number)).header)
+    stop = min(end, held.end.record)
+    range = Range { start: @record_range(number).start, end: @record_range(stop - 1).end }
+    @read_with(range.start, range.end - range.start, visit)
+    number = stop
+  }
+}
+
 // Returns where a record is in the original, without unpacking any of its bytes. Use it to read
-// part of a large record, or a run of records at once.
+// part of a large record.
 pub fn Reader.record_range(edit self, number: Int) -> Range fails Error | S.Failure {
   claim every layout: Layout {
     if (old self).follows(layout) {

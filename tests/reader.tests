@@ -9,14 +9,14 @@ import ./samples {
 fn open(stream: [u8]) -> Reader<InMemory> { Reader.open(InMemory { bytes: stream }) }
 
 // A source that notes each fetch, and that a test can make fail.
-port Store {
+pub port Store {
   fetched(position: Size, size: Size) -> Bool
 }
 
-type Watched { bytes: List<u8> }
-type Offline {}
+pub data Watched { bytes: List<u8> }
+pub data Offline {}
 
-Watched is Source {
+pub Watched is Source {
   fn stream_size(self) -> Size { @bytes.size }
 
   fn fetch(self, position: Size, size: Size) -> List<u8>? fails Offline {
@@ -25,16 +25,16 @@ Watched is Source {
   }
 }
 
-type Online {}
+pub data Online {}
 
-Online is Store {
+pub Online is Store {
   fn fetched(self, _position: Size, _size: Size) -> Bool { true }
 }
 
 with Store = Online {}
 
 // The positions of the blocks that have been fetched.
-fn fetched_blocks(sample: Sample) -> List<Size> {
+pub fn fetched_blocks(sample: Sample) -> List<Size> {
   blocks_end = blocks_of(sample.stream).last()?.end_position else 0
   Store.fetched.calls.map(call => call.args.position).filter(at => at < blocks_end)
 }
