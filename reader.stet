@@ -282,8 +282,20 @@ pub fn Reader.records_with<S, E>(edit self, first: Int, count: Int, visit: fn([u
     held = contents_of(@block_with(:record(number)).header)
     stop = min(end, held.end.record)
     range = Range { start: @record_range(number).start, end: @record_range(stop - 1).end }
+    @check_blocks(range.start, held.start.offset)
     @read_with(range.start, range.end - range.start, visit)
     number = stop
+  }
+}
+
+// Checks the blocks with the bytes from `start` up to `end`, and unpacks none of them. So a record
+// that spans blocks is known to be whole before any of it is visited, and needn't fit in memory.
+fn Reader.check_blocks(edit self, start: Size, end: Size) fails Error | S.Failure {
+  var at = start
+  while at < end {
+    decreases end - at
+
+    at = contents_of(@block_with(:byte(at)).header).end.offset
   }
 }
 

@@ -4,6 +4,7 @@ import seekable { Error, InMemory, Range, Reader, Source, Writer }
 import ./carry_on { append, open }
 import ./make_safe { r }
 import ./reader { Offline, Online, Store, Watched, fetched_blocks }
+import ./rebuild { recover }
 import ./samples {
   RecordSize, Sample, SmallBlockSize, blocks_of, sample_of, small_sample, text_of_size, text_sample,
 }
@@ -28,9 +29,9 @@ fn records(first: Int, last: Int) -> List<u8> {
 
 fn ten_records() -> Sample { sample_of(records(0, 9), List.filled(10, Size(30)), 100) }
 
-fn run_in(sample: Sample, a: u16, b: u16) -> (Int, Int) {
-  first = Int(a) % (sample.record_count() + 1)
-  (first, Int(b) % (sample.record_count() - first + 1))
+fn run_in(record_count: Size, a: u16, b: u16) -> (Int, Int) {
+  first = Int(a) % (record_count + 1)
+  (first, Int(b) % (record_count - first + 1))
 }
 
 fn damage(start: Size, end: Size, first_record: Size, end_record: Size) -> Error {
@@ -135,7 +136,7 @@ test "any run is what was written, in pieces no larger than a block" (
   sample = small_sample(sizes, block_size)
   var reader = open(sample.stream)
   for (a, b) in runs {
-    (first, count) = run_in(sample, a, b)
+    (first, count) = run_in(sizes.size, a, b)
     var pieces = List<List<u8>>()
     reader.records_with(first, count, piece => pieces.push(piece))
     expect pieces.join([]) == sample.original[sample.bounds[first]..sample.bounds[first + count]]
@@ -150,7 +151,7 @@ test "a run fetches just the blocks that hold its records" (
   b: u16,
 ) {
   sample = small_sample(sizes, block_size)
-  (first, count) = run_in(sample, a, b)
+  (first, count) = run_in(sizes.size, a, b)
   var reader = Reader.open(Watched { bytes: sample.stream })
   reader.records_with(first, count, _ => {})
 
@@ -164,4 +165,48 @@ test "a run fetches just the blocks that hold its records" (
 
   expect Set.of(fetched_blocks(sample)) == Set.of(holding)
   if sizes.all(size => size <= block_size) { expect fetched_blocks(sample) == holding }
+}
+
+test "damage to any block of a large record gives none of that record" {
+  sample = text_sample([30, 350, 30], 100)
+  damaged = blocks_of(sample.stream)[each(1..5)]
+  var stream = copy sample.stream
+  stream[damaged.end_position - 1] ^= 1
+  var reader = open(stream)
+  lost = damage(damaged.start, damaged.end, 1, 1 + damaged.record_count)
+  expect run(edit reader, 0, 3) == Outcome { bytes: sample.record(0), failure: lost }
+}
+
+// What a run should give, by reading its records one at a time.
+fn one_at_a_time(edit reader: Reader<InMemory>, first: Int, count: Int) -> Outcome {
+  var bytes = List<u8>()
+  for number in first..first + count {
+    bytes.append(reader.record(number) catch e { return Outcome { bytes, failure: e } })
+  }
+
+  Outcome { bytes }
+}
+
+test "after any damage or crash, a run is its records one at a time, up to the first that fails" (
+  sizes: List<RecordSize>,
+  block_size: SmallBlockSize,
+  crash: u16?,
+  changed: List<u16>,
+  runs: List<(u16, u16)>,
+) {
+  var file = small_sample(sizes, block_size).stream
+  if crash is some(place) {
+    file.truncate(57 + Int(place) % (file.size - 57))
+    append(edit file, ["new", "", text_of_size(100)], block_size)
+  }
+
+  for place in changed.first_items(3) { file[Int(place) % file.size] ^= 1 }
+  var reader = open(file) catch :damaged_index {
+    recover(file) catch :no_blocks { return }
+  }
+
+  for (a, b) in runs {
+    (first, count) = run_in(reader.record_count(), a, b)
+    expect run(edit reader, first, count) == one_at_a_time(edit reader, first, count)
+  }
 }
