@@ -151,10 +151,13 @@ These are on a four-core Xeon, with the stream in the page cache. The stream is 
 | Writing it | 1.5 s, or about 3 s on one core |
 | 500,000 records at random | 2.5 s |
 | 500,000 ranges of up to 4 KB at random | 2.6 s |
-| 5,000 runs of 1,000 records | 0.7 s |
+| 5,000 runs of 1,000 records, one record at a time | 0.7 s |
+| The same, by `records_with` | 0.3 s |
 | 5,000 opens, each for one record | 0.08 s |
-| Reading it all | 0.34 s |
+| Reading it all, by offset or as one run | 0.34 s |
 | Rebuilding the index | 0.03 s |
+
+A run costs more than the same bytes by offset in two cases. Records that average under 64 bytes add about 2 ns each, which is half as long again for the lines of `seq`. And a record that spans blocks has them fetched twice, since they're all checked before you get any of it. That adds about a quarter for text, and doubles the time for data that doesn't compress.
 
 bench/main.stet times the package on a file of yours. These are for the first 100 MB of the same logs.
 

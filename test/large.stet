@@ -55,6 +55,16 @@ fn check_reads(take opened: Reader<InMemory>) {
     across = concat([record(number)[record_size - 8..], record(number + 1)[..8]])
     check(reader.read((number + 1) * record_size - 8, 16) == across, "the end of record {number}")
   }
+
+  var number = 1
+  reader.records_with(1, record_count - 1, piece => {
+    for bytes in piece.chunks(record_size) {
+      check(bytes == record(number), "record {number} in a run")
+      number += 1
+    }
+  })
+
+  check(number == record_count, "the length of a run of over 4 GiB")
 }
 
 fn largest_blocks(path: Path) {
@@ -75,6 +85,10 @@ fn largest_blocks(path: Path) {
   for number, bytes in records {
     check(reader.record(number) == bytes, "large record {number}")
   }
+
+  var joined = List<u8>()
+  reader.records_with(0, records.size, piece => joined.extend(piece))
+  check(joined == concat([records[0], records[1], records[2]]), "a run of large records")
 }
 
 // Only its checksum can show that the last block before a cut is whole.

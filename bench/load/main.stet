@@ -103,8 +103,19 @@ fn read_stream(path: Path) -> Int {
     total
   })
 
+  timed("pages", () => sum_of(5000, _ => {
+    size_of_run(edit reader, rng.below(count - run_length), run_length)
+  }))
+
+  timed("one run", () => size_of_run(edit reader, 0, count))
   timed("rebuild", () => rebuild(path))
   size
+}
+
+fn size_of_run(edit reader: Reader<io.File>, first: Int, count: Int) -> Int {
+  var total = 0
+  reader.records_with(first, count, piece => { total += piece.size })
+  total
 }
 
 // Returns the new index's size.
