@@ -130,6 +130,10 @@ If the file has several streams, `repair` lists them and changes nothing. Add an
     echo 1000001 | tmp/demo append tmp/numbers.sk
     tmp/demo line tmp/numbers.sk 1000000    # 1000001
 
+`tail STREAM COUNT` prints the last COUNT lines, or all of them if there are fewer. It never changes the file, and doesn't wait for an `append` that's running. If the file doesn't open for lack of an index, it rebuilds one in memory, which visits every block, and refuses the same files as `repair`. But an empty file just has no lines. At a line that's damaged or was interrupted, it stops and fails.
+
+    tmp/demo tail tmp/numbers.sk 2          # 1000000 and 1000001
+
 ## The format
 A stream is its blocks, an empty block that marks their end, and a two-level index. A block has a 57-byte header that says where it belongs, a table of its records, and its packed data. A block of 1 to 64 KiB is packed in 8 KiB segments that can each be unpacked alone, and any other in LZ4's block format. The index takes about 7 bytes for each block, in pages of 128 blocks. A reader keeps the top level, one block, and up to 1,024 pages of 1.5 KB each in memory. A rebuild takes about 130 bytes for each block after the first damage or interrupted record, or for all of them if the stream isn't at the file's start. The top of each file in format/ has the details.
 

@@ -11,8 +11,11 @@ type Command =
   | pack(input: cli.File, stream: cli.File)  // compress a file
   | bytes(stream: cli.File, offset: Size, size: Size)  // print a range of the original
   | line(stream: cli.File, number: Size)  // print a line, counting from 0
+  | tail(stream: cli.File, count: LineCount)  // print the last lines, even during an append
   | repair(stream: cli.File, id: u32?)  // append a new index to a stream that has lost its own
   | append(stream: cli.File, id: u32?)  // add the lines of standard input to a stream
+
+type LineCount = Int where it >= 0
 
 Demo is cli.Cli { command as "COMMAND" }
 
@@ -28,6 +31,7 @@ fn main() -> u8 {
       var reader = Reader.open(io.open(stream.path()))
       io.write_stdout(reader.record(number))
     }
+    :tail(stream, count) => tail(stream.path(), count)
     :repair(stream, id) => repair(stream.path(), id)
     :append(stream, id) => append(stream.path(), id)
   }
@@ -54,6 +58,22 @@ fn write_lines(chunk: [u8], edit writer: Writer, edit out: List<u8>) {
   for piece in chunk.split_inclusive('\n') {
     writer.write(piece, edit out)
     if piece.ends_with("\n") { writer.end_record(edit out) }
+  }
+}
+
+fn tail(stream: Path, count: LineCount) {
+  file = io.open(stream)
+  if file.size() == 0 { return }
+
+  var reader = Reader.open(io.open(stream)) catch Error.damaged_index { open_rebuilt(file) }
+  shown = min(count, reader.record_count())
+  reader.records_with(reader.record_count() - shown, shown, piece => io.write_stdout(piece))
+}
+
+fn open_rebuilt(take file: io.File) -> Reader<io.File> {
+  rebuilt = rebuild_index(file) catch Error.several_streams(streams) { refuse(streams) }
+  match rebuilt {
+    :complete(index) | :cut_short(index) => Reader.open_with_index(file, index)
   }
 }
 

@@ -120,3 +120,73 @@ test "no crash or failing disk during an append loses an earlier line" with scen
       or (interrupted.exit_code != 0 and lines == ["a\n", "c\n"])
   })
 }
+
+test "tail prints the last lines, or all of them if there are fewer" with scenarios {
+  scenarios.run(main, autostart: false, () => {
+    write_file("log", "a\nb")
+    expect run_command("pack log log.sk") == CommandResult {}
+    expect run_command("tail log.sk 0") == CommandResult {}
+    expect run_command("tail log.sk 1") == CommandResult { stdout: "b" }
+    for count in [2, 5, Int.max_value()] {
+      expect run_command("tail log.sk {count}") == CommandResult { stdout: "a\nb" }
+    }
+
+    expect run_command("tail log.sk -- -1").exit_code == 2
+  })
+}
+
+test "tail shows the whole lines of an append that's running" with scenarios {
+  scenarios.run(main, autostart: false, () => {
+    running = start_command("append log.sk")
+    running.type_text("a\nb\nc\nd")
+    expect running.wait_for_exit(1s) is none
+    before = read_file_bytes("log.sk")
+    expect run_command("tail log.sk 2") == CommandResult { stdout: "b\nc\n" }
+    expect read_file_bytes("log.sk") == before and running.exit_code() is none
+
+    running.type_text("\n")
+    running.close_input()
+    expect running.wait_for_exit(1s) == 0
+    expect run_command("tail log.sk 2") == CommandResult { stdout: "c\nd\n" }
+  })
+}
+
+test "tail refuses a file as repair does, but an empty one has no lines" with scenarios {
+  scenarios.run(main, autostart: false, () => {
+    expect run_command("tail log.sk 1").exit_code == 1 and read_file_bytes("log.sk") is none
+    write_file("log.sk", "")
+    expect run_command("tail log.sk 1") == CommandResult {}
+
+    var two = List<u8>()
+    for id in [u32(1), 2] {
+      var writer = Writer.new(stream_id: id)
+      writer.write_record("line\n", edit two)
+      writer.finish(edit two)
+    }
+
+    two.truncate(two.size - 10)
+    for (file, said) in [(copy "hello".bytes, "no block"), (two, "headers 2\nid 2: position")] {
+      write_file("log.sk", file)
+      for count in [0, 5] {
+        refused = run_command("tail log.sk {count}")
+        expect refused.exit_code == 1 and refused.stdout == "" and refused.stderr.contains(said)
+        expect read_file_bytes("log.sk") == file and refused == run_command("repair log.sk")
+      }
+    }
+  })
+}
+
+test "tail never shows an interrupted line, or joins it to the next" with scenarios {
+  scenarios.run(main, autostart: false, () => {
+    first = start_command("append log.sk")
+    first.type_text("a\n" + "x".repeat(40_000))
+    expect first.wait_for_exit(1s) is none
+    first.signal(:kill)
+    expect run_command("tail log.sk 5") == CommandResult { stdout: "a\n" }
+
+    expect run_command("append log.sk", input: "b\n") == CommandResult {}
+    expect run_command("tail log.sk 1") == CommandResult { stdout: "b\n" }
+    stopped = run_command("tail log.sk 5")
+    expect stopped.exit_code == 1 and stopped.stdout == "a\n" and stopped.stderr.contains("damaged")
+  })
+}
