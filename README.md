@@ -80,7 +80,7 @@ fn main() {
 }
 ```
 
-`carry_on` finds the stream as `rebuild_index` does, whether it was finished, cut short or repaired, and fails in the same ways. But an empty file starts a new stream. It changes nothing itself, so cut the file where it says, and let only one writer add to a file at a time. Until the stream is finished, read it with a rebuilt index.
+`carry_on` finds the stream as `rebuild_index` does, whether it was finished, cut short or repaired, and fails in the same ways. But an empty file starts a new stream. It changes nothing itself, so cut the file where it says, and let only one writer add to a file at a time. Until the stream is finished, read it with a rebuilt index. That only opens at the size that it was made for, so if the file may be growing, use a source that keeps to one size, as the demo's `tail` does.
 
 - You keep everything before the empty block at the stream's end. If that wasn't found, you keep up to the end of its last whole block, or failing that, up to its first intact header. **What follows is lost, even another stream.**
 - The stream keeps its id, and its offsets and record numbers go on from where they stopped. Damaged blocks stay damaged, and keep theirs.

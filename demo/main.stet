@@ -2,7 +2,7 @@
 
 import cli
 import io
-import seekable { Error, FoundStream, Reader, Writer, rebuild_index }
+import seekable { Error, FoundStream, Reader, Source, Writer, rebuild_index }
 
 // Packs a file so that any part of it can be read quickly.
 data Demo { command: Command }
@@ -63,17 +63,58 @@ fn write_lines(chunk: [u8], edit writer: Writer, edit out: List<u8>) {
 
 fn tail(stream: Path, count: LineCount) {
   file = io.open(stream)
-  if file.size() == 0 { return }
+  at_start = FixedSize.of(file)
+  var reader = Reader.open(at_start) catch Error.damaged_index {
+    now = FixedSize.of(file)
+    if now.size == 0 { return }
+    open_rebuilt(now, none)
+  }
 
-  var reader = Reader.open(io.open(stream)) catch Error.damaged_index { open_rebuilt(file) }
   shown = min(count, reader.record_count())
-  reader.records_with(reader.record_count() - shown, shown, piece => io.write_stdout(piece))
+  first = reader.record_count() - shown
+  var printed = 0
+  print_lines(edit reader, first, shown, edit printed) catch Error.damaged_index {
+    if file.size() == at_start.size { fail Error.damaged_index }
+
+    // An append has started and cut the index off, but the lines keep their numbers.
+    reader = open_rebuilt(FixedSize.of(file), reader.stream_id())
+    print_lines(edit reader, first, shown, edit printed)
+  }
 }
 
-fn open_rebuilt(take file: io.File) -> Reader<io.File> {
-  rebuilt = rebuild_index(file) catch Error.several_streams(streams) { refuse(streams) }
+// Prints a run of lines, apart from as many of its bytes as have been `printed` already.
+fn print_lines(edit reader: Reader<FixedSize>, first: Int, count: Int, edit printed: Int) {
+  var seen = 0
+  reader.records_with(first, count, piece => {
+    seen += piece.size
+    if seen > printed {
+      io.write_stdout(piece.last_items(seen - printed))
+      printed = seen
+    }
+  })
+}
+
+fn open_rebuilt(source: FixedSize, id: u32?) -> Reader<FixedSize> {
+  rebuilt = rebuild_index(source, id) catch Error.several_streams(streams) { refuse(streams) }
   match rebuilt {
-    :complete(index) | :cut_short(index) => Reader.open_with_index(file, index)
+    :complete(index) | :cut_short(index) => Reader.open_with_index(source, index)
+  }
+}
+
+// A file that seems to keep its size while an append changes it, since a rebuilt index only opens
+// at the size that it was made for. Bytes that have been cut off held no lines, and read as zeros.
+data FixedSize { file: read io.File, size: Size }
+
+fn FixedSize.of(file: io.File) -> FixedSize { FixedSize { file, size: file.size() } }
+
+FixedSize is Source {
+  fn stream_size(self) -> Size { @size }
+
+  fn fetch(self, position: Size, size: Size) -> List<u8>? fails io.Error uses files.read {
+    if position + size > @size { return none }
+    var bytes = List.filled(size, u8(0))
+    _ = @file.read_at(position, edit bytes)
+    bytes
   }
 }
 

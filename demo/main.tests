@@ -190,3 +190,47 @@ test "tail never shows an interrupted line, or joins it to the next" with scenar
     expect stopped.exit_code == 1 and stopped.stdout == "a\n" and stopped.stderr.contains("damaged")
   })
 }
+
+// A stream with a block for each line, so that 129 of them need two pages of index.
+fn safe_lines(count: Size) -> List<u8> {
+  var writer = Writer.new(), file = List<u8>()
+  for line in numbered_lines(count).bytes.split_inclusive('\n') {
+    writer.write_record(line, edit file)
+    writer.make_safe(edit file)
+  }
+
+  writer.finish(edit file)
+  file
+}
+
+test "an append at any point in a tail doesn't spoil it" with scenarios {
+  finished = safe_lines(129)
+
+  // With zeros after the stream, the append leaves the file smaller than it was.
+  file = each(finished, safe_lines(2)[..100].list(), safe_lines(2) + List.filled(500, u8(0)), [])
+  scenarios.run(main, autostart: false, () => {
+    write_file("log.sk", file)
+    scenarios.check_concurrent("tail log.sk 3", "append log.sk", second_input: "new\n")
+  })
+}
+
+test "a tail at any point in an append shows the lines before or after it" with scenarios {
+  file = each(safe_lines(2), [])
+  scenarios.run(main, autostart: false, () => {
+    write_file("log.sk", file)
+    scenarios.check_concurrent("append log.sk", "tail log.sk 3", first_input: "new\n")
+  })
+}
+
+test "tail fails at a damaged page of an index that opens" with scenarios {
+  scenarios.run(main, autostart: false, () => {
+    // The page comes before the top level, whose size starts the trailer.
+    var file = safe_lines(1)
+    trailer = file.size - 26
+    file[trailer - Int(file.load_le64(trailer)) - 1] ^= 1
+    write_file("log.sk", file)
+    expect reader_of("log.sk").record_count() == 1
+    failed = run_command("tail log.sk 1")
+    expect failed.exit_code == 1 and failed.stdout == "" and failed.stderr.contains("index")
+  })
+}
