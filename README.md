@@ -183,8 +183,10 @@ proved.stet makes the real calls, and claims these for all inputs. Its readers r
 **Reading what a new writer wrote,** after any earlier reads, even ones that failed:
 - A read of any range of the original succeeds, and equals that range. So do the pieces from `read_with`, once joined. Any other range is refused.
 - The same goes for any record, and `size()` and `record_count()` are right. If the writer was given an id, `stream_id()` is that id.
+- A run succeeds if it's in range, and gives exactly as many bytes as its records have. Any other run is refused. That they're the right bytes, in order, is only tested.
 - If one block's bytes are overwritten with anything at all, every range outside it still reads correctly. So does every record that has no bytes there and doesn't end there.
 - If any one byte of any block is changed, `read` and `record` still give the right bytes, or else fail.
+- If the checksums notice all the damage to the blocks, a run never succeeds past a damaged one in which any of its records ends.
 
 **Carrying on** any file that isn't refused, whatever it holds:
 - The part to keep is within the file. Once the file is cut there, and all that the writer gives up to its finish is appended, it opens.
@@ -193,11 +195,14 @@ proved.stet makes the real calls, and claims these for all inputs. Its readers r
 **Reading any bytes at all:**
 - A range read fetches only blocks that overlap the range, and asks each only for bytes inside it.
 - A record's read fetches only the block where it ends and those that overlap its `record_range`, and asks them only for bytes in that range.
+- A run fetches only the blocks where its records end and those that overlap them, going by their `record_range`, and asks them only for those bytes.
 - A decoder starts no step or LZ4 sequence once it has enough. It finishes the one that it's in, which in very repetitive data can be a whole block.
 - A block is only used if its size and both its checksums are right.
 - If a rebuild is given an id, a reader that's opened with its index has that id, and takes bytes and records only from blocks whose headers have it. Which of those blocks the rebuild finds is only tested.
 - A range read that succeeds returns exactly as many bytes as were asked for.
-- Opening a stream, reading a range or a record, rebuilding an index and `carry_on` never panic or loop forever.
+- Opening a stream, reading a range, a record or a run, rebuilding an index and `carry_on` never panic or loop forever.
+
+**The demo's `tail`** can only read files, and so never changes one.
 
 No proof covers running out of memory. The proofs that a read equals the original need the stream's own index, undamaged, and so don't cover a rebuilt one.
 
@@ -211,6 +216,7 @@ Each codec, the block and the index has a spec function, `spells`, that says wha
 - That a record which isn't empty has some bytes in the block where it ends.
 - That damage to the index, or to several bytes of a block, is noticed. A checksum can miss that, about once in 2^32.
 - Which failure a read gives, and what it says was lost.
+- That a run is its records one at a time, up to the first that's damaged or was interrupted, and gives none of that one.
 - That a rebuilt index is the same as the lost one, and keeps every intact block when one is overwritten, shortened, lengthened or dropped, even across a gap of over 4 GiB.
 - That a rebuild leaves out a block that was only partly written, keeps a whole one of any size, keeps as many misplaced blocks as are in order, and says `complete` only if it found the end.
 - That a stream which is named keeps every block that no other overwrote.
@@ -219,4 +225,5 @@ Each codec, the block and the index has a spec function, `spells`, that says wha
 - That it loses nothing that could be read before, and that no series of crashes loses a safe record or passes off an interrupted one.
 - That a stream which is carried on is byte for byte one that was made safe at the same places, and that its new records that fit in a block aren't split.
 - That the demo's `append` keeps its whole lines through a kill, a power loss or a failing disk, and takes turns with another.
+- That the demo's `tail` prints the right lines, refuses what `repair` does, and neither waits for an `append` nor is upset by one.
 - That a rebuild of one undamaged stream reads little more than its headers.

@@ -9,7 +9,12 @@ import ./seekable { BlockSize, Error, InMemory, Reader, SoFar, Writer, rebuild_i
 pub type Call = write(List<u8>) | end_record | write_record(List<u8>) | flush | make_safe | save
 
 // A call of a reader's method, which may fail.
-pub type Request = range(Int, Int) | pieces(Int, Int) | record(Int) | record_range(Int)
+pub type Request =
+  | range(Int, Int)
+  | pieces(Int, Int)
+  | record(Int)
+  | record_range(Int)
+  | run(Int, Int)
 
 // The bytes and the records that a finished writer has been given.
 pub spec fn original_of(calls: [Call]) -> Original { input_of(calls).finished() }
@@ -114,6 +119,7 @@ inline fn make_requests(edit reader: Reader<InMemory>, requests: [Request]) {
       :record_range(number) => {
         _ = reader.record_range(number) catch _ {}
       }
+      :run(first, count) => reader.records_with(first, count, _ => {}) catch _ {}
     }
   }
 }
@@ -191,6 +197,46 @@ pub fn a_record_is_what_was_written(
 
   var reader = reader_after(stream_of(block_size, stream_id, calls), earlier)
   reader.record(number)
+}
+
+// A run succeeds if all its records were written, and gives as many bytes as they have.
+pub fn a_run_is_as_long_as_its_records(
+  block_size: BlockSize,
+  stream_id: u32?,
+  calls: [Call],
+  earlier: [Request],
+  first: Int,
+  count: Int,
+) -> List<u8> fails Error {
+  spec original = original_of(calls)
+  claim succeeds == (0 <= first <= first + count <= original.record_count())
+  claim if succeeds {
+    result.size == original.bound(first + count) - original.bound(first)
+  }
+
+  var reader = reader_after(stream_of(block_size, stream_id, calls), earlier)
+  joined_run(edit reader, first, count)
+}
+
+fn joined_run(edit reader: Reader<InMemory>, first: Int, count: Int) -> List<u8> fails Error {
+  claim every made: Layout {
+    if (old reader).follows(made) and made.is_undamaged() {
+      succeeds == (0 <= first <= first + count <= made.original.record_count())
+        and if succeeds {
+          result.size == made.original.bound(first + count) - made.original.bound(first)
+        }
+    }
+  }
+
+  var bytes = List<u8>()
+  reader.records_with(first, count, piece => {
+    // With any invariant here, the prover follows this closure through the run's loops.
+    invariant bytes.size >= 0
+
+    bytes.extend(piece)
+  })
+
+  bytes
 }
 
 pub fn the_sizes_are_what_was_written(
@@ -443,4 +489,36 @@ pub fn a_read_in_pieces_is_alike(edit reader: Reader<InMemory>, offset: Int, siz
   var bytes = List<u8>()
   reader.read_with(offset, size, piece => bytes.extend(piece))
   bytes
+}
+
+pub fn reading_a_run_is_safe(edit reader: Reader<InMemory>, first: Int, count: Int) {
+  claim never panics
+  claim terminates
+
+  reader.records_with(first, count, _ => {}) catch _ { return }
+}
+
+pub fn a_run_keeps_to_its_blocks(edit reader: Reader<InMemory>, first: Int, count: Int) {
+  // It fetches only blocks in which its records end, and those that have their bytes.
+  claim before Reader.fetch_block(_, span) {
+    max(first, span.start.record) < min(first + count, span.end.record)
+      or any Reader.record_range(_, low) returned from {
+        any Reader.record_range(_, high) returned to {
+          first <= low <= high < first + count and layout.overlaps(span, from.start, to.end)
+        }
+      }
+  }
+
+  // It asks a block only for those records' bytes.
+  claim before Block.unpack(opened, start, end) {
+    offset = opened.header.place.offset
+    any Reader.record_range(_, low) returned from {
+      any Reader.record_range(_, high) returned to {
+        first <= low <= high < first + count
+          and from.start <= offset + start < offset + end <= to.end
+      }
+    }
+  }
+
+  reader.records_with(first, count, _ => {}) catch _ { return }
 }

@@ -197,6 +197,11 @@ pub fn Reader.read_with<S, E>(edit self, offset: Int, size: Int, visit: fn([u8])
   end = @end_of_range(offset, size)
   var at = offset
   while at < end {
+    invariant offset <= at <= end
+    invariant every layout: Layout {
+      if (old self).follows(layout) { @follows(layout) }
+    }
+
     decreases end - at
 
     stop = @unpack(at, end)
@@ -270,6 +275,13 @@ pub fn Reader.record(edit self, number: Int) -> List<u8> fails Error | S.Failure
 // fails as `record` would, after it has visited the records before that one.
 pub fn Reader.records_with<S, E>(edit self, first: Int, count: Int, visit: fn([u8]) fails E)
     fails E | Error | S.Failure {
+  // It never steps over a damaged block in which a record ends, even one that has no bytes.
+  claim every layout: Layout {
+    if (old self).follows(layout) and layout.has_no_forgery() and succeeds {
+      layout.can_find_records(first, first + count)
+    }
+  }
+
   if first < 0 or count < 0 or count > @record_count() - first { fail Error.out_of_range }
 
   // This goes by the blocks where records end. One range for the whole run would step over a
@@ -277,22 +289,67 @@ pub fn Reader.records_with<S, E>(edit self, first: Int, count: Int, visit: fn([u
   end = first + count
   var number = first
   while number < end {
+    invariant first <= number <= end
+    invariant every layout: Layout {
+      if (old self).follows(layout) { @follows(layout) }
+    }
+
+    invariant every layout: Layout {
+      if (old self).follows(layout) and layout.has_no_forgery() {
+        layout.can_find_records(first, number)
+      }
+    }
+
     decreases end - number
 
-    held = contents_of(@block_with(:record(number)).header)
-    stop = min(end, held.end.record)
-    range = Range { start: @record_range(number).start, end: @record_range(stop - 1).end }
-    @check_blocks(range.start, held.start.offset)
+    (stop, range) = @next_records(number, end)
     @read_with(range.start, range.end - range.start, visit)
     number = stop
   }
 }
 
+// Finds the records from `first` on, and before `end`, that end in the same block. Returns the
+// number that follows theirs, and where their bytes are.
+fn Reader.next_records(edit self, first: Size, end: Size) -> (Size, Range) fails Error | S.Failure {
+  require first < end
+
+  claim if succeeds { first < result.0 <= end }
+  claim every layout: Layout {
+    if (old self).follows(layout) and layout.has_no_forgery() and succeeds {
+      layout.can_find_records(first, result.0)
+        and result.1.start == layout.original.bound(first)
+        and result.1.end == layout.original.bound(result.0)
+    }
+  }
+
+  claim every layout: Layout {
+    if (old self).follows(layout)
+        and layout.is_undamaged()
+        and end <= layout.original.record_count() {
+      succeeds and layout.can_read(result.1.start, result.1.end)
+    }
+  }
+
+  held = contents_of(@block_with(:record(first)).header)
+  stop = min(end, held.end.record)
+  range = Range { start: @record_range(first).start, end: @record_range(stop - 1).end }
+  prove held.start.offset <= range.end
+  proof layout.undamaged_runs_can_be_read(first, stop)
+  @check_blocks(range.start, held.start.offset)
+  (stop, range)
+}
+
 // Checks the blocks with the bytes from `start` up to `end`, and unpacks none of them. So a record
 // that spans blocks is known to be whole before any of it is visited, and needn't fit in memory.
 fn Reader.check_blocks(edit self, start: Size, end: Size) fails Error | S.Failure {
+  claim before Reader.fetch_block(_, span) { layout.overlaps(span, start, end) }
+  claim every layout: Layout {
+    if (old self).follows(layout) and layout.is_undamaged() and end <= @size() { succeeds }
+  }
+
   var at = start
   while at < end {
+    invariant start <= at
     decreases end - at
 
     at = contents_of(@block_with(:byte(at)).header).end.offset
@@ -312,6 +369,15 @@ pub fn Reader.record_range(edit self, number: Int) -> Range fails Error | S.Fail
         fails or not layout.has_no_forgery()
       }
     }
+  }
+
+  // A record that ends in the current block is found there.
+  claim if succeeds
+      and old @current is some(before)
+      and contents_of(before.header).holds(:record(number)) {
+    @current is some(current)
+      and current.header == before.header
+      and before.header.place.offset <= result.end
   }
 
   if number < 0 or number >= @record_count() { fail Error.out_of_range }

@@ -62,6 +62,8 @@ fn write_lines(chunk: [u8], edit writer: Writer, edit out: List<u8>) {
 }
 
 fn tail(stream: Path, count: LineCount) {
+  claim never uses files except [files.read]
+
   file = io.open(stream)
   at_start = FixedSize.of(file)
   var reader = Reader.open(at_start) catch Error.damaged_index {

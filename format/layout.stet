@@ -129,6 +129,8 @@ pub spec fn Layout.spells_after(self, kept: Kept, stream: [u8], original: Origin
     and every number in kept.count..@blocks.size { @is_intact(number) }
 }
 
+pub spec fn Layout.is_undamaged(self) -> Bool { @spells(@indexed.stream, @original) }
+
 // Whether each record of up to `block_size` bytes is all in the block where it ends.
 pub spec fn Layout.splits_no_record(self, block_size: Int) -> Bool {
   (every contents in @blocks { contents.data.size <= block_size })
@@ -170,6 +172,10 @@ pub spec fn Layout.can_read_record(self, number: Int) -> Bool {
 
 pub spec fn Layout.can_find_record(self, number: Int) -> Bool {
   0 <= number < @indexed.end().record and @is_intact(@indexed.number_of(:record(number)))
+}
+
+pub spec fn Layout.can_find_records(self, first: Int, end: Int) -> Bool {
+  every number in first..end { @can_find_record(number) }
 }
 
 // Whether the checksums notice all the damage that there is.

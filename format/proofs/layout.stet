@@ -18,6 +18,29 @@ proof fn record_is_in_order(layout: Layout, number: Int) {
   prove start == contents.bound(within), end == contents.bound(within + 1)
 }
 
+// The same, for the records from `first` up to `end`.
+proof fn run_is_in_order(layout: Layout, first: Int, end: Int) {
+  require layout.is_valid(), layout.kept.end.record <= first < end <= layout.indexed.end().record
+  decreases end - first
+  claim 0
+    <= layout.original.bound(first)
+    <= layout.original.bound(end)
+    <= layout.original.bytes.size
+
+  record_is_in_order(layout, end - 1)
+  if first < end - 1 { run_is_in_order(layout, first, end - 1) }
+}
+
+pub proof fn undamaged_runs_can_be_read(first: Int, end: Int) {
+  claim every made: Layout {
+    if made.is_undamaged() and 0 <= first < end <= made.original.record_count() {
+      made.can_read(made.original.bound(first), made.original.bound(end))
+    }
+  } by {
+    run_is_in_order(made, first, end)
+  }
+}
+
 pub proof fn no_record_is_split(layout: Layout, block_size: Int) {
   require layout.is_valid(), layout.kept == Kept {}
   require keep_records_whole(layout.blocks, layout.original, block_size)
