@@ -197,6 +197,7 @@ pub fn Reader.read_with<S, E>(edit self, offset: Int, size: Int, visit: fn([u8])
   end = @end_of_range(offset, size)
   var at = offset
   while at < end {
+    // These keep the proofs about runs quick, since there this loop is inside another.
     invariant offset <= at <= end
     invariant every layout: Layout {
       if (old self).follows(layout) { @follows(layout) }
@@ -291,10 +292,6 @@ pub fn Reader.records_with<S, E>(edit self, first: Int, count: Int, visit: fn([u
   while number < end {
     invariant first <= number <= end
     invariant every layout: Layout {
-      if (old self).follows(layout) { @follows(layout) }
-    }
-
-    invariant every layout: Layout {
       if (old self).follows(layout) and layout.has_no_forgery() {
         layout.can_find_records(first, number)
       }
@@ -309,7 +306,7 @@ pub fn Reader.records_with<S, E>(edit self, first: Int, count: Int, visit: fn([u
 }
 
 // Finds the records from `first` on, and before `end`, that end in the same block. Returns the
-// number that follows theirs, and where their bytes are.
+// number that follows theirs, and where their bytes are, once it has checked all their blocks.
 fn Reader.next_records(edit self, first: Size, end: Size) -> (Size, Range) fails Error | S.Failure {
   require first < end
 
