@@ -173,40 +173,43 @@ bench/main.stet times the package on a file of yours. These are for the first 10
 | 128 KiB | 30% | 55 µs |
 
 ## What's proved
-proved.stet makes the real calls, and claims these for all inputs. Its readers read a stream in memory. Other sources go through the same code, but are only tested.
+These hold for all inputs. proved.stet makes the real calls, and has most of the claims. The proofs share three limits:
+- They read streams that are in memory. Files and other sources go through the same code, but are only tested.
+- Those that say a read is right need a finished stream with its own index, undamaged. **That you get the right bytes through a rebuilt index, as after a crash, is only tested.**
+- None covers running out of memory.
 
-**Writing,** with any block size, any id and any series of calls to a new writer, whether blocks are packed singly or in a batch for several cores:
-- A record that fits in one block is all in one block of the stream that comes out.
+**Writing a new stream,** with any block size, any id and any series of calls, on one core or several:
+- A record that fits in one block is never split across two.
 - Once records have been made safe, all that has come out is whole blocks, and every record that has ended is in them. That a rebuild then finds those blocks is only tested.
-- It never loops forever, and only panics if the stream passes 2^56 bytes or records. That covers both compressors' fixed buffers.
+- The writer never loops forever, and only panics if the stream passes 2^56 bytes or records.
 
-**Reading what a new writer wrote,** after any earlier reads, even ones that failed:
-- A read of any range of the original succeeds, and equals that range. So do the pieces from `read_with`, once joined. Any other range is refused.
-- The same goes for any record, and `size()` and `record_count()` are right. If the writer was given an id, `stream_id()` is that id.
+**Reading that stream,** after any earlier reads, even ones that failed:
+- `read` gives any range of the original exactly, and refuses any other range. So does `read_with`, once its pieces are joined.
+- `record` does the same for records, and `size()` and `record_count()` are right. If the writer was given an id, `stream_id()` is that id.
 - A run succeeds if it's in range, and gives exactly as many bytes as its records have. Any other run is refused. That they're the right bytes, in order, is only tested.
-- If one block's bytes are overwritten with anything at all, every range outside it still reads correctly. So does every record that has no bytes there and doesn't end there.
-- If any one byte of any block is changed, `read` and `record` still give the right bytes, or else fail.
-- If the checksums notice all the damage to the blocks, a run never succeeds past a damaged one in which any of its records ends.
+
+**Reading it after damage** that leaves the other bytes where they were:
+- Whatever overwrites one block, `read` still gives every range outside it. `record` still gives every record that has no bytes there and doesn't end there.
+- If any one byte of any block is changed, `read` and `record` give the right bytes, or else fail.
+- A run fails if one of its records ends in a damaged block, as long as the checksums notice all the damage. The rest is only tested for runs: that they still read the other blocks, and give no wrong bytes.
 
 **Carrying on** any file that isn't refused, whatever it holds:
-- The part to keep is within the file. Once the file is cut there, and all that the writer gives up to its finish is appended, it opens.
+- The place to cut is within the file. If you cut there, and append all that the writer gives up to its finish, the file opens.
 - Each new record, and each range of the new bytes, then reads just as it was written, counting on from the `record_count` and `size` that you were told. So no old byte is joined to a new record.
+- That's all about the new records. **That the old ones are kept is only tested,** and so is which files are refused.
 
-**Reading any bytes at all:**
-- A range read fetches only blocks that overlap the range, and asks each only for bytes inside it.
-- A record's read fetches only the block where it ends and those that overlap its `record_range`, and asks them only for bytes in that range.
-- A run fetches only the blocks where its records end and those that overlap them, going by their `record_range`, and asks them only for those bytes.
-- A decoder starts no step or LZ4 sequence once it has enough. It finishes the one that it's in, which in very repetitive data can be a whole block.
-- A block is only used if its size and both its checksums are right.
-- If a rebuild is given an id, a reader that's opened with its index has that id, and takes bytes and records only from blocks whose headers have it. Which of those blocks the rebuild finds is only tested.
-- A range read that succeeds returns exactly as many bytes as were asked for.
+**Reading any bytes at all,** even ones that were never a stream:
+- Reading a range fetches only the blocks that overlap it, and asks them only for its bytes.
+- Reading a record or a run fetches only the blocks where its records end or have bytes, and asks them only for those bytes. Where a record's bytes are is whatever `record_range` says.
+- Unpacking stops once it has enough. It does finish the stretch of bytes that it's copying, which in very repetitive data can be a whole block.
+- A reader takes nothing from a block unless its size and both its checksums are right.
+- If you give a rebuild an id, a reader that's opened with its index has that id, and takes nothing from a block with another. Which of the stream's own blocks the rebuild finds is only tested.
+- If reading a range succeeds, it gives exactly as many bytes as you asked for.
 - Opening a stream, reading a range, a record or a run, rebuilding an index and `carry_on` never panic or loop forever.
 
-**The demo's `tail`** can only read files, and so never changes one.
+**The demo's `tail`** can only read files, and so never changes one. Nothing else about the demo is proved.
 
-No proof covers running out of memory. The proofs that a read equals the original need the stream's own index, undamaged, and so don't cover a rebuilt one.
-
-Each codec, the block and the index has a spec function, `spells`, that says what its bytes stand for, and format/layout.stet joins those. The code that writes and the code that reads are each proved against them, with lemmas in format/proofs/. `stet prove` notes that some of reader.stet's and carry_on.stet's claims are empty. That's in the programs that only read files, whose bytes a proof doesn't know. A program that imports the writer proves some of its claims again, which takes a while the first time.
+If you work on the proofs: each codec, the block and the index has a spec function, `spells`, that says what its bytes stand for, and format/layout.stet joins those. The code that writes and the code that reads are each proved against them, with lemmas in format/proofs/. `stet prove` calls some claims in reader.stet and carry_on.stet empty. That's only in the programs that read nothing but files, since a proof doesn't know a file's bytes. A program that imports the writer proves some of its claims again, which takes a while the first time.
 
 ## What's only tested
 - That the bytes are laid out as the top of each file in format/ says, and that older streams still read. The proofs show that the writer and the reader agree, and not that the format has stayed the same.
