@@ -109,6 +109,36 @@ test "two appends at once take turns" with scenarios {
   })
 }
 
+test "repair fails at once while an append is running, and changes nothing" with scenarios {
+  scenarios.run(main, autostart: false, () => {
+    running = start_command("append log.sk")
+    running.type_text("a\n")
+    expect running.wait_for_exit(1s) is none
+    before = read_file_bytes("log.sk")
+    repairing = start_command("repair log.sk")
+    expect repairing.wait_for_exit(10ms) == 1 and repairing.stderr().contains("being written")
+    expect read_file_bytes("log.sk") == before
+
+    running.type_text("b\n")
+    running.close_input()
+    expect running.wait_for_exit(1s) == 0
+    expect run_command("tail log.sk 5") == CommandResult { stdout: "a\nb\n" }
+  })
+}
+
+test "repair works once an append has been killed, and never creates a file" with scenarios {
+  scenarios.run(main, autostart: false, () => {
+    expect run_command("repair log.sk").exit_code == 1 and read_file_bytes("log.sk") is none
+
+    killed = start_command("append log.sk")
+    killed.type_text("a\n")
+    expect killed.wait_for_exit(1s) is none
+    killed.signal(:kill)
+    expect run_command("repair log.sk").exit_code == 0
+    expect run_command("line log.sk 0") == CommandResult { stdout: "a\n" }
+  })
+}
+
 test "no crash or failing disk during an append loses an earlier line" with scenarios {
   scenarios.run(main, autostart: false, () => {
     expect run_command("append log.sk", input: "a\n") == CommandResult {}
