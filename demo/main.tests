@@ -126,6 +126,21 @@ test "repair fails at once while an append is running, and changes nothing" with
   })
 }
 
+test "a repair and another writer take turns, wherever one meets the other" with scenarios {
+  (first, second) = each(("repair", "append"), ("append", "repair"), ("repair", "repair"))
+  file = each(safe_lines(2), safe_lines(2)[..100].list())
+  scenarios.run(main, autostart: false, () => {
+    write_file("log.sk", file)
+    scenarios.check_concurrent(
+      "{first} log.sk",
+      "{second} log.sk",
+      busy: ["being written"],
+      first_input: "new\n",
+      second_input: "new\n",
+    )
+  })
+}
+
 test "repair works once an append has been killed, and never creates a file" with scenarios {
   scenarios.run(main, autostart: false, () => {
     expect run_command("repair log.sk").exit_code == 1 and read_file_bytes("log.sk") is none
