@@ -17,6 +17,7 @@
 11. A record that a crash interrupted is never passed off as whole, or joined to my next one.
 12. A run unpacks only the blocks that hold its records.
 13. `tail` never changes the file.
+14. A `repair` never disturbs an `append` that's running, or costs me any of its lines.
 
 ## Other rules
 - The bytes after the last boundary that the caller marks are one last record, so a stream with no marks is a single record.

@@ -121,10 +121,12 @@ FixedSize is Source {
 }
 
 fn repair(stream: Path, id: u32?) {
-  rebuilt = rebuild_index(io.open(stream), id) catch Error.several_streams(streams) {
-    refuse(streams)
-  }
+  // An append holds the same lock while it runs. It's kept until the index is saved, since that's
+  // only right for the file as it was read.
+  file = io.open_to_write(stream, create: false)
+  file.lock(0s) catch io.Error { reason: :busy, .. } { fail BeingWritten {} }
 
+  rebuilt = rebuild_index(file, id) catch Error.several_streams(streams) { refuse(streams) }
   index = match rebuilt {
     :complete(bytes) => bytes
     :cut_short(bytes) => {
@@ -133,9 +135,14 @@ fn repair(stream: Path, id: u32?) {
     }
   }
 
-  file = io.open_to_write(stream, create: false)
   file.add(index)
   file.sync()
+}
+
+type BeingWritten {}
+
+BeingWritten is Shown {
+  fn text(self) -> LogLine { "the stream is being written, so it can't be repaired now" }
 }
 
 fn append(stream: Path, id: u32?) {
