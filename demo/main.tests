@@ -97,6 +97,36 @@ test "append refuses a file as repair does, and leaves it unchanged" with scenar
   })
 }
 
+test "logs that begin with the same line are two streams once they're joined" with scenarios {
+  scenarios.run(main, autostart: false, () => {
+    var joined = List<u8>()
+    for day in ["mon", "tue"] {
+      expect run_command("append {day}.sk", input: "started\n") == CommandResult {}
+      expect run_command("append {day}.sk", input: "{day}\n") == CommandResult {}
+      joined.append(read_file_bytes("{day}.sk") else panic("append saved it"))
+    }
+
+    write_file("log.sk", joined)
+    (first, second) = (reader_of("mon.sk").stream_id(), reader_of("tue.sk").stream_id())
+    for command in ["tail log.sk 5", "append log.sk", "repair log.sk"] {
+      refused = run_command(command, input: "wed\n")
+      expect refused.exit_code == 1 and refused.stdout == "" and read_file_bytes("log.sk") == joined
+      expect refused.stderr.starts_with("id {first}: position 0, headers 3\nid {second}: position")
+    }
+
+    expect run_command("repair log.sk {second}") == CommandResult {}
+    expect run_command("tail log.sk 5") == CommandResult { stdout: "started\ntue\n" }
+  })
+}
+
+test "packing one input twice gives the same bytes" with scenarios {
+  scenarios.run(main, autostart: false, () => {
+    write_file("log", "started\n")
+    for name in ["a", "b"] { expect run_command("pack log {name}.sk") == CommandResult {} }
+    expect read_file_bytes("a.sk") == read_file_bytes("b.sk")
+  })
+}
+
 test "two appends at once take turns" with scenarios {
   scenarios.run(main, autostart: false, () => {
     expect run_command("append log.sk", input: "a\n") == CommandResult {}
