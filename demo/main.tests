@@ -119,6 +119,26 @@ test "logs that begin with the same line are two streams once they're joined" wi
   })
 }
 
+type FewLines = List<u8> where it.size <= 3
+
+test "each log that append starts has an id of its own, and keeps it" (
+  line_counts: FewLines,
+  starts_empty: Bool,
+) with scenarios {
+  scenarios.run(main, autostart: false, () => {
+    var ids = Set<u32>()
+    for path in ["a.sk", "b.sk"] {
+      if starts_empty { write_file(path, "") }
+      for count in line_counts {
+        expect run_command("append {path}", input: numbered_lines(count)) == CommandResult {}
+        ids.add(reader_of(path).stream_id())
+      }
+    }
+
+    expect ids.size == if line_counts.is_empty() { 0 } else { 2 }
+  })
+}
+
 test "packing one input twice gives the same bytes" with scenarios {
   scenarios.run(main, autostart: false, () => {
     write_file("log", "started\n")
