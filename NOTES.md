@@ -40,5 +40,6 @@
 - An id counts as a stream in the file if even one intact header has it, whether or not the rest of that block is there.
 - When I carry on, damaged blocks at the end keep their numbers only if a whole block or the stream's end comes after them. So a stream with no whole block goes on from offset 0 and record 0.
 - An empty file doesn't count as cut short.
+- `append` only starts a stream in a file that's missing or empty. Any other keeps its id, even if it has no lines.
 - `tail` picks its lines before it prints any, and an `append` that starts or goes on meanwhile doesn't change them. It doesn't warn that a stream was cut short, since one that's being written always is.
 - If the file opens, but a page of its index is damaged, `tail` fails as other reads do.

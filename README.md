@@ -125,7 +125,7 @@ demo/main.stet is a command that uses the package on files, with each line as a 
 
 If the file has several streams, `repair` lists them and changes nothing. Add an id after the file's name to choose one. While an `append` or another `repair` is running, it fails at once, changes nothing, and says that the stream is being written.
 
-`append STREAM [ID]` adds the lines of its standard input to a stream, and creates the file if need be. Each whole line is safe on disk before it waits for more input, and it finishes the stream when the input ends. It refuses the same files as `repair`, and waits for a `repair` or another `append` to end.
+`append STREAM [ID]` adds the lines of its standard input to a stream, and creates the file if need be. If it starts a stream and you name no id, it draws one at random, so that logs which begin alike can be told apart. Each whole line is safe on disk before it waits for more input, and it finishes the stream when the input ends. It refuses the same files as `repair`, and waits for a `repair` or another `append` to end.
 
     echo 1000001 | tmp/demo append tmp/numbers.sk
     tmp/demo line tmp/numbers.sk 1000000    # 1000001
@@ -228,6 +228,7 @@ If you work on the proofs: each codec, the block and the index has a spec functi
 - That it loses nothing that could be read before, and that no series of crashes loses a safe record or passes off an interrupted one.
 - That a stream which is carried on is byte for byte one that was made safe at the same places, and that its new records that fit in a block aren't split.
 - That the demo's `append` keeps its whole lines through a kill, a power loss or a failing disk, and takes turns with another.
+- That each log which `append` starts has an id of its own, and keeps it.
 - That the demo's `repair` gives way to an `append` that's running, and makes a later one wait.
 - That the demo's `tail` prints the right lines, refuses what `repair` does, and neither waits for an `append` nor is upset by one.
 - That a rebuild of one undamaged stream reads little more than its headers.

@@ -148,9 +148,12 @@ BeingWritten is Shown {
 fn append(stream: Path, id: u32?) {
   // An Appender makes a second run wait its turn, and takes back what a failed sync didn't save.
   var log = io.open_appender(stream)
+
+  // The default id comes from the first block, which here is often a line that other logs have too.
+  stream_id: u32? = if id is none and log.size == 0 { u32(Random.below(1 << 32)) } else { id }
   var (writer, so_far) = Writer.carry_on(
     log.file,
-    stream_id: id,
+    stream_id: stream_id,
   ) catch Error.several_streams(streams) {
     refuse(streams)
   }
