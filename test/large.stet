@@ -1,9 +1,10 @@
 // Runs the built package at sizes that the other tests can't reach: an original of over 4 GiB, the
-// largest block, and a file of very many streams. It also packs on several cores, which they can't.
+// largest block, a file of very many streams, and a loss of megabytes. It also packs on several
+// cores, which they can't.
 
 import io
 import random
-import seekable { InMemory, Reader, Writer }
+import seekable { InMemory, Reader, Source, Writer }
 
 const record_size = 4000
 const record_count = 1_100_000
@@ -150,6 +151,55 @@ fn many_streams() {
   check(reader.record(0) == "stream 0" and reader.record(1) == "new", "the last stream, carried on")
 }
 
+// A stream whose blocks are of the default size, so that no read has a reason to fetch more.
+data SmallFetches { bytes: List<u8> }
+
+SmallFetches is Source {
+  fn stream_size(self) -> Size { @bytes.size }
+
+  fn fetch(self, position: Size, size: Size) -> List<u8>? {
+    check(size <= 2 * seekable.default_block_size, "a fetch of {size} bytes")
+    copy try @bytes.slice(position, position + size)
+  }
+}
+
+// Tries these records of `seq 1000000`, and returns how many are lost.
+fn count_lost(take stream: List<u8>, numbers: [Int]) -> Int {
+  var reader = Reader.open(SmallFetches { bytes: stream })
+  var lost = 0
+  for number in numbers {
+    line = reader.record(number) catch :damaged_block(_, _) {
+      lost += 1
+      continue
+    }
+
+    check(line == "{number + 1}\n".bytes, "line {number} of a damaged stream")
+  }
+
+  lost
+}
+
+// The same, once these mebibytes of its stream have been zeroed, both before and after a repair.
+fn lost_around_repair(zeroed: [Int], numbers: [Int]) -> Int {
+  var writer = Writer.new(), stream = List<u8>()
+  for number in 1..=1_000_000 { writer.write_record("{number}\n", edit stream) }
+  writer.finish(edit stream)
+  for start in zeroed { stream[start << 20..(start + 1) << 20].fill(0) }
+  lost = count_lost(stream, numbers)
+
+  :complete(index) = seekable.rebuild_index(InMemory { bytes: stream }) else panic("no end")
+  check(count_lost(stream + index, numbers) == lost, "the records that are lost after a repair")
+  lost
+}
+
+fn megabytes_lost() {
+  var rng = random.new(5)
+  in_order = List.filled_by(1_000_000, number => Int(number))
+  at_random = List.filled_by(100_000, _ => rng.below(1_000_000))
+  check(lost_around_repair([1, 2], in_order) == 516_096, "the records in one lost stretch")
+  check(lost_around_repair([0, 2], at_random) > 40_000, "the records in two lost stretches")
+}
+
 // Only a built program has several cores. Flushing often keeps the writer to one.
 fn same_on_any_cores() {
   var rng = random.new(2)
@@ -185,5 +235,6 @@ fn main() {
   cut_after_largest_blocks()
   crash_inside_largest_blocks()
   many_streams()
+  megabytes_lost()
   io.with_temp_folder(folder => largest_blocks("{folder}/stream"))
 }
