@@ -163,6 +163,8 @@ These are on a four-core Xeon, with the stream in the page cache. The stream is 
 
 A run costs more than the same bytes by offset in two cases. Records that average under 64 bytes add about 2 ns each, which is half as long again for the lines of `seq`. And a record that spans blocks has them fetched twice, since they're all checked before you get any of it. That adds about a quarter for text, and doubles the time for data that doesn't compress.
 
+Reading a lost record or range is about as quick after a rebuild as before it, however much was lost. For that, a reader fetches a block's header first if the block is larger than any that it has found intact, and either is over 64 KiB or comes after a fetch that was wasted on damage.
+
 bench/main.stet times the package on a file of yours. These are for the first 100 MB of the same logs.
 
 | Block size | Stream's size | A record at random |
@@ -231,4 +233,5 @@ If you work on the proofs: each codec, the block and the index has a spec functi
 - That each log which `append` starts has an id of its own, and keeps it.
 - That the demo's `repair` gives way to an `append` that's running, and makes a later one wait.
 - That the demo's `tail` prints the right lines, refuses what `repair` does, and neither waits for an `append` nor is upset by one.
+- That a read of a lost stretch fetches no more than about a block.
 - That a rebuild of one undamaged stream reads little more than its headers.

@@ -32,9 +32,21 @@ Error is Shown {
   }
 }
 
+// No block of the default size is stored in more than this.
+const usual_stored_size = 2 * default_block_size
+
 // Reads one stream. It keeps the last block that it used, so nearby reads share their work. It can
 // still be used after any failure.
-pub type Reader<S: Source> { stream: Stream<S>, index: index.Index, current: block.Block? = none }
+pub type Reader<S: Source> {
+  stream: Stream<S>,
+  index: index.Index,
+  current: block.Block? = none,
+
+  // The most that it fetches at once without looking at the header first. A rebuilt index lists a
+  // whole lost stretch as one block, and fetching that for each record in it would take minutes.
+  // Intact blocks raise it, so good reads seldom need the extra fetch. A wasted fetch resets it.
+  trusted_size: Size = usual_stored_size,
+}
   // No call, even one that fails, spoils a later one.
   claim every method except [block_with] {
     every layout: Layout {
@@ -427,7 +439,13 @@ inline fn Reader.move_to(edit self, target: index.Target) fails Error | S.Failur
   if @current is some(current) and contents_of(current.header).holds(target) { return }
 
   span = @find(target)
-  fetched = @fetch_block(span) else fail damage_to(span)
+  size = span.end.position - span.start.position
+  fetched = @fetch_block(span) else {
+    if size <= @trusted_size { @trusted_size = 0 }
+    fail damage_to(span)
+  }
+
+  @trusted_size = max(@trusted_size, size)
   @current = fetched
 }
 
@@ -436,6 +454,10 @@ fn Reader.fetch_block(edit self, span: index.Span) -> block.Block? fails S.Failu
   // The source is asked for this block's bytes, and no others.
   claim before Stream.fetch_reusing(_, position, size, _) {
     position == span.start.position and position + size == span.end.position
+  }
+
+  claim before Stream.fetch(_, position, size) {
+    position == span.start.position and position + size <= span.end.position
   }
 
   claim every layout: Layout {
@@ -453,6 +475,12 @@ fn Reader.fetch_block(edit self, span: index.Span) -> block.Block? fails S.Failu
 
   size = span.end.position - span.start.position
   if not (block.header_size <= size <= block.max_stored_size) { return none }
+  if size > @trusted_size {
+    header = try block.Header.parse(try @stream.fetch(span.start.position, block.header_size))
+    if header.stored_size() != size or not is_expected(header, @index.stream_id, span) {
+      return none
+    }
+  }
 
   (spare, memory) = match @current.take() {
     some(previous) => previous.into_memory()

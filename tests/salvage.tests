@@ -1,9 +1,9 @@
 // What it costs to read a stream that has lost some of its blocks, once it has been repaired.
 
-import seekable { Error, Reader }
+import seekable { Error, Range, Reader }
 import ./reader { Online, Store, Watched }
 import ./rebuild { rebuild }
-import ./samples { SmallBlockSize, blocks_of, text_sample }
+import ./samples { SmallBlockSize, blocks_of, sample_of, text_sample }
 
 with Store = Online {}
 
@@ -47,4 +47,28 @@ test "however much is lost, a read costs about a block, in any order" (
   largest = blocks.map(block => block.end_position - block.position).max() else 0
   expect Store.fetched.calls.sum(call => Int(call.args.size))
     <= file.size + read_count * 2 * largest
+}
+
+test "intact blocks are fetched just once, even between reads of a lost stretch" {
+  sample = sample_of(List.filled(1000, u8('x')), List.filled(10, Size(100)), 100)
+  blocks = blocks_of(sample.stream)
+  var file = copy sample.stream
+  file[blocks[3].position + 57..blocks[7].position].fill(0)
+  :complete(index) = rebuild(file) else panic("the end wasn't damaged")
+  var reader = Reader.open(Watched { bytes: file + index })
+  expect reader.record(5) fails Error.damaged_block(_, _)
+  expect reader.record(0) == sample.record(0)
+
+  for number in [1, 8, 2, 9] {
+    earlier = Store.fetched.calls.size
+    expect reader.record(5) fails Error.damaged_block(
+      Range { start: 300, end: 700 },
+      Range { start: 3, end: 7 },
+    )
+
+    expect reader.record(number) == sample.record(number)
+    block = blocks[number]
+    expect Store.fetched.calls[earlier..].map(call => (call.args.position, Int(call.args.size)))
+      == [(blocks[3].position, 57), (block.position, block.end_position - block.position)]
+  }
 }
