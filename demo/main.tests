@@ -281,8 +281,23 @@ test "tail never shows an interrupted line, or joins it to the next" with scenar
 
     expect run_command("append log.sk", input: "b\n") == CommandResult {}
     expect run_command("tail log.sk 1") == CommandResult { stdout: "b\n" }
-    stopped = run_command("tail log.sk 5")
-    expect stopped.exit_code == 1 and stopped.stdout == "a\n" and stopped.stderr.contains("damaged")
+    expect run_command("tail log.sk 5")
+      == CommandResult { exit_code: 1, stdout: "a\nb\n", stderr: "line 1 is lost\n" }
+  })
+}
+
+test "tail goes on past an interrupted line, and counts it" with scenarios {
+  scenarios.run(main, autostart: false, () => {
+    killed = start_command("append log.sk")
+    killed.type_text("a\nb\n" + "x".repeat(40_000))
+    expect killed.wait_for_exit(1s) is none
+    killed.signal(:kill)
+    expect run_command("append log.sk", input: "c\nd\n") == CommandResult {}
+
+    lost = CommandResult { exit_code: 1, stderr: "line 2 is lost\n" }
+    expect run_command("tail log.sk 10") == CommandResult { ..lost, stdout: "a\nb\nc\nd\n" }
+    expect run_command("tail log.sk 3") == CommandResult { ..lost, stdout: "c\nd\n" }
+    expect run_command("tail log.sk 2") == CommandResult { stdout: "c\nd\n" }
   })
 }
 

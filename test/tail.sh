@@ -27,3 +27,23 @@ truncate -s -100 numbers.sk
 cp numbers.sk without_index.sk
 expect_tails
 cmp numbers.sk without_index.sk
+
+# `expect_lost COUNT FIRST SAID` is the same without the numbers 208897 to 724992, which are lost.
+expect_lost() {
+  status=0
+  ./demo tail numbers.sk "$1" > printed 2> said || status=$?
+  { seq "$2" 208896; seq 724993 1000000; } | cmp - printed
+  [ "$status" = 1 ]
+  echo "$3" | cmp - said
+}
+
+expect_losses() {
+  expect_lost 1000000 1 'lines 208896 to 724991 are lost'
+  expect_lost 275010 724991 'lines 724990 to 724991 are lost'
+}
+
+./demo pack numbers numbers.sk
+dd if=/dev/zero of=numbers.sk bs=1048576 seek=1 count=2 conv=notrunc 2> /dev/null
+expect_losses
+./demo repair numbers.sk
+expect_losses
