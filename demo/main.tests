@@ -301,6 +301,79 @@ test "tail goes on past an interrupted line, and counts it" with scenarios {
   })
 }
 
+// What `tail` should give, by reading each line alone, as `line` does.
+fn tail_by_lines(edit reader: Reader<InMemory>, count: Int) -> CommandResult {
+  var stdout = "", stretches = List<(Int, Int)>()
+  for number in max(reader.record_count() - count, 0)..reader.record_count() {
+    line = reader.record(number) catch Error.damaged_block(_, _) {
+      if edit stretches.last() is some(stretch) and stretch.1 == number - 1 {
+        stretch.1 = number
+      } else {
+        stretches.push((number, number))
+      }
+
+      continue
+    }
+
+    stdout.add(line.utf8_lossy())
+  }
+
+  said = stretches.map(((first, last)) => {
+    if first == last { "line {first} is lost\n" } else { "lines {first} to {last} are lost\n" }
+  })
+
+  CommandResult { exit_code: if said.is_empty() { 0 } else { 1 }, stdout, stderr: said.join("") }
+}
+
+// With blocks of 16 bytes, lines can share a block or span several. One that's interrupted is
+// followed by a crash, and the log is then carried on.
+type LineSize = Int where 0 <= it <= 50
+type Entry = whole(LineSize) | interrupted(LineSize)
+
+// Returns the log's blocks, and then its end and its index.
+fn log_of(entries: [Entry]) -> (List<u8>, List<u8>) {
+  var writer = Writer.new(16, 7), blocks = List<u8>()
+  for number, entry in entries {
+    text = "{number}\n".repeat(25)
+    match entry {
+      :whole(size) => writer.write_record(text[..size], edit blocks)
+      :interrupted(size) => {
+        writer.write(text[..size], edit blocks)
+        writer.make_safe(edit blocks)
+        writer = Writer.carry_on(InMemory { bytes: blocks }, 16, 7).0
+      }
+    }
+  }
+
+  writer.make_safe(edit blocks)
+  var ending = List<u8>()
+  writer.finish(edit ending)
+  (blocks, ending)
+}
+
+test "whatever is lost, tail prints every other line, and names each lost stretch" (
+  entries: List<Entry>,
+  changed: List<u16>,
+  has_index: Bool,
+  count: u8,
+) with scenarios {
+  var (file, ending) = log_of(entries)
+  if not file.is_empty() {
+    for place in changed.first_items(5) { file[Int(place) * 37 % file.size] ^= 1 }
+  }
+
+  file.extend(ending)
+  scenarios.run(main, autostart: false, () => {
+    write_file("log.sk", if has_index { file[..] } else { file[..file.size - 1] })
+    before_repair = run_command("tail log.sk {count}")
+    if not has_index { expect run_command("repair log.sk") == CommandResult {} }
+
+    var reader = reader_of("log.sk")
+    expect before_repair == tail_by_lines(edit reader, count)
+    expect run_command("tail log.sk {count}") == before_repair
+  })
+}
+
 // A stream with a block for each line, so that 129 of them need two pages of index.
 fn safe_lines(count: Size) -> List<u8> {
   var writer = Writer.new(), file = List<u8>()
