@@ -1,7 +1,7 @@
 # Notes
 
 ## Open questions about the spec
-- **Should `tail` go on past a line that's lost?** It reads one run, so it prints the lines before a damaged block or an interrupted record, and then fails. The newer lines only show with a smaller COUNT. Going on would show them, but would leave a hole in the output.
+There are none.
 
 ## Rules that must always hold
 1. A range or a record that I read is exactly what I wrote there. If it can't be, the read fails.
@@ -18,6 +18,7 @@
 12. A run unpacks only the blocks that hold its records.
 13. `tail` never changes the file.
 14. A `repair` never disturbs an `append` that's running, or costs me any of its lines.
+15. In `tail`, a lost line never hides a later one, and is never left out silently.
 
 ## Other rules
 - The bytes after the last boundary that the caller marks are one last record, so a stream with no marks is a single record.
@@ -42,4 +43,4 @@
 - An empty file doesn't count as cut short.
 - `append` only starts a stream in a file that's missing or empty. Any other keeps its id, even if it has no lines.
 - `tail` picks its lines before it prints any, and an `append` that starts or goes on meanwhile doesn't change them. It doesn't warn that a stream was cut short, since one that's being written always is.
-- If the file opens, but a page of its index is damaged, `tail` fails as other reads do.
+- If the file opens, but a page of its index is damaged, `tail` stops there, and fails as other reads do. That page's lines don't count as lost, since `repair` brings them back.

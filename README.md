@@ -130,9 +130,11 @@ If the file has several streams, `repair` lists them and changes nothing. Add an
     echo 1000001 | tmp/demo append tmp/numbers.sk
     tmp/demo line tmp/numbers.sk 1000000    # 1000001
 
-`tail STREAM COUNT` prints the last COUNT lines, or all of them if there are fewer. It never changes the file, and doesn't wait for an `append` that's running. If the file doesn't open for lack of an index, it rebuilds one in memory, which visits every block, and refuses the same files as `repair`. But an empty file just has no lines. At a line that's damaged or was interrupted, it stops and fails.
+`tail STREAM COUNT` prints the last COUNT lines, or all of them if there are fewer. It never changes the file, and doesn't wait for an `append` that's running. If the file doesn't open for lack of an index, it rebuilds one in memory, which visits every block, and refuses the same files as `repair`. But an empty file just has no lines.
 
     tmp/demo tail tmp/numbers.sk 2          # 1000000 and 1000001
+
+A line is lost if `line` fails for it because of a damaged block or an interruption. Lost lines count toward COUNT, and `tail` prints no part of one, but prints all the others. For each unbroken stretch of them, it writes a line to standard error, such as "line 2 is lost" or "lines 5 to 9 are lost", counting from 0. It then exits with 1.
 
 ## The format
 A stream is its blocks, an empty block that marks their end, and a two-level index. A block has a 57-byte header that says where it belongs, a table of its records, and its packed data. A block of 1 to 64 KiB is packed in 8 KiB segments that can each be unpacked alone, and any other in LZ4's block format. The index takes about 7 bytes for each block, in pages of 128 blocks. A reader keeps the top level, one block, and up to 1,024 pages of 1.5 KB each in memory. A rebuild takes about 130 bytes for each block after the first damage or interrupted record, or for all of them if the stream isn't at the file's start. The top of each file in format/ has the details.
@@ -232,6 +234,6 @@ If you work on the proofs: each codec, the block and the index has a spec functi
 - That the demo's `append` keeps its whole lines through a kill, a power loss or a failing disk, and takes turns with another.
 - That each log which `append` starts has an id of its own, and keeps it.
 - That the demo's `repair` gives way to an `append` that's running, and makes a later one wait.
-- That the demo's `tail` prints the right lines, refuses what `repair` does, and neither waits for an `append` nor is upset by one.
+- That the demo's `tail` prints the right lines, goes on past lost ones and names them, refuses what `repair` does, and neither waits for an `append` nor is upset by one.
 - That a read of a lost stretch fetches no more than about a block.
 - That a rebuild of one undamaged stream reads little more than its headers.

@@ -2,7 +2,7 @@
 
 import cli
 import io
-import seekable { Error, FoundStream, Reader, Source, Writer, rebuild_index }
+import seekable { Error, FoundStream, Range, Reader, Source, Writer, rebuild_index }
 
 // Packs a file so that any part of it can be read quickly.
 data Demo { command: Command }
@@ -31,7 +31,7 @@ fn main() -> u8 {
       var reader = Reader.open(io.open(stream.path()))
       io.write_stdout(reader.record(number))
     }
-    :tail(stream, count) => tail(stream.path(), count)
+    :tail(stream, count) => return tail(stream.path(), count)
     :repair(stream, id) => repair(stream.path(), id)
     :append(stream, id) => append(stream.path(), id)
   }
@@ -61,39 +61,90 @@ fn write_lines(chunk: [u8], edit writer: Writer, edit out: List<u8>) {
   }
 }
 
-fn tail(stream: Path, count: LineCount) {
+// Returns the exit code, which is 1 if any of the lines was lost.
+fn tail(stream: Path, count: LineCount) -> u8 {
   claim never uses files except [files.read]
 
   file = io.open(stream)
   at_start = FixedSize.of(file)
   var reader = Reader.open(at_start) catch Error.damaged_index {
     now = FixedSize.of(file)
-    if now.size == 0 { return }
+    if now.size == 0 { return 0 }
     open_rebuilt(now, none)
   }
 
-  shown = min(count, reader.record_count())
-  first = reader.record_count() - shown
-  var printed = 0
-  print_lines(edit reader, first, shown, edit printed) catch Error.damaged_index {
+  end = reader.record_count()
+  var lines = Lines { next: end - min(count, end), end }
+  lines.print_all(edit reader) catch Error.damaged_index {
     if file.size() == at_start.size { fail Error.damaged_index }
 
     // An append has started and cut the index off, but the lines keep their numbers.
     reader = open_rebuilt(FixedSize.of(file), reader.stream_id())
-    print_lines(edit reader, first, shown, edit printed)
+    lines.print_all(edit reader)
   }
+
+  if lines.has_lost_any { 1 } else { 0 }
 }
 
-// Prints a run of lines, apart from as many of its bytes as have been `printed` already.
-fn print_lines(edit reader: Reader<FixedSize>, first: Int, count: Int, edit printed: Int) {
+// The lines from `next` up to `end` are left to show, apart from their first `printed` bytes.
+// `unreported` is a stretch of lost lines that may yet grow.
+data Lines {
+  next: Size,
+  end: Size,
+  printed: Int = 0,
+  unreported: Range? = none,
+  has_lost_any: Bool = false,
+}
+
+// Prints the lines that can be read, and reports the others, even if it then fails.
+fn Lines.print_all(edit self, edit reader: Reader<FixedSize>) {
+  while @next < @end {
+    @print_run(edit reader) catch e {
+      Error.damaged_block(_, records) = e else {
+        @report()
+        fail e
+      }
+
+      @skip(records)
+    }
+  }
+
+  @report()
+}
+
+// Prints the lines, or those before the first that's lost, and then fails.
+fn Lines.print_run(edit self, edit reader: Reader<FixedSize>) {
   var seen = 0
-  reader.records_with(first, count, piece => {
+  reader.records_with(@next, @end - @next, piece => {
     seen += piece.size
-    if seen > printed {
-      io.write_stdout(piece.last_items(seen - printed))
-      printed = seen
+    if seen > @printed {
+      @report()
+      io.write_stdout(piece.last_items(seen - @printed))
+      @printed = seen
     }
   })
+
+  @next = @end
+}
+
+// Steps over the line at which a run stopped, and the others that end in the same damaged block.
+// That line may only start in the block, or pass through it, and so not be among its `records`.
+fn Lines.skip(edit self, records: Range) {
+  first = max(@next, records.start)
+  if first > @next { @report() }
+  @next = min(max(first + 1, records.end), @end)
+  @printed = 0
+  @unreported = Range { start: @unreported?.start else first, end: @next }
+  @has_lost_any = true
+}
+
+fn Lines.report(edit self) {
+  lost = @unreported.take() else return
+  if lost.end - lost.start == 1 {
+    Log.line("line {lost.start} is lost")
+  } else {
+    Log.line("lines {lost.start} to {lost.end - 1} are lost")
+  }
 }
 
 fn open_rebuilt(source: FixedSize, id: u32?) -> Reader<FixedSize> {
