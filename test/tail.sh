@@ -47,3 +47,26 @@ dd if=/dev/zero of=numbers.sk bs=1048576 seek=1 count=2 conv=notrunc 2> /dev/nul
 expect_losses
 ./demo repair numbers.sk
 expect_losses
+
+# While tail waits for its reader, an append replaces the index with a line of just the same size.
+./demo pack numbers numbers.sk
+size=$(wc -c < numbers.sk)
+mkfifo output input
+./demo tail numbers.sk 1000000 > output &
+tailing=$!
+exec 3< output
+read -r first <&3
+
+./demo append numbers.sk < input 3<&- &
+appending=$!
+exec 4> input
+LC_ALL=C tr -dc 'A-Za-z0-9' < /dev/urandom 2> /dev/null | head -c 2017 > line
+echo >> line
+cat line >&4
+until ./demo tail numbers.sk 1 | cmp -s - line; do kill -0 "$appending"; done
+[ "$(wc -c < numbers.sk)" = "$size" ]
+
+{ echo "$first"; cat <&3; } | cmp numbers -
+wait "$tailing"
+exec 4>&-
+wait "$appending"
