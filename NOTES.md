@@ -19,6 +19,7 @@ There are none.
 13. `tail` never changes the file.
 14. A `repair` never disturbs an `append` that's running, or costs me any of its lines.
 15. In `tail`, a lost line never hides a later one, and is never left out silently.
+16. Whenever an `append` starts, goes on or ends, it never makes `tail` fail on an undamaged log.
 
 ## Other rules
 - The bytes after the last boundary that the caller marks are one last record, so a stream with no marks is a single record.

@@ -134,7 +134,7 @@ If the file has several streams, `repair` lists them and changes nothing. Add an
 
     tmp/demo tail tmp/numbers.sk 2          # 1000000 and 1000001
 
-A line is lost if `line` fails for it because of a damaged block or an interruption. Lost lines count toward COUNT, and `tail` prints no part of one, but prints all the others. For each unbroken stretch of them, it writes a line to standard error, such as "line 2 is lost" or "lines 5 to 9 are lost", counting from 0. It then exits with 1.
+A line is lost if `line` fails for it because of a damaged block or an interruption. Lost lines count toward COUNT, and `tail` prints no part of one, but prints all the others. For each unbroken stretch of them, it writes a line to standard error, such as "line 2 is lost" or "lines 5 to 9 are lost", counting from 0. It then exits with 1. If it had to rebuild the index, it does that once more before it calls a line lost, in case an `append` got in the way.
 
 ## The format
 A stream is its blocks, an empty block that marks their end, and a two-level index. A block has a 57-byte header that says where it belongs, a table of its records, and its packed data. A block of 1 to 64 KiB is packed in 8 KiB segments that can each be unpacked alone, and any other in LZ4's block format. The index takes about 7 bytes for each block, in pages of 128 blocks. A reader keeps the top level, one block, and up to 1,024 pages of 1.5 KB each in memory. A rebuild takes about 130 bytes for each block after the first damage or interrupted record, or for all of them if the stream isn't at the file's start. The top of each file in format/ has the details.
@@ -234,6 +234,6 @@ If you work on the proofs: each codec, the block and the index has a spec functi
 - That the demo's `append` keeps its whole lines through a kill, a power loss or a failing disk, and takes turns with another.
 - That each log which `append` starts has an id of its own, and keeps it.
 - That the demo's `repair` gives way to an `append` that's running, and makes a later one wait.
-- That the demo's `tail` prints the right lines, goes on past lost ones and names them, refuses what `repair` does, and neither waits for an `append` nor is upset by one.
+- That the demo's `tail` prints the right lines, goes on past lost ones and names them, refuses what `repair` does, and neither waits for an `append` nor is upset by one, whenever that starts, goes on or ends.
 - That a read of a lost stretch fetches no more than about a block.
 - That a rebuild of one undamaged stream reads little more than its headers.

@@ -230,8 +230,10 @@ fn is_whole<S: Source>(source: S, size: Size, found: Found, next: Found?) -> Boo
   if found.end().position > (next?.position else size) { return false }
   if stored_size > block.max_stored_size { return false }
   stored = source.fetch(found.position, stored_size) else return false
-  _ = block.Block.open(stored) catch block.Damaged(_) { return false }
-  true
+  opened = block.Block.open(stored) catch block.Damaged(_) { return false }
+
+  // Carrying on may have replaced the block since its header was read.
+  opened.header == found.header
 }
 
 fn header_at<S: Source>(source: S, position: Size, size: Size) -> block.Header? fails S.Failure {

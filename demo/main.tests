@@ -417,3 +417,18 @@ test "tail fails at a damaged page of an index that opens" with scenarios {
     expect failed.exit_code == 1 and failed.stdout == "" and failed.stderr.contains("index")
   })
 }
+
+test "tail still names a lost line if it then meets a damaged page" with scenarios {
+  scenarios.run(main, autostart: false, () => {
+    var file = safe_lines(129)
+    file[file.find_bytes("line 127") else panic("it's too short to be packed")] ^= 1
+    trailer = file.size - 26
+    file[trailer - Int(file.load_le64(trailer)) - 1] ^= 1
+    write_file("log.sk", file)
+    expect run_command("tail log.sk 3") == CommandResult {
+      exit_code: 1,
+      stdout: "this is line 126\n",
+      stderr: "line 127 is lost\nerror: the stream's index is missing or damaged\n",
+    }
+  })
+}

@@ -1,18 +1,19 @@
 // Runs `tail` on a log that appends change between any two of its file operations.
 
 import random
-import seekable { InMemory, Writer }
-import system { Disk, FakeDisk, FakeLog, FakeStdout, OpenFile }
+import seekable { InMemory, Writer, rebuild_index }
+import system { Disk, FakeDisk, FakeLog, FakeStdout, FileTime, OpenFile, Stat }
 
 with Fs, Disk, FileInfo, FileControl = FakeDisk.new(),
   Stdout, Console = FakeStdout.new(),
   Log = FakeLog.new()
 
-// What a log's file holds at one moment, and how many whole lines that is.
-data State { bytes: List<u8> = [], line_count: Size = 0 }
+// What a log's file holds at one moment, and how many whole lines that is. The disk's clock is so
+// coarse that `time` only moves on when an append is killed.
+data State { bytes: List<u8> = [], line_count: Size = 0, time: Int = 0 }
 
 // All the states that a log goes through, and its lines.
-data History { states: List<State> = [State {}], lines: List<List<u8>> = [] }
+data History { states: List<State> = [State {}], lines: List<List<u8>> = [], kill_count: Int = 0 }
 
 // An append saves each batch of lines, which fits in a block. Then it finishes, or is killed while
 // it waits, or is killed just before the last byte of its last batch.
@@ -25,7 +26,8 @@ fn History.append(edit self, batches: [List<Size>], ending: Ending) {
   before = @now()
   id: u32? = if before.bytes.is_empty() { u32(@states.size) } else { none }
   var (writer, so_far) = Writer.carry_on(InMemory { bytes: before.bytes }, stream_id: id)
-  @states.push(State { ..before, bytes: before.bytes[..so_far.bytes_to_keep] })
+  @states.push(State { ..before, bytes: before.bytes[..so_far.bytes_to_keep], time: @kill_count })
+  if ending is not :finished { @kill_count += 1 }
 
   var out = List<u8>()
   for number, sizes in batches {
@@ -55,7 +57,7 @@ fn History.write(edit self, bytes: [u8], old_size: Size) {
     @states.push(State { ..before, bytes: all[..old_size] })
   }
 
-  @states.push(State { bytes: all, line_count: @lines.size })
+  @states.push(State { ..before, bytes: all, line_count: @lines.size })
 }
 
 // A disk whose file moves on through its states, by a few at random before each operation.
@@ -69,6 +71,13 @@ Changing is Disk {
   fn size(edit self, _file: OpenFile) -> Disk.size {
     @move_on()
     :ok(@states[@at].bytes.size)
+  }
+
+  fn stat_file(edit self, _file: OpenFile) -> Disk.stat_file {
+    @move_on()
+    state = @states[@at]
+    modified = FileTime.from_seconds(state.time)
+    :ok(Stat { kind: :file, size: state.bytes.size, modified, device: 1, inode: 1 })
   }
 
   fn read_at_yielding(
@@ -102,7 +111,6 @@ Changing is Disk {
     resize,
     reserve,
     truncate_and_reopen,
-    stat_file,
     lock,
     is_locked,
     sync_parent,
@@ -155,6 +163,21 @@ test "whenever appends start, go on or end, tail prints the last lines of an und
   expect_undisturbed(history, if shows_all { 100 } else { 2 }, 100)
 }
 
+// A rebuild takes another path through the blocks that follow an interrupted line.
+test "appends don't upset a tail of the lines after an interrupted one" (appends: Appends) {
+  var writer = Writer.new(16), crashed = List<u8>()
+  writer.write("a line of over 16 bytes", edit crashed)
+  writer.flush(edit crashed)
+  var history = History { states: [State { bytes: crashed }] }
+  history.append([[1, 1]], :finished)
+  history.states = [history.now()]
+  for (batches, ending) in appends {
+    history.append(batches.map(batch => batch.map(size => size.bytes)), ending)
+  }
+
+  expect_undisturbed(history, 2, 100)
+}
+
 // Drawn histories seldom have these coincidences, so each gets many more tries.
 fn expect_race_won(appends: [(List<List<Size>>, Ending)]) {
   var history = History {}
@@ -168,6 +191,25 @@ test "an append may bring the file back to its size, or put the same index back"
   expect_race_won([([[1]], :finished), ([[150]], :killed_in_write), ([], :finished)])
 }
 
+test "an append may replace a repaired log's indexes, and finish at the same size" {
+  var repaired = History {}
+  repaired.append([[1]], :finished)
+  var file = copy repaired.now().bytes
+  for _ in 0..3 {
+    :complete(index) = rebuild_index(InMemory { bytes: file }) else panic("it was finished")
+    file.extend(index)
+  }
+
+  repaired.states = [State { bytes: file, line_count: 1 }]
+  for size in 0..128 {
+    var history = copy repaired
+    history.append([[size]], :finished)
+    if history.now().bytes.size == file.size { return expect_undisturbed(history, 100, 3000) }
+  }
+
+  panic("no line gave the same size")
+}
+
 test "an append may empty a log that has no whole block, and the next may give it a new id" {
   expect_race_won([([[150]], :killed_in_write), ([[1]], :finished)])
   expect_race_won([([[150]], :killed_in_write), ([], :killed), ([[1], [1]], :finished)])
@@ -179,6 +221,11 @@ test "an append may write blocks where a rebuild has already looked" {
 
 test "an append may replace a broken block with another of the same size" {
   expect_race_won([([[1]], :finished), ([[1, 1]], :killed_in_write), ([[3]], :killed)])
+}
+
+test "a block isn't whole until it's all written, even if only a zero is missing" {
+  expect_race_won([([[9000, 2], [2]], :killed_in_write), ([[0]], :killed_in_write)])
+  expect_race_won([([[1]], :finished), ([[0]], :killed_in_write), ([], :killed)])
 }
 
 test "a damaged last line is named as lost, even if an append starts and a rebuild can't find it" {
