@@ -87,7 +87,7 @@ fn main() {
 - If it stopped inside a record, that record's surviving bytes can be read by offset. It takes up its number, and reading it by number or in a run fails with `:damaged_block`.
 
 Whatever you could read before carrying on, you can still read, at the same offset and record number. That has two limits:
-- **Carrying on goes by the blocks, and never by an old index.** So it can cut off a block that only that index could find, as when a stray copy of the stream's end comes before its last block, and the real end is damaged too.
+- **Carrying on goes by the blocks, and never by an old index.** So it can cut off a block that only that index could find, as when a stray copy of the stream's end comes before its last block, and the real end is damaged too. And if an older copy of the file is written over its start, a rebuild stops at that copy's end, even though the real end and index are intact. `repair` then silently hides all that follows, and `append` cuts it off.
 - **A reader that you opened before carrying on can fail with `:damaged_index` afterward,** since its index is cut off. Open it again.
 
 Another limit is that **a file that isn't empty and has no intact header is refused,** since it may never have been a stream. A crash inside a new file's first 57 bytes leaves such a file, so `carry_on` fails with `:no_blocks` until you empty it. No safe record is lost.
@@ -136,6 +136,14 @@ If the file has several streams, `repair` lists them and changes nothing. Add an
 
 A line is lost if `line` fails for it because of a damaged block or an interruption. Lost lines count toward COUNT, and `tail` prints no part of one, but prints all the others. For each unbroken stretch of them, it writes a line to standard error, such as "line 2 is lost" or "lines 5 to 9 are lost", counting from 0. It then exits with 1. If it had to rebuild the index, it does that once more before it calls a line lost, in case an `append` got in the way.
 
+The demo has these limits:
+- **`append` silently cuts off whatever follows the stream,** such as the rest of an archive that it's in.
+- **Damage to a log's last block can be forgotten.** While an `append` has added nothing yet, `tail` sees the log as ending before that block. If that `append` is killed, the next gives the block's line numbers to new lines.
+- **Killing an `append` on a stream with no whole block of data loses its id,** and the next draws a new one. If that stream's first header was damaged, the file is refused until you empty it.
+- **A line that's unfinished when the input ends is kept as it is,** even if the program that was writing it died. `tail` prints it joined to the next, as a plain file would.
+- **`append` doesn't refuse its own file as input,** and then never ends.
+- **`pack` doesn't copy its input's permissions,** so a private file can give a stream that others can read.
+
 ## The format
 A stream is its blocks, an empty block that marks their end, and a two-level index. A block has a 57-byte header that says where it belongs, a table of its records, and its packed data. A block of 1 to 64 KiB is packed in 8 KiB segments that can each be unpacked alone, and any other in LZ4's block format. The index takes about 7 bytes for each block, in pages of 128 blocks. A reader keeps the top level, one block, and up to 1,024 pages of 1.5 KB each in memory. A rebuild takes about 130 bytes for each block after the first damage or interrupted record, or for all of them if the stream isn't at the file's start. The top of each file in format/ has the details.
 
@@ -162,6 +170,8 @@ These are on a four-core Xeon, with the stream in the page cache. The stream is 
 | 5,000 opens, each for one record | 0.08 s |
 | Reading it all, by offset or as one run | 0.34 s |
 | Rebuilding the index | 0.03 s |
+
+A writer's memory has no fixed bound. With large blocks, a mix of huge and one-byte records can take far more than a few blocks: 141 MB with blocks of 1 MiB, and 2.1 GB with 16 MiB, against 13 MB with the default.
 
 A run costs more than the same bytes by offset in two cases. Records that average under 64 bytes add about 2 ns each, which is half as long again for the lines of `seq`. And a record that spans blocks has them fetched twice, since they're all checked before you get any of it. That adds about a quarter for text, and doubles the time for data that doesn't compress.
 
