@@ -175,7 +175,7 @@ A writer's memory has no fixed bound. With large blocks, a mix of huge and one-b
 
 A run costs more than the same bytes by offset in two cases. Records that average under 64 bytes add about 2 ns each, which is half as long again for the lines of `seq`. And a record that spans blocks has them fetched twice, since they're all checked before you get any of it. That adds about a quarter for text, and doubles the time for data that doesn't compress.
 
-Reading a lost record or range is about as quick after a rebuild as before it, however much was lost. For that, a reader fetches a block's header first if the block is larger than any that it has found intact, and either is over 64 KiB or comes after a fetch that was wasted on damage.
+Reading a lost record or range is about as quick after a rebuild as before it, however much was lost. For that, a reader fetches a block's header first if the block is over 64 KiB and larger than any that it has found intact. Once a fetch has been wasted on damage, it does so for any block that's larger than those it has found intact since.
 
 bench/main.stet times the package on a file of yours. These are for the first 100 MB of the same logs.
 
