@@ -1,4 +1,5 @@
 import seekable { InMemory }
+import system { FakeDisk, FakeStdin }
 import server/scenarios { CommandResult, read_file_bytes, run_command, start_command, write_file }
 
 fn numbered_lines(count: Size) -> Text { List.filled_by(count, n => "this is line {n}\n").join("") }
@@ -430,5 +431,71 @@ test "tail still names a lost line if it then meets a damaged page" with scenari
       stdout: "this is line 126\n",
       stderr: "line 127 is lost\nerror: the stream's index is missing or damaged\n",
     }
+  })
+}
+
+test "a repair that has succeeded outlasts a power loss" with scenarios {
+  scenarios.run(main, autostart: false, () => {
+    write_file("log", "a\nb\n")
+    expect run_command("pack log log.sk") == CommandResult {}
+    stream = read_file_bytes("log.sk") else panic("pack saved it")
+    write_file("log.sk", stream[..stream.size - 10])
+    scenarios.power_loss()
+
+    expect run_command("repair log.sk") == CommandResult {}
+    scenarios.power_loss()
+    expect run_command("line log.sk 1") == CommandResult { stdout: "b\n" }
+  })
+}
+
+test "append syncs its cut before it writes a block"
+    with Fs, Disk, FileInfo, FileControl = FakeDisk.new(), Stdin = FakeStdin.new("b\n") {
+  var writer = Writer.new(), file = List<u8>()
+  writer.write_record("a\n", edit file)
+  writer.finish(edit file)
+  Fs.files["log.sk"] = file
+  append("log.sk", none)
+
+  expect FileControl.append called
+  expect before FileControl.append {
+    Disk.resize called and after Disk.resize returned _ { Disk.sync_yielding returned :done }
+  }
+}
+
+test "append needs one whole header to carry a log on, and keeps its id" with scenarios {
+  scenarios.run(main, autostart: false, () => {
+    expect run_command("append log.sk 7", input: "hello\n") == CommandResult {}
+    stream = read_file_bytes("log.sk") else panic("append saved it")
+    write_file("log.sk", stream[..56])
+    refused = run_command("append log.sk", input: "x\n")
+    expect refused.exit_code == 1 and refused.stderr.contains("no block")
+    expect read_file_bytes("log.sk") == stream[..56].list()
+
+    write_file("log.sk", stream[..57])
+    expect run_command("append log.sk", input: "x\n") == CommandResult {}
+    expect reader_of("log.sk").stream_id() == 7
+    expect run_command("tail log.sk 5") == CommandResult { stdout: "x\n" }
+  })
+}
+
+test "a line with no newline stays a line of its own, and is printed as it is" with scenarios {
+  scenarios.run(main, autostart: false, () => {
+    expect run_command("append log.sk", input: "paid 1") == CommandResult {}
+    expect run_command("append log.sk", input: "50 refunded\n") == CommandResult {}
+    expect run_command("line log.sk 0") == CommandResult { stdout: "paid 1" }
+    expect run_command("tail log.sk 1") == CommandResult { stdout: "50 refunded\n" }
+    expect run_command("tail log.sk 2") == CommandResult { stdout: "paid 150 refunded\n" }
+  })
+}
+
+test "an empty file packs to a stream with no lines" with scenarios {
+  scenarios.run(main, autostart: false, () => {
+    write_file("log", "")
+    expect run_command("pack log log.sk") == CommandResult {}
+    expect read_file_bytes("log.sk")?.size == 95
+    expect run_command("tail log.sk 5") == CommandResult {}
+    expect run_command("bytes log.sk 0 0") == CommandResult {}
+    expect run_command("line log.sk 0")
+      == CommandResult { exit_code: 1, stderr: "error: that's past the end of the stream\n" }
   })
 }

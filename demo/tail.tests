@@ -247,3 +247,38 @@ test "a damaged last line is named as lost, even if an append starts and a rebui
       or (exit_code == 0 and Stdout.out == history.lines[0] and Log.lines == [] and disk.at == 1)
   }
 }
+
+// An output whose reader is so slow that the log's file has become `later` by the first write.
+type SlowReader { later: List<u8>, printed: List<u8> = [] }
+
+SlowReader is Stdout {
+  fn write_unbuffered(edit self, data: [u8], _more_ms: Int) -> Stdout.write_unbuffered {
+    Fs.files["log.sk"] = @later
+    @printed.extend(data)
+    :done
+  }
+
+  forward write, flush
+}
+
+test "if an append makes tail rebuild partway, it keeps to the stream that it began with" {
+  var other = History {}
+  other.append([[4]], :finished)
+
+  // With a block for each line, the last of these needs a second page of the index.
+  var writer = Writer.new(stream_id: 2), file = copy other.now().bytes
+  lines = List.filled_by(129, n => "{n}\n")
+  for line in lines {
+    writer.write_record(line, edit file)
+    writer.make_safe(edit file)
+  }
+
+  cut_by_append = copy file
+  writer.finish(edit file)
+  :complete(index) = rebuild_index(InMemory { bytes: file }, 2) else panic("it was finished")
+  Fs.files["log.sk"] = file + index
+
+  var output = SlowReader { later: cut_by_append }
+  exit_code = with Stdout = edit output { print("log.sk", 129) }
+  expect exit_code == 0 and output.printed == lines.join("").bytes and Log.lines.is_empty()
+}

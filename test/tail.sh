@@ -1,5 +1,5 @@
 #!/bin/sh
-# Runs the built demo's `tail` on a million lines.
+# Runs the built demo's `tail`, and once its `bytes`, on a million lines.
 set -eu
 
 folder=$(mktemp -d)
@@ -45,28 +45,57 @@ expect_losses() {
 ./demo pack numbers numbers.sk
 dd if=/dev/zero of=numbers.sk bs=1048576 seek=1 count=2 conv=notrunc 2> /dev/null
 expect_losses
+
+# Unlike tail, `bytes` stops at the first damaged block. A --dev build adds a trace to its message.
+status=0
+./demo bytes numbers.sk 0 6888896 > printed 2> said || status=$?
+seq 208896 | cmp - printed
+[ "$status" = 1 ]
+[ "$(head -n 1 said)" = 'error: the block with bytes 1351167..1379839 is damaged' ]
+
 ./demo repair numbers.sk
 expect_losses
 
-# While tail waits for its reader, an append replaces the index with a line of just the same size.
+# Leaves a tail of every line waiting for its reader, and then an append waiting for input on
+# descriptor 4. An argument is the append's id.
+start_tail_and_append() {
+  ./demo tail numbers.sk 1000000 > output &
+  tailing=$!
+  exec 3< output
+  read -r first <&3
+
+  ./demo append numbers.sk "$@" < input 3<&- &
+  appending=$!
+  exec 4> input
+}
+
+# Reads the rest of that tail while the append still waits. Both have to succeed.
+expect_whole_tail() {
+  { echo "$first"; cat <&3; } | cmp numbers -
+  wait "$tailing"
+  exec 4>&-
+  wait "$appending"
+}
+
+mkfifo output input
+
+# The append replaces the index with a line of just the same size.
 ./demo pack numbers numbers.sk
 size=$(wc -c < numbers.sk)
-mkfifo output input
-./demo tail numbers.sk 1000000 > output &
-tailing=$!
-exec 3< output
-read -r first <&3
-
-./demo append numbers.sk < input 3<&- &
-appending=$!
-exec 4> input
+start_tail_and_append
 LC_ALL=C tr -dc 'A-Za-z0-9' < /dev/urandom 2> /dev/null | head -c 2017 > line
 echo >> line
 cat line >&4
 until ./demo tail numbers.sk 1 | cmp -s - line; do kill -0 "$appending"; done
 [ "$(wc -c < numbers.sk)" = "$size" ]
+expect_whole_tail
 
-{ echo "$first"; cat <&3; } | cmp numbers -
-wait "$tailing"
-exec 4>&-
-wait "$appending"
+# The file has another stream too, so tail's rebuild has to name the one that it began with.
+echo old | ./demo append old.sk 1
+./demo append new.sk 2 < numbers
+cat old.sk new.sk > numbers.sk
+./demo repair numbers.sk 2
+start_tail_and_append 2
+echo new >&4
+until tail -c 4 numbers.sk | grep -aqx new; do kill -0 "$appending"; done
+expect_whole_tail

@@ -1,6 +1,6 @@
 import crc
 import random
-import seekable { InMemory, Reader, Rebuilt, rebuild_index }
+import seekable { InMemory, Reader, Rebuilt, Source, Writer, rebuild_index }
 import ./samples {
   RecordSize, Sample, SmallBlockSize, StoredBlock, blocks_of, sample_of, small_sample, text_sample,
 }
@@ -436,4 +436,37 @@ test "however much is damaged, a read is right or fails" (
     bytes = reader.read(offset, 1) catch _ { continue }
     expect bytes == [sample.original[offset]]
   }
+}
+
+// A file whose second block is replaced once its header has been read, as carrying on may do.
+data Replaced { before: List<u8>, after: List<u8>, position: Size }
+
+Replaced is Source {
+  fn stream_size(self) -> Size { @before.size }
+
+  fn fetch(self, position: Size, size: Size) -> List<u8>? {
+    is_whole_block = position == @position and size > 57
+    file = if is_whole_block { @after[..] } else { @before[..] }
+    copy try file.slice(position, position + size)
+  }
+}
+
+// A stream in which "a" was made safe, and then these records were.
+fn safe_after_a(records: [Str]) -> List<u8> {
+  var writer = Writer.new(stream_id: 1), stream = List<u8>()
+  writer.write_record("a", edit stream)
+  writer.make_safe(edit stream)
+  for record in records { writer.write_record(record, edit stream) }
+  writer.make_safe(edit stream)
+  stream
+}
+
+test "a header isn't kept on the strength of another block that took its place" {
+  (before, after) = (safe_after_a(["b", "c"]), safe_after_a(["xyz"]))
+  expect before.size == 120 and after.size == 120 and safe_after_a([]).size == 59
+
+  :cut_short(index) =
+    rebuild_index(Replaced { before, after, position: 59 }) else panic("there's no end")
+  var reader = Reader.open_with_index(InMemory { bytes: after }, index)
+  expect reader.record_count() == 1 and reader.record(0) == "a"
 }
