@@ -1,41 +1,10 @@
 // Carrying on a stream that's in a file.
 
-import seekable { BlockSize, FoundStream, InMemory, Reader, SoFar, Writer }
-import ./make_safe { r, safe_after_two_of_six, write_records }
-import ./rebuild { rebuild, recover }
-import ./samples { RecordSize, SmallBlockSize, blocks_of, small_sample }
-
-// Carries on, and cuts the file as it's told to.
-pub fn carry_on(
-  edit file: List<u8>,
-  block_size: BlockSize = 100,
-  stream_id: u32? = none,
-) -> (Writer, SoFar) {
-  (writer, so_far) = Writer.carry_on(InMemory { bytes: file }, block_size, stream_id)
-  expect so_far.bytes_to_keep <= file.size
-  file.truncate(so_far.bytes_to_keep)
-  (writer, so_far)
-}
-
-// The same, and then adds some records and finishes.
-pub fn append(
-  edit file: List<u8>,
-  records: [List<u8>],
-  block_size: BlockSize = 100,
-  stream_id: u32? = none,
-) -> ignorable SoFar {
-  var (writer, so_far) = carry_on(edit file, block_size, stream_id)
-  for record in records { writer.write_record(record, edit file) }
-  writer.finish(edit file)
-  so_far
-}
-
-pub fn open(file: [u8]) -> Reader<InMemory> { Reader.open(InMemory { bytes: file }) }
-
-pub fn repaired(file: [u8], stream_id: u32? = none) -> List<u8> {
-  match rebuild(file, stream_id) {
-    :complete(index) | :cut_short(index) => concat([file, index])
-  }
+import seekable { FoundStream, InMemory, SoFar, Writer }
+import ./helpers/calls { append, open, recover, repaired }
+import ./helpers/samples {
+  RecordSize, SmallBlockSize, blocks_of, r, safe_after_two_of_six, sample_of, small_sample,
+  write_records,
 }
 
 fn finished(first: Int, last: Int, stream_id: u32 = 1) -> List<u8> {
@@ -172,5 +141,5 @@ test "an empty file starts a new stream, with any id that's named" {
   named = each(none, some(u32(7)))
   var file = List<u8>()
   expect append(edit file, [r(0)], stream_id: named) == told(0, false, 0, 0)
-  expect file == samples.sample_of(r(0), [30], 100, named).stream
+  expect file == sample_of(r(0), [30], 100, named).stream
 }

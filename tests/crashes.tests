@@ -2,10 +2,8 @@
 
 import crc
 import seekable { InMemory, Reader, Writer }
-import ./carry_on { append, carry_on, open, repaired }
-import ./make_safe { r }
-import ./rebuild { recover }
-import ./samples { RecordSize, SmallBlockSize, blocks_of, text_of_size, text_sample }
+import ./helpers/calls { append, carry_on, open, recover, repaired }
+import ./helpers/samples { RecordSize, SmallBlockSize, blocks_of, r, text_of_size, text_sample }
 
 test "a record that never ended takes up its number, and is only read by offset" {
   var writer = Writer.new(100, 1), file = List<u8>()
@@ -15,10 +13,10 @@ test "a record that never ended takes up its number, and is only read by offset"
 
   so_far = append(edit file, ["new"])
   expect so_far.is_cut_short and so_far.size == 230 and so_far.record_count == 2
-  without_index = copy file[..blocks_of(file).last()?.end_position else 0]
-  expect repaired(without_index) == file
+  blocks = copy file[..blocks_of(file).last()?.end_position else 0]
+  expect repaired(blocks) == file
 
-  var reader = each(open(file), recover(without_index))
+  var reader = each(open(file), recover(blocks))
   expect reader.size() == 233 and reader.record_count() == 3 and reader.record(0) == r(0)
   expect reader.record(1) fails :damaged_block(_, seekable.Range { start: 1, end: 2 })
   expect reader.read(30, 200) == text_of_size(250)[..200]

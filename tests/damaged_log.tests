@@ -1,51 +1,9 @@
 // Carrying on a stream that's damaged, or that shares its file.
 
-import seekable { InMemory, Reader, Writer }
-import ./carry_on { append, carry_on, open }
-import ./rebuild { rebuild, recover }
-import ./samples { RecordSize, SmallBlockSize, blocks_of, small_sample, text_sample }
-
-const new_records: List<List<u8>> = ["first new", "", "a new record of several blocks"]
-
-// Whatever a rebuild could read before is still there, and so are the new records. That holds if it
-// crashes once they're safe, and if it finishes, with the index or without it.
-pub fn expect_carried_on(file: [u8], named: u32? = none) {
-  var before = recover(file, named), now = copy file
-  var (writer, so_far) = carry_on(edit now, 10, named)
-  expect so_far.is_cut_short == (rebuild(file, named) is :cut_short(_))
-  expect so_far.size == before.size()
-  expect so_far.record_count == before.record_count()
-    or (so_far.is_cut_short and so_far.record_count == before.record_count() + 1)
-
-  for record in new_records { writer.write_record(record, edit now) }
-  writer.make_safe(edit now)
-  expect_extended(edit before, recover(now, named), so_far.record_count)
-  writer.finish(edit now)
-  expect_extended(edit before, open(now), so_far.record_count)
-  expect_extended(edit before, recover(now, named), so_far.record_count)
-}
-
-fn expect_extended(edit before: Reader<InMemory>, take opened: Reader<InMemory>, first_new: Size) {
-  var after = opened
-  expect after.stream_id() == before.stream_id()
-  for number in 0..first_new {
-    record = before.record(number) catch _ {
-      expect after.record(number) fails :damaged_block(_, _)
-      continue
-    }
-
-    expect after.record(number) == record
-  }
-
-  for offset in 0..before.size() by 7 {
-    bytes = before.read(offset, 1) catch _ { continue }
-    expect after.read(offset, 1) == bytes
-  }
-
-  expect after.record_count() == first_new + new_records.size
-  expect after.read(before.size(), after.size() - before.size()) == new_records.join([])
-  for number, record in new_records { expect after.record(first_new + number) == record }
-}
+import seekable { InMemory, Writer }
+import ./helpers/calls { append, rebuild, recover }
+import ./helpers/checks { expect_carried_on }
+import ./helpers/samples { RecordSize, SmallBlockSize, blocks_of, small_sample, text_sample }
 
 // These blocks of a stream that has six, and then the empty one at its end as number 6.
 fn rearranged(numbers: [Int]) -> List<u8> {

@@ -1,23 +1,9 @@
 // Making records safe.
 
 import seekable { InMemory, Reader, Writer }
-import ./rebuild { rebuild, recover }
-import ./samples { RecordSize, SmallBlockSize, blocks_of, small_sample }
-
-// The ticket's records: "r 0", "r 1" and so on, in 30 bytes each.
-pub fn r(number: Int) -> List<u8> { "r {number}".pad_end(30).into_bytes() }
-
-pub fn write_records(edit writer: Writer, first: Int, last: Int, edit out: List<u8>) {
-  for number in first..=last { writer.write_record(r(number), edit out) }
-}
-
-pub fn safe_after_two_of_six() -> List<u8> {
-  var writer = Writer.new(100, 1), stream = List<u8>()
-  write_records(edit writer, 0, 1, edit stream)
-  writer.make_safe(edit stream)
-  write_records(edit writer, 2, 5, edit stream)
-  writer.finish(edit stream)
-  stream
+import ./helpers/calls { rebuild, recover }
+import ./helpers/samples {
+  RecordSize, SmallBlockSize, blocks_of, r, safe_after_two_of_six, small_sample, write_records,
 }
 
 test "making records safe ends their block" {

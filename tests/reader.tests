@@ -1,43 +1,14 @@
 import io
 import random
-import seekable { Error, InMemory, Range, Reader, Source }
+import seekable { Error, InMemory, Range, Reader }
 import system { FakeDisk }
-import ./samples {
+import ./helpers/calls { open }
+import ./helpers/samples {
   RecordSize, Sample, SmallBlockSize, blocks_of, sample_of, small_sample, text_of_size, text_sample,
 }
-
-fn open(stream: [u8]) -> Reader<InMemory> { Reader.open(InMemory { bytes: stream }) }
-
-// A source that notes each fetch, and that a test can make fail.
-pub port Store {
-  fetched(position: Size, size: Size) -> Bool
-}
-
-pub data Watched { bytes: List<u8> }
-pub data Offline {}
-
-pub Watched is Source {
-  fn stream_size(self) -> Size { @bytes.size }
-
-  fn fetch(self, position: Size, size: Size) -> List<u8>? fails Offline {
-    if not Store.fetched(position, size) { fail Offline {} }
-    copy try @bytes.slice(position, position + size)
-  }
-}
-
-pub data Online {}
-
-pub Online is Store {
-  fn fetched(self, _position: Size, _size: Size) -> Bool { true }
-}
+import ./helpers/watched { Offline, Online, Store, Watched, fetched_blocks }
 
 with Store = Online {}
-
-// The positions of the blocks that have been fetched.
-pub fn fetched_blocks(sample: Sample) -> List<Size> {
-  blocks_end = blocks_of(sample.stream).last()?.end_position else 0
-  Store.fetched.calls.map(call => call.args.position).filter(at => at < blocks_end)
-}
 
 fn range_in(sample: Sample, a: u16, b: u16) -> (Int, Int) {
   offset = Int(a) % (sample.original.size + 1)

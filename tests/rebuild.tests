@@ -1,51 +1,11 @@
 import crc
 import random
-import seekable { InMemory, Reader, Rebuilt, Source, Writer, rebuild_index }
-import ./samples {
-  RecordSize, Sample, SmallBlockSize, StoredBlock, blocks_of, sample_of, small_sample, text_sample,
-}
-
-pub fn rebuild(stream: [u8], stream_id: u32? = none) -> Rebuilt {
-  rebuild_index(InMemory { bytes: stream }, stream_id)
-}
-
-pub fn recover(stream: [u8], stream_id: u32? = none) -> Reader<InMemory> {
-  match rebuild(stream, stream_id) {
-    :complete(index) | :cut_short(index) =>
-      Reader.open_with_index(InMemory { bytes: stream }, index)
-  }
-}
-
-pub fn without_index(sample: Sample) -> List<u8> {
-  copy sample.stream[..blocks_of(sample.stream).last()?.end_position else 0]
-}
-
-fn id_of(sample: Sample) -> u32 { sample.stream.load_le32(10) }
-
-// Every block but the lost ones reads as it was written, and so does every record outside them.
-fn expect_only_lost(sample: Sample, stream: [u8], lost: [StoredBlock], named: u32? = none) {
-  expect rebuild(stream, named) is :complete(_)
-  var reader = recover(stream, named), first_record = 0
-  expect reader.size() == sample.original.size and reader.record_count() == sample.record_count()
-  for block in blocks_of(sample.stream) {
-    if not lost.has(block) {
-      expect reader.read(block.start, block.end - block.start)
-        == sample.original[block.start..block.end]
-    } else if block.start < block.end {
-      expect reader.read(block.start, 1) fails :damaged_block(_, _)
-    }
-
-    for number in first_record..first_record + block.record_count {
-      (start, end) = (sample.bounds[number], sample.bounds[number + 1])
-      if lost.has(block) or lost.any(other => max(start, other.start) < min(end, other.end)) {
-        expect reader.record(number) fails :damaged_block(_, _)
-      } else {
-        expect reader.record(number) == sample.record(number)
-      }
-    }
-
-    first_record += block.record_count
-  }
+import seekable { InMemory, Reader, Source, Writer, rebuild_index }
+import ./helpers/calls { rebuild, recover }
+import ./helpers/checks { expect_only_lost, expect_untouched_kept }
+import ./helpers/samples {
+  RecordSize, Sample, SmallBlockSize, blocks_of, id_of, sample_of, small_sample, text_sample,
+  without_index,
 }
 
 test "a rebuilt index is the one that was lost" (
@@ -213,20 +173,6 @@ test "two pieces that have changed places lose only their own blocks" {
     ((from, to)) => copy sample.stream[blocks[from].position..blocks[to - 1].end_position]
   )
   expect_only_lost(sample, pieces.join([]), [blocks[1], blocks[2], blocks[8], blocks[9]])
-}
-
-// Every block that's still where it was written can be read, and no read of the others is wrong.
-fn expect_untouched_kept(sample: Sample, stream: [u8], named: u32? = none) {
-  var reader = recover(stream, named)
-  for block in blocks_of(sample.stream).filter(block => block.start < block.end) {
-    (from, to) = (block.position, block.end_position)
-    bytes = reader.read(block.start, block.end - block.start) catch _ {
-      expect stream[from..to] != sample.stream[from..to]
-      continue
-    }
-
-    expect bytes == sample.original[block.start..block.end]
-  }
 }
 
 test "any piece of a stream that's copied over any other spares the rest" (

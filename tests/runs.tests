@@ -1,20 +1,19 @@
 // Reading a run of records.
 
-import seekable { Error, InMemory, Range, Reader, Source, Writer }
-import ./carry_on { append, open }
-import ./make_safe { r }
-import ./reader { Offline, Online, Store, Watched, fetched_blocks }
-import ./rebuild { recover }
-import ./samples {
-  RecordSize, Sample, SmallBlockSize, blocks_of, sample_of, small_sample, text_of_size, text_sample,
+import seekable { Error, InMemory, Range, Reader, Writer }
+import ./helpers/calls { append, open, recover }
+import ./helpers/samples {
+  RecordSize, Sample, SmallBlockSize, blocks_of, r, sample_of, small_sample, text_of_size,
+  text_sample,
 }
+import ./helpers/watched { Offline, Online, Store, Watched, fetched_blocks }
 
 with Store = Online {}
 
 // All that a run gave, and its failure if it had one.
-pub data Outcome { bytes: List<u8> = [], failure: Error? = none }
+data Outcome { bytes: List<u8> = [], failure: Error? = none }
 
-pub fn run(edit reader: Reader<InMemory>, first: Int, count: Int) -> Outcome {
+fn run(edit reader: Reader<InMemory>, first: Int, count: Int) -> Outcome {
   var outcome = Outcome {}
   reader.records_with(first, count, piece => outcome.bytes.extend(piece)) catch e {
     outcome.failure = e

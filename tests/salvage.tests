@@ -1,9 +1,9 @@
 // What it costs to read a stream that has lost some of its blocks, once it has been repaired.
 
 import seekable { Error, Range, Reader }
-import ./reader { Online, Store, Watched }
-import ./rebuild { rebuild }
-import ./samples { SmallBlockSize, blocks_of, sample_of, text_sample }
+import ./helpers/calls { rebuild }
+import ./helpers/samples { SmallBlockSize, blocks_of, sample_of, text_sample }
+import ./helpers/watched { Online, Store, Watched }
 
 with Store = Online {}
 

@@ -3,9 +3,9 @@
 import crc
 import random
 import seekable { FoundStream, InMemory, Reader, Writer }
-import ./damaged_log { expect_carried_on }
-import ./rebuild { rebuild, recover, without_index }
-import ./samples { Sample, StoredBlock, blocks_of, sample_of }
+import ./helpers/calls { rebuild, recover }
+import ./helpers/checks { expect_carried_on }
+import ./helpers/samples { Sample, StoredBlock, blocks_of, sample_of, without_index }
 
 fn padded(text: Str) -> List<u8> { text.pad_end(100).into_bytes() }
 

@@ -3,7 +3,7 @@
 import io
 import seekable { InMemory, Reader, Source }
 import system { FakeDisk }
-import ./samples { blocks_of, text_of_size, text_sample }
+import ./helpers/samples { blocks_of, text_of_size, text_sample }
 
 with Fs, Disk, FileInfo, FileControl = FakeDisk.new()
 

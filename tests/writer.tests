@@ -1,6 +1,8 @@
 import crc
 import seekable { BlockSize, InMemory, Reader, Writer }
-import ./samples { RecordSize, SmallBlockSize, blocks_of, sample_of, small_sample, text_sample }
+import ./helpers/samples {
+  RecordSize, SmallBlockSize, blocks_of, sample_of, small_sample, text_sample,
+}
 
 fn block_sizes(record_sizes: [Size], block_size: Int) -> List<Int> {
   blocks_of(text_sample(record_sizes, block_size).stream).map(block => block.end - block.start)

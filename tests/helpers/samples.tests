@@ -49,6 +49,22 @@ pub fn small_sample(record_sizes: [RecordSize], block_size: SmallBlockSize) -> S
   text_sample(record_sizes.map(size => Size(size)), block_size)
 }
 
+// The ticket's records: "r 0", "r 1" and so on, in 30 bytes each.
+pub fn r(number: Int) -> List<u8> { "r {number}".pad_end(30).into_bytes() }
+
+pub fn write_records(edit writer: Writer, first: Int, last: Int, edit out: List<u8>) {
+  for number in first..=last { writer.write_record(r(number), edit out) }
+}
+
+pub fn safe_after_two_of_six() -> List<u8> {
+  var writer = Writer.new(100, 1), stream = List<u8>()
+  write_records(edit writer, 0, 1, edit stream)
+  writer.make_safe(edit stream)
+  write_records(edit writer, 2, 5, edit stream)
+  writer.finish(edit stream)
+  stream
+}
+
 // A block is stored from `position` to `end_position`, and holds the bytes from `start` to `end`.
 pub data StoredBlock {
   position: Size,
@@ -70,3 +86,9 @@ pub fn blocks_of(stream: [u8]) -> List<StoredBlock> {
     (position, start) = (end_position, end)
   }
 }
+
+pub fn without_index(sample: Sample) -> List<u8> {
+  copy sample.stream[..blocks_of(sample.stream).last()?.end_position else 0]
+}
+
+pub fn id_of(sample: Sample) -> u32 { sample.stream.load_le32(10) }
