@@ -3,7 +3,10 @@
 import crc
 import seekable { InMemory, Reader, Writer }
 import ./helpers/calls { append, carry_on, open, recover, repaired }
-import ./helpers/samples { RecordSize, SmallBlockSize, blocks_of, r, text_of_size, text_sample }
+import ./helpers/checks { expect_none_split }
+import ./helpers/samples {
+  RecordSize, SmallBlockSize, blocks_of, r, text_of_size, text_sample, without_index,
+}
 
 test "a record that never ended takes up its number, and is only read by offset" {
   var writer = Writer.new(100, 1), file = List<u8>()
@@ -13,10 +16,9 @@ test "a record that never ended takes up its number, and is only read by offset"
 
   so_far = append(edit file, ["new"])
   expect so_far.is_cut_short and so_far.size == 230 and so_far.record_count == 2
-  blocks = copy file[..blocks_of(file).last()?.end_position else 0]
-  expect repaired(blocks) == file
+  expect repaired(without_index(file)) == file
 
-  var reader = each(open(file), recover(blocks))
+  var reader = each(open(file), recover(without_index(file)))
   expect reader.size() == 233 and reader.record_count() == 3 and reader.record(0) == r(0)
   expect reader.record(1) fails :damaged_block(_, seekable.Range { start: 1, end: 2 })
   expect reader.read(30, 200) == text_of_size(250)[..200]
@@ -118,16 +120,6 @@ fn survivors(out: [u8], saved: [u8]) -> (Size, Size) {
   (size, record_count)
 }
 
-// `out` has a run's blocks, whose records start at `offset` and have these ends.
-fn expect_none_split(out: [u8], ends: [Size], offset: Size, block_size: Size) {
-  var start = 0
-  for end in ends.map(end => end - offset) {
-    pieces = blocks_of(out).count(block => max(start, block.start) < min(end, block.end))
-    expect pieces == (end - start).ceil_div(block_size)
-    start = end
-  }
-}
-
 test "however often it crashes and carries on, a log keeps its safe records" (runs: Runs) {
   // A crash inside a file's very first header leaves nothing to carry on (README.md).
   var file = List<u8>(), log = Log { bytes: r(0), ends: [30] }
@@ -152,7 +144,8 @@ test "however often it crashes and carries on, a log keeps its safe records" (ru
       writer.finish(edit out)
       if log.has_open_record() { log.ends.push(log.bytes.size) }
       log.expect_in(open(file + out))
-      expect_none_split(out, log.ends[so_far.record_count..], so_far.size, run.block_size)
+      new_ends = log.ends[so_far.record_count..].map(end => Size(end - so_far.size))
+      expect_none_split(out, new_ends, run.block_size)
       log.expect_in(recover(file + out))
     }
 

@@ -3,7 +3,9 @@
 import seekable { InMemory, Writer }
 import ./helpers/calls { append, rebuild, recover }
 import ./helpers/checks { expect_carried_on }
-import ./helpers/samples { RecordSize, SmallBlockSize, blocks_of, small_sample, text_sample }
+import ./helpers/samples {
+  Edit, RecordSize, SmallBlockSize, apply_edits, blocks_of, small_sample, text_sample,
+}
 
 // These blocks of a stream that has six, and then the empty one at its end as number 6.
 fn rearranged(numbers: [Int]) -> List<u8> {
@@ -40,15 +42,11 @@ test "however blocks are moved, repeated or dropped, carrying on loses nothing" 
 test "however much is damaged, carrying on loses nothing more" (
   sizes: List<RecordSize>,
   block_size: SmallBlockSize,
-  edits: List<(u16, u8, List<u8>)>,
+  edits: List<Edit>,
   cut: u8,
 ) {
   var file = small_sample(sizes, block_size).stream
-  for (place, removed, inserted) in edits {
-    at = Int(place) % (file.size + 1)
-    file.replace_range(at, min(at + removed, file.size), inserted)
-  }
-
+  apply_edits(edit file, edits)
   file.truncate(max(file.size - cut, 0))
   if file.is_empty() { return }
   _ = rebuild(file) catch :no_blocks {

@@ -1,7 +1,8 @@
 // Making records safe.
 
-import seekable { InMemory, Reader, Writer }
-import ./helpers/calls { rebuild, recover }
+import seekable { Writer }
+import ./helpers/calls { open, rebuild, recover }
+import ./helpers/checks { expect_none_split }
 import ./helpers/samples {
   RecordSize, SmallBlockSize, blocks_of, r, safe_after_two_of_six, small_sample, write_records,
 }
@@ -34,7 +35,7 @@ test "a record that's still open isn't split by making the others safe" {
   writer.write_record(r(1)[10..], edit out)
   writer.finish(edit out)
   expect blocks_of(out).map(block => block.end - block.start) == [30, 30, 0]
-  var reader = Reader.open(InMemory { bytes: out })
+  var reader = open(out)
   expect reader.record(1) == r(1)
 }
 
@@ -74,12 +75,7 @@ test "wherever records are made safe, all that have ended come out, and none tha
   }
 
   writer.finish(edit out)
-  var reader = Reader.open(InMemory { bytes: out })
-  blocks = blocks_of(out)
-  for number, (size, _) in records {
-    expect reader.record(number) == sample.record(number)
-    (start, end) = (sample.bounds[number], sample.bounds[number + 1])
-    pieces = blocks.count(block => max(start, block.start) < min(end, block.end))
-    expect pieces == size.ceil_div(block_size)
-  }
+  var reader = open(out)
+  for number in 0..records.size { expect reader.record(number) == sample.record(number) }
+  expect_none_split(out, sample.bounds[1..], block_size)
 }

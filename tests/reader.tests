@@ -1,19 +1,15 @@
 import io
 import random
-import seekable { Error, InMemory, Range, Reader }
+import seekable { Error, Range, Reader }
 import system { FakeDisk }
-import ./helpers/calls { open }
+import ./helpers/calls { open, rebuild }
 import ./helpers/samples {
-  RecordSize, Sample, SmallBlockSize, blocks_of, sample_of, small_sample, text_of_size, text_sample,
+  RecordSize, SmallBlockSize, blocks_of, part_of, sample_of, small_sample, text_of_size,
+  text_sample, without_index,
 }
 import ./helpers/watched { Offline, Online, Store, Watched, fetched_blocks }
 
 with Store = Online {}
-
-fn range_in(sample: Sample, a: u16, b: u16) -> (Int, Int) {
-  offset = Int(a) % (sample.original.size + 1)
-  (offset, Int(b) % (sample.original.size - offset + 1))
-}
 
 test "any range equals the same range of the original" (
   sizes: List<RecordSize>,
@@ -24,7 +20,7 @@ test "any range equals the same range of the original" (
   var reader = open(sample.stream)
   expect reader.size() == sample.original.size
   for (a, b) in ranges {
-    (offset, size) = range_in(sample, a, b)
+    (offset, size) = part_of(sample.original.size, a, b)
     expect reader.read(offset, size) == sample.original[offset..offset + size]
 
     var pieces = List<List<u8>>()
@@ -78,7 +74,7 @@ test "a read fetches just the blocks that overlap it" (
   b: u16,
 ) {
   sample = small_sample(sizes, block_size)
-  (offset, size) = range_in(sample, a, b)
+  (offset, size) = part_of(sample.original.size, a, b)
   var reader = Reader.open(Watched { bytes: sample.stream })
   _ = reader.read(offset, size)
   overlapping = blocks_of(sample.stream)
@@ -271,7 +267,6 @@ test "a stream from the first version is still read and rebuilt" {
   expect reader.read(0, reader.size()) == lines.join("").bytes
   for number, line in reverse lines { expect reader.record(number) == line.bytes }
 
-  blocks = lz4_only[..(try blocks_of(lz4_only).last()).end_position]
-  expect seekable.rebuild_index(InMemory { bytes: blocks }) is :complete(index)
-    and concat([blocks, index]) == lz4_only
+  blocks = without_index(lz4_only)
+  expect rebuild(blocks) is :complete(index) and blocks + index == lz4_only
 }

@@ -1,11 +1,11 @@
 import crc
 import random
 import seekable { InMemory, Reader, Source, Writer, rebuild_index }
-import ./helpers/calls { rebuild, recover }
+import ./helpers/calls { open, rebuild, recover }
 import ./helpers/checks { expect_only_lost, expect_untouched_kept }
 import ./helpers/samples {
-  RecordSize, Sample, SmallBlockSize, blocks_of, id_of, sample_of, small_sample, text_sample,
-  without_index,
+  Edit, RecordSize, Sample, SmallBlockSize, apply_edits, blocks_of, id_of, sample_of, small_sample,
+  text_sample, without_index,
 }
 
 test "a rebuilt index is the one that was lost" (
@@ -13,20 +13,20 @@ test "a rebuilt index is the one that was lost" (
   block_size: SmallBlockSize,
 ) {
   sample = small_sample(sizes, block_size)
-  stream = without_index(sample)
+  stream = without_index(sample.stream)
   expect rebuild(stream) is :complete(index) and stream + index == sample.stream
 }
 
 test "a damaged index can be replaced by appending a new one" {
   sample = text_sample(List.filled(100, Size(13)), 8)
   var stream = copy sample.stream
-  stream[without_index(sample).size] ^= 1
-  var broken = Reader.open(InMemory { bytes: stream })
+  stream[without_index(sample.stream).size] ^= 1
+  var broken = open(stream)
   expect broken.record(0) fails :damaged_index
   expect_only_lost(sample, stream, [])
 
   :complete(index) = rebuild(stream) else panic("the end is there")
-  var reader = Reader.open(InMemory { bytes: stream + index })
+  var reader = open(stream + index)
   expect reader.read(0, 1300) == sample.original
 }
 
@@ -75,7 +75,7 @@ test "a stream that was cut short can be repaired twice" {
 test "a block that was written in part, and then again in full, is kept" {
   sample = text_sample([40, 40, 40], 40)
   block = blocks_of(sample.stream)[1]
-  stream = without_index(sample)
+  stream = without_index(sample.stream)
   expect_only_lost(sample, concat([stream[..block.end_position - 5], stream[block.position..]]), [])
 }
 
@@ -88,7 +88,7 @@ test "whatever follows a cut, the stream ends at its last whole block" (
   sequel: Sequel,
 ) {
   sample = small_sample(sizes, block_size)
-  written = without_index(sample)
+  written = without_index(sample.stream)
   cut = written[..57 + Int(place) % (written.size - 56)]
   stream = concat([
     cut,
@@ -126,7 +126,7 @@ test "damage to one block, with the index lost too" (
   blocks = blocks_of(sample.stream)
   block = blocks[Int(which) % (blocks.size - 1)]
   at = block.position + Int(place) % (block.end_position - block.position)
-  var stream = without_index(sample)
+  var stream = without_index(sample.stream)
   match harm {
     :flip => stream[at] ^= 4
     :erase => stream[block.position..block.end_position].fill(0)
@@ -145,7 +145,7 @@ test "a copy of one block over another loses only that one" {
   blocks = blocks_of(sample.stream)
   (from, to) = (blocks[each(0..7)], blocks[each(0..6)])
   if from == to { return }
-  var stream = without_index(sample)
+  var stream = without_index(sample.stream)
   stream.replace_range(
     to.position,
     to.end_position,
@@ -157,7 +157,7 @@ test "a copy of one block over another loses only that one" {
 test "a copy of the last two blocks over an early one loses only that one" {
   sample = text_sample(List.filled(6, Size(10)), 10)
   blocks = blocks_of(sample.stream)
-  var stream = without_index(sample)
+  var stream = without_index(sample.stream)
   stream.replace_range(
     blocks[1].position,
     blocks[1].end_position,
@@ -181,7 +181,7 @@ test "any piece of a stream that's copied over any other spares the rest" (
   seed: u16,
 ) {
   sample = small_sample(sizes + [120, 120, 120, 120], block_size)
-  var stream = without_index(sample), rng = random.new(seed)
+  var stream = without_index(sample.stream), rng = random.new(seed)
   length = rng.below(stream.size / 3)
   stream.copy_items(
     rng.below(stream.size - length + 1),
@@ -231,7 +231,7 @@ test "the search finds a header on either side of its window's edge" {
   sample = text_sample([10, 10, 10], 10)
   block = blocks_of(sample.stream)[1]
   for size in (16 << 10) - 130..(16 << 10) - 60 {
-    var stream = without_index(sample)
+    var stream = without_index(sample.stream)
     stream.replace_range(block.position, block.end_position, List.filled(size, u8(0)))
     expect_only_lost(sample, stream, [block])
   }
@@ -242,7 +242,7 @@ test "a stream inside a damaged block isn't taken for the outer one" {
   inner = sample_of(rng.bytes(3000), [1000, 1000, 1000], 1000).stream
   sample = sample_of(inner + rng.bytes(3000), [inner.size, 3000], inner.size)
   block = blocks_of(sample.stream)[0]
-  var stream = without_index(sample)
+  var stream = without_index(sample.stream)
   stream[block.position] = 0
   expect_only_lost(sample, stream, [block])
 }
@@ -261,7 +261,7 @@ test "a piece of another stream over the first block loses only that block" {
   sample = text_sample(List.filled(6, Size(10)), 10)
   other = sample_of("abcdefghij".repeat(6), List.filled(6, Size(10)), 10)
   (first, piece) = (blocks_of(sample.stream)[0], blocks_of(other.stream)[3])
-  var stream = without_index(sample)
+  var stream = without_index(sample.stream)
   stream.replace_range(0, first.end_position, other.stream[piece.position..piece.end_position])
   expect_only_lost(sample, stream, [first], id_of(sample))
 }
@@ -280,7 +280,7 @@ test "a piece from late in another stream is never read, wherever it lands" (
 ) {
   sample = small_sample(sizes + [120, 120, 120, 120], block_size)
   other = other_stream(sample, block_size)
-  var stream = without_index(sample), rng = random.new(seed)
+  var stream = without_index(sample.stream), rng = random.new(seed)
   from = other.size / 2 + rng.below(other.size / 2)
   piece = other[from..].first_items(rng.below(stream.size / 4))
   at = each(0, rng.below(57), rng.below(stream.size - piece.size + 1))
@@ -295,7 +295,7 @@ test "a larger stream after this one is never read, even if the first header is 
 ) {
   sample = small_sample(sizes + [120], block_size)
   other = other_stream(sample, block_size)
-  var stream = without_index(sample)
+  var stream = without_index(sample.stream)
 
   // It was either appended, or in the file before this one was written over its start.
   stream.extend(if is_left_over { other[min(stream.size, other.size)..] } else { other[..] })
@@ -334,7 +334,7 @@ fn move_later(edit header: [u8], bytes: Size, records: Size) {
 test "what follows a gap of over 4 GiB keeps its numbers" {
   (lost_bytes, lost_records) = (Size(5 << 30), each(Size(7), 5 << 30))
   sample = text_sample(List.filled(6, Size(10)), 10)
-  var stream = without_index(sample)
+  var stream = without_index(sample.stream)
   for block in blocks_of(sample.stream)[3..] {
     move_later(edit stream[block.position..], lost_bytes, lost_records)
   }
@@ -360,16 +360,12 @@ test "there's nothing to rebuild from other data" {
 test "however much is damaged, a read is right or fails" (
   sizes: List<RecordSize>,
   block_size: SmallBlockSize,
-  edits: List<(u16, u8, List<u8>)>,
+  edits: List<Edit>,
 ) {
   sample = small_sample(sizes, block_size)
   var stream = copy sample.stream
-  for (place, removed, inserted) in edits {
-    at = Int(place) % (stream.size + 1)
-    stream.replace_range(at, min(at + removed, stream.size), inserted)
-  }
-
-  var reader = Reader.open(InMemory { bytes: stream }) catch _ {
+  apply_edits(edit stream, edits)
+  var reader = open(stream) catch _ {
     recover(stream) catch _ { return }
   }
 

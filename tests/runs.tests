@@ -3,7 +3,7 @@
 import seekable { Error, InMemory, Range, Reader, Writer }
 import ./helpers/calls { append, open, recover }
 import ./helpers/samples {
-  RecordSize, Sample, SmallBlockSize, blocks_of, r, sample_of, small_sample, text_of_size,
+  RecordSize, Sample, SmallBlockSize, blocks_of, part_of, r, sample_of, small_sample, text_of_size,
   text_sample,
 }
 import ./helpers/watched { Offline, Online, Store, Watched, fetched_blocks }
@@ -27,11 +27,6 @@ fn records(first: Int, last: Int) -> List<u8> {
 }
 
 fn ten_records() -> Sample { sample_of(records(0, 9), List.filled(10, Size(30)), 100) }
-
-fn run_in(record_count: Size, a: u16, b: u16) -> (Int, Int) {
-  first = Int(a) % (record_count + 1)
-  (first, Int(b) % (record_count - first + 1))
-}
 
 fn damage(start: Size, end: Size, first_record: Size, end_record: Size) -> Error {
   :damaged_block(Range { start, end }, Range { start: first_record, end: end_record })
@@ -135,7 +130,7 @@ test "any run is what was written, in pieces no larger than a block" (
   sample = small_sample(sizes, block_size)
   var reader = open(sample.stream)
   for (a, b) in runs {
-    (first, count) = run_in(sizes.size, a, b)
+    (first, count) = part_of(sizes.size, a, b)
     var pieces = List<List<u8>>()
     reader.records_with(first, count, piece => pieces.push(piece))
     expect pieces.join([]) == sample.original[sample.bounds[first]..sample.bounds[first + count]]
@@ -150,7 +145,7 @@ test "a run fetches just the blocks that hold its records" (
   b: u16,
 ) {
   sample = small_sample(sizes, block_size)
-  (first, count) = run_in(sizes.size, a, b)
+  (first, count) = part_of(sizes.size, a, b)
   var reader = Reader.open(Watched { bytes: sample.stream })
   reader.records_with(first, count, _ => {})
 
@@ -205,7 +200,7 @@ test "after any damage or crash, a run is its records one at a time, up to the f
   }
 
   for (a, b) in runs {
-    (first, count) = run_in(reader.record_count(), a, b)
+    (first, count) = part_of(reader.record_count(), a, b)
     expect run(edit reader, first, count) == one_at_a_time(edit reader, first, count)
   }
 }

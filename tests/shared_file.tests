@@ -2,8 +2,8 @@
 
 import crc
 import random
-import seekable { FoundStream, InMemory, Reader, Writer }
-import ./helpers/calls { rebuild, recover }
+import seekable { FoundStream, InMemory, Writer }
+import ./helpers/calls { open, rebuild, recover }
 import ./helpers/checks { expect_carried_on }
 import ./helpers/samples { Sample, StoredBlock, blocks_of, sample_of, without_index }
 
@@ -28,14 +28,14 @@ fn overwritten(file: [u8], at: Size, piece: [u8]) -> List<u8> {
 
 fn new_log_over_old() -> List<u8> {
   overwritten(
-    without_index(log_of("header", "old", 1)),
+    without_index(log_of("header", "old", 1).stream),
     0,
     first_blocks(log_of("header", "new", 2), 4),
   )
 }
 
 fn b_over_the_start_of_a() -> List<u8> {
-  overwritten(without_index(stream_a()), 0, first_blocks(stream_b(), 2))
+  overwritten(without_index(stream_a().stream), 0, first_blocks(stream_b(), 2))
 }
 
 fn a_and_then_b() -> List<u8> { stream_a().stream + stream_b().stream }
@@ -65,7 +65,7 @@ test "a rebuild doesn't drop the second of two joined streams" {
 }
 
 test "one header long after the end is found and counted once, wherever a search's window ends" {
-  (a, empty) = (stream_a().stream, without_index(sample_of("", [], 100, 2)))
+  (a, empty) = (stream_a().stream, without_index(sample_of("", [], 100, 2).stream))
   for position in (16 << 10) - 60..(16 << 10) + a.size {
     file = concat([a, a, List.filled(position - 2 * a.size, u8(0)), empty])
     expect refusal(file) == [listed(1, 0, 22), listed(2, position, 1)]
@@ -95,7 +95,7 @@ test "a stream that's named is found behind another's first blocks" {
 test "either of two joined streams can be named" {
   (stream_id, name) = each((u32(1), "a"), (2, "b"))
   :complete(index) = rebuild(a_and_then_b(), stream_id) else panic("its end is there")
-  var reader = Reader.open(InMemory { bytes: a_and_then_b() + index })
+  var reader = open(a_and_then_b() + index)
   expect reader.stream_id() == stream_id and reader.record_count() == 10 and reader.size() == 1000
   for number in 0..10 { expect reader.record(number) == padded("{name} {number}") }
 }
@@ -109,15 +109,15 @@ test "the lowest and the highest id are kept, with the index or without it" {
     (sample_of("", [], 100, 0), u32(0)),
     (sample_of("x", [1], 100, 4_294_967_295), u32(4_294_967_295)),
   )
-  expect Reader.open(InMemory { bytes: sample.stream }).stream_id() == stream_id
-  var reader = recover(without_index(sample), each(none, some(stream_id)))
+  expect open(sample.stream).stream_id() == stream_id
+  var reader = recover(without_index(sample.stream), each(none, some(stream_id)))
   expect reader.stream_id() == stream_id and reader.record_count() == sample.record_count()
   expect reader.read(0, reader.size()) == sample.original
 }
 
 test "a file that still ends in an older stream's index opens with that stream's id" {
   file = overwritten(stream_a().stream, 0, first_blocks(stream_b(), 2))
-  var reader = Reader.open(InMemory { bytes: file })
+  var reader = open(file)
   expect reader.stream_id() == 1 and reader.record(2) == padded("a 2")
   expect reader.record(0) fails :damaged_block(_, _)
 }

@@ -3,7 +3,7 @@
 import io
 import seekable { InMemory, Reader, Source }
 import system { FakeDisk }
-import ./helpers/samples { blocks_of, text_of_size, text_sample }
+import ./helpers/samples { blocks_of, id_of, text_of_size, text_sample }
 
 with Fs, Disk, FileInfo, FileControl = FakeDisk.new()
 
@@ -52,7 +52,7 @@ test "a disk's failure isn't taken for damage, and the read can be tried again" 
 test "a rebuild of one stream reads little more than its headers" {
   sample = text_sample(List.filled(10, Size(100_000)), 100_000)
   io.save("stream", sample.stream)
-  named = each(none, some(sample.stream.load_le32(10)))
+  named = each(none, some(id_of(sample)))
   expect seekable.rebuild_index(io.open("stream"), named) is :complete(_)
 
   // The first header is searched for in 16 KiB, and the others are where they should be.

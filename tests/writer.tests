@@ -1,5 +1,7 @@
 import crc
-import seekable { BlockSize, InMemory, Reader, Writer }
+import seekable { BlockSize, Writer }
+import ./helpers/calls { open }
+import ./helpers/checks { expect_none_split }
 import ./helpers/samples {
   RecordSize, SmallBlockSize, blocks_of, sample_of, small_sample, text_sample,
 }
@@ -26,11 +28,7 @@ test "a record that fits in a block is never split" (
   blocks = blocks_of(sample.stream)
   expect blocks.all(block => block.end - block.start <= block_size)
   expect blocks.last()?.end == sample.original.size
-  for number, size in sizes {
-    (start, end) = (sample.bounds[number], sample.bounds[number + 1])
-    pieces = blocks.count(block => max(start, block.start) < min(end, block.end))
-    expect pieces == size.ceil_div(block_size)
-  }
+  expect_none_split(sample.stream, sample.bounds[1..], block_size)
 }
 
 test "a block ends only when the next record won't fit" (
@@ -86,7 +84,7 @@ test "the caller's id is in every block, and the reader tells it" (
   original = small_sample(sizes, block_size).original
   stream = sample_of(original, sizes.map(size => Size(size)), block_size, stream_id).stream
   expect blocks_of(stream).all(block => stream.load_le32(block.position + 10) == stream_id)
-  var reader = Reader.open(InMemory { bytes: stream })
+  var reader = open(stream)
   expect reader.stream_id() == stream_id and reader.read(0, reader.size()) == original
 }
 
@@ -96,7 +94,7 @@ test "with no id given, it's the checksum of the first block's data" (
 ) {
   sample = small_sample(sizes, block_size)
   checksum = crc.crc32c(0, sample.original[..blocks_of(sample.stream)[0].end])
-  expect Reader.open(InMemory { bytes: sample.stream }).stream_id() == checksum
+  expect open(sample.stream).stream_id() == checksum
   expect sample_of(sample.original, sizes.map(size => Size(size)), block_size, checksum) == sample
 }
 
@@ -134,7 +132,7 @@ test "no more than a batch of blocks waits to be written" {
 // input keeps a writer off it.
 fn expect_same_in_batches(sizes: [Size], block_size: BlockSize) {
   sample = text_sample(sizes, block_size)
-  var reader = Reader.open(InMemory { bytes: sample.stream })
+  var reader = open(sample.stream)
   var writer = Writer.new(block_size), flushed = List<u8>()
   for number in 0..sizes.size {
     expect reader.record(number) == sample.record(number)

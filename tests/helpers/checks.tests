@@ -4,6 +4,18 @@ import seekable { InMemory, Reader }
 import ./calls { carry_on, open, rebuild, recover }
 import ./samples { Sample, StoredBlock, blocks_of }
 
+// Each record is in as few blocks as it could be, so none that fits in one is split. `ends` has
+// where each ends, counting from the first of these blocks.
+pub fn expect_none_split(stream: [u8], ends: [Size], block_size: Size) {
+  blocks = blocks_of(stream)
+  var start = 0
+  for end in ends {
+    pieces = blocks.count(block => max(start, block.start) < min(end, block.end))
+    expect pieces == (end - start).ceil_div(block_size)
+    start = end
+  }
+}
+
 // Every block but the lost ones reads as it was written, and so does every record outside them.
 pub fn expect_only_lost(sample: Sample, stream: [u8], lost: [StoredBlock], named: u32? = none) {
   expect rebuild(stream, named) is :complete(_)

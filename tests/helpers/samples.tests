@@ -87,8 +87,24 @@ pub fn blocks_of(stream: [u8]) -> List<StoredBlock> {
   }
 }
 
-pub fn without_index(sample: Sample) -> List<u8> {
-  copy sample.stream[..blocks_of(sample.stream).last()?.end_position else 0]
+pub fn without_index(stream: [u8]) -> List<u8> {
+  copy stream[..blocks_of(stream).last()?.end_position else 0]
 }
 
 pub fn id_of(sample: Sample) -> u32 { sample.stream.load_le32(10) }
+
+// Turns two drawn numbers into the start and the length of some part of `total` bytes or records.
+pub fn part_of(total: Size, a: u16, b: u16) -> (Int, Int) {
+  start = Int(a) % (total + 1)
+  (start, Int(b) % (total - start + 1))
+}
+
+// Somewhere in a file, up to `removed` bytes are replaced with others.
+pub data Edit { place: u16, removed: u8, inserted: List<u8> }
+
+pub fn apply_edits(edit file: List<u8>, edits: [Edit]) {
+  for change in edits {
+    at = Int(change.place) % (file.size + 1)
+    file.replace_range(at, min(at + change.removed, file.size), change.inserted)
+  }
+}

@@ -2,7 +2,7 @@
 // `with Store = Online {}`.
 
 import seekable { Source }
-import ./samples { Sample, blocks_of }
+import ./samples { Sample, without_index }
 
 // Notes a fetch, and says whether it works.
 pub port Store {
@@ -29,6 +29,6 @@ pub Online is Store {
 
 // The positions of the blocks that have been fetched.
 pub fn fetched_blocks(sample: Sample) -> List<Size> {
-  blocks_end = blocks_of(sample.stream).last()?.end_position else 0
+  blocks_end = without_index(sample.stream).size
   Store.fetched.calls.map(call => call.args.position).filter(at => at < blocks_end)
 }
