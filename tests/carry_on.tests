@@ -3,8 +3,8 @@
 import seekable { FoundStream, InMemory, SoFar, Writer }
 import ./helpers/calls { append, open, recover, repaired }
 import ./helpers/samples {
-  RecordSize, SmallBlockSize, blocks_of, r, safe_after_two_of_six, sample_of, small_sample,
-  write_records,
+  RecordSize, SmallBlockSize, blocks_of, numbered_record, safe_after_two_of_six, sample_of,
+  small_sample, write_records,
 }
 
 fn finished(first: Int, last: Int, stream_id: u32 = 1) -> List<u8> {
@@ -23,15 +23,15 @@ test "a finished stream goes on as if it had only been made safe" {
   expect append(edit file, []) == told(blocks_of(finished(0, 1))[0].end_position, false, 60, 2)
   expect file == finished(0, 1)
 
-  append(edit file, [r(2), r(3), r(4), r(5)])
+  append(edit file, [2, 3, 4, 5].map(number => numbered_record(number)))
   expect file == safe_after_two_of_six()
 }
 
 test "carrying on after each of 300 records is making each safe" {
   var file = List<u8>(), writer = Writer.new(100, 1), stream = List<u8>()
   for number in 0..300 {
-    append(edit file, [r(number)], stream_id: 1)
-    writer.write_record(r(number), edit stream)
+    append(edit file, [numbered_record(number)], stream_id: 1)
+    writer.write_record(numbered_record(number), edit stream)
     writer.make_safe(edit stream)
   }
 
@@ -84,7 +84,7 @@ test "a damaged last block keeps its numbers, and the new records get the new bl
 
   var reader = each(open(file), recover(file))
   expect reader.record_range(10) == seekable.Range { start: 300, end: 800 }
-  expect reader.record(10) == large and reader.record(8) == r(8)
+  expect reader.record(10) == large and reader.record(8) == numbered_record(8)
   expect reader.record(9) fails :damaged_block(_, _)
 }
 
@@ -106,13 +106,15 @@ test "of several streams, only the one that's named is carried on" {
   expect append(edit file, []) fails :several_streams(streams)
   expect append(edit file, [], stream_id: 3) fails :no_blocks
 
-  append(edit file, [r(3)], stream_id: 2)
+  append(edit file, [numbered_record(3)], stream_id: 2)
   var reader = open(file)
   expect reader.stream_id() == 2 and reader.record_count() == 2
-  expect reader.record(0) == r(2) and reader.record(1) == r(3)
+  expect reader.record(0) == numbered_record(2) and reader.record(1) == numbered_record(3)
 
   reader = recover(file, 1)
-  expect reader.record_count() == 2 and reader.record(0) == r(0) and reader.record(1) == r(1)
+  expect reader.record_count() == 2
+    and reader.record(0) == numbered_record(0)
+    and reader.record(1) == numbered_record(1)
 }
 
 test "a stream that follows the one that's carried on is cut off" {
@@ -140,6 +142,6 @@ test "other data isn't carried on" {
 test "an empty file starts a new stream, with any id that's named" {
   named = each(none, some(u32(7)))
   var file = List<u8>()
-  expect append(edit file, [r(0)], stream_id: named) == told(0, false, 0, 0)
-  expect file == sample_of(r(0), [30], 100, named).stream
+  expect append(edit file, [numbered_record(0)], stream_id: named) == told(0, false, 0, 0)
+  expect file == sample_of(numbered_record(0), [30], 100, named).stream
 }

@@ -5,12 +5,12 @@ import seekable { InMemory, Reader, Writer }
 import ./helpers/calls { append, carry_on, open, recover, repaired }
 import ./helpers/checks { expect_none_split }
 import ./helpers/samples {
-  RecordSize, SmallBlockSize, blocks_of, r, text_of_size, text_sample, without_index,
+  RecordSize, SmallBlockSize, blocks_of, numbered_record, text_of_size, text_sample, without_index,
 }
 
 test "a record that never ended takes up its number, and is only read by offset" {
   var writer = Writer.new(100, 1), file = List<u8>()
-  writer.write_record(r(0), edit file)
+  writer.write_record(numbered_record(0), edit file)
   writer.write(text_of_size(250), edit file)
   writer.make_safe(edit file)
 
@@ -19,7 +19,9 @@ test "a record that never ended takes up its number, and is only read by offset"
   expect repaired(without_index(file)) == file
 
   var reader = each(open(file), recover(without_index(file)))
-  expect reader.size() == 233 and reader.record_count() == 3 and reader.record(0) == r(0)
+  expect reader.size() == 233
+    and reader.record_count() == 3
+    and reader.record(0) == numbered_record(0)
   expect reader.record(1) fails :damaged_block(_, seekable.Range { start: 1, end: 2 })
   expect reader.read(30, 200) == text_of_size(250)[..200]
   expect reader.record(2) == "new" and reader.record_range(2).start == 230
@@ -122,8 +124,8 @@ fn survivors(out: [u8], saved: [u8]) -> (Size, Size) {
 
 test "however often it crashes and carries on, a log keeps its safe records" (runs: Runs) {
   // A crash inside a file's very first header leaves nothing to carry on (README.md).
-  var file = List<u8>(), log = Log { bytes: r(0), ends: [30] }
-  append(edit file, [r(0)], stream_id: 1)
+  var file = List<u8>(), log = Log { bytes: numbered_record(0), ends: [30] }
+  append(edit file, [numbered_record(0)], stream_id: 1)
 
   for run in runs {
     var (writer, so_far) = carry_on(edit file, run.block_size)

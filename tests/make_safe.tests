@@ -4,7 +4,8 @@ import seekable { Writer }
 import ./helpers/calls { open, rebuild, recover }
 import ./helpers/checks { expect_none_split }
 import ./helpers/samples {
-  RecordSize, SmallBlockSize, blocks_of, r, safe_after_two_of_six, small_sample, write_records,
+  RecordSize, SmallBlockSize, blocks_of, numbered_record, safe_after_two_of_six, small_sample,
+  write_records,
 }
 
 test "making records safe ends their block" {
@@ -27,23 +28,23 @@ test "safe records can be rebuilt, and making them safe again adds nothing" {
 
 test "a record that's still open isn't split by making the others safe" {
   var writer = Writer.new(100, 1), out = List<u8>()
-  writer.write_record(r(0), edit out)
-  writer.write(r(1)[..10], edit out)
+  writer.write_record(numbered_record(0), edit out)
+  writer.write(numbered_record(1)[..10], edit out)
   writer.make_safe(edit out)
   expect recover(out).record_count() == 1 and recover(out).size() == 30
 
-  writer.write_record(r(1)[10..], edit out)
+  writer.write_record(numbered_record(1)[10..], edit out)
   writer.finish(edit out)
   expect blocks_of(out).map(block => block.end - block.start) == [30, 30, 0]
   var reader = open(out)
-  expect reader.record(1) == r(1)
+  expect reader.record(1) == numbered_record(1)
 }
 
 test "with no record ending in the current block, making records safe is just a flush" {
   var safe = Writer.new(10), safe_out = List<u8>(), flushed = Writer.new(10), out = List<u8>()
-  safe.write(r(0), edit safe_out)
+  safe.write(numbered_record(0), edit safe_out)
   safe.make_safe(edit safe_out)
-  flushed.write(r(0), edit out)
+  flushed.write(numbered_record(0), edit out)
   flushed.flush(edit out)
   expect safe_out == out and recover(out).size() == 20
 

@@ -3,8 +3,8 @@
 import seekable { Error, InMemory, Range, Reader, Writer }
 import ./helpers/calls { append, open, recover }
 import ./helpers/samples {
-  RecordSize, Sample, SmallBlockSize, blocks_of, part_of, r, sample_of, small_sample, text_of_size,
-  text_sample,
+  RecordSize, Sample, SmallBlockSize, blocks_of, numbered_record, part_of, sample_of, small_sample,
+  text_of_size, text_sample,
 }
 import ./helpers/watched { Offline, Online, Store, Watched, fetched_blocks }
 
@@ -23,7 +23,7 @@ fn run(edit reader: Reader<InMemory>, first: Int, count: Int) -> Outcome {
 }
 
 fn records(first: Int, last: Int) -> List<u8> {
-  List.filled_by(last + 1 - first, n => r(first + n)).join([])
+  List.filled_by(last + 1 - first, n => numbered_record(first + n)).join([])
 }
 
 fn ten_records() -> Sample { sample_of(records(0, 9), List.filled(10, Size(30)), 100) }
@@ -69,10 +69,11 @@ test "a run of no records gives nothing, and one that isn't all there is refused
 
 test "a run can have empty records, and one that's larger than a block" {
   large = text_of_size(250)
-  var reader = open(sample_of(concat([r(0), large, r(1)]), [30, 0, 250, 0, 30], 100).stream)
+  original = concat([numbered_record(0), large, numbered_record(1)])
+  var reader = open(sample_of(original, [30, 0, 250, 0, 30], 100).stream)
   expect run(edit reader, 1, 3) == Outcome { bytes: large }
   expect run(edit reader, 1, 1) == Outcome {}
-  expect run(edit reader, 3, 2) == Outcome { bytes: r(1) }
+  expect run(edit reader, 3, 2) == Outcome { bytes: numbered_record(1) }
 }
 
 test "a run gives the records before a damaged block, and the reader can still be used" {
@@ -91,15 +92,16 @@ test "a run gives the records before a damaged block, and the reader can still b
 
 test "a run stops at an interrupted record, and gives none of it" {
   var writer = Writer.new(100, 1), file = List<u8>()
-  writer.write_record(r(0), edit file)
+  writer.write_record(numbered_record(0), edit file)
   writer.write(text_of_size(250), edit file)
   writer.make_safe(edit file)
   append(edit file, ["new"])
 
   var reader = open(file)
-  expect run(edit reader, 0, 3) == Outcome { bytes: r(0), failure: damage(230, 230, 1, 2) }
+  expect run(edit reader, 0, 3)
+    == Outcome { bytes: numbered_record(0), failure: damage(230, 230, 1, 2) }
   expect run(edit reader, 1, 2) == Outcome { failure: damage(230, 230, 1, 2) }
-  expect run(edit reader, 0, 1) == Outcome { bytes: r(0) }
+  expect run(edit reader, 0, 1) == Outcome { bytes: numbered_record(0) }
   expect run(edit reader, 2, 1) == Outcome { bytes: "new" }
 }
 

@@ -49,11 +49,12 @@ pub fn small_sample(record_sizes: [RecordSize], block_size: SmallBlockSize) -> S
   text_sample(record_sizes.map(size => Size(size)), block_size)
 }
 
-// The ticket's records: "r 0", "r 1" and so on, in 30 bytes each.
-pub fn r(number: Int) -> List<u8> { "r {number}".pad_end(30).into_bytes() }
+// "r 0", "r 1" and so on, padded to 30 bytes. So three fit in a block of 100, and a fourth doesn't.
+pub fn numbered_record(number: Int) -> List<u8> { "r {number}".pad_end(30).into_bytes() }
 
+// Writes the numbered records from `first` to `last`, including both.
 pub fn write_records(edit writer: Writer, first: Int, last: Int, edit out: List<u8>) {
-  for number in first..=last { writer.write_record(r(number), edit out) }
+  for number in first..=last { writer.write_record(numbered_record(number), edit out) }
 }
 
 pub fn safe_after_two_of_six() -> List<u8> {
