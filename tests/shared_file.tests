@@ -1,11 +1,14 @@
-// Rebuilding a file that has the blocks of several streams.
+// Rebuilding and carrying on a file that has the blocks of several streams.
 
 import crc
 import random
 import seekable { FoundStream, InMemory, Writer }
 import ./helpers/calls { open, rebuild, recover }
-import ./helpers/checks { expect_carried_on }
-import ./helpers/samples { Sample, StoredBlock, blocks_of, sample_of, without_index }
+import ./helpers/checks { expect_carried_on, expect_only_lost, expect_untouched_kept }
+import ./helpers/samples {
+  RecordSize, Sample, SmallBlockSize, StoredBlock, blocks_of, id_of, sample_of, small_sample,
+  text_sample, without_index,
+}
 
 fn padded(text: Str) -> List<u8> { text.pad_end(100).into_bytes() }
 
@@ -120,6 +123,91 @@ test "a file that still ends in an older stream's index opens with that stream's
   var reader = open(file)
   expect reader.stream_id() == 1 and reader.record(2) == padded("a 2")
   expect reader.record(0) fails :damaged_block(_, _)
+}
+
+test "a stream inside a damaged block isn't taken for the outer one" {
+  var rng = random.new(1)
+  inner = sample_of(rng.bytes(3000), [1000, 1000, 1000], 1000).stream
+  sample = sample_of(inner + rng.bytes(3000), [inner.size, 3000], inner.size)
+  block = blocks_of(sample.stream)[0]
+  var stream = without_index(sample.stream)
+  stream[block.position] = 0
+  expect_only_lost(sample, stream, [block])
+}
+
+test "blocks left over from an earlier stream in the same file are ignored" {
+  earlier = sample_of("abcdefghij".repeat(5), [10, 10, 10, 10, 10], 10)
+  later = text_sample([10, 10, 10], 10)
+  written = blocks_of(later.stream)[1].end_position
+  stream = concat([later.stream[..written], earlier.stream[written..]])
+  expect rebuild(stream, id_of(later)) is :cut_short(_)
+  var reader = recover(stream, id_of(later))
+  expect reader.read(0, reader.size()) == later.original[..20]
+}
+
+test "a piece of another stream over the first block loses only that block" {
+  sample = text_sample(List.filled(6, Size(10)), 10)
+  other = sample_of("abcdefghij".repeat(6), List.filled(6, Size(10)), 10)
+  (first, piece) = (blocks_of(sample.stream)[0], blocks_of(other.stream)[3])
+  var stream = without_index(sample.stream)
+  stream.replace_range(0, first.end_position, other.stream[piece.position..piece.end_position])
+  expect_only_lost(sample, stream, [first], id_of(sample))
+}
+
+// A stream with nothing in common with the samples' text, and more of it.
+fn other_stream(sample: Sample, block_size: SmallBlockSize) -> List<u8> {
+  var rng = random.new(3)
+  size = 2 * sample.original.size + 1000
+  sample_of(rng.bytes(size), [size], block_size).stream
+}
+
+test "a piece from late in another stream is never read, wherever it lands" (
+  sizes: List<RecordSize>,
+  block_size: SmallBlockSize,
+  seed: u16,
+) {
+  sample = small_sample(sizes + [120, 120, 120, 120], block_size)
+  other = other_stream(sample, block_size)
+  var stream = without_index(sample.stream), rng = random.new(seed)
+  from = other.size / 2 + rng.below(other.size / 2)
+  piece = other[from..].first_items(rng.below(stream.size / 4))
+  at = each(0, rng.below(57), rng.below(stream.size - piece.size + 1))
+  stream[at..at + piece.size].copy_from(piece)
+  expect_untouched_kept(sample, stream, id_of(sample))
+}
+
+test "a larger stream after this one is never read, even if the first header is damaged" (
+  sizes: List<RecordSize>,
+  block_size: SmallBlockSize,
+  is_left_over: Bool,
+) {
+  sample = small_sample(sizes + [120], block_size)
+  other = other_stream(sample, block_size)
+  var stream = without_index(sample.stream)
+
+  // It was either appended, or in the file before this one was written over its start.
+  stream.extend(if is_left_over { other[min(stream.size, other.size)..] } else { other[..] })
+  stream[0] = 0
+  expect_only_lost(sample, stream, [blocks_of(sample.stream)[0]], id_of(sample))
+}
+
+test "a longer stream with the same first block adds nothing past the end" {
+  earlier = text_sample(List.filled(30, Size(10)), 10)
+  later = sample_of(earlier.original[..10] + "abcdefghij".repeat(3).bytes, [10, 10, 10, 10], 10)
+  damaged = blocks_of(later.stream)[1]
+  var stream = concat([later.stream, earlier.stream[later.stream.size..]])
+  stream[damaged.position] = 0
+  expect_only_lost(later, stream, [damaged])
+}
+
+test "of two endings with the same id, the first is taken" {
+  later = text_sample(List.filled(6, Size(10)), 10)
+  earlier =
+    sample_of(later.original[..10] + "abcdefghij".repeat(5).bytes, List.filled(6, Size(10)), 10)
+  damaged = blocks_of(later.stream)[1]
+  var stream = concat([later.stream, earlier.stream[blocks_of(earlier.stream)[4].position..]])
+  stream[damaged.position] = 0
+  expect_only_lost(later, stream, [damaged])
 }
 
 // Blocks of random bytes, which are at the same positions in any stream with the same block size.
