@@ -1,8 +1,9 @@
 import seekable { InMemory }
 import system { FakeDisk, FakeStdin }
 import server/scenarios { CommandResult, read_file_bytes, run_command, start_command, write_file }
-
-fn numbered_lines(count: Size) -> Text { List.filled_by(count, n => "this is line {n}\n").join("") }
+import ./helpers {
+  finish_append, numbered_lines, reader_of, safe_lines, saved, start_append, stream_of,
+}
 
 test "packs a file, and reads parts of it" with scenarios {
   scenarios.run(main, autostart: false, () => {
@@ -19,7 +20,7 @@ test "repairs a stream that was cut short" with scenarios {
   scenarios.run(main, autostart: false, () => {
     write_file("log", numbered_lines(10_000))
     expect run_command("pack log log.sk") == CommandResult {}
-    stream = read_file_bytes("log.sk") else panic("pack saved it")
+    stream = saved("log.sk")
     write_file("log.sk", stream[..stream.size * 2 / 3])
     expect run_command("line log.sk 7").stderr.contains("index is missing or damaged")
     expect run_command("repair log.sk").stderr.contains("cut short")
@@ -29,19 +30,13 @@ test "repairs a stream that was cut short" with scenarios {
 
 test "repairs a file of two streams only if it's told which" with scenarios {
   scenarios.run(main, autostart: false, () => {
-    var file = List<u8>(), second = 0
-    for (id, line) in [(u32(7), "first\n"), (4_294_967_295, "second\n")] {
-      second = file.size
-      var writer = Writer.new(stream_id: id)
-      writer.write_record(line, edit file)
-      writer.finish(edit file)
-    }
-
+    first = stream_of(7, ["first\n"])
+    file = first + stream_of(4_294_967_295, ["second\n"])
     write_file("log.sk", file)
     refused = run_command("repair log.sk")
     expect refused.exit_code == 1
       and refused.stderr.starts_with(
-        "id 7: position 0, headers 2\nid 4294967295: position {second}, headers 2\n"
+        "id 7: position 0, headers 2\nid 4294967295: position {first.size}, headers 2\n"
       )
     expect run_command("repair log.sk 8").exit_code == 1
     expect run_command("repair log.sk 4294967296").exit_code == 2
@@ -54,10 +49,6 @@ test "repairs a file of two streams only if it's told which" with scenarios {
   })
 }
 
-fn reader_of(path: Str) -> Reader<InMemory> {
-  Reader.open(InMemory { bytes: read_file_bytes(path) else panic("it was saved") })
-}
-
 fn lines_of(path: Str) -> List<Text> {
   var reader = reader_of(path), lines = List<Text>()
   for number in 0..reader.record_count() { lines.push(reader.record(number).utf8_lossy()) }
@@ -67,9 +58,7 @@ fn lines_of(path: Str) -> List<Text> {
 test "whole lines outlast a kill or a power loss while it waits for more" with scenarios {
   loses_power = each(false, true)
   scenarios.run(main, autostart: false, () => {
-    first = start_command("append log.sk")
-    first.type_text("a\nb\nc")
-    expect first.wait_for_exit(1s) is none
+    first = start_append("a\nb\nc")
     if loses_power { scenarios.power_loss() } else { first.signal(:kill) }
     expect run_command("append log.sk", input: "d\n") == CommandResult {}
     expect lines_of("log.sk") == ["a\n", "b\n", "d\n"]
@@ -87,8 +76,7 @@ test "appends to a new or a finished stream, whose last line needs no newline" w
 
 test "append refuses a file as repair does, and leaves it unchanged" with scenarios {
   scenarios.run(main, autostart: false, () => {
-    var two = List<u8>()
-    for id in [u32(1), 2] { Writer.new(stream_id: id).finish(edit two) }
+    two = stream_of(1, []) + stream_of(2, [])
     for (file, id) in [(two, ""), (two, " 3"), (copy "hello".bytes, "")] {
       write_file("log.sk", file)
       refused = run_command("append log.sk{id}", input: "a\n")
@@ -104,7 +92,7 @@ test "logs that begin with the same line are two streams once they're joined" wi
     for day in ["mon", "tue"] {
       expect run_command("append {day}.sk", input: "started\n") == CommandResult {}
       expect run_command("append {day}.sk", input: "{day}\n") == CommandResult {}
-      joined.append(read_file_bytes("{day}.sk") else panic("append saved it"))
+      joined.append(saved("{day}.sk"))
     }
 
     write_file("log.sk", joined)
@@ -162,17 +150,13 @@ test "two appends at once take turns" with scenarios {
 
 test "repair fails at once while an append is running, and changes nothing" with scenarios {
   scenarios.run(main, autostart: false, () => {
-    running = start_command("append log.sk")
-    running.type_text("a\n")
-    expect running.wait_for_exit(1s) is none
+    running = start_append("a\n")
     before = read_file_bytes("log.sk")
     repairing = start_command("repair log.sk")
     expect repairing.wait_for_exit(10ms) == 1 and repairing.stderr().contains("being written")
     expect read_file_bytes("log.sk") == before
 
-    running.type_text("b\n")
-    running.close_input()
-    expect running.wait_for_exit(1s) == 0
+    finish_append(running, "b\n")
     expect run_command("tail log.sk 5") == CommandResult { stdout: "a\nb\n" }
   })
 }
@@ -196,10 +180,7 @@ test "repair works once an append has been killed, and never creates a file" wit
   scenarios.run(main, autostart: false, () => {
     expect run_command("repair log.sk").exit_code == 1 and read_file_bytes("log.sk") is none
 
-    killed = start_command("append log.sk")
-    killed.type_text("a\n")
-    expect killed.wait_for_exit(1s) is none
-    killed.signal(:kill)
+    start_append("a\n").signal(:kill)
     expect run_command("repair log.sk").exit_code == 0
     expect run_command("line log.sk 0") == CommandResult { stdout: "a\n" }
   })
@@ -233,16 +214,12 @@ test "tail prints the last lines, or all of them if there are fewer" with scenar
 
 test "tail shows the whole lines of an append that's running" with scenarios {
   scenarios.run(main, autostart: false, () => {
-    running = start_command("append log.sk")
-    running.type_text("a\nb\nc\nd")
-    expect running.wait_for_exit(1s) is none
+    running = start_append("a\nb\nc\nd")
     before = read_file_bytes("log.sk")
     expect run_command("tail log.sk 2") == CommandResult { stdout: "b\nc\n" }
     expect read_file_bytes("log.sk") == before and running.exit_code() is none
 
-    running.type_text("\n")
-    running.close_input()
-    expect running.wait_for_exit(1s) == 0
+    finish_append(running, "\n")
     expect run_command("tail log.sk 2") == CommandResult { stdout: "c\nd\n" }
   })
 }
@@ -253,13 +230,7 @@ test "tail refuses a file as repair does, but an empty one has no lines" with sc
     write_file("log.sk", "")
     expect run_command("tail log.sk 1") == CommandResult {}
 
-    var two = List<u8>()
-    for id in [u32(1), 2] {
-      var writer = Writer.new(stream_id: id)
-      writer.write_record("line\n", edit two)
-      writer.finish(edit two)
-    }
-
+    var two = stream_of(1, ["line\n"]) + stream_of(2, ["line\n"])
     two.truncate(two.size - 10)
     for (file, said) in [(copy "hello".bytes, "no block"), (two, "headers 2\nid 2: position")] {
       write_file("log.sk", file)
@@ -272,29 +243,12 @@ test "tail refuses a file as repair does, but an empty one has no lines" with sc
   })
 }
 
-test "tail never shows an interrupted line, or joins it to the next" with scenarios {
+test "tail goes on past an interrupted line and counts it, but shows no part of it" with scenarios {
   scenarios.run(main, autostart: false, () => {
-    first = start_command("append log.sk")
-    first.type_text("a\n" + "x".repeat(40_000))
-    expect first.wait_for_exit(1s) is none
-    first.signal(:kill)
-    expect run_command("tail log.sk 5") == CommandResult { stdout: "a\n" }
+    start_append("a\nb\n" + "x".repeat(40_000)).signal(:kill)
+    expect run_command("tail log.sk 10") == CommandResult { stdout: "a\nb\n" }
 
-    expect run_command("append log.sk", input: "b\n") == CommandResult {}
-    expect run_command("tail log.sk 1") == CommandResult { stdout: "b\n" }
-    expect run_command("tail log.sk 5")
-      == CommandResult { exit_code: 1, stdout: "a\nb\n", stderr: "line 1 is lost\n" }
-  })
-}
-
-test "tail goes on past an interrupted line, and counts it" with scenarios {
-  scenarios.run(main, autostart: false, () => {
-    killed = start_command("append log.sk")
-    killed.type_text("a\nb\n" + "x".repeat(40_000))
-    expect killed.wait_for_exit(1s) is none
-    killed.signal(:kill)
     expect run_command("append log.sk", input: "c\nd\n") == CommandResult {}
-
     lost = CommandResult { exit_code: 1, stderr: "line 2 is lost\n" }
     expect run_command("tail log.sk 10") == CommandResult { ..lost, stdout: "a\nb\nc\nd\n" }
     expect run_command("tail log.sk 3") == CommandResult { ..lost, stdout: "c\nd\n" }
@@ -375,18 +329,6 @@ test "whatever is lost, tail prints every other line, and names each lost stretc
   })
 }
 
-// A stream with a block for each line, so that 129 of them need two pages of index.
-fn safe_lines(count: Size) -> List<u8> {
-  var writer = Writer.new(), file = List<u8>()
-  for line in numbered_lines(count).bytes.split_inclusive('\n') {
-    writer.write_record(line, edit file)
-    writer.make_safe(edit file)
-  }
-
-  writer.finish(edit file)
-  file
-}
-
 test "an append at any point in a tail doesn't spoil it" with scenarios {
   finished = safe_lines(129)
 
@@ -406,12 +348,20 @@ test "a tail at any point in an append shows the lines before or after it" with 
   })
 }
 
+// An index ends with its last page, its top level, and a trailer that starts with the top level's
+// size (format/index.stet).
+const trailer_size = 26
+
+fn damage_last_page(edit file: List<u8>) {
+  trailer = file.size - trailer_size
+  top_level = trailer - Int(file.load_le64(trailer))
+  file[top_level - 1] ^= 1
+}
+
 test "tail fails at a damaged page of an index that opens" with scenarios {
   scenarios.run(main, autostart: false, () => {
-    // The page comes before the top level, whose size starts the trailer.
     var file = safe_lines(1)
-    trailer = file.size - 26
-    file[trailer - Int(file.load_le64(trailer)) - 1] ^= 1
+    damage_last_page(edit file)
     write_file("log.sk", file)
     expect reader_of("log.sk").record_count() == 1
     failed = run_command("tail log.sk 1")
@@ -423,8 +373,7 @@ test "tail still names a lost line if it then meets a damaged page" with scenari
   scenarios.run(main, autostart: false, () => {
     var file = safe_lines(129)
     file[file.find_bytes("line 127") else panic("it's too short to be packed")] ^= 1
-    trailer = file.size - 26
-    file[trailer - Int(file.load_le64(trailer)) - 1] ^= 1
+    damage_last_page(edit file)
     write_file("log.sk", file)
     expect run_command("tail log.sk 3") == CommandResult {
       exit_code: 1,
@@ -438,7 +387,7 @@ test "a repair that has succeeded outlasts a power loss" with scenarios {
   scenarios.run(main, autostart: false, () => {
     write_file("log", "a\nb\n")
     expect run_command("pack log log.sk") == CommandResult {}
-    stream = read_file_bytes("log.sk") else panic("pack saved it")
+    stream = saved("log.sk")
     write_file("log.sk", stream[..stream.size - 10])
     scenarios.power_loss()
 
@@ -450,10 +399,7 @@ test "a repair that has succeeded outlasts a power loss" with scenarios {
 
 test "append syncs its cut before it writes a block"
     with Fs, Disk, FileInfo, FileControl = FakeDisk.new(), Stdin = FakeStdin.new("b\n") {
-  var writer = Writer.new(), file = List<u8>()
-  writer.write_record("a\n", edit file)
-  writer.finish(edit file)
-  Fs.files["log.sk"] = file
+  Fs.files["log.sk"] = stream_of(1, ["a\n"])
   append("log.sk", none)
 
   expect FileControl.append called
@@ -465,7 +411,7 @@ test "append syncs its cut before it writes a block"
 test "append needs one whole header to carry a log on, and keeps its id" with scenarios {
   scenarios.run(main, autostart: false, () => {
     expect run_command("append log.sk 7", input: "hello\n") == CommandResult {}
-    stream = read_file_bytes("log.sk") else panic("append saved it")
+    stream = saved("log.sk")
     write_file("log.sk", stream[..56])
     refused = run_command("append log.sk", input: "x\n")
     expect refused.exit_code == 1 and refused.stderr.contains("no block")
