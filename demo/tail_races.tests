@@ -1,8 +1,10 @@
-// Runs `tail` on a log that appends change between any two of its file operations.
+// Runs `tail` on a log that appends change between any two of its file operations. That takes
+// a disk of its own, so these can't share a file with tests that run the whole command.
 
 import random
 import seekable { InMemory, Writer, rebuild_index }
 import system { Disk, FakeDisk, FakeLog, FakeStdout, FileTime, OpenFile, Stat }
+import ./tail { LineCount, print }
 
 with Fs, Disk, FileInfo, FileControl = FakeDisk.new(),
   Stdout, Console = FakeStdout.new(),
