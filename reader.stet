@@ -2,9 +2,6 @@
 
 part of seekable
 
-// The bytes or records from `start` up to, but not including, `end`.
-pub data Range { start: Size, end: Size }
-
 // - `out_of_range`: the stream doesn't have all that was asked for.
 // - `damaged_index`: the index is missing or damaged, or this isn't a stream at all.
 // - `damaged_block`: a block is damaged. It held these bytes, and these records ended in it.
@@ -246,9 +243,9 @@ fn Reader.unpack(edit self, at: Size, end: Size) -> Size fails Error | S.Failure
   }
 
   edit current = @block_with(:byte(at))
-  start = current.header.place.offset
-  stop = min(end, start + current.header.size)
-  current.unpack(at - start, stop - start) catch _ { fail damage_to(contents_of(current.header)) }
+  held = Extent.of_header(current.header)
+  stop = min(end, held.bytes.end)
+  current.unpack(at - held.bytes.start, stop - held.bytes.start) catch _ { fail held.damage() }
   stop
 }
 
@@ -339,12 +336,12 @@ fn Reader.next_records(edit self, first: Size, end: Size) -> (Size, Range) fails
     }
   }
 
-  held = contents_of(@block_with(:record(first)).header)
-  stop = min(end, held.end.record)
+  held = Extent.of_header(@block_with(:record(first)).header)
+  stop = min(end, held.records.end)
   range = Range { start: @record_range(first).start, end: @record_range(stop - 1).end }
-  prove held.start.offset <= range.end
+  prove held.bytes.start <= range.end
   proof layout.undamaged_runs_can_be_read(first, stop)
-  @check_blocks(range.start, held.start.offset)
+  @check_blocks(range.start, held.bytes.start)
   (stop, range)
 }
 
@@ -361,7 +358,7 @@ fn Reader.check_blocks(edit self, start: Size, end: Size) fails Error | S.Failur
     invariant start <= at
     decreases end - at
 
-    at = contents_of(@block_with(:byte(at)).header).end.offset
+    at = Extent.of_header(@block_with(:byte(at)).header).bytes.end
   }
 }
 
@@ -383,7 +380,7 @@ pub fn Reader.record_range(edit self, number: Int) -> Range fails Error | S.Fail
   // A record that ends in the current block is found there.
   claim if succeeds
       and old @current is some(before)
-      and contents_of(before.header).holds(:record(number)) {
+      and Extent.of_header(before.header).holds(:record(number)) {
     @current is some(current)
       and current.header == before.header
       and before.header.place.offset <= result.end
@@ -393,7 +390,7 @@ pub fn Reader.record_range(edit self, number: Int) -> Range fails Error | S.Fail
 
   edit current = @block_with(:record(number))
   (start, end) = current.record_bounds(number - current.header.place.first_record) catch _ {
-    fail damage_to(contents_of(current.header))
+    fail Extent.of_header(current.header).damage()
   }
 
   Range { start, end }
@@ -423,7 +420,7 @@ inline fn Reader.block_with(edit self, target: index.Target) -> edit block.Block
 
 inline fn Reader.move_to(edit self, target: index.Target) fails Error | S.Failure {
   claim if succeeds {
-    @current is some(current) and contents_of(current.header).holds(target)
+    @current is some(current) and Extent.of_header(current.header).holds(target)
   }
 
   claim every layout: Layout {
@@ -436,13 +433,13 @@ inline fn Reader.move_to(edit self, target: index.Target) fails Error | S.Failur
     }
   }
 
-  if @current is some(current) and contents_of(current.header).holds(target) { return }
+  if @current is some(current) and Extent.of_header(current.header).holds(target) { return }
 
   span = @find(target)
   size = span.end.position - span.start.position
   fetched = @fetch_block(span) else {
     if size <= @trusted_size { @trusted_size = 0 }
-    fail damage_to(span)
+    fail Extent.of_span(span).damage()
   }
 
   @trusted_size = max(@trusted_size, size)
@@ -494,28 +491,5 @@ fn Reader.fetch_block(edit self, span: index.Span) -> block.Block? fails S.Failu
 
 // An intact block can still be the wrong one, if it was saved in another's place.
 fn is_expected(header: block.Header, stream_id: u32, span: index.Span) -> Bool {
-  header.stream_id == stream_id
-    and header.place.offset == span.start.offset
-    and header.place.offset + header.size == span.end.offset
-    and header.place.first_record == span.start.record
-    and header.place.first_record + header.record_count == span.end.record
-}
-
-// The bytes and records that a block holds. The span's positions aren't set.
-inline fn contents_of(header: block.Header) -> index.Span {
-  place = header.place
-  index.Span {
-    start: index.Point { offset: place.offset, record: place.first_record },
-    end: index.Point {
-      offset: place.offset + header.size,
-      record: place.first_record + header.record_count,
-    },
-  }
-}
-
-fn damage_to(span: index.Span) -> Error {
-  :damaged_block(bytes: Range { start: span.start.offset, end: span.end.offset }, records: Range {
-    start: span.start.record,
-    end: span.end.record,
-  })
+  header.stream_id == stream_id and Extent.of_header(header) == Extent.of_span(span)
 }

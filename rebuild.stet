@@ -312,20 +312,15 @@ fn add_gap(edit builder: index.Builder, end: index.Point) {
 }
 
 fn Found.start(self) -> index.Point {
-  index.Point {
-    position: @position,
-    offset: @header.place.offset,
-    record: @header.place.first_record,
-  }
+  held = Extent.of_header(@header)
+  index.Point { position: @position, offset: held.bytes.start, record: held.records.start }
 }
 
 // Where the block ends, according to its header.
 fn Found.end(self) -> index.Point {
-  index.Point {
-    position: @position + @header.stored_size(),
-    offset: @header.place.offset + @header.size,
-    record: @header.place.first_record + @header.record_count,
-  }
+  held = Extent.of_header(@header)
+  position = @position + @header.stored_size()
+  index.Point { position, offset: held.bytes.end, record: held.records.end }
 }
 
 // Whether it's a block of the stream that's named. If none is, any block matches.

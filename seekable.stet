@@ -6,7 +6,7 @@
 
 pub module
 
-part carry_on, source, reader, rebuild, writer
+part carry_on, extent, source, reader, rebuild, writer
 
 import crc
 import io
