@@ -39,9 +39,7 @@ pub type Reader<S: Source> {
   index: index.Index,
   current: block.Block? = none,
 
-  // The most that it fetches at once without looking at the header first. A rebuilt index lists a
-  // whole lost stretch as one block, and fetching that for each record in it would take minutes.
-  // Intact blocks raise it, so good reads seldom need the extra fetch. A wasted fetch resets it.
+  // The largest block that it fetches without looking at the header first (see `fetch_block`).
   trusted_size: Size = usual_stored_size,
 }
   // No call, even one that fails, spoils a later one.
@@ -436,17 +434,16 @@ inline fn Reader.move_to(edit self, target: index.Target) fails Error | S.Failur
   if @current is some(current) and Extent.of_header(current.header).holds(target) { return }
 
   span = @find(target)
-  size = span.end.position - span.start.position
-  fetched = @fetch_block(span) else {
-    if size <= @trusted_size { @trusted_size = 0 }
-    fail Extent.of_span(span).damage()
-  }
-
-  @trusted_size = max(@trusted_size, size)
+  fetched = @fetch_block(span) else fail Extent.of_span(span).damage()
   @current = fetched
 }
 
-// The new block takes over the current one's memory.
+// Returns none if the block is damaged.
+//
+// A rebuilt index lists a whole lost stretch as one block, and fetching that for each record in it
+// would take minutes. So a block over `trusted_size` is only fetched if its header is right. Each
+// intact block raises that size to its own, so good reads seldom need the extra fetch. A trusted
+// block that turns out damaged drops it to 0, since a lost stretch can be of the usual size too.
 fn Reader.fetch_block(edit self, span: index.Span) -> block.Block? fails S.Failure {
   // The source is asked for this block's bytes, and no others.
   claim before Stream.fetch_reusing(_, position, size, _) {
@@ -471,14 +468,29 @@ fn Reader.fetch_block(edit self, span: index.Span) -> block.Block? fails S.Failu
   }
 
   size = span.end.position - span.start.position
-  if not (block.header_size <= size <= block.max_stored_size) { return none }
-  if size > @trusted_size {
-    header = try block.Header.parse(try @stream.fetch(span.start.position, block.header_size))
-    if header.stored_size() != size or not is_expected(header, @index.stream_id, span) {
-      return none
-    }
+  is_trusted = size <= @trusted_size
+  is_worth_fetching =
+    block.header_size <= size <= block.max_stored_size and (is_trusted or @has_header(span, size))
+  fetched = if is_worth_fetching { @fetch_whole(span, size) } else { none }
+  if fetched is not none {
+    @trusted_size = max(@trusted_size, size)
+  } else if is_trusted {
+    @trusted_size = 0
   }
 
+  fetched
+}
+
+// Whether the span starts with the header of the block that belongs there, in `size` bytes.
+inline fn Reader.has_header(self, span: index.Span, size: Size) -> Bool fails S.Failure {
+  bytes = @stream.fetch(span.start.position, block.header_size) else return false
+  header = block.Header.parse(bytes) else return false
+  header.stored_size() == size and is_expected(header, @index.stream_id, span)
+}
+
+// The new block takes over the current one's memory.
+inline fn Reader.fetch_whole(edit self, span: index.Span, size: Size) -> block.Block?
+    fails S.Failure {
   (spare, memory) = match @current.take() {
     some(previous) => previous.into_memory()
     none => (List<u8>(), block.Memory.new())
