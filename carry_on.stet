@@ -55,13 +55,14 @@ pub fn Writer.carry_on<S: Source>(
 
 // Whether a block ends with bytes of a record that doesn't end in it. If damage hides that, it's
 // taken to, since a number that's skipped does less harm than one that's given to two records.
-fn stops_inside_record<S: Source>(source: S, size: Size, last: Found) -> Bool fails S.Failure {
+fn stops_inside_record<S: Source>(source: S, size: Size, last: LocatedHeader) -> Bool
+    fails S.Failure {
   require last.position + last.header.stored_size() <= size
 
   // The next header says, if it's there. If it isn't, this block has passed its checksum.
   end = last.end()
   if header_at(source, end.position, size) is some(header)
-      and Found { position: end.position, header }.follows_on_from(last) {
+      and LocatedHeader { position: end.position, header }.follows_on_from(last) {
     return header.place.record_start < end.offset
   }
 

@@ -15,7 +15,8 @@ pub data FoundStream { id: u32, position: Size, header_count: Size }
 // How much is fetched at a time to look for a header.
 const search_window = 16 << 10
 
-data Found { position: Size, header: block.Header }
+// A block's intact header, and where it is in the source. The rest of the block may not be there.
+data LocatedHeader { position: Size, header: block.Header }
 
 // Rebuilds the index of a stream whose own is damaged or was never written. It decodes nothing, and
 // fetches only the headers, unless it has to search past damage. What can't be found keeps its
@@ -44,7 +45,11 @@ pub fn rebuild_index<S: Source>(source: S, stream_id: u32? = none) -> Rebuilt
 
 // What's been found of a stream: its first intact header, its last whole block, and an index of all
 // that comes before the empty block at its end.
-type Survey { first: Found, last: Found? = none, builder: index.Builder = index.Builder.new() }
+type Survey {
+  first: LocatedHeader,
+  last: LocatedHeader? = none,
+  builder: index.Builder = index.Builder.new(),
+}
 
 fn Survey.of<S: Source>(source: S, size: Size, named: u32?) -> Survey fails Error | S.Failure {
   claim if succeeds { result.first.matches(named) and result.is_within(size) }
@@ -68,14 +73,14 @@ fn Survey.of<S: Source>(source: S, size: Size, named: u32?) -> Survey fails Erro
   survey
 }
 
-inline fn Survey.add(edit self, found: Found) {
+inline fn Survey.add(edit self, found: LocatedHeader) {
   add_gap(edit @builder, found.start())
   if not found.header.is_end() { @builder.add(found.end()) }
   @last = found
 }
 
 // The empty block at the stream's end, if that was found.
-fn Survey.end_block(self) -> Found? {
+fn Survey.end_block(self) -> LocatedHeader? {
   if @last is some(last) and last.header.is_end() { last } else { none }
 }
 
@@ -92,14 +97,14 @@ spec fn Survey.is_within(self, size: Size) -> Bool {
 
 // Goes through a stream's whole blocks. Those with data or records that come before any damage go
 // straight into the survey, which takes far less memory. It returns the others.
-fn walk<S: Source>(source: S, size: Size, named: u32?, edit survey: Survey) -> List<Found>
+fn walk<S: Source>(source: S, size: Size, named: u32?, edit survey: Survey) -> List<LocatedHeader>
     fails Error | S.Failure {
   proved require survey.is_within(size)
   claim survey.first == old survey.first
   claim if succeeds { survey.is_within(size) and end_within(result, size) }
 
   stream_id = survey.first.header.stream_id
-  var others = List<Found>(), next: Found? = survey.first
+  var others = List<LocatedHeader>(), next: LocatedHeader? = survey.first
   while next is some(found) {
     // Whatever a header says, nothing that's kept runs past the end of the source.
     invariant survey.is_within(size), end_within(others, size)
@@ -127,7 +132,7 @@ fn walk<S: Source>(source: S, size: Size, named: u32?, edit survey: Survey) -> L
   others
 }
 
-spec fn end_within(blocks: [Found], size: Size) -> Bool {
+spec fn end_within(blocks: [LocatedHeader], size: Size) -> Bool {
   every found in blocks { found.position + found.header.stored_size() <= size }
 }
 
@@ -165,7 +170,7 @@ fn progress(point: index.Point) -> Int { point.offset + point.record }
 // What follows the stream's end and goes past it is left from a longer stream. But an empty block
 // is only the end while no other series is as long as its own. Otherwise it's a stray copy, which
 // carrying on leaves in the file, and it mustn't hide the records that are added then.
-fn longest_rising(blocks: [Found]) -> List<Size> {
+fn longest_rising(blocks: [LocatedHeader]) -> List<Size> {
   proved require end_within(blocks, Size.largest())
   claim never panics
   claim every number in result { number < blocks.size }
@@ -202,13 +207,17 @@ fn longest_rising(blocks: [Found]) -> List<Size> {
 
 // Returns the header of the block that follows on from `found`, or else the next intact one. If a
 // stream is named, it has to be that stream's.
-fn next_header<S: Source>(source: S, size: Size, named: u32?, found: Found) -> Found?
-    fails S.Failure {
+fn next_header<S: Source>(
+  source: S,
+  size: Size,
+  named: u32?,
+  found: LocatedHeader,
+) -> LocatedHeader? fails S.Failure {
   claim if succeeds and result is some(next) { found.position < next.position <= size }
 
   position = found.end().position
   if header_at(source, position, size) is some(header) {
-    next = Found { position, header }
+    next = LocatedHeader { position, header }
     if next.follows_on_from(found) { return next }
   }
 
@@ -218,7 +227,8 @@ fn next_header<S: Source>(source: S, size: Size, named: u32?, found: Found) -> F
 
 // Whether all of a block was written. It was if its successor starts where it ends, and otherwise
 // only its checksum can tell.
-fn is_whole<S: Source>(source: S, size: Size, found: Found, next: Found?) -> Bool fails S.Failure {
+fn is_whole<S: Source>(source: S, size: Size, found: LocatedHeader, next: LocatedHeader?) -> Bool
+    fails S.Failure {
   require next is none or (next is some(following) and following.position <= size)
 
   claim if succeeds and result { found.position + found.header.stored_size() <= size }
@@ -247,8 +257,8 @@ fn search<S: Source>(
   source: S,
   start: Size,
   size: Size,
-  is_wanted: pure fn(Found) -> Bool,
-) -> Found? fails S.Failure {
+  is_wanted: pure fn(LocatedHeader) -> Bool,
+) -> LocatedHeader? fails S.Failure {
   claim if succeeds and result is some(found) {
     start <= found.position <= size and is_wanted(found)
   }
@@ -286,7 +296,7 @@ fn Window.fetch<S: Source>(source: S, position: Size, size: Size) -> Window? fai
 }
 
 // Returns the first intact header from this position in the source on.
-fn Window.first_header(self, from: Size) -> Found? {
+fn Window.first_header(self, from: Size) -> LocatedHeader? {
   require @position <= from <= @position + @bytes.size
 
   claim if result is some(found) {
@@ -297,7 +307,7 @@ fn Window.first_header(self, from: Size) -> Found? {
   while @bytes[at..].find_bytes(block.marker) is some(skipped) {
     at += skipped
     if block.Header.parse(@bytes[at..]) is some(header) {
-      return Found { position: @position + at, header }
+      return LocatedHeader { position: @position + at, header }
     }
 
     at += block.marker.size
@@ -311,24 +321,24 @@ fn add_gap(edit builder: index.Builder, end: index.Point) {
   if end != builder.end { builder.add(end) }
 }
 
-fn Found.start(self) -> index.Point {
+fn LocatedHeader.start(self) -> index.Point {
   held = Extent.of_header(@header)
   index.Point { position: @position, offset: held.bytes.start, record: held.records.start }
 }
 
 // Where the block ends, according to its header.
-fn Found.end(self) -> index.Point {
+fn LocatedHeader.end(self) -> index.Point {
   held = Extent.of_header(@header)
   position = @position + @header.stored_size()
   index.Point { position, offset: held.bytes.end, record: held.records.end }
 }
 
 // Whether it's a block of the stream that's named. If none is, any block matches.
-fn Found.matches(self, named: u32?) -> Bool { named is none or named == @header.stream_id }
+fn LocatedHeader.matches(self, named: u32?) -> Bool { named is none or named == @header.stream_id }
 
 // Whether it comes after the point, both in the source and in the original.
-fn Found.comes_after(self, point: index.Point) -> Bool { point.is_at_or_before(@start()) }
+fn LocatedHeader.comes_after(self, point: index.Point) -> Bool { point.is_at_or_before(@start()) }
 
-fn Found.follows_on_from(self, previous: Found) -> Bool {
+fn LocatedHeader.follows_on_from(self, previous: LocatedHeader) -> Bool {
   @header.stream_id == previous.header.stream_id and @start() == previous.end()
 }
