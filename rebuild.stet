@@ -138,23 +138,15 @@ spec fn end_within(blocks: [LocatedHeader], size: Size) -> Bool {
 
 // Lists the streams in the order that they first appear. This reads the whole source.
 fn list_streams<S: Source>(source: S, size: Size) -> List<FoundStream> fails S.Failure {
-  var streams = Map<u32, FoundStream>()
-  for position in 0..size by search_window {
+  var streams = Map<u32, FoundStream>(), scan = HeaderScan.new(0, size)
+  while scan.next(source) is some(found) {
     // No count overflows, since no two headers start at the same byte.
-    invariant every _, stream in streams { stream.header_count <= position }
+    invariant every _, stream in streams { stream.header_count <= scan.from }
+    decreases size - scan.from
 
-    window = Window.fetch(source, position, size) else break
-    var from = position
-    while window.first_header(from) is some(found) {
-      invariant position <= from <= position + search_window
-      invariant every _, stream in streams { stream.header_count <= from }
-      decreases position + search_window - from
-
-      id = found.header.stream_id
-      new = FoundStream { id, position: found.position, header_count: 0 }
-      streams.get_or_insert(id, new).header_count += 1
-      from = found.position + 1
-    }
+    id = found.header.stream_id
+    new = FoundStream { id, position: found.position, header_count: 0 }
+    streams.get_or_insert(id, new).header_count += 1
   }
 
   streams.values()
@@ -263,24 +255,61 @@ fn search<S: Source>(
     start <= found.position <= size and is_wanted(found)
   }
 
-  for position in start..size by search_window {
-    window = try Window.fetch(source, position, size)
-    var from = position
-    while window.first_header(from) is some(found) {
-      decreases position + search_window - from
+  var scan = HeaderScan.new(start, size)
+  while scan.next(source) is some(found) {
+    decreases size - scan.from
 
-      if is_wanted(found) { return found }
-      from = found.position + 1
-    }
+    if is_wanted(found) { return found }
   }
 
   none
+}
+
+// Goes through the intact headers in a source's first `size` bytes, a window at a time. It has
+// dealt with those that start before `from`.
+type HeaderScan { size: Size, from: Size, window: Window, next_window: Int }
+  claim @window.position <= @from <= @window.end()
+  claim @from <= @next_window
+  claim @window.bytes.is_empty()
+    or @window.end() <= min(@size, @next_window + block.header_size - 1)
+
+fn HeaderScan.new(start: Size, size: Size) -> HeaderScan {
+  claim result.from == start, result.size == size
+
+  HeaderScan {
+    size,
+    from: start,
+    window: Window { position: start, bytes: [] },
+    next_window: start,
+  }
+}
+
+fn HeaderScan.next<S: Source>(edit self, source: S) -> LocatedHeader? fails S.Failure {
+  claim @size == old @size
+  claim if succeeds and result is some(found) { old @from <= found.position < @from <= @size }
+
+  loop {
+    invariant old @from <= @from
+    decreases @size + search_window - @next_window
+
+    if @window.first_header(@from) is some(found) {
+      @from = found.position + 1
+      return found
+    }
+
+    if @next_window >= @size { return none }
+    @window = try Window.fetch(source, @next_window, @size)
+    @from = @next_window
+    @next_window += search_window
+  }
 }
 
 // The source's bytes from `position` on. Windows overlap, so that a header which starts in the
 // first `search_window` bytes of one is all there.
 data Window { position: Size, bytes: List<u8> }
   where bytes.size < search_window + block.header_size, position + bytes.size <= Size.largest()
+
+spec fn Window.end(self) -> Int { @position + @bytes.size }
 
 fn Window.fetch<S: Source>(source: S, position: Size, size: Size) -> Window? fails S.Failure {
   require position <= size
