@@ -84,6 +84,16 @@ fn Survey.end_block(self) -> LocatedHeader? {
   if @last is some(last) and last.header.is_end() { last } else { none }
 }
 
+// Whether the block starts just where the survey has got to, and has data or records.
+fn Survey.is_continued_by(self, found: LocatedHeader) -> Bool {
+  found.start() == @builder.end and not found.header.is_end()
+}
+
+// The same, for the empty block at the stream's end.
+fn Survey.is_ended_by(self, found: LocatedHeader) -> Bool {
+  found.start() == @builder.end and found.header.is_end()
+}
+
 // Whether the index stops at the last block, and nothing runs past the end of the source.
 spec fn Survey.is_within(self, size: Size) -> Bool {
   @first.position <= size
@@ -95,38 +105,30 @@ spec fn Survey.is_within(self, size: Size) -> Bool {
     }
 }
 
-// Goes through a stream's whole blocks. Those with data or records that come before any damage go
-// straight into the survey, which takes far less memory. It returns the others.
+// Goes from header to header, starting at the survey's first. It fails at one of another stream,
+// and leaves out a block that isn't whole. Blocks with data or records that come before any damage
+// go straight into the survey, which takes far less memory. It returns the others.
 fn walk<S: Source>(source: S, size: Size, named: u32?, edit survey: Survey) -> List<LocatedHeader>
     fails Error | S.Failure {
   proved require survey.is_within(size)
   claim survey.first == old survey.first
   claim if succeeds { survey.is_within(size) and end_within(result, size) }
 
-  stream_id = survey.first.header.stream_id
   var others = List<LocatedHeader>(), next: LocatedHeader? = survey.first
   while next is some(found) {
     // Whatever a header says, nothing that's kept runs past the end of the source.
     invariant survey.is_within(size), end_within(others, size)
     decreases if next is some(ahead) { size + 1 - ahead.position } else { 0 }
 
-    if found.header.stream_id != stream_id {
-      fail Error.several_streams(list_streams(source, size))
-    }
-
-    is_in_place = found.start() == survey.builder.end
-    next = if not (is_in_place and found.header.is_end()) {
-      next_header(source, size, named, found)
-    } else if named is none {
-      // This stream has ended, but another may follow it.
-      search(source, found.position + 1, size, later => later.header.stream_id != stream_id)
+    refuse_another_stream(source, size, survey.first, found)
+    next = if survey.is_ended_by(found) {
+      header_after_end(source, size, named, found)
     } else {
-      none
+      next_header(source, size, named, found)
     }
 
     if not is_whole(source, size, found, next) { continue }
-
-    if is_in_place and not found.header.is_end() { survey.add(found) } else { others.push(found) }
+    if survey.is_continued_by(found) { survey.add(found) } else { others.push(found) }
   }
 
   others
@@ -134,6 +136,18 @@ fn walk<S: Source>(source: S, size: Size, named: u32?, edit survey: Survey) -> L
 
 spec fn end_within(blocks: [LocatedHeader], size: Size) -> Bool {
   every found in blocks { found.position + found.header.stored_size() <= size }
+}
+
+// A walk only meets another stream's header if none was named, and it never chooses between them.
+fn refuse_another_stream<S: Source>(
+  source: S,
+  size: Size,
+  first: LocatedHeader,
+  found: LocatedHeader,
+) fails Error | S.Failure {
+  if found.header.stream_id != first.header.stream_id {
+    fail Error.several_streams(list_streams(source, size))
+  }
 }
 
 // Lists the streams in the order that they first appear. This reads the whole source.
@@ -215,6 +229,20 @@ fn next_header<S: Source>(
 
   // The search starts inside this block, since some of its bytes may have been dropped.
   search(source, found.position + 1, size, later => later.matches(named))
+}
+
+// Once a stream has ended in place, all that matters is whether another follows it, and then only
+// if none was named. Returns that stream's first header.
+fn header_after_end<S: Source>(
+  source: S,
+  size: Size,
+  named: u32?,
+  end: LocatedHeader,
+) -> LocatedHeader? fails S.Failure {
+  claim if succeeds and result is some(next) { end.position < next.position <= size }
+
+  if named is not none { return none }
+  search(source, end.position + 1, size, later => later.header.stream_id != end.header.stream_id)
 }
 
 // Whether all of a block was written. It was if its successor starts where it ends, and otherwise
