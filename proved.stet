@@ -1,5 +1,8 @@
 // What's proved about whole calls. Each function makes the real calls, and its claims hold for any
 // arguments.
+//
+// After a few helpers, its sections are those of README.md's list, in the same order. Each says
+// where to find any of its claims that aren't here. The demo's one claim is in demo/tail.stet.
 
 import ./format/block { Block }
 import ./format/layout { Layout, Original }
@@ -30,31 +33,6 @@ spec fn input_of(calls: [Call]) -> Original {
   }
 }
 
-pub fn stream_of(block_size: BlockSize, stream_id: u32?, calls: [Call]) -> List<u8> {
-  // Writing only panics if the stream passes 2^56 bytes or records, and it never loops forever.
-  claim never panics except [block.add_to_total]
-  claim terminates
-
-  // The stream has just what was written and any id that was given, and each record that fits is
-  // all in one of its blocks.
-  claim any made: Layout {
-    made.spells(result, original_of(calls))
-      and made.splits_no_record(block_size)
-      and (stream_id is none or stream_id == made.indexed.stream_id)
-  }
-
-  var writer = Writer.new(block_size, stream_id), saved = List<u8>(), out = List<u8>()
-  for done, call in calls {
-    invariant writer.input() == input_of(calls[..done]), writer.output() == saved + out
-    invariant stream_id is none or writer.id() == stream_id
-
-    make_call(call, edit writer, edit saved, edit out)
-  }
-
-  writer.finish(edit out)
-  saved + out
-}
-
 inline fn make_call(call: Call, edit writer: Writer, edit saved: List<u8>, edit out: List<u8>) {
   match call {
     :write(bytes) => writer.write(bytes, edit out)
@@ -64,35 +42,6 @@ inline fn make_call(call: Call, edit writer: Writer, edit saved: List<u8>, edit 
     :make_safe => writer.make_safe(edit out)
     :save => saved.append(out.take())
   }
-}
-
-// Carries on any file at all, and returns what it becomes, or none if it's refused.
-fn carried_on(
-  file: InMemory,
-  block_size: BlockSize,
-  stream_id: u32?,
-  calls: [Call],
-) -> (List<u8>, SoFar)? {
-  claim if result is some((stream, so_far)) {
-    any made: Layout { made.adds(stream, so_far.end(), original_of(calls)) }
-  }
-
-  var (writer, so_far) = Writer.carry_on(file, block_size, stream_id) catch _ { return none }
-  spec stand_in = writer.output()
-  var saved = List<u8>(), out = List<u8>()
-  for done, call in calls {
-    invariant writer.input().continues_with(so_far.end(), input_of(calls[..done]))
-    invariant writer.output() == stand_in + saved + out
-    invariant writer.is_valid(), writer.kept().end == so_far.end()
-
-    make_call(call, edit writer, edit saved, edit out)
-  }
-
-  prove writer.input().finished().continues_with(so_far.end(), original_of(calls))
-  writer.finish(edit out)
-  kept = file.bytes[..so_far.bytes_to_keep]
-  proof layout.kept_bytes_may_be_any(stand_in, kept, saved + out)
-  (concat([kept, saved + out]), so_far)
 }
 
 // Opens a stream and uses it, so that the claims below cover whatever a reader keeps in memory.
@@ -123,6 +72,37 @@ inline fn make_requests(edit reader: Reader<InMemory>, requests: [Request]) {
     }
   }
 }
+
+// == Writing ==
+//
+// That safe records are all in whole blocks is claimed by `Writer.make_safe`, in writer.stet.
+
+pub fn stream_of(block_size: BlockSize, stream_id: u32?, calls: [Call]) -> List<u8> {
+  // Writing only panics if the stream passes 2^56 bytes or records, and it never loops forever.
+  claim never panics except [block.add_to_total]
+  claim terminates
+
+  // The stream has just what was written and any id that was given, and each record that fits is
+  // all in one of its blocks.
+  claim any made: Layout {
+    made.spells(result, original_of(calls))
+      and made.splits_no_record(block_size)
+      and (stream_id is none or stream_id == made.indexed.stream_id)
+  }
+
+  var writer = Writer.new(block_size, stream_id), saved = List<u8>(), out = List<u8>()
+  for done, call in calls {
+    invariant writer.input() == input_of(calls[..done]), writer.output() == saved + out
+    invariant stream_id is none or writer.id() == stream_id
+
+    make_call(call, edit writer, edit saved, edit out)
+  }
+
+  writer.finish(edit out)
+  saved + out
+}
+
+// == Reading an undamaged stream ==
 
 // Any range read equals the same range of the original.
 pub fn a_range_is_what_was_written(
@@ -184,7 +164,7 @@ fn joined_pieces(edit reader: Reader<InMemory>, offset: Int, size: Int) -> List<
   bytes
 }
 
-// So does any record.
+// Any record is the one that was written with that number.
 pub fn a_record_is_what_was_written(
   block_size: BlockSize,
   stream_id: u32?,
@@ -197,6 +177,30 @@ pub fn a_record_is_what_was_written(
 
   var reader = reader_after(stream_of(block_size, stream_id, calls), earlier)
   reader.record(number)
+}
+
+pub fn the_sizes_are_what_was_written(
+  block_size: BlockSize,
+  stream_id: u32?,
+  calls: [Call],
+  earlier: [Request],
+) -> (Size, Size) fails Error {
+  spec original = original_of(calls)
+  claim succeeds and result.0 == original.bytes.size and result.1 == original.record_count()
+
+  reader = reader_after(stream_of(block_size, stream_id, calls), earlier)
+  (reader.size(), reader.record_count())
+}
+
+pub fn the_id_is_the_one_that_was_given(
+  block_size: BlockSize,
+  stream_id: u32,
+  calls: [Call],
+  earlier: [Request],
+) -> u32 fails Error {
+  claim succeeds and result == stream_id
+
+  reader_after(stream_of(block_size, stream_id, calls), earlier).stream_id()
 }
 
 // A run succeeds if all its records were written, and gives as many bytes as they have.
@@ -239,68 +243,9 @@ fn joined_run(edit reader: Reader<InMemory>, first: Int, count: Int) -> List<u8>
   bytes
 }
 
-pub fn the_sizes_are_what_was_written(
-  block_size: BlockSize,
-  stream_id: u32?,
-  calls: [Call],
-  earlier: [Request],
-) -> (Size, Size) fails Error {
-  spec original = original_of(calls)
-  claim succeeds and result.0 == original.bytes.size and result.1 == original.record_count()
-
-  reader = reader_after(stream_of(block_size, stream_id, calls), earlier)
-  (reader.size(), reader.record_count())
-}
-
-pub fn the_id_is_the_one_that_was_given(
-  block_size: BlockSize,
-  stream_id: u32,
-  calls: [Call],
-  earlier: [Request],
-) -> u32 fails Error {
-  claim succeeds and result == stream_id
-
-  reader_after(stream_of(block_size, stream_id, calls), earlier).stream_id()
-}
-
-// Whatever a file held, if it's carried on and finished, it opens. Each new record then reads as it
-// was written, at the number that follows on from the count that the caller was told.
-pub fn a_new_record_is_what_was_written(
-  file: InMemory,
-  block_size: BlockSize,
-  stream_id: u32?,
-  calls: [Call],
-  earlier: [Request],
-  number: Size,
-) -> List<u8>? fails Error {
-  claim succeeds or number >= original_of(calls).record_count()
-  claim if succeeds and result is some(record) { original_of(calls).has_record(number, record) }
-
-  (stream, so_far) = try carried_on(file, block_size, stream_id, calls)
-  proof layout.added_records_are_intact(stream, so_far.end(), original_of(calls), number)
-  var reader = reader_after(stream, earlier)
-  reader.record(so_far.record_count + number)
-}
-
-// So does any range of the new bytes, from the size that the caller was told.
-pub fn a_new_range_is_what_was_written(
-  file: InMemory,
-  block_size: BlockSize,
-  stream_id: u32?,
-  calls: [Call],
-  earlier: [Request],
-  offset: Size,
-  size: Size,
-) -> List<u8>? fails Error {
-  spec added = original_of(calls)
-  claim if offset + size <= added.bytes.size {
-    succeeds and if result is some(bytes) { added.has_range(offset, offset + size, bytes) }
-  }
-
-  (stream, so_far) = try carried_on(file, block_size, stream_id, calls)
-  var reader = reader_after(stream, earlier)
-  reader.read(so_far.size + offset, size)
-}
+// == Reading after damage ==
+//
+// That a run fails at a damaged block is claimed by `Reader.records_with`, in reader.stet.
 
 // Damage to one block, of any kind that leaves the stream's other bytes where they are, leaves the
 // other blocks readable.
@@ -374,60 +319,10 @@ pub fn a_changed_byte_gives_no_wrong_record(
   reader.record(number)
 }
 
-// The rest is about a stream that may hold any bytes at all.
-
-pub fn opening_is_safe(take stream: List<u8>, take rebuilt: List<u8>) {
-  claim never panics
-  claim terminates
-
-  _ = Reader.open_with_index(InMemory { bytes: stream }, rebuilt) catch _ { return }
-}
-
-pub fn reading_a_range_is_safe(edit reader: Reader<InMemory>, offset: Int, size: Int) {
-  claim never panics
-  claim terminates
-
-  _ = reader.read(offset, size) catch _ { return }
-}
-
-pub fn reading_a_record_is_safe(edit reader: Reader<InMemory>, number: Int) {
-  claim never panics
-  claim terminates
-
-  _ = reader.record(number) catch _ { return }
-}
-
-pub fn carrying_on_is_safe(file: InMemory, block_size: BlockSize, stream_id: u32?) {
-  claim never panics
-  claim terminates
-
-  _ = Writer.carry_on(file, block_size, stream_id) catch _ { return }
-}
-
-pub fn rebuilding_is_safe(stream: InMemory, stream_id: u32?) {
-  claim never panics
-  claim terminates
-
-  _ = rebuild_index(stream, stream_id) catch _ { return }
-}
-
-// Whatever else the file holds, a stream that's rebuilt by its id is read only from its own blocks.
-pub fn a_named_stream_gives_only_its_own_bytes(
-  take file: InMemory,
-  stream_id: u32,
-  requests: [Request],
-) -> u32 fails Error {
-  claim if succeeds { result == stream_id }
-  claim before Block.unpack(opened, _, _) { opened.header.stream_id == stream_id }
-  claim before Block.record_bounds(opened, _) { opened.header.stream_id == stream_id }
-
-  var reader = match rebuild_index(file, stream_id) {
-    :complete(index) | :cut_short(index) => Reader.open_with_index(file, index)
-  }
-
-  make_requests(edit reader, requests)
-  reader.stream_id()
-}
+// == Reading no more than is needed ==
+//
+// These hold whatever bytes the stream has. That unpacking stops once it has enough is claimed by
+// `Block.unpack` in format/block.stet, and by each `Decoder.advance` that it calls.
 
 pub fn a_read_keeps_to_its_range(edit reader: Reader<InMemory>, offset: Int, size: Int) {
   // It fetches only blocks that overlap the range.
@@ -441,6 +336,17 @@ pub fn a_read_keeps_to_its_range(edit reader: Reader<InMemory>, offset: Int, siz
   }
 
   _ = reader.read(offset, size) catch _ { return }
+}
+
+// The same two promises, for `read_with`.
+pub fn the_pieces_keep_to_their_range(edit reader: Reader<InMemory>, offset: Int, size: Int)
+    fails Error {
+  claim before Reader.fetch_block(_, span) { layout.overlaps(span, offset, offset + size) }
+  claim before Block.unpack(opened, start, end) {
+    offset <= opened.header.place.offset + start < opened.header.place.offset + end <= offset + size
+  }
+
+  reader.read_with(offset, size, _ => {})
 }
 
 pub fn a_record_keeps_to_its_blocks(edit reader: Reader<InMemory>, number: Int) {
@@ -461,41 +367,6 @@ pub fn a_record_keeps_to_its_blocks(edit reader: Reader<InMemory>, number: Int) 
   }
 
   _ = reader.record(number) catch _ { return }
-}
-
-pub fn a_read_is_never_short(edit reader: Reader<InMemory>, offset: Int, size: Int) -> List<u8>
-    fails Error {
-  claim if succeeds {
-    result.size == size and 0 <= offset <= old reader.size() - size
-  }
-
-  reader.read(offset, size)
-}
-
-// All of that holds for `read_with` too.
-pub fn a_read_in_pieces_is_alike(edit reader: Reader<InMemory>, offset: Int, size: Int) -> List<u8>
-    fails Error {
-  claim never panics
-  claim terminates
-  claim before Reader.fetch_block(_, span) { layout.overlaps(span, offset, offset + size) }
-  claim before Block.unpack(opened, start, end) {
-    offset <= opened.header.place.offset + start < opened.header.place.offset + end <= offset + size
-  }
-
-  claim if succeeds {
-    result.size == size and 0 <= offset <= old reader.size() - size
-  }
-
-  var bytes = List<u8>()
-  reader.read_with(offset, size, piece => bytes.extend(piece))
-  bytes
-}
-
-pub fn reading_a_run_is_safe(edit reader: Reader<InMemory>, first: Int, count: Int) {
-  claim never panics
-  claim terminates
-
-  reader.records_with(first, count, _ => {}) catch _ { return }
 }
 
 pub fn a_run_keeps_to_its_blocks(edit reader: Reader<InMemory>, first: Int, count: Int) {
@@ -521,4 +392,172 @@ pub fn a_run_keeps_to_its_blocks(edit reader: Reader<InMemory>, first: Int, coun
   }
 
   reader.records_with(first, count, _ => {}) catch _ { return }
+}
+
+// == Rebuilding an index ==
+
+// Whatever else the file holds, a stream that's rebuilt by its id is read only from its own blocks.
+pub fn a_named_stream_gives_only_its_own_bytes(
+  take file: InMemory,
+  stream_id: u32,
+  requests: [Request],
+) -> u32 fails Error {
+  claim if succeeds { result == stream_id }
+  claim before Block.unpack(opened, _, _) { opened.header.stream_id == stream_id }
+  claim before Block.record_bounds(opened, _) { opened.header.stream_id == stream_id }
+
+  var reader = match rebuild_index(file, stream_id) {
+    :complete(index) | :cut_short(index) => Reader.open_with_index(file, index)
+  }
+
+  make_requests(edit reader, requests)
+  reader.stream_id()
+}
+
+// == Carrying on ==
+//
+// That the place to cut is within the file is claimed by `Writer.carry_on`, in carry_on.stet.
+
+// Whatever a file held, if it's carried on and finished, it opens. Each new record then reads as it
+// was written, at the number that follows on from the count that the caller was told.
+pub fn a_new_record_is_what_was_written(
+  file: InMemory,
+  block_size: BlockSize,
+  stream_id: u32?,
+  calls: [Call],
+  earlier: [Request],
+  number: Size,
+) -> List<u8>? fails Error {
+  claim succeeds or number >= original_of(calls).record_count()
+  claim if succeeds and result is some(record) { original_of(calls).has_record(number, record) }
+
+  (stream, so_far) = try carried_on(file, block_size, stream_id, calls)
+  proof layout.added_records_are_intact(stream, so_far.end(), original_of(calls), number)
+  var reader = reader_after(stream, earlier)
+  reader.record(so_far.record_count + number)
+}
+
+// So does any range of the new bytes, from the size that the caller was told.
+pub fn a_new_range_is_what_was_written(
+  file: InMemory,
+  block_size: BlockSize,
+  stream_id: u32?,
+  calls: [Call],
+  earlier: [Request],
+  offset: Size,
+  size: Size,
+) -> List<u8>? fails Error {
+  spec added = original_of(calls)
+  claim if offset + size <= added.bytes.size {
+    succeeds and if result is some(bytes) { added.has_range(offset, offset + size, bytes) }
+  }
+
+  (stream, so_far) = try carried_on(file, block_size, stream_id, calls)
+  var reader = reader_after(stream, earlier)
+  reader.read(so_far.size + offset, size)
+}
+
+// Carries on any file at all, and returns what it becomes, or none if it's refused.
+fn carried_on(
+  file: InMemory,
+  block_size: BlockSize,
+  stream_id: u32?,
+  calls: [Call],
+) -> (List<u8>, SoFar)? {
+  claim if result is some((stream, so_far)) {
+    any made: Layout { made.adds(stream, so_far.end(), original_of(calls)) }
+  }
+
+  var (writer, so_far) = Writer.carry_on(file, block_size, stream_id) catch _ { return none }
+  spec stand_in = writer.output()
+  var saved = List<u8>(), out = List<u8>()
+  for done, call in calls {
+    invariant writer.input().continues_with(so_far.end(), input_of(calls[..done]))
+    invariant writer.output() == stand_in + saved + out
+    invariant writer.is_valid(), writer.kept().end == so_far.end()
+
+    make_call(call, edit writer, edit saved, edit out)
+  }
+
+  prove writer.input().finished().continues_with(so_far.end(), original_of(calls))
+  writer.finish(edit out)
+  kept = file.bytes[..so_far.bytes_to_keep]
+  proof layout.kept_bytes_may_be_any(stand_in, kept, saved + out)
+  (concat([kept, saved + out]), so_far)
+}
+
+// == Files that hold anything at all ==
+//
+// That a block has to pass its checks is claimed by `Block.open` in format/block.stet, which is the
+// only way to make one.
+
+// None of these calls panics or loops forever.
+pub fn opening_is_safe(take stream: List<u8>, take rebuilt: List<u8>) {
+  claim never panics
+  claim terminates
+
+  _ = Reader.open_with_index(InMemory { bytes: stream }, rebuilt) catch _ { return }
+}
+
+pub fn reading_a_range_is_safe(edit reader: Reader<InMemory>, offset: Int, size: Int) {
+  claim never panics
+  claim terminates
+
+  _ = reader.read(offset, size) catch _ { return }
+}
+
+pub fn reading_in_pieces_is_safe(edit reader: Reader<InMemory>, offset: Int, size: Int) {
+  claim never panics
+  claim terminates
+
+  var bytes = List<u8>()
+  reader.read_with(offset, size, piece => bytes.extend(piece)) catch _ { return }
+}
+
+pub fn reading_a_record_is_safe(edit reader: Reader<InMemory>, number: Int) {
+  claim never panics
+  claim terminates
+
+  _ = reader.record(number) catch _ { return }
+}
+
+pub fn reading_a_run_is_safe(edit reader: Reader<InMemory>, first: Int, count: Int) {
+  claim never panics
+  claim terminates
+
+  reader.records_with(first, count, _ => {}) catch _ { return }
+}
+
+pub fn rebuilding_is_safe(stream: InMemory, stream_id: u32?) {
+  claim never panics
+  claim terminates
+
+  _ = rebuild_index(stream, stream_id) catch _ { return }
+}
+
+pub fn carrying_on_is_safe(file: InMemory, block_size: BlockSize, stream_id: u32?) {
+  claim never panics
+  claim terminates
+
+  _ = Writer.carry_on(file, block_size, stream_id) catch _ { return }
+}
+
+// A read that succeeds was in range, and gives just as many bytes as were asked for.
+pub fn a_read_is_never_short(edit reader: Reader<InMemory>, offset: Int, size: Int) -> List<u8>
+    fails Error {
+  claim if succeeds {
+    result.size == size and 0 <= offset <= old reader.size() - size
+  }
+
+  reader.read(offset, size)
+}
+
+// So do the pieces that `read_with` gives, once they're joined.
+pub fn the_pieces_are_never_short(edit reader: Reader<InMemory>, offset: Int, size: Int) -> List<u8>
+    fails Error {
+  claim if succeeds {
+    result.size == size and 0 <= offset <= old reader.size() - size
+  }
+
+  joined_pieces(edit reader, offset, size)
 }
