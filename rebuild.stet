@@ -317,7 +317,6 @@ fn HeaderScan.next<S: Source>(edit self, source: S) -> LocatedHeader? fails S.Fa
   claim if succeeds and result is some(found) { old @from <= found.position < @from <= @size }
 
   loop {
-    invariant old @from <= @from
     decreases @size + search_window - @next_window
 
     if @window.first_header(@from) is some(found) {
