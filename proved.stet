@@ -3,6 +3,12 @@
 //
 // After a few helpers, its sections are those of README.md's list, in the same order. Each says
 // where to find any of its claims that aren't here. The demo's one claim is in demo/tail.stet.
+//
+// Each codec, the block and the index has a spec function, `spells`, that says what its bytes stand
+// for, and format/layout.stet joins those. The code that writes and the code that reads are each
+// proved against them, with lemmas in format/proofs/. `stet prove` calls some claims in reader.stet
+// and carry_on.stet empty. That's only in the programs that read nothing but files, since a proof
+// doesn't know a file's bytes.
 
 import ./format/block { Block }
 import ./format/layout { Layout, Original }

@@ -320,7 +320,7 @@ test "a stream that's named keeps each block that no other overwrote, and gets n
 }
 
 // Whether a header is inside another's block, and the next header of that block's stream is in its
-// place. A rebuild steps over such a block without reading it (NOTES.md).
+// place. A rebuild steps over such a block without reading it (README.md).
 fn is_hidden(header: Header, file: [u8], samples: [Sample]) -> Bool {
   samples.any(sample => blocks_of(sample.stream).any(block => {
     at = file.find_bytes(sample.stream[block.position..block.position + 57]) else return false
